@@ -1,0 +1,62 @@
+// What a proof may rely on: the user's data types, functions and lemmas.
+
+import ./term { Equation, Symbol, Term, Variable }
+
+// Here and below, a type is referred to by its name.
+pub data Constructor { name: Text, fields: List<Text> }
+
+// No two equations apply to the same call, and some equation applies to each call on values.
+pub data Function { parameters: List<Text>, result: Text, equations: List<Equation> = [] }
+
+pub data Axioms {
+  types: Map<Text, List<Constructor>> = Map(),
+  functions: Map<Text, Function> = Map(),
+  lemmas: Map<Text, Equation> = Map(),
+}
+
+// Returns the types of a symbol's arguments, if there's such a symbol and it makes the given type.
+pub fn Axioms.argument_types(self, symbol: Symbol, type_name: Str) -> [Text]? {
+  match symbol {
+    :constructor(name) => {
+      constructors = try @types.get(type_name)
+      (try constructors.first_where(each => each.name == name)).fields[..]
+    }
+    :function(name) => {
+      function = try @functions.get(name)
+      if function.result == type_name { function.parameters[..] } else { none }
+    }
+  }
+}
+
+pub fn Axioms.has_type(self, term: Term, type_name: Str, variables: [Variable]) -> Bool {
+  match term {
+    :variable(index) => index < variables.size and variables[index].type_name == type_name
+    :apply(symbol, arguments) => {
+      types = @argument_types(symbol, type_name) else return false
+      arguments.size == types.size
+        and every i in 0..arguments.size { @has_type(arguments[i], types[i], variables) }
+    }
+  }
+}
+
+// Returns the type of a term, going by its outermost symbol alone.
+pub fn Axioms.type_of(self, term: Term, variables: [Variable]) -> Str? {
+  match term {
+    :variable(index) => (try variables.get(index)).type_name
+    :apply(:function(name), _) => (try @functions.get(name)).result
+    :apply(:constructor(name), _) => {
+      for type_name, constructors in @types {
+        if constructors.any(each => each.name == name) { return type_name }
+      }
+
+      none
+    }
+  }
+}
+
+pub fn Axioms.is_well_typed(self, equation: Equation) -> Bool {
+  type_name = @type_of(equation.left, equation.variables) else return false
+  equation.variables.all(each => @types.has(each.type_name))
+    and @has_type(equation.left, type_name, equation.variables)
+    and @has_type(equation.right, type_name, equation.variables)
+}

@@ -1,0 +1,58 @@
+// Terms and equations, and the few operations on them that the checker relies on.
+
+pub type Symbol = constructor(Text) | function(Text)
+
+// A variable is a position in the list of variables of the equation or goal that the term is in.
+// Arguments are shared, so copying a term takes constant time.
+pub type Term = variable(Size) | apply(Symbol, Frozen<List<Term>>)
+
+pub data Variable { name: Text, type_name: Text }
+
+// Says that the two sides are equal for all values of the variables.
+pub data Equation { variables: List<Variable>, left: Term, right: Term }
+
+pub fn Symbol.text(self) -> Str {
+  match self {
+    :constructor(name) | :function(name) => name
+  }
+}
+
+pub fn Term.of(take symbol: Symbol, take arguments: List<Term>) -> Term {
+  :apply(symbol, Frozen.of(arguments))
+}
+
+// Puts values[i] in place of variable i.
+pub fn Term.substitute(self, values: [Term]) -> Term {
+  match self {
+    :variable(index) => values[index]
+    :apply(symbol, arguments) => Term.of(symbol, arguments.map(each => each.substitute(values)))
+  }
+}
+
+// Puts `to` in place of every outermost occurrence of `from`.
+pub fn Term.replace(self, from: Term, to: Term) -> Term {
+  if self == from { return copy to }
+  :apply(symbol, arguments) = self else return self
+  Term.of(symbol, arguments.map(each => each.replace(from, to)))
+}
+
+// Whether `part` is inside this term, with only constructors above it. Its value is then strictly
+// smaller, whatever the variables are. That isn't so under a function, which may shrink its input.
+pub fn Term.has_part(self, part: Term) -> Bool {
+  :apply(:constructor(_), arguments) = self else return false
+  arguments.any(each => each == part or each.has_part(part))
+}
+
+// Writes the term as it would be typed.
+pub fn Term.show(self, variables: [Variable]) -> Text {
+  match self {
+    :variable(index) => variables[index].name
+    :apply(:constructor(name), []) => name
+    :apply(symbol, arguments) =>
+      "{symbol.text()}({arguments.map(each => each.show(variables)).join(", ")})"
+  }
+}
+
+Equation is Shown {
+  fn text(self) -> Text { "{@left.show(@variables)} = {@right.show(@variables)}" }
+}

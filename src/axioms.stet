@@ -9,6 +9,7 @@ pub data Constructor { name: Text, fields: List<Text> }
 pub data Function { parameters: List<Text>, result: Text, equations: List<Equation> = [] }
 
 pub data Axioms {
+  // A type's first constructor never leads back to that type, so it makes the simplest value.
   types: Map<Text, List<Constructor>> = Map(),
   functions: Map<Text, Function> = Map(),
   lemmas: Map<Text, Equation> = Map(),
@@ -39,18 +40,24 @@ pub fn Axioms.has_type(self, term: Term, type_name: Str, variables: [Variable]) 
   }
 }
 
-// Returns the type of a term, going by its outermost symbol alone.
-pub fn Axioms.type_of(self, term: Term, variables: [Variable]) -> Str? {
-  match term {
-    :variable(index) => (try variables.get(index)).type_name
-    :apply(:function(name), _) => (try @functions.get(name)).result
-    :apply(:constructor(name), _) => {
+pub fn Axioms.type_made_by(self, symbol: Symbol) -> Str? {
+  match symbol {
+    :function(name) => (try @functions.get(name)).result
+    :constructor(name) => {
       for type_name, constructors in @types {
         if constructors.any(each => each.name == name) { return type_name }
       }
 
       none
     }
+  }
+}
+
+// Returns the type of a term, going by its outermost symbol alone.
+pub fn Axioms.type_of(self, term: Term, variables: [Variable]) -> Str? {
+  match term {
+    :variable(index) => (try variables.get(index)).type_name
+    :apply(symbol, _) => @type_made_by(symbol)
   }
 }
 

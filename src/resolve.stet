@@ -1,0 +1,125 @@
+// Turns an equation's syntax into terms, by looking up its names and working out its types.
+
+import ./axioms { Axioms }
+import ./syntax { Expression, Mistake, Name, Sides }
+import ./term { Equation, Symbol, Term, Variable }
+
+// Where a term is decides what it may contain.
+type Role = claimed | pattern | result
+
+// Resolves a claim, in which any name that isn't a constructor or a call is a variable.
+pub fn resolve_claim(axioms: Axioms, sides: Sides) -> Equation fails Mistake {
+  head = symbol_of(axioms, sides.left) else symbol_of(axioms, sides.right)
+  symbol = head else fail sides.left.name.mistake("the type of these variables can't be told")
+  resolve_sides(axioms, sides, result_type(axioms, symbol), :claimed, :claimed)
+}
+
+// Resolves one of the equations that define a function.
+pub fn resolve_clause(axioms: Axioms, function: Str, sides: Sides) -> Equation fails Mistake {
+  if sides.left.name.text != function or sides.left.arguments is none {
+    fail sides.left.name.mistake("expected an equation that starts with `{function}(`")
+  }
+
+  resolve_sides(axioms, sides, axioms.functions[function].result, :pattern, :result)
+}
+
+fn resolve_sides(
+  axioms: Axioms,
+  sides: Sides,
+  type_name: Str,
+  left_role: Role,
+  right_role: Role,
+) -> Equation {
+  var variables = List<Variable>()
+  left = resolve(axioms, sides.left, type_name, left_role, edit variables)
+  right = resolve(axioms, sides.right, type_name, right_role, edit variables)
+  Equation { variables, left, right }
+}
+
+fn resolve(
+  axioms: Axioms,
+  expression: Expression,
+  type_name: Str,
+  role: Role,
+  edit variables: List<Variable>,
+) -> Term {
+  name = expression.name
+  symbol = symbol_of(axioms, expression)
+    else return resolve_variable(name, type_name, role, edit variables)
+
+  types = axioms.argument_types(symbol, type_name)
+    else fail wrong_type(name, result_type(axioms, symbol), type_name)
+
+  given = if expression.arguments is some(arguments) { arguments[..] } else { [] }
+  if given.size != types.size {
+    fail name.mistake("`{name.text}` takes {types.size.with_noun("argument", "arguments")}")
+  }
+
+  var arguments = List<Term>()
+  for i, argument in given {
+    if role == :pattern and symbol_of(axioms, argument) is some(:function(_)) {
+      fail argument.name.mistake("a pattern can't call a function")
+    }
+
+    arguments.push(resolve(axioms, argument, types[i], role, edit variables))
+  }
+
+  Term.of(symbol, arguments)
+}
+
+fn resolve_variable(
+  name: Name,
+  type_name: Str,
+  role: Role,
+  edit variables: List<Variable>,
+) -> Term {
+  if name.text == "_" {
+    if role != :pattern { fail name.mistake("`_` can only be used in a pattern") }
+  } else if variables.find_where(each => each.name == name.text) is some(index) {
+    if role == :pattern {
+      fail name.mistake("`{name.text}` appears twice in these patterns")
+    }
+
+    known_type = variables[index].type_name
+    if known_type != type_name { fail wrong_type(name, known_type, type_name) }
+    return :variable(index)
+  } else if role == :result {
+    fail name.mistake("`{name.text}` isn't on the left of this equation")
+  }
+
+  variables.push(Variable { name: name.text, type_name })
+  :variable(variables.size - 1)
+}
+
+// Returns the declared symbol that an expression starts with, or none if it's a variable.
+fn symbol_of(axioms: Axioms, expression: Expression) -> Symbol? {
+  name = expression.name
+  if name.is_capitalized() {
+    if axioms.type_made_by(:constructor(name.text)) is none {
+      fail name.mistake("there's no constructor `{name.text}`")
+    }
+
+    return :constructor(name.text)
+  }
+
+  function = axioms.functions.get(name.text)
+  if expression.arguments is not none {
+    if function is none { fail name.mistake("there's no function `{name.text}`") }
+    return :function(name.text)
+  }
+
+  // Reading this as a variable would silently change what the equation says.
+  if function is some(constant) and constant.parameters.is_empty() {
+    fail name.mistake("`{name.text}` is a function, so write `{name.text}()`")
+  }
+
+  none
+}
+
+fn result_type(axioms: Axioms, symbol: Symbol) -> Text {
+  axioms.type_made_by(symbol) else panic("symbol_of only returns declared symbols")
+}
+
+fn wrong_type(name: Name, found: Str, expected: Str) -> Mistake {
+  name.mistake("`{name.text}` is of type {found}, but {expected} is expected here")
+}

@@ -15,6 +15,11 @@ pub data Axioms {
   lemmas: Map<Text, Equation> = Map(),
 }
 
+// Applies the constructor to a variable for each field, numbered from `first`.
+pub fn Constructor.pattern(self, first: Size) -> Term {
+  Term.of(:constructor(@name), List.filled_by(@fields.size, i => Term.variable(first + i)))
+}
+
 // Returns the types of a symbol's arguments, if there's such a symbol and it makes the given type.
 pub fn Axioms.argument_types(self, symbol: Symbol, type_name: Str) -> [Text]? {
   match symbol {

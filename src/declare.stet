@@ -1,6 +1,7 @@
 // Turns a source's declarations into axioms, and refuses any that would make them unsound.
 
 import ./axioms { Axioms, Constructor, Function }
+import ./coverage { disjoint_equations }
 import ./resolve { resolve_clause }
 import ./syntax { ConstructorSyntax, FunctionSyntax, Mistake, Name, Source, TypeSyntax }
 
@@ -9,12 +10,7 @@ pub fn declare(source: Source) -> Axioms fails Mistake {
   var axioms = Axioms {}
   declare_types(edit axioms, source.types)
   for function in source.functions { declare_signature(edit axioms, function) }
-  for function in source.functions {
-    name = function.name.text
-    clauses = function.clauses.map(sides => resolve_clause(axioms, name, sides))
-    axioms.functions[name].equations = clauses
-  }
-
+  for function in source.functions { define(edit axioms, function) }
   axioms
 }
 
@@ -70,6 +66,21 @@ fn declare_signature(edit axioms: Axioms, function: FunctionSyntax) {
   if axioms.functions.has(name.text) { fail declared_twice(name) }
   parameters = type_names(axioms, function.parameters)
   axioms.functions[name.text] = Function { parameters, result: type_name(axioms, function.result) }
+}
+
+fn define(edit axioms: Axioms, function: FunctionSyntax) {
+  name = function.name
+  clauses = function.clauses.map(sides => resolve_clause(axioms, name.text, sides))
+  equations = disjoint_equations(axioms, name.text, clauses) catch gap {
+    fail match gap {
+      :missing_case(call) => name.mistake("`{name.text}` has no equation for {call}")
+      :unused_clause(index) => function.clauses[index].left.name.mistake(
+        "the equations above this one leave it nothing to match"
+      )
+    }
+  }
+
+  axioms.functions[name.text].equations = equations
 }
 
 fn type_names(axioms: Axioms, names: [Name]) -> List<Text> {

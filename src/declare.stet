@@ -4,6 +4,7 @@ import ./axioms { Axioms, Constructor, Function }
 import ./coverage { disjoint_equations }
 import ./resolve { resolve_clause }
 import ./syntax { ConstructorSyntax, FunctionSyntax, Mistake, Name, Source, TypeSyntax }
+import ./termination { find_endless_function }
 
 // Declarations may refer to each other in any order.
 pub fn declare(source: Source) -> Axioms fails Mistake {
@@ -11,6 +12,11 @@ pub fn declare(source: Source) -> Axioms fails Mistake {
   declare_types(edit axioms, source.types)
   for function in source.functions { declare_signature(edit axioms, function) }
   for function in source.functions { define(edit axioms, function) }
+  if find_endless_function(axioms) is some(endless) {
+    name = source.functions[axioms.functions.position(endless) else panic("it was declared")].name
+    fail name.mistake("`{endless}` may not terminate, as no argument keeps getting smaller")
+  }
+
   axioms
 }
 

@@ -21,6 +21,21 @@ pub fn Term.of(take symbol: Symbol, take arguments: List<Term>) -> Term {
   :apply(symbol, Frozen.of(arguments))
 }
 
+pub fn Term.arguments(self) -> [Term] {
+  if self is :apply(_, arguments) { arguments.value[..] } else { [] }
+}
+
+// Lists the term and all the terms inside it, each before its own arguments.
+pub fn Term.subterms(self) -> List<Term> {
+  var found = List<Term>(), pending: List<Term> = [self]
+  while pending.pop() is some(term) {
+    for argument in reverse term.arguments() { pending.push(argument) }
+    found.push(term)
+  }
+
+  found
+}
+
 // Puts values[i] in place of variable i.
 pub fn Term.substitute(self, values: [Term]) -> Term {
   match self {

@@ -1,0 +1,55 @@
+import ./samples { refusal }
+
+fn is_accepted(source: Str) -> Bool {
+  message = refusal(source) else return true
+  expect message.contains("may not terminate")
+  false
+}
+
+test is_accepted {
+  "fn f(Nat) -> Nat f(n) = S(f(n))"                           => false
+  "fn f() -> Nat f() = f()"                                   => false
+  "fn f(Nat) -> Nat f(Z) = Z f(S(n)) = f(S(S(n)))"            => false
+  "fn f(Nat) -> Nat f(Z) = S(Z) f(S(n)) = f(f(n))"            => false
+  "fn f(Nat) -> Nat f(n) = g(n) fn g(Nat) -> Nat g(n) = f(n)" => false
+  "fn f(Nat) -> Nat f(n) = g(n) fn g(Nat) -> Nat g(Z) = Z g(S(n)) = f(n)" => true
+  "fn f(Nat) -> Nat f(n) = g(S(n)) fn g(Nat) -> Nat g(Z) = Z g(S(n)) = f(n)" => false
+  "fn f(Nat, Nat) -> Nat f(Z, n) = n f(S(m), n) = f(n, m)"    => true
+  "fn f(Nat, Nat) -> Nat f(Z, n) = n f(S(m), n) = f(n, S(m))" => false
+}
+
+test "Ackermann's function terminates" {
+  expect is_accepted("""
+    fn ack(Nat, Nat) -> Nat
+      ack(Z, n) = S(n)
+      ack(S(m), Z) = ack(m, S(Z))
+      ack(S(m), S(n)) = ack(m, ack(S(m), n))
+    """)
+}
+
+test "calls that each shrink an argument can still undo each other" {
+  expect not is_accepted("""
+    fn f(Bool, Nat, Nat) -> Nat
+      f(True, S(m), n) = f(False, m, S(n))
+      f(False, m, S(n)) = f(True, S(m), n)
+      f(_, _, _) = Z
+    """)
+}
+
+// Every choice of arguments for one recursive call is run on plain numbers.
+test "a function that's accepted really stops" {
+  choices = ["m", "n", "S(m)", "S(n)", "S(S(m))", "S(S(n))", "S(Z)"]
+  first = each(0..7)
+  second = each(0..7)
+  recursion = "f(S(m), S(n)) = f({choices[first]}, {choices[second]})"
+  if not is_accepted("fn f(Nat, Nat) -> Nat {recursion} f(_, _) = Z") { return }
+
+  var a = each(1..5), b = each(1..5)
+  for _ in 0..20 {
+    if a == 0 or b == 0 { break }
+    values = [a - 1, b - 1, a, b, a + 1, b + 1, 1]
+    (a, b) = (values[first], values[second])
+  }
+
+  expect a == 0 or b == 0
+}

@@ -45,6 +45,17 @@ pub fn Axioms.has_type(self, term: Term, type_name: Str, variables: [Variable]) 
   }
 }
 
+// Whether there's one term for each of the wanted variables, and it has that variable's type.
+pub fn Axioms.are_values_for(
+  self,
+  terms: [Term],
+  wanted: [Variable],
+  variables: [Variable],
+) -> Bool {
+  terms.size == wanted.size
+    and every i in 0..terms.size { @has_type(terms[i], wanted[i].type_name, variables) }
+}
+
 pub fn Axioms.type_made_by(self, symbol: Symbol) -> Str? {
   match symbol {
     :function(name) => (try @functions.get(name)).result

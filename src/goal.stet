@@ -1,0 +1,130 @@
+// What's left to prove at one point in a proof, and the ways in which it may be changed.
+
+import ./axioms { Axioms, Constructor }
+import ./proof { Place, Rule, Step }
+import ./term { Equation, Term, Variable }
+
+// Says that the sides are equal wherever the hypothesis and the conditions hold.
+pub data Goal {
+  variables: List<Variable>,
+  left: Term,
+  right: Term,
+  hypothesis: Hypothesis? = none,
+  conditions: List<Condition> = [],
+}
+
+// The induction assumption: the equation holds if its variable is smaller than `whole`, whatever
+// its other variables are. Only `whole` is in terms of the goal's variables.
+pub data Hypothesis { equation: Equation, variable: Size, whole: Term }
+
+// Which case a split is in.
+pub data Condition { term: Term, value: Term }
+
+// Why a proof is wrong.
+pub type Flaw =
+  | ill_typed
+  | no_such_rule
+  | no_such_condition
+  | not_smaller
+  | sides_differ
+  | no_contradiction
+  | wrong_arguments
+  | wrong_cases
+  | not_an_instance
+
+pub fn Goal.of(equation: Equation) -> Goal {
+  Goal { variables: equation.variables, left: equation.left, right: equation.right }
+}
+
+// The goal without its assumptions.
+pub fn Goal.equation(self) -> Equation {
+  Equation { variables: @variables, left: @left, right: @right }
+}
+
+// Starts an induction. The goal's other assumptions are dropped, since they needn't hold for the
+// smaller values that the new hypothesis is about.
+pub fn Goal.with_induction(self, variable: Size) -> Goal {
+  hypothesis = Hypothesis { equation: @equation(), variable, whole: :variable(variable) }
+  Goal { variables: @variables, left: @left, right: @right, hypothesis }
+}
+
+// The goal in the case where `subject` is made by this constructor, from new variables.
+pub fn Goal.in_case(self, subject: Term, constructor: Constructor, names: [Text]) -> Goal {
+  require names.size == constructor.fields.size
+
+  value = constructor.pattern(@variables.size)
+  parts =
+    List.filled_by(names.size, i => Variable { name: names[i], type_name: constructor.fields[i] })
+  earlier = @conditions.map(each => Condition {
+    term: each.term.replace(subject, value),
+    value: each.value.replace(subject, value),
+  })
+
+  Goal {
+    variables: @variables + parts,
+    left: @left.replace(subject, value),
+    right: @right.replace(subject, value),
+    hypothesis: @hypothesis.map(each => Hypothesis {
+      ..each,
+      whole: each.whole.replace(subject, value),
+    }),
+    conditions: earlier + [Condition { term: subject, value }],
+  }
+}
+
+pub fn Goal.after(self, axioms: Axioms, step: Step) -> Goal fails Flaw {
+  (left, right) = @equal_terms(axioms, step.rule, step.values)
+  if step.is_backward {
+    @replaced(step.place, right, left)
+  } else {
+    @replaced(step.place, left, right)
+  }
+}
+
+// Returns two terms that a rule shows to be equal, if it may be used here with these values.
+pub fn Goal.equal_terms(self, axioms: Axioms, rule: Rule, values: [Term]) -> (Term, Term)
+    fails Flaw {
+  match rule {
+    :definition(name, index) => {
+      function = axioms.functions.get(name) else fail :no_such_rule
+      @instance(axioms, function.equations.get(index) else fail :no_such_rule, values)
+    }
+    :lemma(name) => @instance(axioms, axioms.lemmas.get(name) else fail :no_such_rule, values)
+    :hypothesis => {
+      hypothesis = @hypothesis else fail :no_such_rule
+      part = values.get(hypothesis.variable) else fail :ill_typed
+      if not hypothesis.whole.has_part(part) { fail :not_smaller }
+      @instance(axioms, hypothesis.equation, values)
+    }
+    :condition(index) => {
+      condition = @conditions.get(index) else fail :no_such_condition
+      (condition.term, condition.value)
+    }
+  }
+}
+
+// Returns an equation's sides, with terms of this goal in place of its variables.
+pub fn Goal.instance(self, axioms: Axioms, equation: Equation, values: [Term]) -> (Term, Term)
+    fails Flaw {
+  if not axioms.are_values_for(values, equation.variables, @variables) { fail :ill_typed }
+  (equation.left.substitute(values), equation.right.substitute(values))
+}
+
+fn Goal.replaced(self, place: Place, from: Term, to: Term) -> Goal fails Flaw {
+  match place {
+    :left => Goal { ..self, left: @left.replace(from, to) }
+    :right => Goal { ..self, right: @right.replace(from, to) }
+    :condition(index) => {
+      if index >= @conditions.size { fail :no_such_condition }
+      var conditions = copy @conditions
+      conditions[index].term = conditions[index].term.replace(from, to)
+      Goal { ..self, conditions }
+    }
+  }
+}
+
+pub fn Condition.is_impossible(self) -> Bool {
+  @term is :apply(:constructor(one), _)
+    and @value is :apply(:constructor(other), _)
+    and one != other
+}

@@ -1,0 +1,42 @@
+// Counts work in steps. A step is about one visit to one symbol of a term.
+
+import ./syntax { max_term_depth }
+import ./term { Term }
+
+// The limit that stopped some work.
+pub type Limit = steps | depth
+
+pub type Budget { pub readonly steps_left: Size }
+
+pub fn Budget.new(steps: Size) -> Budget { Budget { steps_left: steps } }
+
+pub fn Budget.spend(edit self, steps: Size) fails Limit {
+  claim fails == (steps > old @steps_left)
+  claim @steps_left == max(old @steps_left - steps, 0)
+
+  if steps > @steps_left {
+    @steps_left = 0
+    fail :steps
+  }
+
+  @steps_left -= steps
+}
+
+// Pays for a walk over a term. Sharing lets a short computation build a huge one, so a new term has
+// to be paid for before anything else walks it.
+pub fn Budget.pay_for(edit self, term: Term, depth: Size = 1) fails Limit {
+  @spend(1)
+  if depth > max_term_depth { fail :depth }
+  for argument in term.arguments() { @pay_for(argument, depth + 1) }
+}
+
+// Runs optional work on a share of the budget. The work stops by itself when its share runs out,
+// and this only fails if the whole budget did.
+pub fn Budget.lend<T: Owned>(edit self, share: Size, work: fn(edit Budget) -> T) -> T fails Limit {
+  // With one step more than is left, work that needs too many is sure to overspend.
+  lent = if share <= @steps_left { share } else { @steps_left + 1 }
+  var inner = Budget.new(lent)
+  found = work(edit inner)
+  @spend(lent - inner.steps_left)
+  found
+}

@@ -1,0 +1,30 @@
+fn doubled(times: Size) -> Term {
+  var term = Term.variable(0)
+  for _ in 0..times { term = Term.of(:constructor("Pair"), [term, term]) }
+  term
+}
+
+test "a term costs a step for each symbol, however much of it is shared" {
+  var budget = Budget.new(1000)
+  budget.pay_for(doubled(3))
+  expect budget.steps_left == 1000 - 15
+  expect budget.pay_for(doubled(100)) fails :steps
+}
+
+test "a term that's too deep to walk is refused" {
+  var budget = Budget.new(10_000)
+  expect budget.pay_for(doubled(1000)) fails :depth
+}
+
+fn can_spend(edit budget: Budget, steps: Size) -> Bool {
+  budget.spend(steps) catch _ { return false }
+  true
+}
+
+test "using up a share isn't a failure, but using up the budget is" {
+  var budget = Budget.new(25)
+  expect not budget.lend(10, (edit share) => can_spend(edit share, 11))
+  expect budget.lend(100, (edit share) => can_spend(edit share, 5))
+  expect budget.steps_left == 10
+  expect budget.lend(100, (edit share) => can_spend(edit share, 11)) fails :steps
+}

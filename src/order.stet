@@ -1,0 +1,40 @@
+// Says which of two terms is simpler, so that a lemma is never applied back and forth.
+//
+// This is the lexicographic path order, in Löchner's form, which takes polynomial time. A function
+// outranks those declared before it, since it's usually defined in terms of them. Constructors
+// rank below functions, and variables below both.
+
+import ./axioms { Axioms }
+import ./budget { Budget, Limit }
+import ./term { Symbol, Term }
+
+pub fn is_simpler(axioms: Axioms, small: Term, large: Term, edit budget: Budget) -> Bool
+    fails Limit {
+  budget.spend(1)
+  :apply(large_symbol, larges) =
+    large else return small is :variable(i) and large is :variable(j) and i < j
+
+  :apply(small_symbol, smalls) = small else return true
+  var first_unused: Size = 0, is_outranked = rank(axioms, small_symbol) < rank(axioms, large_symbol)
+  if small_symbol == large_symbol {
+    at = smalls.common_prefix(larges.value).size
+    if at == smalls.size { return false }
+    is_outranked = is_simpler(axioms, smalls[at], larges[at], edit budget)
+    first_unused = at + 1
+  }
+
+  if is_outranked {
+    smalls[first_unused..].all(each => is_simpler(axioms, each, large, edit budget))
+  } else {
+    larges[first_unused..].any(
+      each => each == small or is_simpler(axioms, small, each, edit budget)
+    )
+  }
+}
+
+fn rank(axioms: Axioms, symbol: Symbol) -> (Int, Str) {
+  match symbol {
+    :constructor(name) => (-1, name)
+    :function(name) => (axioms.functions.position(name) else panic("the term is well typed"), name)
+  }
+}

@@ -1,0 +1,157 @@
+// Rewrites a goal as far as it will go, and records the steps for the checker.
+
+import ./axioms { Axioms }
+import ./budget { Budget, Limit }
+import ./goal { Goal }
+import ./matching { find_bindings, match_left }
+import ./order { is_simpler }
+import ./proof { Place, Rule, Step }
+import ./term { Equation, Term }
+
+// A way to turn one term into another.
+pub data Rewrite { rule: Rule, values: List<Term>, is_backward: Bool = false, from: Term, to: Term }
+
+pub fn simplify(axioms: Axioms, edit goal: Goal, edit budget: Budget) -> List<Step> fails Limit {
+  var steps = List<Step>()
+  for place in List.filled_by(goal.conditions.size, i => Place.condition(i))
+      + [Place.left, Place.right] {
+    budget.pay_for(term_at(goal, place))
+    while next_rewrite(axioms, goal, place, edit budget) is some(rewrite) {
+      steps.push(apply(rewrite, edit goal, place, edit budget))
+    }
+  }
+
+  steps
+}
+
+pub fn apply(rewrite: Rewrite, edit goal: Goal, place: Place, edit budget: Budget) -> Step
+    fails Limit {
+  edit term = term_at(edit goal, place)
+  term = term.replace(rewrite.from, rewrite.to)
+  budget.pay_for(term)
+  Step { place, rule: rewrite.rule, values: rewrite.values, is_backward: rewrite.is_backward }
+}
+
+pub fn term_at(goal: Goal, place: Place) -> edit Term {
+  match place {
+    :left => goal.left
+    :right => goal.right
+    :condition(index) => goal.conditions[index].term
+  }
+}
+
+// Returns the use of the hypothesis that rewrites this very term, if the checker would allow it.
+pub fn by_hypothesis(axioms: Axioms, goal: Goal, from: Term, is_backward: Bool) -> Rewrite? {
+  equation = (try goal.hypothesis).equation
+  bindings = try bindings_for(equation, is_backward, from)
+
+  // The goal has all of the hypothesis's variables, so one that's left open can stand for itself.
+  values = List.filled_by(bindings.size, i => bindings[i] else Term.variable(i))
+  (left, right) = goal.equal_terms(axioms, :hypothesis, values) catch _ { return none }
+  Rewrite {
+    rule: :hypothesis,
+    values,
+    is_backward,
+    from,
+    to: if is_backward { left } else { right },
+  }
+}
+
+// Definitions and conditions come first, since they always make progress.
+fn next_rewrite(axioms: Axioms, goal: Goal, place: Place, edit budget: Budget) -> Rewrite? {
+  // A condition is only rewritten by earlier ones, so that no two erase each other.
+  usable = if place is :condition(index) { index } else { goal.conditions.size }
+  term = term_at(goal, place)
+  outermost(
+    term,
+    each => by_condition(goal, usable, each) else by_definition(axioms, each, edit budget),
+  ) else outermost(term, each => by_simplifying_equation(axioms, goal, each, edit budget))
+}
+
+// Going from the outside in never works on an argument that the function then throws away.
+fn outermost(term: Term, rewrite: fn(Term) -> Rewrite? fails Limit) -> Rewrite? fails Limit {
+  if rewrite(term) is some(found) { return found }
+  for argument in term.arguments() {
+    if outermost(argument, rewrite) is some(found) { return found }
+  }
+
+  none
+}
+
+fn by_condition(goal: Goal, usable: Size, from: Term) -> Rewrite? {
+  if from is :apply(:constructor(_), _) { return none }
+  index = try goal.conditions[..usable].find_where(each => each.term == from)
+  Rewrite { rule: :condition(index), values: [], from, to: goal.conditions[index].value }
+}
+
+fn by_definition(axioms: Axioms, from: Term, edit budget: Budget) -> Rewrite? fails Limit {
+  :apply(:function(name), _) = from else return none
+  for index, equation in axioms.functions[name].equations {
+    budget.spend(1)
+    if match_left(equation, from) is some(values) {
+      to = equation.right.substitute(values)
+      return Rewrite { rule: :definition(name, index), values, from, to }
+    }
+  }
+
+  none
+}
+
+// The hypothesis and the lemmas are used in whichever direction makes this term simpler.
+fn by_simplifying_equation(axioms: Axioms, goal: Goal, from: Term, edit budget: Budget) -> Rewrite?
+    fails Limit {
+  if from is :variable(_) { return none }
+  budget.spend(1 + axioms.lemmas.size)
+  for is_backward in [false, true] {
+    if by_hypothesis(axioms, goal, from, is_backward) is some(rewrite)
+        and is_progress(axioms, rewrite, edit budget) {
+      return rewrite
+    }
+
+    for name, lemma in axioms.lemmas {
+      if by_lemma(name, lemma, from, is_backward) is some(rewrite)
+          and is_progress(axioms, rewrite, edit budget) {
+        return rewrite
+      }
+    }
+  }
+
+  none
+}
+
+fn by_lemma(name: Str, lemma: Equation, from: Term, is_backward: Bool) -> Rewrite? {
+  (pattern, other) = if is_backward { (lemma.right, lemma.left) } else { (lemma.left, lemma.right) }
+
+  // A bare variable would match everything, even terms of other types.
+  if pattern is :variable(_) { return none }
+  var values = List<Term>()
+  for binding in try bindings_for(lemma, is_backward, from) { values.push(try binding) }
+  Rewrite { rule: :lemma(name), values, is_backward, from, to: other.substitute(values) }
+}
+
+fn bindings_for(equation: Equation, is_backward: Bool, term: Term) -> List<Term?>? {
+  find_bindings(
+    if is_backward { equation.right } else { equation.left },
+    term,
+    equation.variables.size,
+  )
+}
+
+// The result is judged after the definitions have had their turn. Otherwise a lemma could undo one
+// of them for ever.
+fn is_progress(axioms: Axioms, rewrite: Rewrite, edit budget: Budget) -> Bool {
+  var term = copy rewrite.to
+  loop {
+    budget.pay_for(term)
+    next = outermost(term, each => by_definition(axioms, each, edit budget)) else break
+    term = term.replace(next.from, next.to)
+  }
+
+  // Rearranging a call is worthwhile if that lets it run, as when add(m, S(n)) is swapped round.
+  is_rearranged = rewrite.from is :apply(:function(name), _)
+    and rewrite.to is :apply(:function(other), _)
+    and name == other
+
+  (is_rearranged and term is :apply(:constructor(_), _))
+    or is_simpler(axioms, term, rewrite.from, edit budget)
+}

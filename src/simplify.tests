@@ -1,0 +1,45 @@
+import ./samples { equation_in, numeral, sample_axioms }
+
+// Also confirms that the checker's rules lead from the steps to the same goal.
+fn simplified(text: Str, lemmas: [Str] = [], steps: Size = 100_000) -> Text {
+  var axioms = sample_axioms()
+  for lemma in lemmas { axioms.lemmas[lemma] = equation_in(axioms, lemma) }
+  var replayed = Goal.of(equation_in(axioms, text)), goal = copy replayed
+  var budget = Budget.new(steps)
+  for step in simplify(axioms, edit goal, edit budget) { replayed = replayed.after(axioms, step) }
+  expect replayed == goal
+  "{goal.equation()}"
+}
+
+test "definitions are applied until none matches" {
+  expect simplified("reverse(Cons(a, Cons(b, Nil))) = append(Cons(a, xs), Nil)")
+    == "Cons(b, Cons(a, Nil)) = Cons(a, append(xs, Nil))"
+}
+
+test "an argument that isn't needed isn't worked out" {
+  expect simplified("if_nat(True, n, pow({numeral(9)}, {numeral(9)})) = n") == "n = n"
+}
+
+test "a lemma works whichever way round it's written" {
+  expect simplified("add(half(k), Z) = k", [each("add(n, Z) = n", "n = add(n, Z)")])
+    == "half(k) = k"
+}
+
+test "lemmas that could loop put a sum in order instead" {
+  lemmas = [
+    "add(a, b) = add(b, a)",
+    "add(add(a, b), c) = add(a, add(b, c))",
+    "add(a, add(b, c)) = add(b, add(a, c))",
+  ]
+
+  expect simplified("add(add(x, y), S(z)) = add(z, add(S(y), x))", lemmas)
+    == "S(add(x, add(y, z))) = S(add(x, add(y, z)))"
+}
+
+test "a lemma doesn't undo a definition" {
+  expect simplified("even(S(n)) = odd(n)", ["odd(n) = even(S(n))"]) == "odd(n) = odd(n)"
+}
+
+test "simplifying stops when the steps run out" {
+  expect simplified("mul({numeral(9)}, {numeral(9)}) = n", steps: 100) fails Limit.steps
+}

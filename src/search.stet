@@ -1,0 +1,128 @@
+// Looks for a proof. Nothing here is trusted, since the checker replays whatever it finds.
+
+import ./axioms { Axioms }
+import ./budget { Budget, Limit }
+import ./goal { Goal }
+import ./heuristics
+import ./proof { Case, Ending, Place, Proof, Step }
+import ./simplify { apply, by_hypothesis, simplify, term_at }
+import ./syntax { max_term_depth }
+import ./term { Equation, Term, Variable }
+import ./variables { fresh_parts }
+
+// A goal that the search could do nothing more with.
+pub data Stuck { goal: Goal }
+
+// What's still allowed on the way down one branch of a proof.
+data Allowance { inductions: Size, depth: Size = max_term_depth }
+
+// Looks for a proof that has at most this many inductions inside each other.
+pub fn find_proof(
+  axioms: Axioms,
+  equation: Equation,
+  inductions: Size,
+  edit budget: Budget,
+) -> Proof fails Stuck | Limit {
+  solve(axioms, Goal.of(equation), Allowance { inductions }, edit budget)
+}
+
+fn solve(axioms: Axioms, take start: Goal, allowance: Allowance, edit budget: Budget) -> Proof
+    fails Stuck | Limit {
+  if allowance.depth == 0 { fail Limit.depth }
+  var goal = start
+  steps = simplify(axioms, edit goal, edit budget)
+  rest = finish(axioms, goal, Allowance { ..allowance, depth: allowance.depth - 1 }, edit budget)
+  Proof { steps: steps + rest.steps, ending: rest.ending }
+}
+
+// Proves a goal that's already as simple as it gets, by the first method that works.
+fn finish(axioms: Axioms, goal: Goal, allowance: Allowance, edit budget: Budget) -> Proof
+    fails Stuck | Limit {
+  if goal.left == goal.right { return Proof { ending: :same } }
+  if goal.left is :apply(:constructor(name), lefts)
+      and goal.right is :apply(:constructor(other), rights) {
+    if name != other { fail Stuck { goal } }
+    var proofs = List<Proof>()
+    for i in 0..lefts.size {
+      proofs.push(
+        solve(axioms, Goal { ..goal, left: lefts[i], right: rights[i] }, allowance, edit budget)
+      )
+    }
+
+    return Proof { ending: :arguments(proofs) }
+  }
+
+  if use_hypothesis(axioms, goal, allowance, edit budget) is some(proof) { return proof }
+  Proof { ending: induct(axioms, goal, allowance, edit budget) }
+}
+
+// Simplifying only uses the hypothesis to make a term simpler. This tries it in each direction on
+// each side, and then sets it aside, so that simplifying can't undo what it did.
+fn use_hypothesis(axioms: Axioms, goal: Goal, allowance: Allowance, edit budget: Budget) -> Proof?
+    fails Limit {
+  if goal.hypothesis is none { return none }
+  for place in [Place.left, Place.right] {
+    for is_backward in [false, true] {
+      var rewritten = Goal { ..goal, hypothesis: none }, steps = List<Step>(), done = List<Term>()
+      for term in term_at(goal, place).subterms() {
+        budget.spend(1)
+        rewrite = by_hypothesis(axioms, goal, term, is_backward) else continue
+        if done.has(term) or not term_at(rewritten, place).subterms().has(term) { continue }
+        steps.push(apply(rewrite, edit rewritten, place, edit budget))
+        done.push(term)
+      }
+
+      if steps.is_empty() { continue }
+      rest = solve(axioms, rewritten, allowance, edit budget) catch Stuck(_) { continue }
+      return Proof { steps: steps + rest.steps, ending: rest.ending }
+    }
+  }
+
+  none
+}
+
+// Tries each variable that a function recurses on. If all of them fail, it reports where the most
+// promising one got stuck.
+fn induct(axioms: Axioms, goal: Goal, allowance: Allowance, edit budget: Budget) -> Ending
+    fails Stuck | Limit {
+  if allowance.inductions == 0 { fail Stuck { goal } }
+  inner = Allowance { ..allowance, inductions: allowance.inductions - 1 }
+  var first_stuck: Stuck? = none
+  for variable in heuristics.induction_variables(axioms, goal, edit budget) {
+    assumed = goal.with_induction(variable)
+    cases = solve_cases(
+      axioms,
+      assumed,
+      :variable(variable),
+      goal.variables[variable],
+      inner,
+      edit budget,
+    ) catch Stuck(stuck) {
+      if first_stuck is none { first_stuck = stuck }
+      continue
+    }
+
+    return :induction(variable, cases)
+  }
+
+  fail first_stuck else Stuck { goal }
+}
+
+// The new variables are named after `whole`, which also gives the subject's type.
+fn solve_cases(
+  axioms: Axioms,
+  goal: Goal,
+  subject: Term,
+  whole: Variable,
+  allowance: Allowance,
+  edit budget: Budget,
+) -> List<Case> fails Stuck | Limit {
+  var cases = List<Case>()
+  for constructor in axioms.types[whole.type_name] {
+    names = fresh_parts(whole, constructor, goal.variables).map(each => each.name)
+    proof = solve(axioms, goal.in_case(subject, constructor, names), allowance, edit budget)
+    cases.push(Case { constructor: constructor.name, names, proof })
+  }
+
+  cases
+}

@@ -1,0 +1,46 @@
+import ./checker
+import ./proof { Theorem }
+import ./samples { equation_in, sample_axioms }
+
+// Returns the stuck goal, or none if a proof was found and the checker passed it.
+fn stuck_at(text: Str, inductions: Size = 1, lemmas: [Str] = []) -> Text? {
+  var axioms = sample_axioms(), budget = Budget.new(1_000_000)
+  for lemma in lemmas { axioms.lemmas[lemma] = equation_in(axioms, lemma) }
+  equation = equation_in(axioms, text)
+  proof = find_proof(axioms, equation, inductions, edit budget) catch Stuck(stuck) {
+    return "{stuck.goal.equation()}"
+  }
+
+  checker.check(axioms, Theorem { equation, proof })
+  none
+}
+
+test "one induction proves the basic laws" {
+  law = each(
+    "add(n, Z) = n",
+    "add(add(a, b), c) = add(a, add(b, c))",
+    "double(n) = double(add(n, Z))",
+    "append(append(xs, ys), zs) = append(xs, append(ys, zs))",
+    "length(append(xs, ys)) = add(length(xs), length(ys))",
+    "mirror(mirror(t)) = t",
+    "half(double(n)) = n",
+  )
+
+  expect stuck_at(law) is none
+}
+
+test "the stuck goal shows which lemma is missing, and that lemma finishes the proof" {
+  law = "reverse(reverse(xs)) = xs"
+  expect stuck_at(law) == "reverse(append(reverse(xs1), Cons(n1, Nil))) = Cons(n1, xs1)"
+  expect stuck_at(law, lemmas: ["reverse(append(ys, Cons(y, Nil))) = Cons(y, reverse(ys))"]) is none
+}
+
+test "the hypothesis holds for all values of the other variables" {
+  associativity = "append(append(xs, ys), zs) = append(xs, append(ys, zs))"
+  expect stuck_at("reverse_onto(xs, ys) = append(reverse(xs), ys)", lemmas: [associativity]) is none
+}
+
+test "an induction inside another stands in for a lemma" {
+  expect stuck_at("add(m, n) = add(n, m)") == "n = add(n, Z)"
+  expect stuck_at("add(m, n) = add(n, m)", inductions: 2) is none
+}

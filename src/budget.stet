@@ -6,6 +6,15 @@ import ./term { Term }
 // The limit that stopped some work.
 pub type Limit = steps | depth
 
+Limit is Shown {
+  fn text(self) -> Text {
+    match self {
+      :steps => "ran out of steps"
+      :depth => "went over {max_term_depth} levels deep"
+    }
+  }
+}
+
 pub type Budget { pub readonly steps_left: Size }
 
 pub fn Budget.new(steps: Size) -> Budget { Budget { steps_left: steps } }

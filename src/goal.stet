@@ -32,7 +32,7 @@ pub type Flaw =
   | wrong_cases
   | not_an_instance
 
-pub fn Goal.of(equation: Equation) -> Goal {
+internal fn Goal.of(equation: Equation) -> Goal {
   Goal { variables: equation.variables, left: equation.left, right: equation.right }
 }
 
@@ -43,13 +43,13 @@ pub fn Goal.equation(self) -> Equation {
 
 // Starts an induction. The goal's other assumptions are dropped, since they needn't hold for the
 // smaller values that the new hypothesis is about.
-pub fn Goal.with_induction(self, variable: Size) -> Goal {
+internal fn Goal.with_induction(self, variable: Size) -> Goal {
   hypothesis = Hypothesis { equation: @equation(), variable, whole: :variable(variable) }
   Goal { variables: @variables, left: @left, right: @right, hypothesis }
 }
 
 // The goal in the case where `subject` is made by this constructor, from new variables.
-pub fn Goal.in_case(self, subject: Term, constructor: Constructor, names: [Text]) -> Goal {
+internal fn Goal.in_case(self, subject: Term, constructor: Constructor, names: [Text]) -> Goal {
   require names.size == constructor.fields.size
 
   value = constructor.pattern(@variables.size)
@@ -72,7 +72,7 @@ pub fn Goal.in_case(self, subject: Term, constructor: Constructor, names: [Text]
   }
 }
 
-pub fn Goal.after(self, axioms: Axioms, step: Step) -> Goal fails Flaw {
+internal fn Goal.after(self, axioms: Axioms, step: Step) -> Goal fails Flaw {
   (left, right) = @equal_terms(axioms, step.rule, step.values)
   if step.is_backward {
     @replaced(step.place, right, left)
@@ -82,7 +82,7 @@ pub fn Goal.after(self, axioms: Axioms, step: Step) -> Goal fails Flaw {
 }
 
 // Returns two terms that a rule shows to be equal, if it may be used here with these values.
-pub fn Goal.equal_terms(self, axioms: Axioms, rule: Rule, values: [Term]) -> (Term, Term)
+internal fn Goal.equal_terms(self, axioms: Axioms, rule: Rule, values: [Term]) -> (Term, Term)
     fails Flaw {
   match rule {
     :definition(name, index) => {
@@ -104,7 +104,7 @@ pub fn Goal.equal_terms(self, axioms: Axioms, rule: Rule, values: [Term]) -> (Te
 }
 
 // Returns an equation's sides, with terms of this goal in place of its variables.
-pub fn Goal.instance(self, axioms: Axioms, equation: Equation, values: [Term]) -> (Term, Term)
+internal fn Goal.instance(self, axioms: Axioms, equation: Equation, values: [Term]) -> (Term, Term)
     fails Flaw {
   if not axioms.are_values_for(values, equation.variables, @variables) { fail :ill_typed }
   (equation.left.substitute(values), equation.right.substitute(values))
@@ -123,8 +123,35 @@ fn Goal.replaced(self, place: Place, from: Term, to: Term) -> Goal fails Flaw {
   }
 }
 
-pub fn Condition.is_impossible(self) -> Bool {
+internal fn Condition.is_impossible(self) -> Bool {
   @term is :apply(:constructor(one), _)
     and @value is :apply(:constructor(other), _)
     and one != other
+}
+
+// The conditions that only give a variable's value are left out, as that's already been put in.
+Goal is Shown {
+  fn text(self) -> Text {
+    given = @conditions
+      .filter(each => each.term is not :variable(_))
+      .map(each => "{each.term.show(@variables)} = {each.value.show(@variables)}")
+
+    if given.is_empty() { "{@equation()}" } else { "{@equation()}, given {given.join(" and ")}" }
+  }
+}
+
+table explanation(flaw: Flaw) -> Str {
+  :ill_typed         => "a term has the wrong type, or uses a name that isn't declared"
+  :no_such_rule      => "a step uses a definition, lemma or hypothesis that isn't there"
+  :no_such_condition => "the goal has no such condition"
+  :not_smaller       => "the induction hypothesis is used on something that isn't a smaller part"
+  :sides_differ      => "the two sides aren't the same after the last step"
+  :no_contradiction  => "the condition isn't impossible"
+  :wrong_arguments   => "the sides don't have the same symbol, with one proof for each argument"
+  :wrong_cases       => "there isn't one case for each constructor, with a name for each field"
+  :not_an_instance   => "the goal isn't an instance of the general theorem"
+}
+
+Flaw is Shown {
+  fn text(self) -> Text { explanation(self) }
 }

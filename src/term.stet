@@ -26,7 +26,7 @@ pub fn Term.arguments(self) -> [Term] {
 }
 
 // Lists the term and all the terms inside it, each before its own arguments.
-pub fn Term.subterms(self) -> List<Term> {
+internal fn Term.subterms(self) -> List<Term> {
   var found = List<Term>(), pending: List<Term> = [self]
   while pending.pop() is some(term) {
     for argument in reverse term.arguments() { pending.push(argument) }
@@ -37,7 +37,7 @@ pub fn Term.subterms(self) -> List<Term> {
 }
 
 // Puts values[i] in place of variable i.
-pub fn Term.substitute(self, values: [Term]) -> Term {
+internal fn Term.substitute(self, values: [Term]) -> Term {
   match self {
     :variable(index) => values[index]
     :apply(symbol, arguments) => Term.of(symbol, arguments.map(each => each.substitute(values)))
@@ -45,7 +45,7 @@ pub fn Term.substitute(self, values: [Term]) -> Term {
 }
 
 // Puts `to` in place of every outermost occurrence of `from`.
-pub fn Term.replace(self, from: Term, to: Term) -> Term {
+internal fn Term.replace(self, from: Term, to: Term) -> Term {
   if self == from { return copy to }
   :apply(symbol, arguments) = self else return self
   Term.of(symbol, arguments.map(each => each.replace(from, to)))
@@ -53,7 +53,7 @@ pub fn Term.replace(self, from: Term, to: Term) -> Term {
 
 // Whether `part` is inside this term, with only constructors above it. Its value is then strictly
 // smaller, whatever the variables are. That isn't so under a function, which may shrink its input.
-pub fn Term.has_part(self, part: Term) -> Bool {
+internal fn Term.has_part(self, part: Term) -> Bool {
   :apply(:constructor(_), arguments) = self else return false
   arguments.any(each => each == part or each.has_part(part))
 }

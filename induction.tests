@@ -10,7 +10,7 @@ test "an equation is proved, refuted or left stuck" {
     == "false: when n = S(Z), the left side is S(S(Z)) and the right side is S(Z)"
 
   expect answer("reverse(reverse(xs)) = xs", Limits { inductions: 1 })
-    == "stuck at reverse(append(reverse(xs1), Cons(n1, Nil))) = Cons(n1, xs1)"
+    == "stuck at reverse(append(reverse(xs1), Cons(n1, Nil))) = Cons(n1, xs1), when xs = Cons(n1, xs1)"
 }
 
 test "a counterexample is found even if it isn't among the first samples" {
@@ -21,7 +21,7 @@ test "running out of steps or depth is reported as unknown" {
   expect answer("add(n, Z) = n", Limits { steps: 0 }) == "unknown: ran out of steps"
   expect answer("double(n) = n", Limits { steps: 5 }) == "unknown: ran out of steps"
   expect answer("add(m, n) = add(n, m)", Limits { steps: 10_000 })
-    == "unknown: ran out of steps, after getting stuck at n = add(n, Z)"
+    == "unknown: ran out of steps, after getting stuck at n = add(n, Z), when m = Z"
 
   expect answer("double({numeral(600)}) = Z") == "unknown: went over 1000 levels deep"
 }

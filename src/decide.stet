@@ -16,6 +16,8 @@ pub data Limits {
   test_steps: Size = 500_000,
   // How many inductions may be inside each other. The inner ones stand in for missing lemmas.
   inductions: Size = 3,
+  // How many variables may be split by constructor on one branch, apart from by induction.
+  variable_splits: Size = 4,
 }
 
 pub type Outcome =
@@ -50,7 +52,12 @@ fn first_attempt(axioms: Axioms, equation: Equation, limits: Limits, edit budget
     return :refuted(found)
   }
 
-  checked_search(axioms, equation, min(limits.inductions, 1), edit budget)
+  checked_search(
+    axioms,
+    equation,
+    Limits { ..limits, inductions: min(limits.inductions, 1) },
+    edit budget,
+  )
 }
 
 fn second_attempt(
@@ -67,7 +74,7 @@ fn second_attempt(
 
   // Allowing one more induction at a time finds the shallowest proof.
   for inductions in 2..=limits.inductions {
-    outcome = checked_search(axioms, equation, inductions, edit budget)
+    outcome = checked_search(axioms, equation, Limits { ..limits, inductions }, edit budget)
     if outcome is :proved(_) { return outcome }
   }
 
@@ -77,10 +84,16 @@ fn second_attempt(
 fn checked_search(
   axioms: Axioms,
   equation: Equation,
-  inductions: Size,
+  limits: Limits,
   edit budget: Budget,
 ) -> Outcome fails Limit {
-  proof = find_proof(axioms, equation, inductions, edit budget) catch Stuck(stuck) {
+  proof = find_proof(
+    axioms,
+    equation,
+    limits.inductions,
+    limits.variable_splits,
+    edit budget,
+  ) catch Stuck(stuck) {
     return :stuck(stuck.goal)
   }
 

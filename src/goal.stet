@@ -129,14 +129,10 @@ internal fn Condition.is_impossible(self) -> Bool {
     and one != other
 }
 
-// The conditions that only give a variable's value are left out, as that's already been put in.
 Goal is Shown {
   fn text(self) -> Text {
-    given = @conditions
-      .filter(each => each.term is not :variable(_))
-      .map(each => "{each.term.show(@variables)} = {each.value.show(@variables)}")
-
-    if given.is_empty() { "{@equation()}" } else { "{@equation()}, given {given.join(" and ")}" }
+    cases = @conditions.map(each => "{each.term.show(@variables)} = {each.value.show(@variables)}")
+    if cases.is_empty() { "{@equation()}" } else { "{@equation()}, when {cases.join(" and ")}" }
   }
 }
 

@@ -4,7 +4,7 @@ import ./axioms { Axioms }
 import ./budget { Budget, Limit }
 import ./goal { Goal }
 import ./matching { fit }
-import ./term { Term }
+import ./term { Term, Variable }
 
 // A call that can't be unfolded until the constructor of `subject` is known.
 data Blockage { call: Term, subject: Term }
@@ -18,6 +18,46 @@ pub fn induction_variables(axioms: Axioms, goal: Goal, edit budget: Budget) -> L
   }
 
   counts.keys().sorted_by(index => -counts[index])
+}
+
+// Returns a term whose constructor would let a function go on, without needing another induction.
+// Calls come first, since there are only so many, while splitting a variable makes new variables.
+pub fn split_subject(
+  axioms: Axioms,
+  goal: Goal,
+  may_be_variable: Bool,
+  edit budget: Budget,
+) -> Term? fails Limit {
+  terms = [goal.left, goal.right] + goal.conditions.map(each => each.term)
+  var variable: Term? = none
+  for Blockage { call, subject } in blockages(axioms, terms, edit budget) {
+    is_flat = not is_recursive(axioms, type_of(axioms, subject, goal.variables))
+    if subject is not :variable(_) {
+      if is_flat { return subject }
+    } else if may_be_variable
+        and variable is none
+        and (is_flat or is_partly_matched(axioms, call)) {
+      variable = subject
+    }
+  }
+
+  variable
+}
+
+pub fn type_of(axioms: Axioms, term: Term, variables: [Variable]) -> Text {
+  axioms.type_of(term, variables) else panic("goals are well typed")
+}
+
+fn is_recursive(axioms: Axioms, type_name: Str) -> Bool {
+  axioms.types[type_name].any(constructor => constructor.fields.has(type_name))
+}
+
+// Whether a call has some of the constructors that its function looks at, as max(S(m), n) does.
+fn is_partly_matched(axioms: Axioms, call: Term) -> Bool {
+  :apply(:function(name), arguments) = call else return false
+  axioms.functions[name].equations.any(equation => any i, pattern in equation.left.arguments() {
+    pattern is :apply(_, _) and arguments[i] is :apply(:constructor(_), _)
+  })
 }
 
 fn blockages(axioms: Axioms, terms: [Term], edit budget: Budget) -> List<Blockage> fails Limit {

@@ -7,23 +7,24 @@ import ./heuristics
 import ./proof { Case, Ending, Place, Proof, Step }
 import ./simplify { apply, by_hypothesis, simplify, term_at }
 import ./syntax { max_term_depth }
-import ./term { Equation, Term, Variable }
-import ./variables { fresh_parts }
+import ./term { Equation, Term }
+import ./variables { fresh_parts, fresh_variable }
 
 // A goal that the search could do nothing more with.
 pub data Stuck { goal: Goal }
 
 // What's still allowed on the way down one branch of a proof.
-data Allowance { inductions: Size, depth: Size = max_term_depth }
+data Allowance { inductions: Size, variable_splits: Size, depth: Size = max_term_depth }
 
-// Looks for a proof that has at most this many inductions inside each other.
+// Looks for a proof that has at most this many inductions, and splits of variables, on any branch.
 pub fn find_proof(
   axioms: Axioms,
   equation: Equation,
   inductions: Size,
+  variable_splits: Size,
   edit budget: Budget,
 ) -> Proof fails Stuck | Limit {
-  solve(axioms, Goal.of(equation), Allowance { inductions }, edit budget)
+  solve(axioms, Goal.of(equation), Allowance { inductions, variable_splits }, edit budget)
 }
 
 fn solve(axioms: Axioms, take start: Goal, allowance: Allowance, edit budget: Budget) -> Proof
@@ -39,6 +40,10 @@ fn solve(axioms: Axioms, take start: Goal, allowance: Allowance, edit budget: Bu
 fn finish(axioms: Axioms, goal: Goal, allowance: Allowance, edit budget: Budget) -> Proof
     fails Stuck | Limit {
   if goal.left == goal.right { return Proof { ending: :same } }
+  if goal.conditions.find_where(each => each.is_impossible()) is some(index) {
+    return Proof { ending: :contradiction(index) }
+  }
+
   if goal.left is :apply(:constructor(name), lefts)
       and goal.right is :apply(:constructor(other), rights) {
     if name != other { fail Stuck { goal } }
@@ -52,8 +57,20 @@ fn finish(axioms: Axioms, goal: Goal, allowance: Allowance, edit budget: Budget)
     return Proof { ending: :arguments(proofs) }
   }
 
+  if split(axioms, goal, allowance, edit budget) is some(ending) { return Proof { ending } }
   if use_hypothesis(axioms, goal, allowance, edit budget) is some(proof) { return proof }
   Proof { ending: induct(axioms, goal, allowance, edit budget) }
+}
+
+// Unlike an induction, a split keeps the hypothesis and the conditions.
+fn split(axioms: Axioms, goal: Goal, allowance: Allowance, edit budget: Budget) -> Ending?
+    fails Limit {
+  subject = try heuristics.split_subject(axioms, goal, allowance.variable_splits > 0, edit budget)
+  var inner = allowance
+  if subject is :variable(_) { inner.variable_splits -= 1 }
+  :cases(subject, solve_cases(axioms, goal, subject, inner, edit budget) catch Stuck(_) {
+    return none
+  })
 }
 
 // Simplifying only uses the hypothesis to make a term simpler. This tries it in each direction on
@@ -94,7 +111,6 @@ fn induct(axioms: Axioms, goal: Goal, allowance: Allowance, edit budget: Budget)
       axioms,
       assumed,
       :variable(variable),
-      goal.variables[variable],
       inner,
       edit budget,
     ) catch Stuck(stuck) {
@@ -108,15 +124,18 @@ fn induct(axioms: Axioms, goal: Goal, allowance: Allowance, edit budget: Budget)
   fail first_stuck else Stuck { goal }
 }
 
-// The new variables are named after `whole`, which also gives the subject's type.
 fn solve_cases(
   axioms: Axioms,
   goal: Goal,
   subject: Term,
-  whole: Variable,
   allowance: Allowance,
   edit budget: Budget,
 ) -> List<Case> fails Stuck | Limit {
+  whole = match subject {
+    :variable(index) => goal.variables[index]
+    else => fresh_variable(heuristics.type_of(axioms, subject, goal.variables), goal.variables)
+  }
+
   var cases = List<Case>()
   for constructor in axioms.types[whole.type_name] {
     names = fresh_parts(whole, constructor, goal.variables).map(each => each.name)

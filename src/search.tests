@@ -7,7 +7,7 @@ fn stuck_at(text: Str, inductions: Size = 1, lemmas: [Str] = []) -> Text? {
   var axioms = sample_axioms(), budget = Budget.new(1_000_000)
   for lemma in lemmas { axioms.lemmas[lemma] = equation_in(axioms, lemma) }
   equation = equation_in(axioms, text)
-  proof = find_proof(axioms, equation, inductions, edit budget) catch Stuck(stuck) {
+  proof = find_proof(axioms, equation, inductions, 4, edit budget) catch Stuck(stuck) {
     return "{stuck.goal.equation()}"
   }
 
@@ -43,4 +43,32 @@ test "the hypothesis holds for all values of the other variables" {
 test "an induction inside another stands in for a lemma" {
   expect stuck_at("add(m, n) = add(n, m)") == "n = add(n, Z)"
   expect stuck_at("add(m, n) = add(n, m)", inductions: 2) is none
+}
+
+test "a second argument is split without losing the hypothesis" {
+  law = each(
+    "max(m, n) = max(n, m)",
+    "max(max(a, b), c) = max(a, max(b, c))",
+    "append(take(n, xs), drop(n, xs)) = xs",
+  )
+
+  expect stuck_at(law) is none
+}
+
+test "the condition of an if is split" {
+  law = each(
+    "length(insert(n, xs)) = S(length(xs))",
+    "count(n, append(xs, ys)) = add(count(n, xs), count(n, ys))",
+    "not(even(n)) = odd(n)",
+  )
+
+  expect stuck_at(law) is none
+}
+
+test "a case whose condition turns out to be impossible is closed" {
+  expect stuck_at("if_nat(le(S(Z), n), S(minus(n, S(Z))), Z) = n") is none
+}
+
+test "a finite type needs no induction" {
+  expect stuck_at("and(a, and(b, c)) = and(c, and(b, a))", inductions: 0) is none
 }

@@ -2,9 +2,10 @@
 
 import ./axioms { Axioms }
 import ./budget { Budget, Limit }
+import ./generalize { generalize, seems_true }
 import ./goal { Goal }
 import ./heuristics
-import ./proof { Case, Ending, Place, Proof, Step }
+import ./proof { Case, Ending, Place, Proof, Step, Theorem }
 import ./simplify { apply, by_hypothesis, simplify, term_at }
 import ./syntax { max_term_depth }
 import ./term { Equation, Term }
@@ -59,7 +60,17 @@ fn finish(axioms: Axioms, goal: Goal, allowance: Allowance, edit budget: Budget)
 
   if split(axioms, goal, allowance, edit budget) is some(ending) { return Proof { ending } }
   if use_hypothesis(axioms, goal, allowance, edit budget) is some(proof) { return proof }
-  Proof { ending: induct(axioms, goal, allowance, edit budget) }
+  if allowance.inductions == 0 { fail Stuck { goal } }
+
+  // An induction drops the conditions, and the goal may be false without them.
+  if not goal.conditions.is_empty() and not seems_true(axioms, goal.equation(), edit budget) {
+    fail Stuck { goal }
+  }
+
+  Proof {
+    ending: induct_on_generalization(axioms, goal, allowance, edit budget)
+      else induct(axioms, goal, allowance, edit budget),
+  }
 }
 
 // Unlike an induction, a split keeps the hypothesis and the conditions.
@@ -98,11 +109,24 @@ fn use_hypothesis(axioms: Axioms, goal: Goal, allowance: Allowance, edit budget:
   none
 }
 
+fn induct_on_generalization(
+  axioms: Axioms,
+  goal: Goal,
+  allowance: Allowance,
+  edit budget: Budget,
+) -> Ending? fails Limit {
+  general = try generalize(axioms, goal.equation(), edit budget)
+  ending = induct(axioms, Goal.of(general.equation), allowance, edit budget) catch Stuck(_) {
+    return none
+  }
+
+  :instance(Theorem { equation: general.equation, proof: Proof { ending } }, general.values)
+}
+
 // Tries each variable that a function recurses on. If all of them fail, it reports where the most
 // promising one got stuck.
 fn induct(axioms: Axioms, goal: Goal, allowance: Allowance, edit budget: Budget) -> Ending
     fails Stuck | Limit {
-  if allowance.inductions == 0 { fail Stuck { goal } }
   inner = Allowance { ..allowance, inductions: allowance.inductions - 1 }
   var first_stuck: Stuck? = none
   for variable in heuristics.induction_variables(axioms, goal, edit budget) {

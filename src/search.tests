@@ -72,3 +72,7 @@ test "a case whose condition turns out to be impossible is closed" {
 test "a finite type needs no induction" {
   expect stuck_at("and(a, and(b, c)) = and(c, and(b, a))", inductions: 0) is none
 }
+
+test "a repeated term is generalized before an induction" {
+  expect stuck_at("reverse(reverse(xs)) = xs", inductions: 2) is none
+}

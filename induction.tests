@@ -13,6 +13,12 @@ test "an equation is proved, refuted or left stuck" {
     == "stuck at reverse(append(reverse(xs1), Cons(n1, Nil))) = Cons(n1, xs1), when xs = Cons(n1, xs1)"
 }
 
+test "the stuck goal is in the case that no inner induction could prove" {
+  // The base case, minus(n, n) = Z, also needs an inner induction, but gets one.
+  expect answer("minus(add(m, n), n) = m")
+    == "stuck at minus(S(add(m1, n)), n) = S(m1), when m = S(m1)"
+}
+
 test "a counterexample is found even if it isn't among the first samples" {
   expect answer("le(n, {numeral(60)}) = True").starts_with("false: when n = {numeral(61)},")
 }

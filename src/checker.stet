@@ -44,9 +44,7 @@ fn replay_arguments(axioms: Axioms, goal: Goal, proofs: [Proof]) fails Flaw {
     fail :wrong_arguments
   }
 
-  for i, proof in proofs {
-    replay(axioms, Goal { ..goal, left: lefts[i], right: rights[i] }, proof)
-  }
+  for i, proof in proofs { replay(axioms, goal.with_sides(lefts[i], rights[i]), proof) }
 }
 
 // There has to be one case for each constructor of the subject's type, in the type's order.

@@ -24,76 +24,59 @@ pub type Outcome =
   | proved(Theorem)
   | refuted(Counterexample)
   | stuck(Goal)            // The search had nothing left to try. The equation may be true or false.
-  | unknown(Limit, Goal?)  // With where the first attempt got stuck, if it got that far.
+  | unknown(Limit, Goal?)  // With where a shallower search got stuck, if one finished.
 
 // Most false equations fail on one of their first few samples.
 const first_samples = 30
 
 // The equation has to be well typed.
 pub fn decide(axioms: Axioms, equation: Equation, limits: Limits) -> Outcome {
-  var budget = Budget.new(limits.steps)
-  first = first_attempt(axioms, equation, limits, edit budget) catch limit {
-    return :unknown(limit, none)
-  }
-
-  :stuck(goal) = first else return first
-  second = second_attempt(axioms, equation, limits, edit budget) catch limit {
-    return :unknown(limit, goal)
-  }
-
-  // The first attempt's goal is the better hint, being the closest to what the user wrote.
-  second else first
+  var stuck: Goal? = none
+  try_harder_and_harder(axioms, equation, limits, edit stuck) catch limit { :unknown(limit, stuck) }
 }
 
-fn first_attempt(axioms: Axioms, equation: Equation, limits: Limits, edit budget: Budget) -> Outcome
-    fails Limit {
-  effort = Effort { samples: first_samples, steps: limits.test_steps }
-  if find_counterexample(axioms, equation, effort, edit budget) is some(found) {
-    return :refuted(found)
-  }
-
-  checked_search(
-    axioms,
-    equation,
-    Limits { ..limits, inductions: min(limits.inductions, 1) },
-    edit budget,
-  )
-}
-
-fn second_attempt(
+// Keeps the goal at which the latest search got stuck, in case a later one doesn't finish.
+fn try_harder_and_harder(
   axioms: Axioms,
   equation: Equation,
   limits: Limits,
-  edit budget: Budget,
-) -> Outcome? fails Limit {
+  edit stuck: Goal?,
+) -> Outcome fails Limit {
+  var budget = Budget.new(limits.steps)
+  brief = Effort { samples: first_samples, steps: limits.test_steps }
+  if find_counterexample(axioms, equation, brief, edit budget) is some(found) {
+    return :refuted(found)
+  }
+
+  var outcome = checked_search(axioms, equation, limits, min(limits.inductions, 1), edit budget)
+  :stuck(first_goal) = outcome else return outcome
+  stuck = copy first_goal
+
   // A sample takes at least a step, so only the steps limit this hunt.
-  effort = Effort { samples: limits.test_steps, steps: limits.test_steps }
-  if find_counterexample(axioms, equation, effort, edit budget) is some(found) {
+  full = Effort { ..brief, samples: limits.test_steps }
+  if find_counterexample(axioms, equation, full, edit budget) is some(found) {
     return :refuted(found)
   }
 
   // Allowing one more induction at a time finds the shallowest proof.
   for inductions in 2..=limits.inductions {
-    outcome = checked_search(axioms, equation, Limits { ..limits, inductions }, edit budget)
-    if outcome is :proved(_) { return outcome }
+    outcome = checked_search(axioms, equation, limits, inductions, edit budget)
+    :stuck(goal) = outcome else break
+    stuck = copy goal
   }
 
-  none
+  outcome
 }
 
 fn checked_search(
   axioms: Axioms,
   equation: Equation,
   limits: Limits,
+  inductions: Size,
   edit budget: Budget,
 ) -> Outcome fails Limit {
-  proof = find_proof(
-    axioms,
-    equation,
-    limits.inductions,
-    limits.variable_splits,
-    edit budget,
-  ) catch Stuck(stuck) {
+  splits = limits.variable_splits
+  proof = find_proof(axioms, equation, inductions, splits, edit budget) catch Stuck(stuck) {
     return :stuck(stuck.goal)
   }
 

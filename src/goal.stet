@@ -41,6 +41,9 @@ pub fn Goal.equation(self) -> Equation {
   Equation { variables: @variables, left: @left, right: @right }
 }
 
+// Another goal, with the same assumptions.
+internal fn Goal.with_sides(self, left: Term, right: Term) -> Goal { Goal { ..self, left, right } }
+
 // Starts an induction. The goal's other assumptions are dropped, since they needn't hold for the
 // smaller values that the new hypothesis is about.
 internal fn Goal.with_induction(self, variable: Size) -> Goal {

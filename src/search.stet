@@ -50,9 +50,7 @@ fn finish(axioms: Axioms, goal: Goal, allowance: Allowance, edit budget: Budget)
     if name != other { fail Stuck { goal } }
     var proofs = List<Proof>()
     for i in 0..lefts.size {
-      proofs.push(
-        solve(axioms, Goal { ..goal, left: lefts[i], right: rights[i] }, allowance, edit budget)
-      )
+      proofs.push(solve(axioms, goal.with_sides(lefts[i], rights[i]), allowance, edit budget))
     }
 
     return Proof { ending: :arguments(proofs) }
@@ -67,10 +65,16 @@ fn finish(axioms: Axioms, goal: Goal, allowance: Allowance, edit budget: Budget)
     fail Stuck { goal }
   }
 
-  Proof {
-    ending: induct_on_generalization(axioms, goal, allowance, edit budget)
-      else induct(axioms, goal, allowance, edit budget),
+  if induct_on_generalization(axioms, goal, allowance, edit budget) is some(ending) {
+    return Proof { ending }
   }
+
+  // If an inner induction fails, the lemma that's missing is the one that it was meant to prove.
+  ending = induct(axioms, goal, allowance, edit budget) catch Stuck(inner) {
+    fail if goal.conditions.is_empty() { inner } else { Stuck { goal } }
+  }
+
+  Proof { ending }
 }
 
 // Unlike an induction, a split keeps the hypothesis and the conditions.
@@ -79,9 +83,8 @@ fn split(axioms: Axioms, goal: Goal, allowance: Allowance, edit budget: Budget) 
   subject = try heuristics.split_subject(axioms, goal, allowance.variable_splits > 0, edit budget)
   var inner = allowance
   if subject is :variable(_) { inner.variable_splits -= 1 }
-  :cases(subject, solve_cases(axioms, goal, subject, inner, edit budget) catch Stuck(_) {
-    return none
-  })
+  cases = solve_cases(axioms, goal, subject, inner, edit budget) catch Stuck(_) { return none }
+  :cases(subject, cases)
 }
 
 // Simplifying only uses the hypothesis to make a term simpler. This tries it in each direction on
@@ -131,13 +134,8 @@ fn induct(axioms: Axioms, goal: Goal, allowance: Allowance, edit budget: Budget)
   var first_stuck: Stuck? = none
   for variable in heuristics.induction_variables(axioms, goal, edit budget) {
     assumed = goal.with_induction(variable)
-    cases = solve_cases(
-      axioms,
-      assumed,
-      :variable(variable),
-      inner,
-      edit budget,
-    ) catch Stuck(stuck) {
+    subject = Term.variable(variable)
+    cases = solve_cases(axioms, assumed, subject, inner, edit budget) catch Stuck(stuck) {
       if first_stuck is none { first_stuck = stuck }
       continue
     }

@@ -20,6 +20,7 @@ import ./src/counterexample
 import ./src/decide
 import ./src/declare { declare }
 import ./src/goal
+import ./src/lemmas { declare_lemma }
 import ./src/proof
 import ./src/resolve { resolve_claim }
 import ./src/syntax { Mistake }
@@ -54,13 +55,24 @@ SourceError is Shown {
   fn text(self) -> Text { "line {@line}, column {@column}: {@message}" }
 }
 
-// Data types, with functions that are known to give one result for every input.
-pub type Theory { axioms: Axioms }
+// A theory already has a lemma of this name. Replacing it would break the proofs that cite it.
+pub data NameTaken { name: Text }
 
-// Reads declarations, which are written as README.md describes.
-pub fn Theory.new(source: Str) -> Theory fails SourceError {
-  axioms = declare(syntax.read_source(source)) catch mistake { fail located(mistake, source) }
-  Theory { axioms }
+NameTaken is Shown {
+  fn text(self) -> Text { "there's already a lemma `{@name}`" }
+}
+
+// Data types, functions that are known to give one result for every input, and lemmas.
+pub type Theory {
+  axioms: Axioms,
+  // The names of the lemmas that were taken on trust. A proof is only as good as these are.
+  pub readonly assumptions: List<Text>,
+}
+
+// Reads declarations, which are written as README.md describes. Each `lemma` is proved in turn,
+// within the limits.
+pub fn Theory.new(source: Str, limits: Limits = Limits {}) -> Theory fails SourceError {
+  read_theory(source, limits) catch mistake { fail located(mistake, source) }
 }
 
 // Tries to prove an equation, such as "reverse(reverse(xs)) = xs", for all values of its variables.
@@ -72,6 +84,13 @@ pub fn Theory.prove(self, text: Str, limits: Limits = Limits {}) -> Outcome fail
 // search, and has no limit on its work.
 pub fn Theory.check(self, theorem: Theorem) fails Flaw { checker.check(@axioms, theorem) }
 
+// Checks a theorem, and lets later proofs use it.
+pub fn Theory.add_lemma(edit self, name: Str, theorem: Theorem) fails Flaw | NameTaken {
+  if @axioms.lemmas.has(name) { fail NameTaken { name } }
+  @check(theorem)
+  @axioms.lemmas[name] = theorem.equation
+}
+
 // Reads an equation. Its variables are numbered in the order that they first appear.
 pub fn Theory.equation(self, text: Str) -> Equation fails SourceError {
   resolve_claim(@axioms, syntax.read_equation(text)) catch mistake { fail located(mistake, text) }
@@ -81,6 +100,14 @@ pub fn Theory.equation(self, text: Str) -> Equation fails SourceError {
 // split by constructor, so that no two overlap.
 pub fn Theory.definition(self, function: Str) -> [Equation]? {
   (try @axioms.functions.get(function)).equations[..]
+}
+
+fn read_theory(text: Str, limits: Limits) -> Theory fails Mistake {
+  source = syntax.read_source(text)
+  var axioms = declare(source)
+  for lemma in source.lemmas { declare_lemma(edit axioms, lemma, limits) }
+  assumed = source.lemmas.filter(lemma => lemma.is_assumed)
+  Theory { axioms, assumptions: assumed.map(lemma => lemma.name.text) }
 }
 
 fn located(mistake: Mistake, text: Str) -> SourceError {

@@ -60,3 +60,58 @@ test "a mistake comes with its line and column" {
 
   expect Theory.new("").prove("A = A") fails SourceError { line: 1, column: 1, .. }
 }
+
+test "lemmas in the source are proved in order, and then used" {
+  theory = Theory.new(
+    sample_source + """
+      lemma add_swaps: add(a, add(b, c)) = add(b, add(a, c))
+      lemma add_commutes: add(m, n) = add(n, m)
+      lemma add_associates: add(add(a, b), c) = add(a, add(b, c))
+      lemma mul_commutes: mul(m, n) = mul(n, m)
+      lemma mul_distributes: mul(a, add(b, c)) = add(mul(a, b), mul(a, c))
+      lemma mul_associates: mul(mul(a, b), c) = mul(a, mul(b, c))
+      lemma pow_adds: pow(a, add(b, c)) = mul(pow(a, b), pow(a, c))
+      """
+  )
+
+  expect theory.assumptions.is_empty()
+  expect theory.prove("half(add(m, n)) = half(add(n, m))", Limits { inductions: 0 }) is :proved(_)
+}
+
+fn source_refusal(lemmas: Str) -> Text? {
+  _ = Theory.new(sample_source + lemmas) catch error { return error.message }
+  none
+}
+
+test source_refusal {
+  "lemma a: Z = Z lemma a: Z = Z"   => "`a` is declared twice"
+  "lemma a: n = Z"                  => "`a` isn't proved (false: when n = S(Z), the left side is S(Z) and the right side is Z)"
+  "assume a: n = Z"                 => "`a` is false: when n = S(Z), the left side is S(Z) and the right side is Z"
+  "lemma a: even(add(n, n)) = True" => "`a` isn't proved (stuck at odd(add(n1, S(n1))) = True, when n = S(n1))"
+}
+
+test "an assumed lemma needs no proof, and is listed" {
+  theory =
+    Theory.new(sample_source + "assume insert_keeps_order: sorted(insert(n, xs)) = sorted(xs)")
+  expect theory.prove("sorted(sort(xs)) = True") is :proved(_)
+  expect theory.assumptions == ["insert_keeps_order"]
+}
+
+test "a theorem becomes a lemma only with a right proof and a new name" {
+  var theory = Theory.new(sample_source)
+  law = "half(add(n, n)) = n"
+  expect theory.prove(law) is :stuck(_)
+  :proved(theorem) = theory.prove("add(m, S(n)) = S(add(m, n))") else panic("it's provable")
+
+  forged = Theorem { ..theorem, equation: theory.equation("add(m, S(n)) = add(m, n)") }
+  expect theory.add_lemma("add_succ", forged) fails Flaw.sides_differ
+  theory.add_lemma("add_succ", theorem)
+  expect theory.add_lemma("add_succ", theorem) fails NameTaken { name: "add_succ" }
+  expect theory.prove(law) is :proved(_)
+}
+
+test "a lemma whose sides have different variables proves its instances" {
+  theory = Theory.new(sample_source + "lemma both_zero: minus(m, m) = mul(n, Z)")
+  instance = each("minus(half(a), half(a)) = mul(b, Z)", "mul(b, Z) = minus(a, a)")
+  expect theory.prove(instance, Limits { inductions: 0 }) is :proved(_)
+}

@@ -6,7 +6,7 @@ import ./resolve { resolve_clause }
 import ./syntax { ConstructorSyntax, FunctionSyntax, Mistake, Name, Source, TypeSyntax }
 import ./termination { find_endless_function }
 
-// Declarations may refer to each other in any order.
+// Declares the types and functions, which may refer to each other in any order.
 pub fn declare(source: Source) -> Axioms fails Mistake {
   var axioms = Axioms {}
   declare_types(edit axioms, source.types)
@@ -98,4 +98,4 @@ fn type_name(axioms: Axioms, name: Name) -> Text {
   name.text
 }
 
-fn declared_twice(name: Name) -> Mistake { name.mistake("`{name.text}` is declared twice") }
+pub fn declared_twice(name: Name) -> Mistake { name.mistake("`{name.text}` is declared twice") }

@@ -6,7 +6,7 @@ import ./generalize { generalize, seems_true }
 import ./goal { Goal }
 import ./heuristics
 import ./proof { Case, Ending, Place, Proof, Step, Theorem }
-import ./simplify { apply, by_hypothesis, simplify, term_at }
+import ./simplify { apply, by_hypothesis, closing_lemma, simplify, term_at }
 import ./syntax { max_term_depth }
 import ./term { Equation, Term }
 import ./variables { fresh_parts, fresh_variable }
@@ -43,6 +43,10 @@ fn finish(axioms: Axioms, goal: Goal, allowance: Allowance, edit budget: Budget)
   if goal.left == goal.right { return Proof { ending: :same } }
   if goal.conditions.find_where(each => each.is_impossible()) is some(index) {
     return Proof { ending: :contradiction(index) }
+  }
+
+  if closing_lemma(axioms, goal, edit budget) is some(step) {
+    return Proof { steps: [step], ending: :same }
   }
 
   if goal.left is :apply(:constructor(name), lefts)

@@ -57,6 +57,28 @@ pub fn by_hypothesis(axioms: Axioms, goal: Goal, from: Term, is_backward: Bool) 
   }
 }
 
+// Returns a step that makes the sides the same, if the goal is an instance of a lemma. Simplifying
+// can't use a lemma whose sides have different variables, as one side doesn't determine the other.
+pub fn closing_lemma(axioms: Axioms, goal: Goal, edit budget: Budget) -> Step? fails Limit {
+  budget.spend(axioms.lemmas.size)
+  for name, lemma in axioms.lemmas {
+    both_sides = Equation { ..lemma, left: paired(lemma.left, lemma.right) }
+    for (place, from, to) in [
+      (Place.left, goal.left, goal.right),
+      (Place.right, goal.right, goal.left),
+    ] {
+      values = match_left(both_sides, paired(from, to)) else continue
+      if axioms.are_values_for(values, lemma.variables, goal.variables) {
+        return Step { place, rule: :lemma(name), values }
+      }
+    }
+  }
+
+  none
+}
+
+fn paired(left: Term, right: Term) -> Term { Term.of(:function("="), [left, right]) }
+
 // Definitions and conditions come first, since they always make progress.
 fn next_rewrite(axioms: Axioms, goal: Goal, place: Place, edit budget: Budget) -> Rewrite? {
   // A condition is only rewritten by earlier ones, so that no two erase each other.

@@ -17,10 +17,16 @@ pub data Sides { left: Expression, right: Expression }
 pub data ConstructorSyntax { name: Name, fields: List<Name> }
 pub data TypeSyntax { name: Name, constructors: List<ConstructorSyntax> }
 pub data FunctionSyntax { name: Name, parameters: List<Name>, result: Name, clauses: List<Sides> }
-pub data Source { types: List<TypeSyntax> = [], functions: List<FunctionSyntax> = [] }
+pub data LemmaSyntax { name: Name, sides: Sides, is_assumed: Bool }
+
+pub data Source {
+  types: List<TypeSyntax> = [],
+  functions: List<FunctionSyntax> = [],
+  lemmas: List<LemmaSyntax> = [],
+}
 
 const name_bytes = ascii_set_where(c => c is 'a'..='z' | 'A'..='Z' | '0'..='9' | '_' | '\'')
-const keywords: List<Text> = ["data", "fn"]
+const keywords: List<Text> = ["data", "fn", "lemma", "assume"]
 
 pub fn Name.is_capitalized(self) -> Bool { @text.get(0) is some('A'..='Z') }
 
@@ -33,6 +39,10 @@ pub fn read_source(text: Str) -> Source fails Mistake {
       source.types.push(read_type(edit input))
     } else if input.eat_keyword("fn", name_bytes) {
       source.functions.push(read_function(edit input))
+    } else if input.eat_keyword("lemma", name_bytes) {
+      source.lemmas.push(read_lemma(edit input, is_assumed: false))
+    } else if input.eat_keyword("assume", name_bytes) {
+      source.lemmas.push(read_lemma(edit input, is_assumed: true))
     } else {
       fail expected(input, "a declaration")
     }
@@ -74,6 +84,12 @@ fn read_function(edit input: Scanner) -> FunctionSyntax {
   }
 
   FunctionSyntax { name, parameters, result, clauses }
+}
+
+fn read_lemma(edit input: Scanner, is_assumed: Bool) -> LemmaSyntax {
+  name = read_name(edit input)
+  read_token(edit input, ":")
+  LemmaSyntax { name, sides: read_sides(edit input), is_assumed }
 }
 
 fn read_type_names(edit input: Scanner) -> List<Name> {

@@ -19,6 +19,7 @@ import ./src/checker
 import ./src/counterexample
 import ./src/decide
 import ./src/declare { declare }
+import ./src/explain
 import ./src/goal
 import ./src/lemmas { declare_lemma }
 import ./src/proof
@@ -83,6 +84,11 @@ pub fn Theory.prove(self, text: Str, limits: Limits = Limits {}) -> Outcome fail
 // Replays a proof from anywhere, and fails unless it proves its equation in this theory. It doesn't
 // search, and has no limit on its work.
 pub fn Theory.check(self, theorem: Theorem) fails Flaw { checker.check(@axioms, theorem) }
+
+// Checks a theorem, and writes out its proof with the goal after each step.
+pub fn Theory.explain(self, theorem: Theorem) -> Text fails Flaw {
+  explain.explain(@axioms, theorem)
+}
 
 // Checks a theorem, and lets later proofs use it.
 pub fn Theory.add_lemma(edit self, name: Str, theorem: Theorem) fails Flaw | NameTaken {

@@ -132,9 +132,13 @@ internal fn Condition.is_impossible(self) -> Bool {
     and one != other
 }
 
+pub fn Condition.show(self, variables: [Variable]) -> Text {
+  "{@term.show(variables)} = {@value.show(variables)}"
+}
+
 Goal is Shown {
   fn text(self) -> Text {
-    cases = @conditions.map(each => "{each.term.show(@variables)} = {each.value.show(@variables)}")
+    cases = @conditions.map(each => each.show(@variables))
     if cases.is_empty() { "{@equation()}" } else { "{@equation()}, when {cases.join(" and ")}" }
   }
 }

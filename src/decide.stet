@@ -16,8 +16,9 @@ pub data Limits {
   test_steps: Size = 500_000,
   // How many inductions may be inside each other. The inner ones stand in for missing lemmas.
   inductions: Size = 3,
-  // How many variables may be split by constructor on one branch, apart from by induction.
-  variable_splits: Size = 4,
+  // How many other splits by constructor one branch may have. Those on a call whose type isn't
+  // recursive, such as the condition of an `if`, aren't counted.
+  splits: Size = 4,
 }
 
 pub type Outcome =
@@ -75,8 +76,7 @@ fn checked_search(
   inductions: Size,
   edit budget: Budget,
 ) -> Outcome fails Limit {
-  splits = limits.variable_splits
-  proof = find_proof(axioms, equation, inductions, splits, edit budget) catch Stuck(stuck) {
+  proof = find_proof(axioms, equation, inductions, limits.splits, edit budget) catch Stuck(stuck) {
     return :stuck(stuck.goal)
   }
 

@@ -20,28 +20,33 @@ pub fn induction_variables(axioms: Axioms, goal: Goal, edit budget: Budget) -> L
   counts.keys().sorted_by(index => -counts[index])
 }
 
+// The kinds of term that are worth splitting, best first.
+pub type SplitKind =
+  | test  // A call whose type isn't recursive, such as an if's condition. These soon run out.
+  | variable
+  | call
+
+pub data Split { subject: Term, kind: SplitKind }
+
 // Returns a term whose constructor would let a function go on, without needing another induction.
-// Calls come first, since there are only so many, while splitting a variable makes new variables.
-pub fn split_subject(
-  axioms: Axioms,
-  goal: Goal,
-  may_be_variable: Bool,
-  edit budget: Budget,
-) -> Term? fails Limit {
+pub fn best_split(axioms: Axioms, goal: Goal, edit budget: Budget) -> Split? fails Limit {
   terms = [goal.left, goal.right] + goal.conditions.map(each => each.term)
-  var variable: Term? = none
+  var splits = List<Split>()
   for Blockage { call, subject } in blockages(axioms, terms, edit budget) {
     is_flat = not is_recursive(axioms, type_of(axioms, subject, goal.variables))
-    if subject is not :variable(_) {
-      if is_flat { return subject }
-    } else if may_be_variable
-        and variable is none
-        and (is_flat or is_partly_matched(axioms, call)) {
-      variable = subject
+    if not is_flat and not is_partly_matched(axioms, call) { continue }
+    kind: SplitKind = if subject is :variable(_) {
+      :variable
+    } else if is_flat {
+      :test
+    } else {
+      :call
     }
+
+    splits.push(Split { subject, kind })
   }
 
-  variable
+  splits.min_by(split => Int(split.kind))
 }
 
 pub fn type_of(axioms: Axioms, term: Term, variables: [Variable]) -> Text {

@@ -4,7 +4,7 @@ import ./axioms { Axioms }
 import ./budget { Budget, Limit }
 import ./generalize { generalize, seems_true }
 import ./goal { Goal }
-import ./heuristics
+import ./heuristics { Split }
 import ./proof { Case, Ending, Place, Proof, Step, Theorem }
 import ./simplify { apply, by_hypothesis, closing_lemma, simplify, term_at }
 import ./syntax { max_term_depth }
@@ -15,17 +15,17 @@ import ./variables { fresh_parts, fresh_variable }
 pub data Stuck { goal: Goal }
 
 // What's still allowed on the way down one branch of a proof.
-data Allowance { inductions: Size, variable_splits: Size, depth: Size = max_term_depth }
+data Allowance { inductions: Size, splits: Size, depth: Size = max_term_depth }
 
-// Looks for a proof that has at most this many inductions, and splits of variables, on any branch.
+// Looks for a proof that has at most this many inductions and splits on any branch.
 pub fn find_proof(
   axioms: Axioms,
   equation: Equation,
   inductions: Size,
-  variable_splits: Size,
+  splits: Size,
   edit budget: Budget,
 ) -> Proof fails Stuck | Limit {
-  solve(axioms, Goal.of(equation), Allowance { inductions, variable_splits }, edit budget)
+  solve(axioms, Goal.of(equation), Allowance { inductions, splits }, edit budget)
 }
 
 fn solve(axioms: Axioms, take start: Goal, allowance: Allowance, edit budget: Budget) -> Proof
@@ -84,9 +84,9 @@ fn finish(axioms: Axioms, goal: Goal, allowance: Allowance, edit budget: Budget)
 // Unlike an induction, a split keeps the hypothesis and the conditions.
 fn split(axioms: Axioms, goal: Goal, allowance: Allowance, edit budget: Budget) -> Ending?
     fails Limit {
-  subject = try heuristics.split_subject(axioms, goal, allowance.variable_splits > 0, edit budget)
+  Split { subject, kind } = try heuristics.best_split(axioms, goal, edit budget)
   var inner = allowance
-  if subject is :variable(_) { inner.variable_splits -= 1 }
+  if kind != :test { inner.splits = try Size.of(inner.splits - 1) }
   cases = solve_cases(axioms, goal, subject, inner, edit budget) catch Stuck(_) { return none }
   :cases(subject, cases)
 }

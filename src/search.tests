@@ -76,3 +76,7 @@ test "a finite type needs no induction" {
 test "a repeated term is generalized before an induction" {
   expect stuck_at("reverse(reverse(xs)) = xs", inductions: 2) is none
 }
+
+test "a call is split if it's all that holds up another" {
+  expect stuck_at("take(count(n, sort(xs)), Nil) = Nil", inductions: 0) is none
+}

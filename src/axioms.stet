@@ -34,7 +34,18 @@ pub fn Axioms.argument_types(self, symbol: Symbol, type_name: Str) -> [Text]? {
   }
 }
 
+pub spec fn Axioms.is_typed(self, term: Term, type_name: Str, variables: [Variable]) -> Bool {
+  match term {
+    :variable(index) => index < variables.size and variables[index].type_name == type_name
+    :apply(symbol, arguments) => @argument_types(symbol, type_name) is some(types)
+      and arguments.size == types.size
+      and every i in 0..arguments.size { @is_typed(arguments[i], types[i], variables) }
+  }
+}
+
 pub fn Axioms.has_type(self, term: Term, type_name: Str, variables: [Variable]) -> Bool {
+  claim result == @is_typed(term, type_name, variables)
+
   match term {
     :variable(index) => index < variables.size and variables[index].type_name == type_name
     :apply(symbol, arguments) => {

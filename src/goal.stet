@@ -113,7 +113,7 @@ internal fn Goal.instance(self, axioms: Axioms, equation: Equation, values: [Ter
   (equation.left.substitute(values), equation.right.substitute(values))
 }
 
-fn Goal.replaced(self, place: Place, from: Term, to: Term) -> Goal fails Flaw {
+internal fn Goal.replaced(self, place: Place, from: Term, to: Term) -> Goal fails Flaw {
   match place {
     :left => Goal { ..self, left: @left.replace(from, to) }
     :right => Goal { ..self, right: @right.replace(from, to) }

@@ -38,6 +38,8 @@ internal fn Term.subterms(self) -> List<Term> {
 
 // Puts values[i] in place of variable i.
 internal fn Term.substitute(self, values: [Term]) -> Term {
+  claim is_scoped(self, values.size) and result == substituted(self, values)
+
   match self {
     :variable(index) => values[index]
     :apply(symbol, arguments) => Term.of(symbol, arguments.map(each => each.substitute(values)))
@@ -70,4 +72,21 @@ pub fn Term.show(self, variables: [Variable]) -> Text {
 
 Equation is Shown {
   fn text(self) -> Text { "{@left.show(@variables)} = {@right.show(@variables)}" }
+}
+
+// Whether a term only uses the first `count` variables.
+pub spec fn is_scoped(term: Term, count: Int) -> Bool {
+  match term {
+    :variable(index) => index < count
+    :apply(_, arguments) => every each in arguments.value { is_scoped(each, count) }
+  }
+}
+
+// Term.substitute, but with a result for every term, as proofs need.
+pub spec fn substituted(term: Term, values: [Term]) -> Term {
+  match term {
+    :variable(index) => values.get(index) else term
+    :apply(symbol, arguments) =>
+      :apply(symbol, Frozen.of(arguments.map(each => substituted(each, values))))
+  }
 }

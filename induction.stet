@@ -65,7 +65,7 @@ NameTaken is Shown {
 
 // Data types, functions that are known to give one result for every input, and lemmas.
 pub type Theory {
-  axioms: Axioms,
+  internal axioms: Axioms,
   // The names of the lemmas that were taken on trust. A proof is only as good as these are.
   pub readonly assumptions: List<Text>,
 }
@@ -92,6 +92,8 @@ pub fn Theory.explain(self, theorem: Theorem) -> Text fails Flaw {
 
 // Checks a theorem, and lets later proofs use it.
 pub fn Theory.add_lemma(edit self, name: Str, theorem: Theorem) fails Flaw | NameTaken {
+  claim if succeeds { (old self).check(theorem) succeeds } else { identical(self, old self) }
+
   if @axioms.lemmas.has(name) { fail NameTaken { name } }
   @check(theorem)
   @axioms.lemmas[name] = theorem.equation

@@ -11,7 +11,7 @@ pub fn check(axioms: Axioms, theorem: Theorem) fails Flaw {
   replay(axioms, Goal.of(theorem.equation), theorem.proof)
 }
 
-fn replay(axioms: Axioms, start: Goal, proof: Proof) fails Flaw {
+internal fn replay(axioms: Axioms, start: Goal, proof: Proof) fails Flaw {
   goal = after_steps(axioms, start, proof.steps)
   match proof.ending {
     :same => if goal.left != goal.right { fail :sides_differ }
@@ -31,13 +31,13 @@ fn replay(axioms: Axioms, start: Goal, proof: Proof) fails Flaw {
   }
 }
 
-fn after_steps(axioms: Axioms, start: Goal, steps: [Step]) -> Goal fails Flaw {
+internal fn after_steps(axioms: Axioms, start: Goal, steps: [Step]) -> Goal fails Flaw {
   var goal = copy start
   for step in steps { goal = goal.after(axioms, step) }
   goal
 }
 
-fn replay_arguments(axioms: Axioms, goal: Goal, proofs: [Proof]) fails Flaw {
+internal fn replay_arguments(axioms: Axioms, goal: Goal, proofs: [Proof]) fails Flaw {
   :apply(symbol, lefts) = goal.left else fail :wrong_arguments
   :apply(other, rights) = goal.right else fail :wrong_arguments
   if symbol != other or lefts.size != proofs.size or rights.size != proofs.size {
@@ -48,7 +48,7 @@ fn replay_arguments(axioms: Axioms, goal: Goal, proofs: [Proof]) fails Flaw {
 }
 
 // There has to be one case for each constructor of the subject's type, in the type's order.
-fn replay_cases(axioms: Axioms, goal: Goal, subject: Term, cases: [Case]) fails Flaw {
+internal fn replay_cases(axioms: Axioms, goal: Goal, subject: Term, cases: [Case]) fails Flaw {
   type_name = axioms.type_of(subject, goal.variables) else fail :ill_typed
   if not axioms.has_type(subject, type_name, goal.variables) { fail :ill_typed }
   constructors = axioms.types.get(type_name) else fail :ill_typed

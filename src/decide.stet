@@ -27,11 +27,20 @@ pub type Outcome =
   | stuck(Goal)            // The search had nothing left to try. The equation may be true or false.
   | unknown(Limit, Goal?)  // With where a shallower search got stuck, if one finished.
 
+pub spec fn is_justified(axioms: Axioms, equation: Equation, outcome: Outcome) -> Bool {
+  match outcome {
+    :proved(theorem) => theorem.equation == equation and checker.check(axioms, theorem) returns _
+    :refuted(_) | :stuck(_) | :unknown(_, _) => true
+  }
+}
+
 // Most false equations fail on one of their first few samples.
 const first_samples = 30
 
 // The equation has to be well typed.
 pub fn decide(axioms: Axioms, equation: Equation, limits: Limits) -> Outcome {
+  claim is_justified(axioms, equation, result)
+
   var stuck: Goal? = none
   try_harder_and_harder(axioms, equation, limits, edit stuck) catch limit { :unknown(limit, stuck) }
 }
@@ -43,6 +52,8 @@ fn try_harder_and_harder(
   limits: Limits,
   edit stuck: Goal?,
 ) -> Outcome fails Limit {
+  claim if succeeds { is_justified(axioms, equation, result) }
+
   var budget = Budget.new(limits.steps)
   brief = Effort { samples: first_samples, steps: limits.test_steps }
   if find_counterexample(axioms, equation, brief, edit budget) is some(found) {
@@ -76,6 +87,8 @@ fn checked_search(
   inductions: Size,
   edit budget: Budget,
 ) -> Outcome fails Limit {
+  claim if succeeds { is_justified(axioms, equation, result) }
+
   proof = find_proof(axioms, equation, inductions, limits.splits, edit budget) catch Stuck(stuck) {
     return :stuck(stuck.goal)
   }

@@ -75,7 +75,7 @@ internal fn Goal.in_case(self, subject: Term, constructor: Constructor, names: [
   }
 }
 
-internal fn Goal.after(self, axioms: Axioms, step: Step) -> Goal fails Flaw {
+internal fn Goal.after(take self, axioms: Axioms, step: Step) -> Goal fails Flaw {
   (left, right) = @equal_terms(axioms, step.rule, step.values)
   if step.is_backward {
     @replaced(step.place, right, left)
@@ -87,6 +87,13 @@ internal fn Goal.after(self, axioms: Axioms, step: Step) -> Goal fails Flaw {
 // Returns two terms that a rule shows to be equal, if it may be used here with these values.
 internal fn Goal.equal_terms(self, axioms: Axioms, rule: Rule, values: [Term]) -> (Term, Term)
     fails Flaw {
+  // The hypothesis is only used on a part, which soundness/terms.stet shows is strictly smaller.
+  claim if succeeds and rule is :hypothesis {
+    @hypothesis is some(hypothesis)
+      and values.get(hypothesis.variable) is some(part)
+      and hypothesis.whole.has_part(part)
+  }
+
   match rule {
     :definition(name, index) => {
       function = axioms.functions.get(name) else fail :no_such_rule
@@ -113,7 +120,7 @@ internal fn Goal.instance(self, axioms: Axioms, equation: Equation, values: [Ter
   (equation.left.substitute(values), equation.right.substitute(values))
 }
 
-internal fn Goal.replaced(self, place: Place, from: Term, to: Term) -> Goal fails Flaw {
+internal fn Goal.replaced(take self, place: Place, from: Term, to: Term) -> Goal fails Flaw {
   match place {
     :left => Goal { ..self, left: @left.replace(from, to) }
     :right => Goal { ..self, right: @right.replace(from, to) }

@@ -1,0 +1,27 @@
+// The package's laws. This file is only here for its proofs, and users can't import it.
+// src/soundness/meaning.stet defines the words that they use.
+
+import ./induction { Limits, Theorem, Theory }
+import ./src/soundness/meaning { Value, is_model, is_true }
+import ./src/soundness/replay
+
+// If the checker passes a theorem, its sides are equal for all values of its variables, given any
+// functions that obey the theory's definitions, types and lemmas.
+pub proof fn checked_theorems_are_true(
+  call: fn(Text, [Value]) -> Value,
+  theory: Theory,
+  theorem: Theorem,
+) {
+  require is_model(call, theory.axioms)
+  claim if theory.check(theorem) returns _ { is_true(call, theory.axioms, theorem.equation) }
+
+  replay.check_is_sound(call, theory.axioms, theorem)
+}
+
+// A proof that's returned is of the equation that was asked about, and passes the checker. That's
+// because the checker is run on it before it's returned.
+pub proof fn returned_proofs_pass(theory: Theory, text: Text, limits: Limits) {
+  claim if theory.prove(text, limits) returns outcome and outcome is :proved(theorem) {
+    theorem.equation == theory.equation(text) and theory.check(theorem) returns _
+  }
+}

@@ -1,0 +1,266 @@
+// A proof that the checker passes shows that its goal is valid.
+
+import ../axioms { Axioms }
+import ../checker { after_steps, check, replay, replay_arguments, replay_cases }
+import ../goal { Goal }
+import ../proof { Case, Proof, Step, Theorem }
+import ../term { Equation, Term, is_scoped }
+import ./goals { applies, is_closed, is_met, is_valid }
+import ./meaning { Assignment, Value, are_of_types, is_model, is_true, sides_agree, value_of }
+import ./splits
+import ./terms
+
+pub proof fn check_is_sound(call: fn(Text, [Value]) -> Value, axioms: Axioms, theorem: Theorem) {
+  require is_model(call, axioms)
+  claim if check(axioms, theorem) returns _ { is_true(call, axioms, theorem.equation) }
+
+  unfold check
+  if check(axioms, theorem) returns _ {
+    typed_equation_is_closed(axioms, theorem.equation)
+    replay_is_sound(call, axioms, Goal.of(theorem.equation), theorem.proof)
+    valid_equation_is_true(call, axioms, theorem.equation)
+  }
+}
+
+// An induction over the proof, with one branch for each way that it can end.
+proof fn replay_is_sound(
+  call: fn(Text, [Value]) -> Value,
+  axioms: Axioms,
+  start: Goal,
+  proof: Proof,
+) {
+  require is_model(call, axioms), is_closed(start), replay(axioms, start, proof) returns _
+  claim is_valid(call, axioms, start)
+
+  unfold replay
+  steps_are_sound(call, axioms, start, proof.steps)
+  if after_steps(axioms, start, proof.steps) returns goal {
+    if proof.ending is :arguments(proofs) {
+      every_argument(axioms, goal, proofs)
+      if goal.left is :apply(_, lefts) and goal.right is :apply(_, rights) {
+        prove every i in 0..proofs.size {
+          is_valid(call, axioms, goal.with_sides(lefts[i], rights[i]))
+        } by {
+          replay_is_sound(call, axioms, goal.with_sides(lefts[i], rights[i]), proofs[i])
+        }
+
+        arguments_are_sound(call, axioms, goal)
+      }
+    }
+
+    if proof.ending is :cases(subject, cases) {
+      cases_are_sound(call, axioms, goal, subject, cases)
+    }
+
+    if proof.ending is :induction(variable, cases) {
+      every_case(axioms, goal.with_induction(variable), :variable(variable), cases)
+      cases_are_sound(call, axioms, goal.with_induction(variable), :variable(variable), cases)
+      splits.induction_is_sound(call, axioms, goal, variable)
+    }
+
+    if proof.ending is :instance(theorem, values) {
+      check_is_sound(call, axioms, theorem)
+      instance_is_sound(call, axioms, goal, theorem.equation, values)
+    }
+
+    prove is_valid(call, axioms, goal)
+  }
+}
+
+proof fn cases_are_sound(
+  call: fn(Text, [Value]) -> Value,
+  axioms: Axioms,
+  goal: Goal,
+  subject: Term,
+  cases: [Case],
+) {
+  require is_model(call, axioms),
+    is_closed(goal),
+    replay_cases(axioms, goal, subject, cases) returns _
+  claim is_valid(call, axioms, goal)
+
+  every_case(axioms, goal, subject, cases)
+  if axioms.type_of(subject, goal.variables) is some(type_name)
+      and axioms.types.get(type_name) is some(constructors) {
+    terms.typed_term_is_scoped(axioms, subject, type_name, goal.variables)
+    prove every i in 0..cases.size {
+      is_valid(call, axioms, goal.in_case(subject, constructors[i], cases[i].names))
+    } by {
+      splits.case_is_closed(goal, subject, constructors[i], cases[i].names)
+      replay_is_sound(
+        call,
+        axioms,
+        goal.in_case(subject, constructors[i], cases[i].names),
+        cases[i].proof,
+      )
+    }
+
+    prove every given: Assignment {
+      if applies(call, axioms, goal, given.values) { is_met(call, goal, given.values) }
+    } by {
+      spec value = value_of(call, subject, given.values)
+      terms.typed_term_has_typed_value(
+        call, axioms, subject, type_name, goal.variables, given.values,
+      )
+      prove every i in 0..cases.size {
+        if constructors[i].name == value.constructor
+            and are_of_types(axioms, value.fields, constructors[i].fields) {
+          is_met(call, goal, given.values)
+        }
+      } by {
+        splits.case_is_sound(
+          call,
+          axioms,
+          goal,
+          subject,
+          constructors[i],
+          cases[i].names,
+          given.values,
+        )
+      }
+    }
+  }
+}
+
+proof fn steps_are_sound(
+  call: fn(Text, [Value]) -> Value,
+  axioms: Axioms,
+  start: Goal,
+  steps: [Step],
+) {
+  require is_model(call, axioms), is_closed(start)
+  decreases steps.size
+  claim if after_steps(axioms, start, steps) returns end {
+    is_closed(end) and (is_valid(call, axioms, start) or not is_valid(call, axioms, end))
+  }
+
+  if steps.size > 0 and after_steps(axioms, start, steps) returns end {
+    spec earlier = steps[..steps.size - 1]
+    spec step = steps[steps.size - 1]
+    last_step(axioms, start, steps)
+    steps_are_sound(call, axioms, start, earlier)
+    prove after_steps(axioms, start, earlier) returns _
+    if after_steps(axioms, start, earlier) returns before {
+      prove is_closed(before)
+      prove before.after(axioms, step) returns next and next == end
+      goals.step_keeps_goal_closed(axioms, before, step)
+      goals.step_is_sound(call, axioms, before, step)
+      prove is_closed(end)
+      prove if is_valid(call, axioms, end) { is_valid(call, axioms, before) }
+    }
+  }
+}
+
+proof fn arguments_are_sound(call: fn(Text, [Value]) -> Value, axioms: Axioms, goal: Goal) {
+  require goal.left is :apply(symbol, lefts)
+    and goal.right is :apply(other, rights)
+    and symbol == other
+    and lefts.size == rights.size
+    and every i in 0..lefts.size { is_valid(call, axioms, goal.with_sides(lefts[i], rights[i])) }
+  claim is_valid(call, axioms, goal)
+
+  if goal.left is :apply(_, lefts) and goal.right is :apply(_, rights) {
+    prove every given: Assignment {
+      if applies(call, axioms, goal, given.values) { is_met(call, goal, given.values) }
+    } by {
+      prove every i in 0..lefts.size {
+        is_met(call, goal.with_sides(lefts[i], rights[i]), given.values)
+      }
+
+      prove lefts.map(each => value_of(call, each, given.values))
+        == rights.map(each => value_of(call, each, given.values))
+    }
+  }
+}
+
+proof fn instance_is_sound(
+  call: fn(Text, [Value]) -> Value,
+  axioms: Axioms,
+  goal: Goal,
+  equation: Equation,
+  terms_given: [Term],
+) {
+  require is_model(call, axioms), is_true(call, axioms, equation)
+  require goal.instance(axioms, equation, terms_given) returns sides
+    and sides == (goal.left, goal.right)
+  claim is_valid(call, axioms, goal)
+
+  prove every given: Assignment {
+    if applies(call, axioms, goal, given.values) { is_met(call, goal, given.values) }
+  } by {
+    spec assigned = Assignment {
+      values: terms_given.map(each => value_of(call, each, given.values)),
+    }
+
+    goals.instance_assigns(call, axioms, goal, equation, terms_given, given.values)
+    prove sides_agree(call, equation, assigned.values)
+  }
+}
+
+proof fn typed_equation_is_closed(axioms: Axioms, equation: Equation) {
+  claim if axioms.is_well_typed(equation) { is_closed(Goal.of(equation)) }
+
+  if axioms.is_well_typed(equation)
+      and axioms.type_of(equation.left, equation.variables) is some(type_name) {
+    terms.typed_term_is_scoped(axioms, equation.left, type_name, equation.variables)
+    terms.typed_term_is_scoped(axioms, equation.right, type_name, equation.variables)
+  }
+}
+
+proof fn valid_equation_is_true(
+  call: fn(Text, [Value]) -> Value,
+  axioms: Axioms,
+  equation: Equation,
+) {
+  claim is_valid(call, axioms, Goal.of(equation)) == is_true(call, axioms, equation)
+}
+
+// The last three lemmas say what each of the checker's loops has done once it returns.
+
+proof fn last_step(axioms: Axioms, start: Goal, steps: [Step]) {
+  spec earlier = steps[..steps.size - 1]
+  spec step = steps[steps.size - 1]
+
+  require steps.size > 0
+
+  claim if after_steps(axioms, start, steps) returns end {
+    after_steps(axioms, start, earlier) returns _
+      and after_steps(axioms, start, earlier).after(axioms, step) returns _
+      and after_steps(axioms, start, earlier).after(axioms, step) == end
+  }
+}
+
+proof fn every_argument(axioms: Axioms, goal: Goal, proofs: [Proof]) {
+  claim if replay_arguments(axioms, goal, proofs) returns _ {
+    goal.left is :apply(symbol, lefts)
+      and goal.right is :apply(other, rights)
+      and symbol == other
+      and lefts.size == proofs.size
+      and rights.size == proofs.size
+      and every i in 0..proofs.size {
+        replay(axioms, goal.with_sides(lefts[i], rights[i]), proofs[i]) returns _
+      }
+  }
+
+  unfold replay_arguments
+}
+
+proof fn every_case(axioms: Axioms, goal: Goal, subject: Term, cases: [Case]) {
+  claim if replay_cases(axioms, goal, subject, cases) returns _ {
+    axioms.type_of(subject, goal.variables) is some(type_name)
+      and axioms.is_typed(subject, type_name, goal.variables)
+      and axioms.types.get(type_name) is some(constructors)
+      and constructors.size == cases.size
+      and every i in 0..cases.size {
+        cases[i].names.size == constructors[i].fields.size
+          and goal.in_case(subject, constructors[i], cases[i].names) returns _
+          and replay(
+            axioms,
+            goal.in_case(subject, constructors[i], cases[i].names),
+            cases[i].proof,
+          ) returns _
+      }
+  }
+
+  unfold replay_cases
+}

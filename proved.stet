@@ -2,7 +2,10 @@
 // src/soundness/meaning.stet defines the words that they use.
 
 import ./induction { Limits, Theorem, Theory }
-import ./src/soundness/meaning { Value, is_model, is_true }
+import ./src/soundness/evaluation
+import ./src/soundness/meaning {
+  Value, fits, is_model, is_true, obeys_definitions, obeys_types, value_of,
+}
 import ./src/soundness/replay
 
 // If the checker passes a theorem, its sides are equal for all values of its variables, given any
@@ -23,5 +26,28 @@ pub proof fn checked_theorems_are_true(
 pub proof fn returned_proofs_pass(theory: Theory, text: Text, limits: Limits) {
   claim if theory.prove(text, limits) returns outcome and outcome is :proved(theorem) {
     theorem.equation == theory.equation(text) and theory.check(theorem) returns _
+  }
+}
+
+// A counterexample gives each variable a value of its type. The sides then come to the values that
+// it says, and those differ. That's so even if a lemma was assumed and is false.
+pub proof fn counterexamples_are_real(
+  call: fn(Text, [Value]) -> Value,
+  theory: Theory,
+  text: Text,
+  limits: Limits,
+) {
+  require obeys_definitions(call, theory.axioms), obeys_types(call, theory.axioms)
+  claim if theory.prove(text, limits) returns outcome and outcome is :refuted(found) {
+    equation = theory.equation(text)
+    values = found.values.map(each => value_of(call, each, []))
+    fits(theory.axioms, values, equation.variables)
+      and value_of(call, equation.left, values) == value_of(call, found.left, [])
+      and value_of(call, equation.right, values) == value_of(call, found.right, [])
+      and value_of(call, equation.left, values) != value_of(call, equation.right, values)
+  }
+
+  if theory.prove(text, limits) returns outcome and outcome is :refuted(found) {
+    evaluation.refutation_is_sound(call, theory.axioms, theory.equation(text), found)
   }
 }

@@ -5,7 +5,7 @@
 
 import ./axioms { Axioms, Constructor }
 import ./budget { Budget, Limit }
-import ./evaluate { evaluate }
+import ./evaluate { evaluate, evaluated }
 import ./syntax { max_term_depth }
 import ./term { Equation, Term }
 
@@ -22,6 +22,17 @@ Counterexample is Shown {
   }
 }
 
+// The values have the variables' types, and the sides evaluate to different constructor terms.
+pub spec fn refutes(axioms: Axioms, equation: Equation, found: Counterexample) -> Bool {
+  found.equation == equation
+    and axioms.are_values_for(found.values, equation.variables, [])
+    and found.left == evaluated(axioms, equation.left, found.values, max_term_depth)
+    and found.right == evaluated(axioms, equation.right, found.values, max_term_depth)
+    and found.left.is_value()
+    and found.right.is_value()
+    and found.left != found.right
+}
+
 // How hard to look. No search could try every value, so reaching either limit is a normal end.
 pub data Effort { samples: Size, steps: Size }
 
@@ -33,6 +44,9 @@ type Hunt {
   chosen: List<read Constructor> = [],  // The sample so far, in prefix order.
   has_heavier_samples: Bool = true,
 }
+  claim every method {
+    identical(@axioms, old @axioms) and identical(@equation, old @equation)
+  }
 
 pub fn find_counterexample(
   axioms: Axioms,
@@ -40,6 +54,8 @@ pub fn find_counterexample(
   effort: Effort,
   edit budget: Budget,
 ) -> Counterexample? fails Limit {
+  claim if succeeds and result is some(found) { refutes(axioms, equation, found) }
+
   budget.lend(effort.steps, (edit share) => {
     holes = equation.variables.map(each => each.type_name[..]).reversed()
     var hunt = Hunt { axioms, equation, samples_left: effort.samples, holes }
@@ -48,6 +64,8 @@ pub fn find_counterexample(
 }
 
 fn Hunt.run(edit self, edit budget: Budget) -> Counterexample? {
+  claim if succeeds and result is some(found) { refutes(@axioms, @equation, found) }
+
   var weight: Size = 0
   while @has_heavier_samples and @samples_left > 0 {
     @has_heavier_samples = false
@@ -60,6 +78,8 @@ fn Hunt.run(edit self, edit budget: Budget) -> Counterexample? {
 
 // Tries each way of filling the holes that adds exactly this much weight.
 fn Hunt.fill(edit self, weight: Size, edit budget: Budget) -> Counterexample? {
+  claim if succeeds and result is some(found) { refutes(@axioms, @equation, found) }
+
   budget.spend(1)
   if @chosen.size > max_term_depth { fail Limit.depth }
   hole = @holes.pop() else return if weight == 0 { @try_sample(edit budget) } else { none }
@@ -84,6 +104,8 @@ fn Hunt.fill(edit self, weight: Size, edit budget: Budget) -> Counterexample? {
 }
 
 fn Hunt.try_sample(edit self, edit budget: Budget) -> Counterexample? {
+  claim if succeeds and result is some(found) { refutes(@axioms, @equation, found) }
+
   @samples_left -= 1
   var values = List<Term>()
   for constructor in reverse @chosen {
@@ -103,9 +125,18 @@ fn compare_sides(
   values: [Term],
   edit budget: Budget,
 ) -> Counterexample? fails Limit {
+  claim if succeeds and result is some(found) { refutes(axioms, equation, found) }
+
   left = evaluate(axioms, equation.left, values, edit budget)
   right = evaluate(axioms, equation.right, values, edit budget)
   budget.pay_for(left)
   budget.pay_for(right)
-  if left == right { none } else { Counterexample { equation, values, left, right } }
+  if left == right { return none }
+  if not (left.is_value()
+      and right.is_value()
+      and axioms.are_values_for(values, equation.variables, [])) {
+    panic("samples are well typed, and evaluate to values")
+  }
+
+  Counterexample { equation, values, left, right }
 }

@@ -3,7 +3,7 @@
 import ./axioms { Axioms }
 import ./budget { Budget, Limit }
 import ./checker
-import ./counterexample { Counterexample, Effort, find_counterexample }
+import ./counterexample { Counterexample, Effort, find_counterexample, refutes }
 import ./goal { Goal }
 import ./proof { Theorem }
 import ./search { Stuck, find_proof }
@@ -30,7 +30,8 @@ pub type Outcome =
 pub spec fn is_justified(axioms: Axioms, equation: Equation, outcome: Outcome) -> Bool {
   match outcome {
     :proved(theorem) => theorem.equation == equation and checker.check(axioms, theorem) returns _
-    :refuted(_) | :stuck(_) | :unknown(_, _) => true
+    :refuted(found) => refutes(axioms, equation, found)
+    :stuck(_) | :unknown(_, _) => true
   }
 }
 

@@ -4,7 +4,7 @@ import ./axioms { Axioms }
 import ./budget { Budget, Limit }
 import ./matching { match_left }
 import ./syntax { max_term_depth }
-import ./term { Term }
+import ./term { Term, substituted }
 
 // Returns the value of a well-typed term, given a value for each of its variables. The result may
 // share its parts, so pay for it before walking it.
@@ -15,17 +15,21 @@ pub fn evaluate(
   edit budget: Budget,
   depth: Size = 1,
 ) -> Term fails Limit {
+  claim if succeeds {
+    result == evaluated(axioms, term, values, max_term_depth + 1 - depth)
+  }
+
   budget.spend(1)
   if depth > max_term_depth { fail :depth }
   match term {
     :variable(index) => values[index]
     :apply(symbol, arguments) => {
-      var evaluated = List<Term>()
+      var results = List<Term>()
       for argument in arguments.value {
-        evaluated.push(evaluate(axioms, argument, values, edit budget, depth + 1))
+        results.push(evaluate(axioms, argument, values, edit budget, depth + 1))
       }
 
-      call = Term.of(symbol, evaluated)
+      call = Term.of(symbol, results)
       :function(name) = symbol else return call
       for equation in axioms.functions[name].equations {
         budget.spend(1)
@@ -37,4 +41,21 @@ pub fn evaluate(
       panic("a function covers every call")
     }
   }
+}
+
+// The same without a budget, for proofs. It leaves a term as it is once it's out of levels.
+pub spec fn evaluated(axioms: Axioms, term: Term, values: [Term], levels: Int) -> Term {
+  decreases max(levels, 0)
+
+  if levels <= 0 { return substituted(term, values) }
+  :apply(symbol, arguments) = term else return substituted(term, values)
+  call = Term.apply(
+    symbol,
+    Frozen.of(arguments.map(each => evaluated(axioms, each, values, levels - 1))),
+  )
+  :function(name) = symbol else return call
+  function = axioms.functions.get(name) else return call
+  index = function.equations.find_where(each => match_left(each, call) is not none) else return call
+  bound = match_left(function.equations[index], call) else return call
+  evaluated(axioms, function.equations[index].right, bound, levels - 1)
 }

@@ -1,6 +1,6 @@
 // Compares terms with patterns.
 
-import ./term { Equation, Term }
+import ./term { Equation, Term, substituted }
 
 // Whether a function's equation applies to a call. It may depend on a term whose constructor
 // isn't known yet.
@@ -8,19 +8,31 @@ pub type Fit = fits | clashes | depends_on(Term)
 
 // Finds the values that turn a pattern into a term. A variable that isn't in the pattern has none.
 pub fn find_bindings(pattern: Term, term: Term, variable_count: Size) -> List<Term?>? {
+  claim if result is some(bindings) { matches(pattern, bindings, term) }
+
   var bindings = List<Term?>.filled(variable_count, none)
   if bind(pattern, term, edit bindings) { bindings } else { none }
 }
 
-// Like find_bindings, for an equation's left side, which has to have all of its variables.
-pub fn match_left(equation: Equation, term: Term) -> List<Term>? {
-  bindings = try find_bindings(equation.left, term, equation.variables.size)
+// Like find_bindings, but the pattern has to have all of the variables.
+pub fn find_values(pattern: Term, term: Term, variable_count: Size) -> List<Term>? {
+  claim if result is some(values) { substituted(pattern, values) == term }
+
+  bindings = try find_bindings(pattern, term, variable_count)
   var values = List<Term>()
-  for binding in take bindings { values.push(try binding) }
+  for binding in bindings { values.push(try binding) }
+  proof match_is_substitution(pattern, bindings, values, term)
   values
 }
 
+pub fn match_left(equation: Equation, term: Term) -> List<Term>? {
+  find_values(equation.left, term, equation.variables.size)
+}
+
 fn bind(pattern: Term, term: Term, edit bindings: List<Term?>) -> Bool {
+  claim extends(old bindings, bindings)
+  claim if result { matches(pattern, bindings, term) }
+
   match pattern {
     :variable(index) => {
       if bindings[index] is some(bound) { return bound == term }
@@ -31,7 +43,14 @@ fn bind(pattern: Term, term: Term, edit bindings: List<Term?>) -> Bool {
       :apply(found, arguments) = term else return false
       if found != symbol or arguments.size != patterns.size { return false }
       for i in 0..patterns.size {
+        invariant extends(old bindings, bindings)
+        invariant every j in 0..i { matches(patterns[j], bindings, arguments[j]) }
+
+        spec before = bindings
         if not bind(patterns[i], arguments[i], edit bindings) { return false }
+        prove every j in 0..i { matches(patterns[j], bindings, arguments[j]) } by {
+          match_survives(patterns[j], before, bindings, arguments[j])
+        }
       }
 
       true
@@ -55,4 +74,44 @@ pub fn fit(pattern: Term, term: Term) -> Fit {
   }
 
   verdict
+}
+
+pub spec fn matches(pattern: Term, bindings: [Term?], term: Term) -> Bool {
+  match pattern {
+    :variable(index) => index < bindings.size and bindings[index] == term
+    :apply(symbol, patterns) => term is :apply(found, arguments)
+      and found == symbol
+      and arguments.size == patterns.size
+      and every i in 0..patterns.size { matches(patterns[i], bindings, arguments[i]) }
+  }
+}
+
+spec fn extends(before: [Term?], after: [Term?]) -> Bool {
+  after.size == before.size
+    and every i in 0..before.size { before[i] is none or after[i] == before[i] }
+}
+
+proof fn match_survives(pattern: Term, before: [Term?], after: [Term?], term: Term) {
+  require matches(pattern, before, term), extends(before, after)
+  claim matches(pattern, after, term)
+
+  if pattern is :apply(_, patterns) and term is :apply(_, arguments) {
+    prove every i in 0..patterns.size { matches(patterns[i], after, arguments[i]) } by {
+      match_survives(patterns[i], before, after, arguments[i])
+    }
+  }
+}
+
+proof fn match_is_substitution(pattern: Term, bindings: [Term?], values: [Term], term: Term) {
+  require matches(pattern, bindings, term), values.size == bindings.size
+  require every i in 0..values.size { bindings[i] == values[i] }
+  claim substituted(pattern, values) == term
+
+  if pattern is :apply(_, patterns) and term is :apply(_, arguments) {
+    prove every i in 0..patterns.size { substituted(patterns[i], values) == arguments[i] } by {
+      match_is_substitution(patterns[i], bindings, values, arguments[i])
+    }
+
+    prove patterns.map(each => substituted(each, values)) == arguments.value
+  }
 }

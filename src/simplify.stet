@@ -3,7 +3,7 @@
 import ./axioms { Axioms }
 import ./budget { Budget, Limit }
 import ./goal { Goal }
-import ./matching { find_bindings, match_left }
+import ./matching { find_bindings, find_values, match_left }
 import ./order { is_simpler }
 import ./proof { Place, Rule, Step }
 import ./term { Equation, Term }
@@ -43,7 +43,8 @@ pub fn term_at(goal: Goal, place: Place) -> edit Term {
 // Returns the use of the hypothesis that rewrites this very term, if the checker would allow it.
 pub fn by_hypothesis(axioms: Axioms, goal: Goal, from: Term, is_backward: Bool) -> Rewrite? {
   equation = (try goal.hypothesis).equation
-  bindings = try bindings_for(equation, is_backward, from)
+  pattern = if is_backward { equation.right } else { equation.left }
+  bindings = try find_bindings(pattern, from, equation.variables.size)
 
   // The goal has all of the hypothesis's variables, so one that's left open can stand for itself.
   values = List.filled_by(bindings.size, i => bindings[i] else Term.variable(i))
@@ -62,12 +63,12 @@ pub fn by_hypothesis(axioms: Axioms, goal: Goal, from: Term, is_backward: Bool) 
 pub fn closing_lemma(axioms: Axioms, goal: Goal, edit budget: Budget) -> Step? fails Limit {
   budget.spend(axioms.lemmas.size)
   for name, lemma in axioms.lemmas {
-    both_sides = Equation { ..lemma, left: paired(lemma.left, lemma.right) }
+    both_sides = paired(lemma.left, lemma.right)
     for (place, from, to) in [
       (Place.left, goal.left, goal.right),
       (Place.right, goal.right, goal.left),
     ] {
-      values = match_left(both_sides, paired(from, to)) else continue
+      values = find_values(both_sides, paired(from, to), lemma.variables.size) else continue
       if axioms.are_values_for(values, lemma.variables, goal.variables) {
         return Step { place, rule: :lemma(name), values }
       }
@@ -146,17 +147,8 @@ fn by_lemma(name: Str, lemma: Equation, from: Term, is_backward: Bool) -> Rewrit
 
   // A bare variable would match everything, even terms of other types.
   if pattern is :variable(_) { return none }
-  var values = List<Term>()
-  for binding in try bindings_for(lemma, is_backward, from) { values.push(try binding) }
+  values = try find_values(pattern, from, lemma.variables.size)
   Rewrite { rule: :lemma(name), values, is_backward, from, to: other.substitute(values) }
-}
-
-fn bindings_for(equation: Equation, is_backward: Bool, term: Term) -> List<Term?>? {
-  find_bindings(
-    if is_backward { equation.right } else { equation.left },
-    term,
-    equation.variables.size,
-  )
 }
 
 // The result is judged after the definitions have had their turn. Otherwise a lemma could undo one

@@ -60,6 +60,12 @@ internal fn Term.has_part(self, part: Term) -> Bool {
   arguments.any(each => each == part or each.has_part(part))
 }
 
+// Whether the term is made of constructors alone.
+pub fn Term.is_value(self) -> Bool {
+  :apply(:constructor(_), arguments) = self else return false
+  arguments.all(each => each.is_value())
+}
+
 // Writes the term as it would be typed.
 pub fn Term.show(self, variables: [Variable]) -> Text {
   match self {
@@ -82,10 +88,13 @@ pub spec fn is_scoped(term: Term, count: Int) -> Bool {
   }
 }
 
+// Stands for a variable that has no value.
+pub spec fn dummy() -> Term { :apply(:constructor(""), Frozen.of([])) }
+
 // Term.substitute, but with a result for every term, as proofs need.
 pub spec fn substituted(term: Term, values: [Term]) -> Term {
   match term {
-    :variable(index) => values.get(index) else term
+    :variable(index) => values.get(index) else dummy()
     :apply(symbol, arguments) =>
       :apply(symbol, Frozen.of(arguments.map(each => substituted(each, values))))
   }

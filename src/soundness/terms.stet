@@ -46,8 +46,6 @@ pub proof fn substituting_assigns(
 ) {
   spec assigned = terms.map(each => value_of(call, each, values))
 
-  require is_scoped(term, terms.size)
-
   claim value_of(call, substituted(term, terms), values) == value_of(call, term, assigned)
 
   if term is :apply(_, arguments) {

@@ -1,0 +1,46 @@
+// Input that's deep, that explodes, or that makes no sense still gets an answer.
+
+import ../induction { Limits, Proof, Theorem, Theory }
+import ../src/samples { sample_source }
+
+fn nested(function: Str, depth: Size, inner: Str) -> Text {
+  "{"{function}(".repeat(depth)}{inner}{")".repeat(depth)}"
+}
+
+test "an equation that's nearly as deep as allowed is proved and written out" {
+  theory = Theory.new(sample_source)
+  law = "{nested("S", 990, "add(n, Z)")} = {nested("S", 990, "n")}"
+  :proved(theorem) = theory.prove(law) else panic("it's provable")
+  expect theory.explain(theorem).contains("by the hypothesis")
+}
+
+test "a term that doubles sixty times is unknown, and doesn't fill the memory" {
+  theory = Theory.new(sample_source + "fn twin(Tree) -> Tree twin(t) = Node(t, Z, t)")
+  law = "{nested("twin", 60, "t")} = {nested("twin", 60, "mirror(mirror(t))")}"
+  expect theory.prove(law, Limits { steps: 100_000, test_steps: 1000 }) is :unknown(:steps, _)
+}
+
+test "a search with no end of inductions still stops" {
+  endless = Limits { steps: 300_000, test_steps: 1000, inductions: 1 << 50, splits: 1 << 50 }
+  expect Theory.new(sample_source).prove("sort(reverse(xs)) = sort(xs)", endless)
+    is :unknown(:steps, some(_))
+}
+
+test "induction works on types that are defined through each other" {
+  theory = Theory.new("""
+    data Rose = Rose(Forest)
+    data Forest = More(Rose, Forest) | End
+    fn copy_rose(Rose) -> Rose
+      copy_rose(Rose(children)) = Rose(copy_forest(children))
+    fn copy_forest(Forest) -> Forest
+      copy_forest(End) = End
+      copy_forest(More(rose, rest)) = More(copy_rose(rose), copy_forest(rest))
+    """)
+
+  expect theory.prove(each("copy_rose(r) = r", "copy_forest(f) = f")) is :proved(_)
+}
+
+test "the checker refuses any proof of a false equation, without panicking" (proof: Proof) {
+  theory = Theory.new("data Nat = Z | S(Nat) fn f(Nat) -> Nat f(Z) = Z f(S(n)) = f(n)")
+  expect theory.check(Theorem { equation: theory.equation("f(n) = n"), proof }) fails _
+}

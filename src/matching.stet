@@ -43,9 +43,6 @@ fn bind(pattern: Term, term: Term, edit bindings: List<Term?>) -> Bool {
       :apply(found, arguments) = term else return false
       if found != symbol or arguments.size != patterns.size { return false }
       for i in 0..patterns.size {
-        invariant extends(old bindings, bindings)
-        invariant every j in 0..i { matches(patterns[j], bindings, arguments[j]) }
-
         spec before = bindings
         if not bind(patterns[i], arguments[i], edit bindings) { return false }
         prove every j in 0..i { matches(patterns[j], bindings, arguments[j]) } by {
@@ -111,7 +108,5 @@ proof fn match_is_substitution(pattern: Term, bindings: [Term?], values: [Term],
     prove every i in 0..patterns.size { substituted(patterns[i], values) == arguments[i] } by {
       match_is_substitution(patterns[i], bindings, values, arguments[i])
     }
-
-    prove patterns.map(each => substituted(each, values)) == arguments.value
   }
 }

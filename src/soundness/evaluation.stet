@@ -70,8 +70,6 @@ proof fn evaluating_keeps_value(
       evaluating_keeps_value(call, axioms, arguments[i], given, levels - 1)
     }
 
-    prove results.map(each => value_of(call, each, []))
-      == arguments.map(each => value_of(call, each, values))
     prove value_of(call, applied, []) == value_of(call, term, values)
     if symbol is :function(name)
         and axioms.functions.get(name) is some(function)
@@ -94,9 +92,7 @@ proof fn constructors_are_distinct(call: fn(Text, [Value]) -> Value, one: Term, 
   if one is :apply(_, ones)
       and other is :apply(_, others)
       and value_of(call, one, []) == value_of(call, other, []) {
-    prove ones.size == others.size
     prove every i in 0..ones.size { ones[i] == others[i] } by {
-      prove value_of(call, one, []).fields[i] == value_of(call, ones[i], [])
       constructors_are_distinct(call, ones[i], others[i])
     }
   }

@@ -137,6 +137,8 @@ pub proof fn instance_assigns(
     }
 
     terms.substituting_assigns(call, equation.left, terms_given, values)
+
+    // The same goes for the other side.
     terms.substituting_assigns(call, equation.right, terms_given, values)
   }
 }
@@ -153,10 +155,12 @@ proof fn rule_is_scoped(axioms: Axioms, goal: Goal, rule: Rule, terms_given: [Te
     instance_is_scoped(axioms, goal, equation, terms_given)
   }
 
+  // A lemma is instantiated just as a definition is.
   if rule is :lemma(name) and axioms.lemmas.get(name) is some(lemma) {
     instance_is_scoped(axioms, goal, lemma, terms_given)
   }
 
+  // So is the hypothesis.
   if goal.hypothesis is some(hypothesis) {
     instance_is_scoped(axioms, goal, hypothesis.equation, terms_given)
   }
@@ -206,7 +210,11 @@ proof fn replacing_keeps_goal_closed(goal: Goal, place: Place, from: Term, to: T
   claim if goal.replaced(place, from, to) returns next { is_closed(next) }
 
   terms.replacing_keeps_scope(goal.left, from, to, goal.variables.size)
+
+  // The place may also be the right side,
   terms.replacing_keeps_scope(goal.right, from, to, goal.variables.size)
+
+  // or one of the conditions.
   if place is :condition(index) and goal.conditions.get(index) is some(condition) {
     terms.replacing_keeps_scope(condition.term, from, to, goal.variables.size)
   }
@@ -241,6 +249,8 @@ pub proof fn step_keeps_goal_closed(axioms: Axioms, goal: Goal, step: Step) {
   rule_is_scoped(axioms, goal, step.rule, step.values)
   if goal.equal_terms(axioms, step.rule, step.values) returns sides {
     replacing_keeps_goal_closed(goal, step.place, sides.0, sides.1)
+
+    // The step may go backward.
     replacing_keeps_goal_closed(goal, step.place, sides.1, sides.0)
   }
 }

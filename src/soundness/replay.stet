@@ -16,9 +16,7 @@ pub proof fn check_is_sound(call: fn(Text, [Value]) -> Value, axioms: Axioms, th
 
   unfold check
   if check(axioms, theorem) returns _ {
-    typed_equation_is_closed(axioms, theorem.equation)
     replay_is_sound(call, axioms, Goal.of(theorem.equation), theorem.proof)
-    valid_equation_is_true(call, axioms, theorem.equation)
   }
 }
 
@@ -62,8 +60,6 @@ proof fn replay_is_sound(
       check_is_sound(call, axioms, theorem)
       instance_is_sound(call, axioms, goal, theorem.equation, values)
     }
-
-    prove is_valid(call, axioms, goal)
   }
 }
 
@@ -79,6 +75,7 @@ proof fn cases_are_sound(
     replay_cases(axioms, goal, subject, cases) returns _
   claim is_valid(call, axioms, goal)
 
+  // The checker replayed a case for each constructor, and one of those makes the subject's value.
   every_case(axioms, goal, subject, cases)
   if axioms.type_of(subject, goal.variables) is some(type_name)
       and axioms.types.get(type_name) is some(constructors) {
@@ -139,14 +136,10 @@ proof fn steps_are_sound(
     spec step = steps[steps.size - 1]
     last_step(axioms, start, steps)
     steps_are_sound(call, axioms, start, earlier)
-    prove after_steps(axioms, start, earlier) returns _
     if after_steps(axioms, start, earlier) returns before {
-      prove is_closed(before)
       prove before.after(axioms, step) returns next and next == end
       goals.step_keeps_goal_closed(axioms, before, step)
       goals.step_is_sound(call, axioms, before, step)
-      prove is_closed(end)
-      prove if is_valid(call, axioms, end) { is_valid(call, axioms, before) }
     }
   }
 }
@@ -158,19 +151,6 @@ proof fn arguments_are_sound(call: fn(Text, [Value]) -> Value, axioms: Axioms, g
     and lefts.size == rights.size
     and every i in 0..lefts.size { is_valid(call, axioms, goal.with_sides(lefts[i], rights[i])) }
   claim is_valid(call, axioms, goal)
-
-  if goal.left is :apply(_, lefts) and goal.right is :apply(_, rights) {
-    prove every given: Assignment {
-      if applies(call, axioms, goal, given.values) { is_met(call, goal, given.values) }
-    } by {
-      prove every i in 0..lefts.size {
-        is_met(call, goal.with_sides(lefts[i], rights[i]), given.values)
-      }
-
-      prove lefts.map(each => value_of(call, each, given.values))
-        == rights.map(each => value_of(call, each, given.values))
-    }
-  }
 }
 
 proof fn instance_is_sound(
@@ -188,31 +168,8 @@ proof fn instance_is_sound(
   prove every given: Assignment {
     if applies(call, axioms, goal, given.values) { is_met(call, goal, given.values) }
   } by {
-    spec assigned = Assignment {
-      values: terms_given.map(each => value_of(call, each, given.values)),
-    }
-
     goals.instance_assigns(call, axioms, goal, equation, terms_given, given.values)
-    prove sides_agree(call, equation, assigned.values)
   }
-}
-
-proof fn typed_equation_is_closed(axioms: Axioms, equation: Equation) {
-  claim if axioms.is_well_typed(equation) { is_closed(Goal.of(equation)) }
-
-  if axioms.is_well_typed(equation)
-      and axioms.type_of(equation.left, equation.variables) is some(type_name) {
-    terms.typed_term_is_scoped(axioms, equation.left, type_name, equation.variables)
-    terms.typed_term_is_scoped(axioms, equation.right, type_name, equation.variables)
-  }
-}
-
-proof fn valid_equation_is_true(
-  call: fn(Text, [Value]) -> Value,
-  axioms: Axioms,
-  equation: Equation,
-) {
-  claim is_valid(call, axioms, Goal.of(equation)) == is_true(call, axioms, equation)
 }
 
 // The last three lemmas say what each of the checker's loops has done once it returns.

@@ -16,7 +16,6 @@ pub proof fn case_is_closed(goal: Goal, subject: Term, constructor: Constructor,
   claim if goal.in_case(subject, constructor, names) returns case { is_closed(case) }
 
   if constructor.pattern(count) returns pattern {
-    prove is_scoped(pattern, larger)
     terms.scope_can_grow(subject, count, larger)
     stays_scoped(goal.left, subject, pattern, count, larger)
     stays_scoped(goal.right, subject, pattern, count, larger)
@@ -27,9 +26,6 @@ pub proof fn case_is_closed(goal: Goal, subject: Term, constructor: Constructor,
     prove every each in goal.conditions {
       is_scoped(each.term.replace(subject, pattern), larger)
         and is_scoped(each.value.replace(subject, pattern), larger)
-    } by {
-      stays_scoped(each.term, subject, pattern, count, larger)
-      stays_scoped(each.value, subject, pattern, count, larger)
     }
   }
 }
@@ -56,6 +52,8 @@ proof fn keeps_value(
     == value_of(call, term, values)
 
   terms.new_variables_change_nothing(call, term, values, more)
+
+  // With the new variables, the pattern has the subject's value.
   terms.replacing_keeps_value(call, term, subject, pattern, values + more)
 }
 
@@ -71,10 +69,6 @@ proof fn pattern_has_value(
     constructor.fields.size == value.fields.size
   claim if constructor.pattern(count) returns pattern {
     value_of(call, pattern, values + value.fields) == value
-  }
-
-  if constructor.pattern(count) returns pattern and pattern is :apply(_, arguments) {
-    prove arguments.map(each => value_of(call, each, values + value.fields)) == value.fields
   }
 }
 
@@ -116,9 +110,6 @@ proof fn case_covers(
     prove every each in goal.conditions {
       value_of(call, each.term.replace(subject, pattern), extended)
         == value_of(call, each.value.replace(subject, pattern), extended)
-    } by {
-      keeps_value(call, each.term, subject, pattern, values, value.fields)
-      keeps_value(call, each.value, subject, pattern, values, value.fields)
     }
 
     prove fits(axioms, extended, case.variables)
@@ -148,10 +139,6 @@ pub proof fn case_is_sound(
   }
 
   case_covers(call, axioms, goal, subject, constructor, names, values)
-  spec given = Assignment { values: values + value.fields }
-  if goal.in_case(subject, constructor, names) returns case and is_valid(call, axioms, case) {
-    prove is_met(call, case, given.values)
-  }
 }
 
 // This is the step that needs parts to be strictly smaller: it's an induction on the bound.
@@ -174,7 +161,6 @@ proof fn holds_below_any_bound(
     }
   } by {
     holds_below_any_bound(call, axioms, goal, variable, size_of(given.values[variable]))
-    prove applies(call, axioms, goal.with_induction(variable), given.values)
   }
 }
 

@@ -97,11 +97,6 @@ pub proof fn scope_can_grow(term: Term, count: Int, larger: Int) {
   }
 }
 
-proof fn field_is_smaller(value: Value, i: Int) {
-  require 0 <= i < value.fields.size
-  claim size_of(value.fields[i]) < size_of(value)
-}
-
 pub proof fn part_is_smaller(
   call: fn(Text, [Value]) -> Value,
   whole: Term,
@@ -119,7 +114,6 @@ pub proof fn part_is_smaller(
         size_of(value_of(call, part, values)) < size_of(value_of(call, whole, values))
       }
     } by {
-      field_is_smaller(value_of(call, whole, values), i)
       part_is_smaller(call, arguments[i], part, values)
     }
   }
@@ -158,7 +152,5 @@ pub proof fn typed_term_has_typed_value(
     prove every i in 0..arguments.size { is_of_type(axioms, given.values[i], types[i]) } by {
       typed_term_has_typed_value(call, axioms, arguments[i], types[i], variables, values)
     }
-
-    prove are_of_types(axioms, given.values, types)
   }
 }

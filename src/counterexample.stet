@@ -94,6 +94,8 @@ fn Hunt.fill(edit self, weight: Size, edit budget: Budget) -> Counterexample? {
 
     @chosen.push(constructor)
     for field in reverse constructor.fields { @holes.push(field) }
+
+    // allow(may-not-terminate): each level adds to `chosen`, whose size is limited.
     if @fill(weight - cost, edit budget) is some(found) { return found }
     @holes.truncate(other_holes)
     _ = @chosen.pop()

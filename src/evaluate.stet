@@ -26,6 +26,7 @@ pub fn evaluate(
     :apply(symbol, arguments) => {
       var results = List<Term>()
       for argument in arguments.value {
+        // allow(may-not-terminate): each call goes a level deeper, and the depth is limited.
         results.push(evaluate(axioms, argument, values, edit budget, depth + 1))
       }
 

@@ -33,6 +33,8 @@ fn solve(axioms: Axioms, take start: Goal, allowance: Allowance, edit budget: Bu
   if allowance.depth == 0 { fail Limit.depth }
   var goal = start
   steps = simplify(axioms, edit goal, edit budget)
+
+  // allow(may-not-terminate): every cycle comes through here, and uses up a level of depth.
   rest = finish(axioms, goal, Allowance { ..allowance, depth: allowance.depth - 1 }, edit budget)
   Proof { steps: steps + rest.steps, ending: rest.ending }
 }

@@ -113,6 +113,7 @@ fn read_expression(edit input: Scanner, depth: Size) -> Expression {
   if not input.eat_token("(") { return Expression { name, arguments: none } }
   var arguments = List<Expression>()
   while has_next_item(edit input, arguments.size) {
+    // allow(may-not-terminate): each call goes a level deeper, and the depth is limited.
     arguments.push(read_expression(edit input, depth + 1))
   }
 

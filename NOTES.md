@@ -14,3 +14,18 @@
 5. Running out of steps is reported as unknown, and never as one of the other answers.
 6. A function is accepted only if it has one result for every input, so my definitions can't
    contradict each other.
+
+## Other rules
+- Reaching `inductions` or `splits` gives a stuck goal, and not unknown, as does a hunt for a
+  counterexample that uses up `test_steps`. Those limits say what to try, and `steps` cuts it short.
+- The stuck goal is the first case of the outermost induction that no inner induction could finish.
+- A counterexample has as few constructors as possible, not counting each type's simplest one. A
+  sample whose evaluation goes over 1000 levels deep is skipped.
+- A lemma is used in whichever direction makes a term simpler, however it was written. A function
+  counts as simpler than those declared after it.
+- A type's cases come in the order that they were declared, except that the simplest comes first.
+- A text can't nest terms over 1000 deep, or use `data`, `fn`, `lemma` or `assume` as a name.
+- A function without parameters is called as `f()`. Its bare name is refused, and isn't a variable.
+- An equation between two bare variables is refused, since nothing gives their type.
+- A function's equation is refused if those above it leave it nothing to match.
+- A lemma's name can't be used twice.

@@ -115,3 +115,10 @@ test "a lemma whose sides have different variables proves its instances" {
   instance = each("minus(half(a), half(a)) = mul(b, Z)", "mul(b, Z) = minus(a, a)")
   expect theory.prove(instance, Limits { inductions: 0 }) is :proved(_)
 }
+
+test "failures print as sentences" {
+  expect "{SourceError { message: "expected `=`", line: 2, column: 7 }}"
+    == "line 2, column 7: expected `=`"
+  expect "{NameTaken { name: "twice" }}" == "there's already a lemma `twice`"
+  expect "{Flaw.sides_differ}" == "the two sides aren't the same after the last step"
+}

@@ -34,3 +34,8 @@ test "a wrong proof isn't written out" {
   theorem = Theorem { equation: equation_in(axioms, "S(n) = n"), proof: Proof { ending: :same } }
   expect explain(axioms, theorem) fails :sides_differ
 }
+
+test "a condition is used again when its call comes back" {
+  expect explained("length(insert(n, insert(n, Cons(x, Nil)))) = S(S(S(Z)))")
+    .contains("  by le(n, x) = False\n")
+}

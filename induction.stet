@@ -78,6 +78,8 @@ pub fn Theory.new(source: Str, limits: Limits = Limits {}) -> Theory fails Sourc
 
 // Tries to prove an equation, such as "reverse(reverse(xs)) = xs", for all values of its variables.
 pub fn Theory.prove(self, text: Str, limits: Limits = Limits {}) -> Outcome fails SourceError {
+  claim if succeeds { result == decide.decide(@axioms, @equation(text), limits) }
+
   decide.decide(@axioms, @equation(text), limits)
 }
 

@@ -32,6 +32,29 @@ test "running out of steps or depth is reported as unknown" {
   expect answer("double({numeral(600)}) = Z") == "unknown: went over 1000 levels deep"
 }
 
+test "wherever the steps run out, the answer is unknown" {
+  theory = Theory.new(sample_source)
+  text = each(
+    "not(not(even(n))) = even(n)",
+    "half(double(n)) = n",
+    "add(length(xs), Z) = length(xs)",
+    "le(n, S(S(Z))) = True",
+    "half(add(n, n)) = n",
+  )
+
+  limits = Limits { test_steps: 200, inductions: 1 }
+  var steps: Size = 0
+  while theory.prove(text, Limits { ..limits, steps }) is :unknown(:steps, _) { steps += 1 }
+  expect steps > 0
+  expect theory.prove(text, Limits { ..limits, steps }) == theory.prove(text, limits)
+}
+
+test "a lemma whose proof runs out of steps is refused" {
+  expect Theory.new(sample_source + "lemma a: add(n, Z) = n", Limits {
+    steps: 50,
+  }) fails SourceError { message: "`a` isn't proved (unknown: ran out of steps)", .. }
+}
+
 test "a proof passes the checker, but not in a theory where it's wrong" {
   theory = Theory.new(sample_source)
   :proved(theorem) = theory.prove("add(n, Z) = n") else panic("it's provable")

@@ -15,16 +15,30 @@ Limit is Shown {
   }
 }
 
-pub type Budget { pub readonly steps_left: Size }
+// A copy could run out unnoticed, so there are none.
+pub unique type Budget {
+  pub readonly steps_left: Size,
+  // Whether it has ever been asked for more steps than were left.
+  pub readonly has_run_out: ProofOnly<Bool> = proof_only(false),
+}
+
+// What work may do to a budget: it never gains steps, and the work says so if it runs out.
+pub spec fn Budget.follows(self, before: Budget, is_reported: Bool) -> Bool {
+  @steps_left <= before.steps_left
+    and @has_run_out == (before.has_run_out or is_reported)
+    and (not is_reported or @steps_left == 0)
+}
 
 pub fn Budget.new(steps: Size) -> Budget { Budget { steps_left: steps } }
 
 pub fn Budget.spend(edit self, steps: Size) fails Limit {
   claim fails == (steps > old @steps_left)
   claim @steps_left == max(old @steps_left - steps, 0)
+  claim @follows(old self, fails Limit.steps)
 
   if steps > @steps_left {
     @steps_left = 0
+    @has_run_out = proof_only(true)
     fail :steps
   }
 
@@ -34,6 +48,8 @@ pub fn Budget.spend(edit self, steps: Size) fails Limit {
 // Pays for a walk over a term. Sharing lets a short computation build a huge one, so a new term has
 // to be paid for before anything else walks it.
 pub fn Budget.pay_for(edit self, term: Term, depth: Size = 1) fails Limit {
+  claim @follows(old self, fails Limit.steps)
+
   @spend(1)
   if depth > max_term_depth { fail :depth }
   for argument in term.arguments() { @pay_for(argument, depth + 1) }

@@ -54,7 +54,13 @@ pub fn find_counterexample(
   effort: Effort,
   edit budget: Budget,
 ) -> Counterexample? fails Limit {
+  claim budget.follows(old budget, fails Limit.steps)
   claim if succeeds and result is some(found) { refutes(axioms, equation, found) }
+
+  // A hunt that runs out only passes for one that found nothing if it had its whole share.
+  claim if succeeds and Hunt.run failed Limit.steps {
+    budget.steps_left == old budget.steps_left - effort.steps
+  }
 
   budget.lend(effort.steps, (edit share) => {
     holes = equation.variables.map(each => each.type_name[..]).reversed()
@@ -64,6 +70,7 @@ pub fn find_counterexample(
 }
 
 fn Hunt.run(edit self, edit budget: Budget) -> Counterexample? {
+  claim budget.follows(old budget, fails Limit.steps)
   claim if succeeds and result is some(found) { refutes(@axioms, @equation, found) }
 
   var weight: Size = 0
@@ -78,6 +85,7 @@ fn Hunt.run(edit self, edit budget: Budget) -> Counterexample? {
 
 // Tries each way of filling the holes that adds exactly this much weight.
 fn Hunt.fill(edit self, weight: Size, edit budget: Budget) -> Counterexample? {
+  claim budget.follows(old budget, fails Limit.steps)
   claim if succeeds and result is some(found) { refutes(@axioms, @equation, found) }
 
   budget.spend(1)
@@ -106,6 +114,7 @@ fn Hunt.fill(edit self, weight: Size, edit budget: Budget) -> Counterexample? {
 }
 
 fn Hunt.try_sample(edit self, edit budget: Budget) -> Counterexample? {
+  claim budget.follows(old budget, fails Limit.steps)
   claim if succeeds and result is some(found) { refutes(@axioms, @equation, found) }
 
   @samples_left -= 1
@@ -127,6 +136,7 @@ fn compare_sides(
   values: [Term],
   edit budget: Budget,
 ) -> Counterexample? fails Limit {
+  claim budget.follows(old budget, fails Limit.steps)
   claim if succeeds and result is some(found) { refutes(axioms, equation, found) }
 
   left = evaluate(axioms, equation.left, values, edit budget)

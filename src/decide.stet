@@ -42,8 +42,18 @@ const first_samples = 30
 pub fn decide(axioms: Axioms, equation: Equation, limits: Limits) -> Outcome {
   claim is_justified(axioms, equation, result)
 
-  var stuck: Goal? = none
-  try_harder_and_harder(axioms, equation, limits, edit stuck) catch limit { :unknown(limit, stuck) }
+  // All the work is paid for from one budget, and the answer says whether that ran out.
+  claim before try_harder_and_harder(_, _, _, _, given) {
+    given.steps_left == limits.steps and not given.has_run_out
+  }
+
+  claim try_harder_and_harder.calls.size == 1
+  claim (result is :unknown(:steps, _)) == (try_harder_and_harder failed Limit.steps)
+
+  var stuck: Goal? = none, budget = Budget.new(limits.steps)
+  try_harder_and_harder(axioms, equation, limits, edit stuck, edit budget) catch limit {
+    :unknown(limit, stuck)
+  }
 }
 
 // Keeps the goal at which the latest search got stuck, in case a later one doesn't finish.
@@ -52,10 +62,15 @@ fn try_harder_and_harder(
   equation: Equation,
   limits: Limits,
   edit stuck: Goal?,
+  edit budget: Budget,
 ) -> Outcome fails Limit {
-  claim if succeeds { is_justified(axioms, equation, result) }
+  claim budget.follows(old budget, fails Limit.steps)
+  claim if succeeds {
+    is_justified(axioms, equation, result) and result is not :unknown(_, _)
+  }
 
-  var budget = Budget.new(limits.steps)
+  claim never uses Budget.new except [Budget.lend]
+
   brief = Effort { samples: first_samples, steps: limits.test_steps }
   if find_counterexample(axioms, equation, brief, edit budget) is some(found) {
     return :refuted(found)
@@ -88,6 +103,7 @@ fn checked_search(
   inductions: Size,
   edit budget: Budget,
 ) -> Outcome fails Limit {
+  claim budget.follows(old budget, fails Limit.steps)
   claim if succeeds { is_justified(axioms, equation, result) }
 
   proof = find_proof(axioms, equation, inductions, limits.splits, edit budget) catch Stuck(stuck) {

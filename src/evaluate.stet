@@ -15,6 +15,7 @@ pub fn evaluate(
   edit budget: Budget,
   depth: Size = 1,
 ) -> Term fails Limit {
+  claim budget.follows(old budget, fails Limit.steps)
   claim if succeeds {
     result == evaluated(axioms, term, values, max_term_depth + 1 - depth)
   }

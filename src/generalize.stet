@@ -21,6 +21,8 @@ pub fn seems_true(axioms: Axioms, equation: Equation, edit budget: Budget) -> Bo
 // seems true. Returns none if there's no such term.
 pub fn generalize(axioms: Axioms, equation: Equation, edit budget: Budget) -> Generalization?
     fails Limit {
+  claim budget.follows(old budget, fails Limit.steps)
+
   var general = copy equation, tried = List<Term>()
   var values = List.filled_by(equation.variables.size, index => Term.variable(index))
   for term in subterms(equation) {

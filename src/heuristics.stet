@@ -12,6 +12,8 @@ data Blockage { call: Term, subject: Term }
 // Returns the variables that functions are waiting on, starting with the one that holds up most.
 pub fn induction_variables(axioms: Axioms, goal: Goal, edit budget: Budget) -> List<Size>
     fails Limit {
+  claim budget.follows(old budget, fails Limit.steps)
+
   var counts = Map<Size, Int>()
   for blockage in blockages(axioms, [goal.left, goal.right], edit budget) {
     if blockage.subject is :variable(index) { counts.increment(index) }
@@ -30,6 +32,8 @@ pub data Split { subject: Term, kind: SplitKind }
 
 // Returns a term whose constructor would let a function go on, without needing another induction.
 pub fn best_split(axioms: Axioms, goal: Goal, edit budget: Budget) -> Split? fails Limit {
+  claim budget.follows(old budget, fails Limit.steps)
+
   terms = [goal.left, goal.right] + goal.conditions.map(each => each.term)
   var splits = List<Split>()
   for Blockage { call, subject } in blockages(axioms, terms, edit budget) {
@@ -66,6 +70,8 @@ fn is_partly_matched(axioms: Axioms, call: Term) -> Bool {
 }
 
 fn blockages(axioms: Axioms, terms: [Term], edit budget: Budget) -> List<Blockage> fails Limit {
+  claim budget.follows(old budget, fails Limit.steps)
+
   var found = List<Blockage>()
   for call in terms.flat_map(term => term.subterms()) {
     :apply(:function(name), _) = call else continue

@@ -10,6 +10,8 @@ import ./term { Symbol, Term }
 
 pub fn is_simpler(axioms: Axioms, small: Term, large: Term, edit budget: Budget) -> Bool
     fails Limit {
+  claim budget.follows(old budget, fails Limit.steps)
+
   budget.spend(1)
   :apply(large_symbol, larges) =
     large else return small is :variable(i) and large is :variable(j) and i < j

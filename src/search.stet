@@ -25,11 +25,15 @@ pub fn find_proof(
   splits: Size,
   edit budget: Budget,
 ) -> Proof fails Stuck | Limit {
+  claim budget.follows(old budget, fails Limit.steps)
+
   solve(axioms, Goal.of(equation), Allowance { inductions, splits }, edit budget)
 }
 
 fn solve(axioms: Axioms, take start: Goal, allowance: Allowance, edit budget: Budget) -> Proof
     fails Stuck | Limit {
+  claim budget.follows(old budget, fails Limit.steps)
+
   if allowance.depth == 0 { fail Limit.depth }
   var goal = start
   steps = simplify(axioms, edit goal, edit budget)
@@ -42,6 +46,8 @@ fn solve(axioms: Axioms, take start: Goal, allowance: Allowance, edit budget: Bu
 // Proves a goal that's already as simple as it gets, by the first method that works.
 fn finish(axioms: Axioms, goal: Goal, allowance: Allowance, edit budget: Budget) -> Proof
     fails Stuck | Limit {
+  claim budget.follows(old budget, fails Limit.steps)
+
   if goal.left == goal.right { return Proof { ending: :same } }
   if goal.conditions.find_where(each => each.is_impossible()) is some(index) {
     return Proof { ending: :contradiction(index) }
@@ -86,6 +92,8 @@ fn finish(axioms: Axioms, goal: Goal, allowance: Allowance, edit budget: Budget)
 // Unlike an induction, a split keeps the hypothesis and the conditions.
 fn split(axioms: Axioms, goal: Goal, allowance: Allowance, edit budget: Budget) -> Ending?
     fails Limit {
+  claim budget.follows(old budget, fails Limit.steps)
+
   Split { subject, kind } = try heuristics.best_split(axioms, goal, edit budget)
   var inner = allowance
   if kind != :test { inner.splits = try Size.of(inner.splits - 1) }
@@ -97,6 +105,8 @@ fn split(axioms: Axioms, goal: Goal, allowance: Allowance, edit budget: Budget) 
 // each side, and then sets it aside, so that simplifying can't undo what it did.
 fn use_hypothesis(axioms: Axioms, goal: Goal, allowance: Allowance, edit budget: Budget) -> Proof?
     fails Limit {
+  claim budget.follows(old budget, fails Limit.steps)
+
   if goal.hypothesis is none { return none }
   for place in [Place.left, Place.right] {
     for is_backward in [false, true] {
@@ -124,6 +134,8 @@ fn induct_on_generalization(
   allowance: Allowance,
   edit budget: Budget,
 ) -> Ending? fails Limit {
+  claim budget.follows(old budget, fails Limit.steps)
+
   general = try generalize(axioms, goal.equation(), edit budget)
   ending = induct(axioms, Goal.of(general.equation), allowance, edit budget) catch Stuck(_) {
     return none
@@ -136,6 +148,8 @@ fn induct_on_generalization(
 // promising one got stuck.
 fn induct(axioms: Axioms, goal: Goal, allowance: Allowance, edit budget: Budget) -> Ending
     fails Stuck | Limit {
+  claim budget.follows(old budget, fails Limit.steps)
+
   inner = Allowance { ..allowance, inductions: allowance.inductions - 1 }
   var first_stuck: Stuck? = none
   for variable in heuristics.induction_variables(axioms, goal, edit budget) {
@@ -159,6 +173,8 @@ fn solve_cases(
   allowance: Allowance,
   edit budget: Budget,
 ) -> List<Case> fails Stuck | Limit {
+  claim budget.follows(old budget, fails Limit.steps)
+
   whole = match subject {
     :variable(index) => goal.variables[index]
     else => fresh_variable(heuristics.type_of(axioms, subject, goal.variables), goal.variables)

@@ -12,6 +12,8 @@ import ./term { Equation, Term }
 pub data Rewrite { rule: Rule, values: List<Term>, is_backward: Bool = false, from: Term, to: Term }
 
 pub fn simplify(axioms: Axioms, edit goal: Goal, edit budget: Budget) -> List<Step> fails Limit {
+  claim budget.follows(old budget, fails Limit.steps)
+
   var steps = List<Step>()
   for place in List.filled_by(goal.conditions.size, i => Place.condition(i))
       + [Place.left, Place.right] {
@@ -26,6 +28,8 @@ pub fn simplify(axioms: Axioms, edit goal: Goal, edit budget: Budget) -> List<St
 
 pub fn apply(rewrite: Rewrite, edit goal: Goal, place: Place, edit budget: Budget) -> Step
     fails Limit {
+  claim budget.follows(old budget, fails Limit.steps)
+
   edit term = term_at(edit goal, place)
   term = term.replace(rewrite.from, rewrite.to)
   budget.pay_for(term)
@@ -61,6 +65,8 @@ pub fn by_hypothesis(axioms: Axioms, goal: Goal, from: Term, is_backward: Bool) 
 // Returns a step that makes the sides the same, if the goal is an instance of a lemma. Simplifying
 // can't use a lemma whose sides have different variables, as one side doesn't determine the other.
 pub fn closing_lemma(axioms: Axioms, goal: Goal, edit budget: Budget) -> Step? fails Limit {
+  claim budget.follows(old budget, fails Limit.steps)
+
   budget.spend(axioms.lemmas.size)
   for name, lemma in axioms.lemmas {
     both_sides = paired(lemma.left, lemma.right)
@@ -82,6 +88,8 @@ fn paired(left: Term, right: Term) -> Term { Term.of(:function("="), [left, righ
 
 // Definitions and conditions come first, since they always make progress.
 fn next_rewrite(axioms: Axioms, goal: Goal, place: Place, edit budget: Budget) -> Rewrite? {
+  claim budget.follows(old budget, fails Limit.steps)
+
   // A condition is only rewritten by earlier ones, so that no two erase each other.
   usable = if place is :condition(index) { index } else { goal.conditions.size }
   term = term_at(goal, place)
@@ -91,11 +99,13 @@ fn next_rewrite(axioms: Axioms, goal: Goal, place: Place, edit budget: Budget) -
   ) else outermost(term, each => by_simplifying_equation(axioms, goal, each, edit budget))
 }
 
-// Going from the outside in never works on an argument that the function then throws away.
+// Going from the outside in never works on an argument that the function then throws away. This is
+// a loop because a proof can't follow a closure through a recursion.
 fn outermost(term: Term, rewrite: fn(Term) -> Rewrite? fails Limit) -> Rewrite? fails Limit {
-  if rewrite(term) is some(found) { return found }
-  for argument in term.arguments() {
-    if outermost(argument, rewrite) is some(found) { return found }
+  var pending: List<read Term> = [term]
+  while pending.pop() is some(next) {
+    if rewrite(next) is some(found) { return found }
+    for argument in reverse next.arguments() { pending.push(argument) }
   }
 
   none
@@ -108,6 +118,8 @@ fn by_condition(goal: Goal, usable: Size, from: Term) -> Rewrite? {
 }
 
 fn by_definition(axioms: Axioms, from: Term, edit budget: Budget) -> Rewrite? fails Limit {
+  claim budget.follows(old budget, fails Limit.steps)
+
   :apply(:function(name), _) = from else return none
   for index, equation in axioms.functions[name].equations {
     budget.spend(1)
@@ -123,6 +135,8 @@ fn by_definition(axioms: Axioms, from: Term, edit budget: Budget) -> Rewrite? fa
 // The hypothesis and the lemmas are used in whichever direction makes this term simpler.
 fn by_simplifying_equation(axioms: Axioms, goal: Goal, from: Term, edit budget: Budget) -> Rewrite?
     fails Limit {
+  claim budget.follows(old budget, fails Limit.steps)
+
   if from is :variable(_) { return none }
   budget.spend(1 + axioms.lemmas.size)
   for is_backward in [false, true] {
@@ -154,10 +168,19 @@ fn by_lemma(name: Str, lemma: Equation, from: Term, is_backward: Bool) -> Rewrit
 // The result is judged after the definitions have had their turn. Otherwise a lemma could undo one
 // of them for ever.
 fn is_progress(axioms: Axioms, rewrite: Rewrite, edit budget: Budget) -> Bool {
+  claim budget.follows(old budget, fails Limit.steps)
+
   var term = copy rewrite.to
   loop {
+    invariant budget.follows(old budget, false)
+
     budget.pay_for(term)
-    next = outermost(term, each => by_definition(axioms, each, edit budget)) else break
+    next = outermost(term, each => {
+      invariant budget.follows(old budget, false)
+
+      by_definition(axioms, each, edit budget)
+    }) else break
+
     term = term.replace(next.from, next.to)
   }
 

@@ -21,7 +21,7 @@ import ./src/decide
 import ./src/declare { declare }
 import ./src/explain
 import ./src/goal
-import ./src/lemmas { declare_lemma }
+import ./src/lemmas { adds_lemma, are_lemmas_earned, declare_lemma }
 import ./src/proof
 import ./src/resolve { resolve_claim }
 import ./src/syntax { Mistake }
@@ -65,14 +65,21 @@ NameTaken is Shown {
 
 // Data types, functions that are known to give one result for every input, and lemmas.
 pub type Theory {
-  internal axioms: Axioms,
+  internal readonly axioms: Axioms,
   // The names of the lemmas that were taken on trust. A proof is only as good as these are.
   pub readonly assumptions: List<Text>,
 }
+  claim are_lemmas_earned(@axioms, @assumptions)
 
 // Reads declarations, which are written as README.md describes. Each `lemma` is proved in turn,
 // within the limits.
 pub fn Theory.new(source: Str, limits: Limits = Limits {}) -> Theory fails SourceError {
+  // Nothing is trusted but what the text declares with `assume`.
+  claim if succeeds {
+    assumed = syntax.read_source(source).lemmas.filter(lemma => lemma.is_assumed)
+    result.assumptions == assumed.map(lemma => lemma.name.text)
+  }
+
   read_theory(source, limits) catch mistake { fail located(mistake, source) }
 }
 
@@ -94,7 +101,12 @@ pub fn Theory.explain(self, theorem: Theorem) -> Text fails Flaw {
 
 // Checks a theorem, and lets later proofs use it.
 pub fn Theory.add_lemma(edit self, name: Str, theorem: Theorem) fails Flaw | NameTaken {
-  claim if succeeds { (old self).check(theorem) succeeds } else { identical(self, old self) }
+  claim succeeds == (not (old @axioms).lemmas.has(name) and (old self).check(theorem) succeeds)
+  claim if succeeds {
+    adds_lemma(old @axioms, @axioms, name, theorem.equation) and @assumptions == old @assumptions
+  } else {
+    identical(self, old self)
+  }
 
   if @axioms.lemmas.has(name) { fail NameTaken { name } }
   @check(theorem)
@@ -114,10 +126,15 @@ pub fn Theory.definition(self, function: Str) -> [Equation]? {
 
 fn read_theory(text: Str, limits: Limits) -> Theory fails Mistake {
   source = syntax.read_source(text)
+  assumptions = source.lemmas.filter(lemma => lemma.is_assumed).map(lemma => lemma.name.text)
   var axioms = declare(source)
-  for lemma in source.lemmas { declare_lemma(edit axioms, lemma, limits) }
-  assumed = source.lemmas.filter(lemma => lemma.is_assumed)
-  Theory { axioms, assumptions: assumed.map(lemma => lemma.name.text) }
+  for lemma in source.lemmas {
+    invariant are_lemmas_earned(axioms, assumptions)
+
+    declare_lemma(edit axioms, lemma, limits)
+  }
+
+  Theory { axioms, assumptions }
 }
 
 fn located(mistake: Mistake, text: Str) -> SourceError {

@@ -133,6 +133,38 @@ test "a theorem becomes a lemma only with a right proof and a new name" {
   expect theory.prove(law) is :proved(_)
 }
 
+test "a lemma can't rest on itself, or on one that comes after it" {
+  var theory = Theory.new(sample_source)
+  step = Step { place: :left, rule: :lemma("circular"), values: [:variable(0)] }
+  proof = Proof { steps: [step], ending: :same }
+  expect theory.add_lemma("circular", Theorem {
+    equation: theory.equation("S(n) = n"),
+    proof,
+  }) fails Flaw.no_such_rule
+
+  needed = "lemma add_succ: add(m, S(n)) = S(add(m, n))\n"
+  needy = "lemma halves: half(add(n, n)) = n\n"
+  expect source_refusal(needed + needy) is none
+  expect source_refusal(needy + needed)?.starts_with("`halves` isn't proved") == true
+}
+
+test "only an assumption can bring in a false equation, and it stays listed" {
+  // This is false from 61 on, which is further than these limits let the hunt go.
+  limits = Limits { test_steps: 500 }
+  falsehood = "le(n, {numeral(60)}) = True"
+  expect Theory.new(sample_source + "lemma small: {falsehood}", limits) fails _
+
+  var theory = Theory.new(
+    sample_source + "lemma a: add(n, Z) = n assume small: {falsehood} assume b: half(Z) = Z",
+    limits,
+  )
+
+  :proved(theorem) = theory.prove(falsehood, limits) else panic("it was assumed")
+  expect theory.add_lemma("small", theorem) fails NameTaken { name: "small" }
+  theory.add_lemma("small_again", theorem)
+  expect theory.assumptions == ["small", "b"]
+}
+
 test "a lemma whose sides have different variables proves its instances" {
   theory = Theory.new(sample_source + "lemma both_zero: minus(m, m) = mul(n, Z)")
   instance = each("minus(half(a), half(a)) = mul(b, Z)", "mul(b, Z) = minus(a, a)")

@@ -3,21 +3,25 @@
 
 import ./induction { Limits, Theorem, Theory }
 import ./src/soundness/evaluation
+import ./src/soundness/lemmas
 import ./src/soundness/meaning {
-  Value, fits, is_model, is_true, obeys_definitions, obeys_types, value_of,
+  Value, fits, is_true, obeys_assumptions, obeys_definitions, obeys_types, value_of,
 }
 import ./src/soundness/replay
 
 // If the checker passes a theorem, its sides are equal for all values of its variables, given any
-// functions that obey the theory's definitions, types and lemmas.
+// functions that obey the theory's definitions, types and assumptions. Its other lemmas follow from
+// those, however they were added.
 pub proof fn checked_theorems_are_true(
   call: fn(Text, [Value]) -> Value,
   theory: Theory,
   theorem: Theorem,
 ) {
-  require is_model(call, theory.axioms)
+  require obeys_definitions(call, theory.axioms), obeys_types(call, theory.axioms)
+  require obeys_assumptions(call, theory.axioms, theory.assumptions)
   claim if theory.check(theorem) returns _ { is_true(call, theory.axioms, theorem.equation) }
 
+  lemmas.earned_lemmas_are_true(call, theory.axioms, theory.assumptions, theory.axioms.lemmas.size)
   replay.check_is_sound(call, theory.axioms, theorem)
 }
 

@@ -8,6 +8,8 @@ import ./termination { find_endless_function }
 
 // Declares the types and functions, which may refer to each other in any order.
 pub fn declare(source: Source) -> Axioms fails Mistake {
+  claim if succeeds { result.lemmas.is_empty() }
+
   var axioms = Axioms {}
   declare_types(edit axioms, source.types)
   for function in source.functions { declare_signature(edit axioms, function) }

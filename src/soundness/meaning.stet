@@ -90,6 +90,16 @@ pub spec fn obeys_lemmas(call: fn(Text, [Value]) -> Value, axioms: Axioms) -> Bo
   every _, lemma in axioms.lemmas { is_true(call, axioms, lemma) }
 }
 
+pub spec fn obeys_assumptions(
+  call: fn(Text, [Value]) -> Value,
+  axioms: Axioms,
+  assumptions: [Text],
+) -> Bool {
+  every name, lemma in axioms.lemmas {
+    if assumptions.has(name) { is_true(call, axioms, lemma) }
+  }
+}
+
 pub spec fn is_model(call: fn(Text, [Value]) -> Value, axioms: Axioms) -> Bool {
   obeys_definitions(call, axioms) and obeys_types(call, axioms) and obeys_lemmas(call, axioms)
 }

@@ -1,0 +1,181 @@
+// Draws whole theories, and runs them as README.md says. It shares no code with the package.
+
+import random
+
+// A pattern, a term or a value. Constructors are C0_0 and so on, functions are f0 and so on, and
+// any other name is a variable.
+pub data Tree { name: Text, parts: List<Tree> = [] }
+
+// A type is its position in Plain.types.
+pub data Constructor { name: Text, fields: List<Size> }
+pub data Local { name: Text, kind: Size }
+pub data Clause { patterns: List<Tree>, locals: List<Local>, right: Tree }
+pub data Function { name: Text, parameters: List<Size>, result: Size, clauses: List<Clause> = [] }
+pub data Plain { types: List<List<Constructor>>, functions: List<Function> = [] }
+
+pub fn Tree.is_constructor(self) -> Bool { @name.starts_with("C") }
+pub fn Tree.is_call(self) -> Bool { @name.starts_with("f") }
+pub fn Tree.size(self) -> Int { 1 + @parts.sum(each => each.size()) }
+
+pub Tree is Shown {
+  fn text(self) -> Text {
+    if @parts.is_empty() and not @is_call() { return @name }
+    "{@name}({@parts.map(each => "{each}").join(", ")})"
+  }
+}
+
+pub fn Plain.source(self) -> Text {
+  var text = ""
+  for kind, constructors in @types {
+    cases = constructors.map(each => "{each.name}({type_names(each.fields)})")
+    text.add("data T{kind} = {cases.join(" | ")}\n")
+  }
+
+  for function in @functions {
+    text.add("fn {function.name}({type_names(function.parameters)}) -> T{function.result}\n")
+    for clause in function.clauses {
+      text.add("  {Tree { name: function.name, parts: clause.patterns }} = {clause.right}\n")
+    }
+  }
+
+  text
+}
+
+fn type_names(kinds: [Size]) -> Text { kinds.map(kind => "T{kind}").join(", ") }
+
+// The types may refer to each other. One constructor of each only uses earlier types, so all of
+// them have values.
+pub fn draw_types(edit rng: random.Rng) -> Plain {
+  count = 1 + rng.below(3)
+  var types = List<List<Constructor>>()
+  for kind in 0..count {
+    size = 1 + rng.below(2) + rng.below(2)
+    base = rng.below(size)
+    types.push(List.filled_by(size, i => {
+      choices = if i == base { kind } else { count }
+      field_count = if choices == 0 { 0 } else { rng.below(3) }
+      Constructor { name: "C{kind}_{i}", fields: draw_kinds(field_count, choices, edit rng) }
+    }))
+  }
+
+  Plain { types }
+}
+
+fn draw_kinds(count: Size, choices: Size, edit rng: random.Rng) -> List<Size> {
+  List.filled_by(count, _ => rng.below(choices))
+}
+
+// How many levels of constructors a pattern may have.
+const pattern_depth = 2
+
+// Draws a function that doesn't call any. Its clauses may overlap, or leave calls out.
+pub fn Plain.draw_function(self, most_parameters: Size, edit rng: random.Rng) -> Function {
+  var function = Function {
+    name: "f{@functions.size}",
+    parameters: draw_kinds(1 + rng.below(most_parameters), @types.size, edit rng),
+    result: rng.below(@types.size),
+  }
+
+  for _ in 0..=rng.below(4) {
+    function.clauses.push(@draw_clause(function, pattern_depth, edit rng))
+  }
+
+  if rng.below(2) == 0 { function.clauses.push(@draw_clause(function, 0, edit rng)) }
+  function
+}
+
+fn Plain.draw_clause(self, function: Function, depth: Size, edit rng: random.Rng) -> Clause {
+  var locals = List<Local>()
+  patterns = function.parameters.map(kind => @draw_pattern(kind, depth, edit locals, edit rng))
+  Clause { patterns, right: @draw_data(function.result, 2, locals, edit rng), locals }
+}
+
+fn Plain.draw_pattern(
+  self,
+  kind: Size,
+  depth: Size,
+  edit locals: List<Local>,
+  edit rng: random.Rng,
+) -> Tree {
+  if depth == 0 or rng.below(depth * 2) == 0 {
+    if rng.below(6) == 0 { return Tree { name: "_" } }
+    name = "x{locals.size}"
+    locals.push(Local { name, kind })
+    return Tree { name }
+  }
+
+  constructor = @types[kind][rng.below(@types[kind].size)]
+  parts = constructor.fields.map(field => @draw_pattern(field, depth - 1, edit locals, edit rng))
+  Tree { name: constructor.name, parts }
+}
+
+// Draws a term of constructors and variables. With no variables to choose from, that's a value.
+pub fn Plain.draw_data(
+  self,
+  kind: Size,
+  depth: Size,
+  locals: [Local],
+  edit rng: random.Rng,
+) -> Tree {
+  if (depth == 0 or rng.below(2) == 0)
+      and rng.choice(locals.filter(each => each.kind == kind)) is some(local) {
+    return Tree { name: local.name }
+  }
+
+  if depth == 0 { return @small_value(kind) }
+  constructor = @types[kind][rng.below(@types[kind].size)]
+  parts = constructor.fields.map(field => @draw_data(field, depth - 1, locals, edit rng))
+  Tree { name: constructor.name, parts }
+}
+
+fn Plain.small_value(self, kind: Size) -> Tree {
+  base = @types[kind].first_where(each => each.fields.all(field => field < kind))
+    else panic("every type has one")
+  Tree { name: base.name, parts: base.fields.map(field => @small_value(field)) }
+}
+
+// Returns arguments of every shape that patterns can tell apart.
+pub fn Plain.all_shapes(self, kinds: [Size], depth: Size = pattern_depth) -> List<List<Tree>> {
+  var rows: List<List<Tree>> = [[]]
+  for kind in kinds {
+    values: List<Tree> = if depth == 0 {
+      [@small_value(kind)]
+    } else {
+      @types[kind].flat_map(constructor => {
+        @all_shapes(constructor.fields, depth - 1)
+          .map(parts => Tree { name: constructor.name, parts })
+      })
+    }
+
+    rows = rows.flat_map(row => values.map(value => row + [value]))
+  }
+
+  rows
+}
+
+// Returns the position of the first clause that matches, and the values of its variables.
+pub fn Function.choose(self, arguments: [Tree]) -> (Size, Map<Text, Tree>)? {
+  for index, clause in @clauses {
+    var bound = Map<Text, Tree>()
+    if binds(clause.patterns, arguments, edit bound) { return (index, bound) }
+  }
+
+  none
+}
+
+pub fn binds(patterns: [Tree], values: [Tree], edit bound: Map<Text, Tree>) -> Bool {
+  for i, pattern in patterns {
+    if not pattern.is_constructor() {
+      bound[pattern.name] = values[i]
+    } else if pattern.name != values[i].name
+        or not binds(pattern.parts, values[i].parts, edit bound) {
+      return false
+    }
+  }
+
+  true
+}
+
+pub fn Tree.filled_in(self, bound: Map<Text, Tree>) -> Tree {
+  bound.get(@name) else Tree { name: @name, parts: @parts.map(each => each.filled_in(bound)) }
+}

@@ -3,7 +3,7 @@
 import random
 
 import ../induction { Term, Theory, Variable }
-import ./plain { Function, Plain, Tree, binds, draw_types }
+import ./plain { Function, Plain, Run, Tree, binds, draw_theory, draw_types }
 
 fn refusal(plain: Plain) -> Text? {
   _ = Theory.new(plain.source()) catch error { return error.message }
@@ -67,3 +67,57 @@ test "on any data types, a call has one equation, which agrees with its first ma
 }
 
 test "coverage is judged rightly for new seeds too" (seed: u32) { _ = judge_coverage(seed) }
+
+fn terminates(plain: Plain) -> Bool {
+  message = refusal(plain) else return true
+  expect message.contains("may not terminate")
+  false
+}
+
+// Draws a theory that's accepted, and runs each of its functions on some values.
+fn judge_termination(seed: Int) -> Plain {
+  var rng = random.new(seed)
+  plain = draw_theory(edit rng, terminates)
+  for function in plain.functions {
+    for _ in 0..20 {
+      parts = function.parameters.map(kind => plain.draw_data(kind, rng.below(5), [], edit rng))
+      var run = Run { plain }
+      _ = run.value_of(Tree { name: function.name, parts }, Map()) catch halt {
+        expect halt == :too_long
+        continue
+      }
+    }
+  }
+
+  plain
+}
+
+fn calls(term: Tree, name: Str) -> Bool {
+  term.name == name or term.parts.any(each => calls(each, name))
+}
+
+fn is_mutually_recursive(plain: Plain) -> Bool {
+  plain.functions.any(one => plain.functions.any(other => {
+    one.name != other.name
+      and one.clauses.any(clause => calls(clause.right, other.name))
+      and other.clauses.any(clause => calls(clause.right, one.name))
+  }))
+}
+
+fn has_nested_recursion(plain: Plain) -> Bool {
+  plain.functions.any(function => function.clauses.any(clause => {
+    clause.right.name == function.name
+      and clause.right.parts.any(each => calls(each, function.name))
+  }))
+}
+
+test "an accepted function never comes back to itself without a smaller argument" {
+  set_time_limit(120s)
+  accepted = List.filled_by(300, seed => judge_termination(seed))
+
+  // Refusing all recursion would pass too, so make sure that the hard kinds got through.
+  expect accepted.count(each => is_mutually_recursive(each)) >= 25
+  expect accepted.count(each => has_nested_recursion(each)) >= 10
+}
+
+test "termination is judged rightly for new seeds too" (seed: u32) { _ = judge_termination(seed) }

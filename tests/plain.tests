@@ -15,6 +15,7 @@ pub data Plain { types: List<List<Constructor>>, functions: List<Function> = [] 
 
 pub fn Tree.is_constructor(self) -> Bool { @name.starts_with("C") }
 pub fn Tree.is_call(self) -> Bool { @name.starts_with("f") }
+pub fn Tree.has_call(self) -> Bool { @is_call() or @parts.any(each => each.has_call()) }
 pub fn Tree.size(self) -> Int { 1 + @parts.sum(each => each.size()) }
 
 pub Tree is Shown {
@@ -49,11 +50,11 @@ pub fn draw_types(edit rng: random.Rng) -> Plain {
   count = 1 + rng.below(3)
   var types = List<List<Constructor>>()
   for kind in 0..count {
-    size = 1 + rng.below(2) + rng.below(2)
+    size = if kind == 0 { 2 + rng.below(2) } else { 1 + rng.below(3) }
     base = rng.below(size)
     types.push(List.filled_by(size, i => {
       choices = if i == base { kind } else { count }
-      field_count = if choices == 0 { 0 } else { rng.below(3) }
+      field_count = if choices == 0 { 0 } else { (rng.below(5) + 1) / 2 }
       Constructor { name: "C{kind}_{i}", fields: draw_kinds(field_count, choices, edit rng) }
     }))
   }
@@ -178,4 +179,81 @@ pub fn binds(patterns: [Tree], values: [Tree], edit bound: Map<Text, Tree>) -> B
 
 pub fn Tree.filled_in(self, bound: Map<Text, Tree>) -> Tree {
   bound.get(@name) else Tree { name: @name, parts: @parts.map(each => each.filled_in(bound)) }
+}
+
+// Draws functions that cover every call, and then keeps making them call each other, inside
+// constructors and inside other calls. Few such changes terminate, so only those that `accepts`
+// allows are kept.
+pub fn draw_theory(edit rng: random.Rng, accepts: fn(Plain) -> Bool) -> Plain {
+  var plain = draw_types(edit rng)
+  for _ in 0..2 + rng.below(2) { plain.functions.push(plain.draw_complete_function(edit rng)) }
+  for _ in 0..50 {
+    var changed = copy plain
+    edit function = changed.functions[rng.below(plain.functions.size)]
+    edit clause = function.clauses[rng.below(function.clauses.size)]
+    right = plain.draw_term(function.result, 3, clause.locals, edit rng)
+    if not right.has_call() { continue }
+    clause.right = right
+    if accepts(changed) { plain = changed }
+  }
+
+  plain
+}
+
+fn Plain.draw_complete_function(self, edit rng: random.Rng) -> Function {
+  var function = @draw_function(if @types.size == 1 { 3 } else { 2 }, edit rng)
+  function.clauses.push(@draw_clause(function, 0, edit rng))
+  chosen = @all_shapes(function.parameters).map(arguments => function.choose(arguments)?.0)
+  for index in reverse 0..function.clauses.size {
+    if not chosen.has(index) { _ = function.clauses.remove(index) }
+  }
+
+  function
+}
+
+pub fn Plain.draw_term(
+  self,
+  kind: Size,
+  depth: Size,
+  locals: [Local],
+  edit rng: random.Rng,
+) -> Tree {
+  if depth == 0 { return @draw_data(kind, 0, locals, edit rng) }
+  var name: Text = "", kinds = List<Size>()
+  if rng.below(3) > 0
+      and rng.choice(@functions.filter(each => each.result == kind)) is some(callee) {
+    (name, kinds) = (callee.name, callee.parameters)
+  } else {
+    constructor = @types[kind][rng.below(@types[kind].size)]
+    (name, kinds) = (constructor.name, constructor.fields)
+  }
+
+  Tree { name, parts: kinds.map(each => @draw_term(each, rng.below(depth), locals, edit rng)) }
+}
+
+pub type Halt =
+  | too_long     // It may end, as Ackermann's function does, but not soon.
+  | no_progress  // A function came back to itself with no argument smaller than before.
+
+// One evaluation, and the calls that it's inside.
+pub data Run { plain: read Plain, work_left: Int = 3000, open_calls: List<Tree> = [] }
+
+pub fn Run.value_of(edit self, term: Tree, bound: Map<Text, Tree>) -> Tree fails Halt {
+  if bound.get(term.name) is some(value) { return value }
+  applied = Tree { name: term.name, parts: term.parts.map(each => @value_of(each, bound)) }
+  @work_left -= applied.size()
+  if @work_left < 0 { fail :too_long }
+  function = @plain.functions.first_where(each => each.name == term.name) else return applied
+  if @open_calls.any(earlier => is_no_smaller(applied, earlier)) { fail :no_progress }
+
+  (index, inner) = function.choose(applied.parts) else panic("drawn theories are complete")
+  @open_calls.push(applied)
+  result = @value_of(function.clauses[index].right, inner)
+  _ = @open_calls.pop()
+  result
+}
+
+fn is_no_smaller(call: Tree, earlier: Tree) -> Bool {
+  call.name == earlier.name
+    and every i, argument in call.parts { argument.size() >= earlier.parts[i].size() }
 }

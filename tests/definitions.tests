@@ -121,3 +121,47 @@ test "an accepted function never comes back to itself without a smaller argument
 }
 
 test "termination is judged rightly for new seeds too" (seed: u32) { _ = judge_termination(seed) }
+
+// Spoils one place in a well-typed pattern or term, by a value of another type or by a wrong number
+// of arguments.
+fn with_slip(plain: Plain, term: Tree, kind: Size, edit rng: random.Rng) -> Tree {
+  var spoiled = copy term
+  if not term.parts.is_empty() and rng.below(3) > 0 {
+    i = rng.below(term.parts.size)
+    spoiled.parts[i] = with_slip(plain, term.parts[i], kinds_under(plain, term.name)[i], edit rng)
+  } else if plain.types.size > 1 and rng.below(2) == 0 {
+    other = (kind + 1 + rng.below(plain.types.size - 1)) % plain.types.size
+    spoiled = plain.draw_data(other, 1, [], edit rng)
+  } else if term.parts.is_empty() or rng.below(2) == 0 {
+    spoiled.parts.push(plain.draw_data(0, 0, [], edit rng))
+  } else {
+    _ = spoiled.parts.pop()
+  }
+
+  spoiled
+}
+
+fn kinds_under(plain: Plain, name: Str) -> List<Size> {
+  plain.functions.first_where(each => each.name == name)?.parameters
+    else plain.types.flat_map(each => each).first_where(each => each.name == name)?.fields
+    else panic("only constructors and calls have arguments")
+}
+
+test "a slip of types anywhere in a definition is refused" (seed: u32) {
+  var rng = random.new(seed)
+  plain = draw_theory(edit rng, terminates)
+  for _ in 0..10 {
+    var spoiled = copy plain
+    edit function = spoiled.functions[rng.below(plain.functions.size)]
+    edit clause = function.clauses[rng.below(function.clauses.size)]
+    i = rng.below(clause.patterns.size * 2)
+    if i < clause.patterns.size {
+      clause.patterns[i] = with_slip(plain, clause.patterns[i], function.parameters[i], edit rng)
+    } else {
+      clause.right = with_slip(plain, clause.right, function.result, edit rng)
+    }
+
+    message = refusal(spoiled) else panic("it was accepted:\n{spoiled.source()}")
+    expect ["is of type", "` takes ", "there's no function"].any(each => message.contains(each))
+  }
+}

@@ -2,22 +2,12 @@
 
 import random
 
-import ../induction { Term, Theory, Variable }
-import ./plain { Function, Plain, Run, Tree, binds, draw_theory, draw_types }
+import ../induction { Theory }
+import ./plain { Function, Plain, Run, Tree, binds, draw_theory, draw_types, tree_of }
 
 fn refusal(plain: Plain) -> Text? {
   _ = Theory.new(plain.source()) catch error { return error.message }
   none
-}
-
-fn tree_of(term: Term, variables: [Variable]) -> Tree {
-  match term {
-    :variable(index) => Tree { name: variables[index].name }
-    :apply(symbol, arguments) => Tree {
-      name: symbol.text(),
-      parts: arguments.map(each => tree_of(each, variables)),
-    }
-  }
 }
 
 // Returns what each of the equations that proofs may use makes of a call.

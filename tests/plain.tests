@@ -2,6 +2,8 @@
 
 import random
 
+import ../induction { Term, Variable }
+
 // A pattern, a term or a value. Constructors are C0_0 and so on, functions are f0 and so on, and
 // any other name is a variable.
 pub data Tree { name: Text, parts: List<Tree> = [] }
@@ -22,6 +24,17 @@ pub Tree is Shown {
   fn text(self) -> Text {
     if @parts.is_empty() and not @is_call() { return @name }
     "{@name}({@parts.map(each => "{each}").join(", ")})"
+  }
+}
+
+// Converts one of the package's terms, so that it can be compared.
+pub fn tree_of(term: Term, variables: [Variable]) -> Tree {
+  match term {
+    :variable(index) => Tree { name: variables[index].name }
+    :apply(symbol, arguments) => Tree {
+      name: symbol.text(),
+      parts: arguments.map(each => tree_of(each, variables)),
+    }
   }
 }
 

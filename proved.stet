@@ -8,6 +8,8 @@ import ./src/soundness/meaning {
   Value, fits, is_true, obeys_assumptions, obeys_definitions, obeys_types, value_of,
 }
 import ./src/soundness/replay
+import ./src/soundness/running { Count, result_of }
+import ./src/soundness/runs
 
 // If the checker passes a theorem, its sides are equal for all values of its variables, given any
 // functions that obey the theory's definitions, types and assumptions. Its other lemmas follow from
@@ -54,4 +56,16 @@ pub proof fn counterexamples_are_real(
   if theory.prove(text, limits) returns outcome and outcome is :refuted(found) {
     evaluation.refutation_is_sound(call, theory.axioms, theory.equation(text), found)
   }
+}
+
+// Running a call gives at most one result. So there's always a model that `runs_functions`: it's
+// the one that returns that result.
+pub proof fn a_call_has_one_result(theory: Theory, called: Value, levels: Count, other: Count) {
+  claim if result_of(theory.axioms.functions, called, levels.value) is some(value)
+      and result_of(theory.axioms.functions, called, other.value) is some(again) {
+    value == again
+  }
+
+  spec (fewer, more) = (min(levels.value, other.value), max(levels.value, other.value))
+  runs.more_levels_keep_result(theory.axioms.functions, called, fewer, more)
 }

@@ -99,3 +99,9 @@ pub spec fn substituted(term: Term, values: [Term]) -> Term {
       :apply(symbol, Frozen.of(arguments.map(each => substituted(each, values))))
   }
 }
+
+// Whether `part` is the term, or is anywhere inside it.
+pub spec fn occurs_in(part: Term, term: Term) -> Bool {
+  term == part
+    or (term is :apply(_, arguments) and any each in arguments.value { occurs_in(part, each) })
+}

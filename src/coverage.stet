@@ -1,9 +1,13 @@
 // The first of a function's clauses that matches a call is the one that counts. A proof can only
 // use equations that hold on their own, so this module splits the clauses until none overlap.
 
-import ./axioms { Axioms }
+import ./axioms { Axioms, Constructor }
 import ./matching { fit, match_left }
-import ./term { Equation, Term, Variable }
+import ./soundness/meaning { Assignment, Value, are_of_types, fits, value_of }
+import ./soundness/patterns { is_complete, is_instance }
+import ./soundness/running { as_written }
+import ./soundness/splits
+import ./term { Equation, Term, Variable, is_scoped }
 import ./variables { fresh_parts, fresh_variable, without_unused }
 
 pub type Gap = missing_case(Text) | unused_clause(Size)
@@ -11,18 +15,37 @@ pub type Gap = missing_case(Text) | unused_clause(Size)
 // The calls that have a certain shape.
 data Shape { variables: List<Variable>, call: Term }
 
+spec fn Shape.is_closed(self) -> Bool { is_scoped(@call, @variables.size) }
+
+spec fn Shape.includes(self, axioms: Axioms, called: Value) -> Bool {
+  is_instance(axioms, called, @call, @variables)
+}
+
 // Returns equations of which exactly one applies to each call on values.
 pub fn disjoint_equations(axioms: Axioms, function: Str, clauses: [Equation]) -> List<Equation>
     fails Gap {
+  claim if succeeds {
+    is_complete(axioms, function, axioms.functions[function].parameters, result)
+  }
+
   var equations = List<Equation>(), is_used = List.filled(clauses.size, false)
   var pending: List<Shape> = [any_call(axioms, function)]
   while pending.pop() is some(shape) {
+    invariant every each in pending { each.is_closed() }
+    invariant every given: Assignment {
+      called = as_written(function, given.values)
+      if are_of_types(axioms, given.values, axioms.functions[function].parameters) {
+        (any each in equations { is_instance(axioms, called, each.left, each.variables) })
+          or any each in pending { each.includes(axioms, called) }
+      }
+    }
+
     first = clauses.find_where(clause => fit(clause.left, shape.call) is not :clashes)
     index = first else fail :missing_case(with_blanks(shape))
     if fit(clauses[index].left, shape.call) is :depends_on(:variable(variable)) {
       pending.append(split(axioms, shape, variable).reversed())
     } else {
-      equations.push(narrowed(clauses[index], shape))
+      equations.push(narrowed(axioms, clauses[index], shape))
       is_used[index] = true
     }
   }
@@ -32,27 +55,94 @@ pub fn disjoint_equations(axioms: Axioms, function: Str, clauses: [Equation]) ->
 }
 
 fn any_call(axioms: Axioms, function: Str) -> Shape {
-  var variables = List<Variable>()
-  for type_name in axioms.functions[function].parameters {
-    variables.push(fresh_variable(type_name, variables))
+  claim result.is_closed()
+  claim every given: Assignment {
+    if are_of_types(axioms, given.values, axioms.functions[function].parameters) {
+      result.includes(axioms, as_written(function, given.values))
+    }
   }
 
+  parameters = axioms.functions[function].parameters
+  var variables = List<Variable>()
+  for type_name in parameters { variables.push(fresh_variable(type_name, variables)) }
+
   arguments = List.filled_by(variables.size, index => Term.variable(index))
-  Shape { variables, call: Term.of(:function(function), arguments) }
+  call = Term.of(:function(function), arguments)
+  prove every given: Assignment {
+    if are_of_types(axioms, given.values, parameters) {
+      fits(axioms, given.values, variables)
+        and value_of(as_written, call, given.values) == as_written(function, given.values)
+    }
+  }
+
+  Shape { variables, call }
 }
 
 fn split(axioms: Axioms, shape: Shape, variable: Size) -> List<Shape> {
-  whole = shape.variables[variable]
-  axioms.types[whole.type_name].map(constructor => Shape {
-    variables: shape.variables + fresh_parts(whole, constructor, shape.variables),
-    call: shape.call.replace(:variable(variable), constructor.pattern(shape.variables.size)),
-  })
+  proved require shape.is_closed()
+  claim every each in result { each.is_closed() }
+  claim every called: Value {
+    if shape.includes(axioms, called) {
+      any each in result { each.includes(axioms, called) }
+    }
+  }
+
+  constructors = axioms.types[shape.variables[variable].type_name]
+  constructors.map(constructor => shape.in_case(axioms, variable, constructor))
 }
 
-fn narrowed(clause: Equation, shape: Shape) -> Equation {
+fn Shape.in_case(self, axioms: Axioms, variable: Size, constructor: Constructor) -> Shape {
+  claim if @is_closed() { result.is_closed() }
+  claim every given: Assignment {
+    if @is_closed()
+        and fits(axioms, given.values, @variables)
+        and given.values.get(variable) is some(value)
+        and value.constructor == constructor.name
+        and are_of_types(axioms, value.fields, constructor.fields) {
+      result.includes(axioms, value_of(as_written, @call, given.values))
+    }
+  } by {
+    patterns.splitting_keeps_instance(
+      axioms,
+      @call,
+      @variables,
+      given.values,
+      variable,
+      constructor,
+      fresh_parts(@variables[variable], constructor, @variables),
+    )
+  }
+
+  parts = fresh_parts(@variables[variable], constructor, @variables)
+  case = constructor.pattern(@variables.size)
+  proof if @is_closed() {
+    splits.stays_scoped(
+      @call,
+      :variable(variable),
+      case,
+      @variables.size,
+      @variables.size + parts.size,
+    )
+  }
+
+  Shape { variables: @variables + parts, call: @call.replace(:variable(variable), case) }
+}
+
+fn narrowed(axioms: Axioms, clause: Equation, shape: Shape) -> Equation {
+  claim every called: Value {
+    if shape.includes(axioms, called) { is_instance(axioms, called, result.left, result.variables) }
+  }
+
   values = match_left(clause, shape.call) else panic("the clause fits all calls of this shape")
   right = clause.right.substitute(values)
-  without_unused(Equation { variables: shape.variables, left: shape.call, right }).0
+  (tidy, _kept) = without_unused(Equation { variables: shape.variables, left: shape.call, right })
+  prove every called: Value {
+    if shape.includes(axioms, called) { is_instance(axioms, called, tidy.left, tidy.variables) }
+  } by {
+    patterns.renumbering_keeps_instance(axioms, called, shape.variables, tidy, _kept)
+  }
+
+  tidy
 }
 
 fn with_blanks(shape: Shape) -> Text {

@@ -6,8 +6,7 @@ import ../lemmas { are_lemmas_earned, has_checked_proof, is_earlier }
 import ../proof { Theorem }
 import ../term { Equation }
 import ./meaning {
-  Assignment, Value, are_of_types, fits, is_model, is_of_type, is_true, obeys_assumptions,
-  obeys_definitions, obeys_lemmas, obeys_types, sides_agree,
+  Value, is_model, is_true, obeys_assumptions, obeys_definitions, obeys_lemmas, obeys_types,
 }
 import ./replay
 
@@ -35,7 +34,6 @@ pub proof fn earned_lemmas_are_true(
         is_true(call, axioms, latest)
       }
     } by {
-      lemmas_change_no_meaning(call, axioms, earlier)
       prove obeys_lemmas(call, earlier)
       checked_is_true(call, earlier, latest)
     }
@@ -50,39 +48,5 @@ proof fn checked_is_true(call: fn(Text, [Value]) -> Value, axioms: Axioms, equat
     if check(axioms, theorem) returns _ { is_true(call, axioms, theorem.equation) }
   } by {
     replay.check_is_sound(call, axioms, theorem)
-  }
-}
-
-pub proof fn lemmas_change_no_meaning(
-  call: fn(Text, [Value]) -> Value,
-  one: Axioms,
-  other: Axioms,
-) {
-  require identical(one.types, other.types), identical(one.functions, other.functions)
-  claim obeys_definitions(call, one) == obeys_definitions(call, other)
-  claim obeys_types(call, one) == obeys_types(call, other)
-  claim every equation: Equation {
-    is_true(call, one, equation) == is_true(call, other, equation)
-  }
-
-  prove every value: Value {
-    every type_name: Text {
-      is_of_type(one, value, type_name) == is_of_type(other, value, type_name)
-    }
-  } by {
-    lemmas_change_no_type(one, other, value, type_name)
-  }
-}
-
-proof fn lemmas_change_no_type(one: Axioms, other: Axioms, value: Value, type_name: Text) {
-  require identical(one.types, other.types)
-  claim is_of_type(one, value, type_name) == is_of_type(other, value, type_name)
-
-  prove every i in 0..value.fields.size {
-    every field: Text {
-      is_of_type(one, value.fields[i], field) == is_of_type(other, value.fields[i], field)
-    }
-  } by {
-    lemmas_change_no_type(one, other, value.fields[i], field)
   }
 }

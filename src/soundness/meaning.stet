@@ -4,7 +4,7 @@
 // A model, which is always the parameter `call`, gives each function's result from its name and
 // arguments.
 
-import ../axioms { Axioms }
+import ../axioms { Axioms, Constructor }
 import ../term { Equation, Term, Variable }
 
 // A finite tree of constructors, of any size.
@@ -33,12 +33,15 @@ pub spec fn size_of(value: Value) -> Int {
 }
 
 pub spec fn is_of_type(axioms: Axioms, value: Value, type_name: Text) -> Bool {
-  axioms.types.get(type_name) is some(constructors) and any constructor in constructors {
+  is_in(axioms.types, value, type_name)
+}
+
+// This only takes the types, so that adding a function or a lemma plainly can't change it.
+spec fn is_in(types: Map<Text, List<Constructor>>, value: Value, type_name: Text) -> Bool {
+  types.get(type_name) is some(constructors) and any constructor in constructors {
     constructor.name == value.constructor
       and constructor.fields.size == value.fields.size
-      and every i in 0..value.fields.size {
-        is_of_type(axioms, value.fields[i], constructor.fields[i])
-      }
+      and every i in 0..value.fields.size { is_in(types, value.fields[i], constructor.fields[i]) }
   }
 }
 

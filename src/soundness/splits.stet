@@ -30,7 +30,7 @@ pub proof fn case_is_closed(goal: Goal, subject: Term, constructor: Constructor,
   }
 }
 
-proof fn stays_scoped(term: Term, subject: Term, pattern: Term, count: Int, larger: Int) {
+pub proof fn stays_scoped(term: Term, subject: Term, pattern: Term, count: Int, larger: Int) {
   require is_scoped(term, count), is_scoped(pattern, larger), count <= larger
   claim is_scoped(term.replace(subject, pattern), larger)
 
@@ -38,7 +38,7 @@ proof fn stays_scoped(term: Term, subject: Term, pattern: Term, count: Int, larg
   terms.replacing_keeps_scope(term, subject, pattern, larger)
 }
 
-proof fn keeps_value(
+pub proof fn keeps_value(
   call: fn(Text, [Value]) -> Value,
   term: Term,
   subject: Term,
@@ -57,7 +57,7 @@ proof fn keeps_value(
   terms.replacing_keeps_value(call, term, subject, pattern, values + more)
 }
 
-proof fn pattern_has_value(
+pub proof fn pattern_has_value(
   call: fn(Text, [Value]) -> Value,
   constructor: Constructor,
   count: Size,

@@ -15,6 +15,12 @@ pub data Axioms {
   lemmas: Map<Text, Equation> = Map(),
 }
 
+pub spec fn are_distinct(constructors: [Constructor]) -> Bool {
+  every j in 0..constructors.size {
+    every i in 0..j { constructors[i].name != constructors[j].name }
+  }
+}
+
 // Applies the constructor to a variable for each field, numbered from `first`.
 pub fn Constructor.pattern(self, first: Size) -> Term {
   Term.of(:constructor(@name), List.filled_by(@fields.size, i => Term.variable(first + i)))

@@ -1,13 +1,13 @@
 // The first of a function's clauses that matches a call is the one that counts. A proof can only
 // use equations that hold on their own, so this module splits the clauses until none overlap.
 
-import ./axioms { Axioms, Constructor }
+import ./axioms { Axioms, Constructor, are_distinct }
 import ./matching { fit, match_left }
 import ./soundness/meaning { Assignment, Value, are_of_types, fits, value_of }
-import ./soundness/patterns { is_complete, is_instance }
-import ./soundness/running { as_written }
+import ./soundness/patterns { are_apart, covers, is_complete, is_disjoint, is_instance }
+import ./soundness/running { as_written, part_for }
 import ./soundness/splits
-import ./term { Equation, Term, Variable, is_scoped }
+import ./term { Equation, Term, Variable, is_scoped, occurs_in }
 import ./variables { fresh_parts, fresh_variable, without_unused }
 
 pub type Gap = missing_case(Text) | unused_clause(Size)
@@ -21,11 +21,19 @@ spec fn Shape.includes(self, axioms: Axioms, called: Value) -> Bool {
   is_instance(axioms, called, @call, @variables)
 }
 
+spec fn are_all_apart(shapes: [Shape]) -> Bool {
+  every j in 0..shapes.size {
+    every i in 0..j { are_apart(shapes[i].call, shapes[j].call) }
+  }
+}
+
 // Returns equations of which exactly one applies to each call on values.
 pub fn disjoint_equations(axioms: Axioms, function: Str, clauses: [Equation]) -> List<Equation>
     fails Gap {
+  proved require every _, constructors in axioms.types { are_distinct(constructors) }
   claim if succeeds {
     is_complete(axioms, function, axioms.functions[function].parameters, result)
+      and is_disjoint(result)
   }
 
   var equations = List<Equation>(), is_used = List.filled(clauses.size, false)
@@ -38,6 +46,11 @@ pub fn disjoint_equations(axioms: Axioms, function: Str, clauses: [Equation]) ->
         (any each in equations { is_instance(axioms, called, each.left, each.variables) })
           or any each in pending { each.includes(axioms, called) }
       }
+    }
+
+    invariant is_disjoint(equations) and are_all_apart(pending)
+    invariant every done in equations {
+      every each in pending { are_apart(done.left, each.call) }
     }
 
     first = clauses.find_where(clause => fit(clause.left, shape.call) is not :clashes)
@@ -79,8 +92,16 @@ fn any_call(axioms: Axioms, function: Str) -> Shape {
 }
 
 fn split(axioms: Axioms, shape: Shape, variable: Size) -> List<Shape> {
-  proved require shape.is_closed()
+  proved require shape.is_closed(), occurs_in(:variable(variable), shape.call)
+  proved require every _, constructors in axioms.types { are_distinct(constructors) }
   claim every each in result { each.is_closed() }
+  claim are_all_apart(result)
+  claim every each in result {
+    every called: Value {
+      if covers(each.call, called) { covers(shape.call, called) }
+    }
+  }
+
   claim every called: Value {
     if shape.includes(axioms, called) {
       any each in result { each.includes(axioms, called) }
@@ -93,6 +114,15 @@ fn split(axioms: Axioms, shape: Shape, variable: Size) -> List<Shape> {
 
 fn Shape.in_case(self, axioms: Axioms, variable: Size, constructor: Constructor) -> Shape {
   claim if @is_closed() { result.is_closed() }
+  claim every called: Value {
+    if covers(result.call, called) and occurs_in(:variable(variable), @call) {
+      covers(@call, called)
+        and part_for(:variable(variable), @call, called).constructor == constructor.name
+    }
+  } by {
+    patterns.splitting_narrows(@call, variable, constructor.pattern(@variables.size), called)
+  }
+
   claim every given: Assignment {
     if @is_closed()
         and fits(axioms, given.values, @variables)
@@ -130,6 +160,10 @@ fn Shape.in_case(self, axioms: Axioms, variable: Size, constructor: Constructor)
 
 fn narrowed(axioms: Axioms, clause: Equation, shape: Shape) -> Equation {
   claim every called: Value {
+    if covers(result.left, called) { covers(shape.call, called) }
+  }
+
+  claim every called: Value {
     if shape.includes(axioms, called) { is_instance(axioms, called, result.left, result.variables) }
   }
 
@@ -140,6 +174,12 @@ fn narrowed(axioms: Axioms, clause: Equation, shape: Shape) -> Equation {
     if shape.includes(axioms, called) { is_instance(axioms, called, tidy.left, tidy.variables) }
   } by {
     patterns.renumbering_keeps_instance(axioms, called, shape.variables, tidy, _kept)
+  }
+
+  prove every called: Value {
+    if covers(tidy.left, called) { covers(shape.call, called) }
+  } by {
+    patterns.renumbering_covers_no_more(tidy.left, _kept, called)
   }
 
   tidy

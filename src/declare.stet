@@ -1,6 +1,6 @@
 // Turns a source's declarations into axioms, and refuses any that would make them unsound.
 
-import ./axioms { Axioms, Constructor, Function }
+import ./axioms { Axioms, Constructor, Function, are_distinct }
 import ./coverage { disjoint_equations }
 import ./resolve { resolve_clause }
 import ./syntax { ConstructorSyntax, FunctionSyntax, Mistake, Name, Source, TypeSyntax }
@@ -23,6 +23,12 @@ pub fn declare(source: Source) -> Axioms fails Mistake {
 }
 
 fn declare_types(edit axioms: Axioms, types: [TypeSyntax]) {
+  proved require axioms.types.is_empty()
+  claim identical(axioms, Axioms { ..old axioms, types: axioms.types })
+  claim if succeeds {
+    every _, constructors in axioms.types { are_distinct(constructors) }
+  }
+
   for declared in types {
     if axioms.types.has(declared.name.text) { fail declared_twice(declared.name) }
     axioms.types[declared.name.text] = []
@@ -30,7 +36,11 @@ fn declare_types(edit axioms: Axioms, types: [TypeSyntax]) {
 
   var names = Set<Text>()
   for declared in types {
+    invariant are_all_listed(axioms.types, names)
+
     for ConstructorSyntax { name, fields } in declared.constructors {
+      invariant are_all_listed(axioms.types, names)
+
       if not name.is_capitalized() { fail name.mistake("a constructor starts with a capital") }
       if names.has(name.text) { fail declared_twice(name) }
       names.add(name.text)
@@ -46,8 +56,17 @@ fn declare_types(edit axioms: Axioms, types: [TypeSyntax]) {
   }
 }
 
+spec fn are_all_listed(types: Map<Text, List<Constructor>>, names: Set<Text>) -> Bool {
+  every _, constructors in types {
+    are_distinct(constructors) and every each in constructors { names.has(each.name) }
+  }
+}
+
 // Returns the types that have a finite value. The others have no simplest constructor.
 fn put_simplest_constructors_first(edit types: Map<Text, List<Constructor>>) -> Set<Text> {
+  proved require every _, constructors in types { are_distinct(constructors) }
+  claim every _, constructors in types { are_distinct(constructors) }
+
   var inhabited = Set<Text>()
   loop {
     var found = List<Text>()
@@ -77,6 +96,8 @@ fn declare_signature(edit axioms: Axioms, function: FunctionSyntax) {
 }
 
 fn define(edit axioms: Axioms, function: FunctionSyntax) {
+  proved require every _, constructors in axioms.types { are_distinct(constructors) }
+
   name = function.name
   clauses = function.clauses.map(sides => resolve_clause(axioms, name.text, sides))
   equations = disjoint_equations(axioms, name.text, clauses) catch gap {

@@ -1,6 +1,6 @@
 // Compares terms with patterns.
 
-import ./term { Equation, Term, substituted }
+import ./term { Equation, Term, occurs_in, substituted }
 
 // Whether a function's equation applies to a call. It may depend on a term whose constructor
 // isn't known yet.
@@ -57,6 +57,8 @@ fn bind(pattern: Term, term: Term, edit bindings: List<Term?>) -> Bool {
 
 // The pattern is the left side of a function's equation, so it has no variable twice.
 pub fn fit(pattern: Term, term: Term) -> Fit {
+  claim if result is :depends_on(part) { occurs_in(part, term) }
+
   :apply(symbol, patterns) = pattern else return :fits
   :apply(found, arguments) = term else return :depends_on(term)
   if found != symbol {

@@ -1,7 +1,7 @@
 // Makes up variables, and tidies those of an equation.
 
 import ./axioms { Constructor }
-import ./term { Equation, Term, Variable, substituted }
+import ./term { Equation, Term, Variable, is_scoped, substituted }
 
 // Returns a name that isn't in use, such as xs1 or xs2 for xs.
 pub fn fresh_name(like: Str, variables: [Variable]) -> Text {
@@ -46,7 +46,8 @@ pub fn fresh_parts(
 // Returns the equation with only the variables that it uses, in the order that they first appear.
 // The list has the old variable for each new one, so substituting it gives back the old sides.
 pub fn without_unused(equation: Equation) -> (Equation, List<Term>) {
-  claim substituted(result.0.left, result.1) == equation.left
+  claim is_scoped(result.0.left, result.1.size)
+    and substituted(result.0.left, result.1) == equation.left
   claim result.1.size == result.0.variables.size and every i in 0..result.1.size {
     result.1[i] is :variable(index) and equation.variables.get(index) == result.0.variables[i]
   }
@@ -113,10 +114,12 @@ proof fn renumbering_survives(new: Term, term: Term, before: [Size], after: [Siz
 proof fn renumbering_is_substitution(new: Term, term: Term, used: [Size], kept: [Term]) {
   require is_renumbered(new, term, used), used.size <= kept.size
   require every i in 0..used.size { kept[i] == :variable(used[i]) }
-  claim substituted(new, kept) == term
+  claim is_scoped(new, kept.size) and substituted(new, kept) == term
 
   if new is :apply(_, news) and term is :apply(_, arguments) {
-    prove every i in 0..news.size { substituted(news[i], kept) == arguments[i] } by {
+    prove every i in 0..news.size {
+      is_scoped(news[i], kept.size) and substituted(news[i], kept) == arguments[i]
+    } by {
       renumbering_is_substitution(news[i], arguments[i], used, kept)
     }
   }

@@ -1,9 +1,9 @@
 // Which calls the left side of an equation stands for.
 
 import ../axioms { Axioms, Constructor }
-import ../term { Equation, Term, Variable, is_scoped, substituted }
+import ../term { Equation, Term, Variable, is_scoped, occurs_in, substituted }
 import ./meaning { Assignment, Value, are_of_types, fits, value_of }
-import ./running { as_written }
+import ./running { as_written, part_for }
 import ./splits
 import ./terms
 
@@ -94,5 +94,62 @@ pub proof fn renumbering_keeps_instance(
     spec fewer = Assignment { values: kept.map(each => value_of(as_written, each, given.values)) }
     terms.substituting_assigns(as_written, tidy.left, kept, given.values)
     prove fits(axioms, fewer.values, tidy.variables)
+  }
+}
+
+// The value has the pattern's constructors, whatever its type is.
+pub spec fn covers(pattern: Term, value: Value) -> Bool {
+  :apply(symbol, patterns) = pattern else return true
+  symbol.text() == value.constructor
+    and patterns.size == value.fields.size
+    and every i in 0..patterns.size { covers(patterns[i], value.fields[i]) }
+}
+
+pub spec fn are_apart(one: Term, other: Term) -> Bool {
+  every called: Value { not (covers(one, called) and covers(other, called)) }
+}
+
+// No call has two equations, even on values of the wrong types.
+pub spec fn is_disjoint(equations: [Equation]) -> Bool {
+  every j in 0..equations.size {
+    every i in 0..j { are_apart(equations[i].left, equations[j].left) }
+  }
+}
+
+// Putting `case` for a variable covers fewer values: only those that have `case` in its place.
+pub proof fn splitting_narrows(pattern: Term, variable: Size, case: Term, value: Value) {
+  spec subject = Term.variable(variable)
+
+  require covers(pattern.replace(subject, case), value)
+
+  claim covers(pattern, value)
+  claim if occurs_in(subject, pattern) { covers(case, part_for(subject, pattern, value)) }
+
+  unfold Term.replace
+  if pattern is :apply(_, patterns) {
+    prove every i in 0..patterns.size {
+      covers(patterns[i], value.fields[i])
+        and if occurs_in(subject, patterns[i]) {
+          covers(case, part_for(subject, patterns[i], value.fields[i]))
+        } else {
+          true
+        }
+    } by {
+      splitting_narrows(patterns[i], variable, case, value.fields[i])
+    }
+  }
+}
+
+pub proof fn renumbering_covers_no_more(pattern: Term, kept: [Term], value: Value) {
+  require is_scoped(pattern, kept.size), every each in kept { each is :variable(_) }
+  require covers(pattern, value)
+  claim covers(substituted(pattern, kept), value)
+
+  if pattern is :apply(_, patterns) {
+    prove every i in 0..patterns.size {
+      covers(substituted(patterns[i], kept), value.fields[i])
+    } by {
+      renumbering_covers_no_more(patterns[i], kept, value.fields[i])
+    }
   }
 }

@@ -18,7 +18,7 @@ import ./src/budget
 import ./src/checker
 import ./src/counterexample
 import ./src/decide
-import ./src/declare { declare }
+import ./src/declare { declare, is_well_defined }
 import ./src/explain
 import ./src/goal
 import ./src/lemmas { adds_lemma, are_lemmas_earned, declare_lemma }
@@ -69,6 +69,7 @@ pub type Theory {
   // The names of the lemmas that were taken on trust. A proof is only as good as these are.
   pub readonly assumptions: List<Text>,
 }
+  claim is_well_defined(@axioms)
   claim are_lemmas_earned(@axioms, @assumptions)
 
 // Reads declarations, which are written as README.md describes. Each `lemma` is proved in turn,
@@ -129,7 +130,7 @@ fn read_theory(text: Str, limits: Limits) -> Theory fails Mistake {
   assumptions = source.lemmas.filter(lemma => lemma.is_assumed).map(lemma => lemma.name.text)
   var axioms = declare(source)
   for lemma in source.lemmas {
-    invariant are_lemmas_earned(axioms, assumptions)
+    invariant is_well_defined(axioms) and are_lemmas_earned(axioms, assumptions)
 
     declare_lemma(edit axioms, lemma, limits)
   }

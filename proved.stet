@@ -2,13 +2,15 @@
 // src/soundness/meaning.stet defines the words that they use.
 
 import ./induction { Limits, Theorem, Theory }
+import ./src/axioms { Axioms }
 import ./src/soundness/evaluation
 import ./src/soundness/lemmas
 import ./src/soundness/meaning {
   Value, fits, is_true, obeys_assumptions, obeys_definitions, obeys_types, value_of,
 }
+import ./src/soundness/model { has_sound_equations }
 import ./src/soundness/replay
-import ./src/soundness/running { Count, result_of }
+import ./src/soundness/running { Count, ends, result_of, runs_functions }
 import ./src/soundness/runs
 
 // If the checker passes a theorem, its sides are equal for all values of its variables, given any
@@ -68,4 +70,21 @@ pub proof fn a_call_has_one_result(theory: Theory, called: Value, levels: Count,
 
   spec (fewer, more) = (min(levels.value, other.value), max(levels.value, other.value))
   runs.more_levels_keep_result(theory.axioms.functions, called, fewer, more)
+}
+
+// If every call ends, then running the functions obeys the theory's equations and types.
+pub proof fn functions_obey_their_theory(call: fn(Text, [Value]) -> Value, theory: Theory) {
+  require runs_functions(call, theory.axioms.functions)
+  require every called: Value { ends(theory.axioms.functions, called) }
+  claim obeys_definitions(call, theory.axioms), obeys_types(call, theory.axioms)
+
+  prove every checked: Axioms {
+    if identical(checked.types, theory.axioms.types)
+        and identical(checked.functions, theory.axioms.functions)
+        and has_sound_equations(checked) {
+      obeys_definitions(call, theory.axioms) and obeys_types(call, theory.axioms)
+    }
+  } by {
+    model.running_is_a_model(call, checked)
+  }
 }

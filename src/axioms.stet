@@ -1,6 +1,6 @@
 // What a proof may rely on: the user's data types, functions and lemmas.
 
-import ./term { Equation, Symbol, Term, Variable }
+import ./term { Equation, Symbol, Term, Variable, is_pattern, occurs_in }
 
 // Here and below, a type is referred to by its name.
 pub data Constructor { name: Text, fields: List<Text> }
@@ -60,6 +60,28 @@ pub fn Axioms.has_type(self, term: Term, type_name: Str, variables: [Variable]) 
         and every i in 0..arguments.size { @has_type(arguments[i], types[i], variables) }
     }
   }
+}
+
+// The equation's left side calls this function on patterns, which give all the variables their
+// values, and both sides have the function's type.
+pub spec fn Axioms.is_definition(self, name: Str, function: Function, equation: Equation) -> Bool {
+  equation.left is :apply(:function(found), patterns)
+    and found == name
+    and (every each in patterns.value { is_pattern(each) })
+    and (every i in 0..equation.variables.size { occurs_in(:variable(i), equation.left) })
+    and @is_typed(equation.left, function.result, equation.variables)
+    and @is_typed(equation.right, function.result, equation.variables)
+}
+
+pub fn Axioms.can_define(self, name: Str, function: Function, equation: Equation) -> Bool {
+  claim result == @is_definition(name, function, equation)
+
+  :apply(:function(found), patterns) = equation.left else return false
+  found == name
+    and patterns.all(each => each.is_free_of_calls())
+    and (every i in 0..equation.variables.size { equation.left.has_variable(i) })
+    and @has_type(equation.left, function.result, equation.variables)
+    and @has_type(equation.right, function.result, equation.variables)
 }
 
 // Whether there's one term for each of the wanted variables, and it has that variable's type.

@@ -3,23 +3,70 @@
 import ./axioms { Axioms, Constructor, Function, are_distinct }
 import ./coverage { disjoint_equations }
 import ./resolve { resolve_clause }
+import ./soundness/model { has_sound_equations }
+import ./soundness/patterns { is_complete, is_disjoint }
 import ./syntax { ConstructorSyntax, FunctionSyntax, Mistake, Name, Source, TypeSyntax }
 import ./termination { find_endless_function }
 
+// The types and functions are some that passed all the checks. Adding a lemma doesn't change that.
+pub spec fn is_well_defined(axioms: Axioms) -> Bool {
+  any checked: Axioms {
+    identical(checked.types, axioms.types)
+      and identical(checked.functions, axioms.functions)
+      and has_sound_equations(checked)
+  }
+}
+
 // Declares the types and functions, which may refer to each other in any order.
 pub fn declare(source: Source) -> Axioms fails Mistake {
-  claim if succeeds { result.lemmas.is_empty() }
+  claim if succeeds { result.lemmas.is_empty() and is_well_defined(result) }
 
   var axioms = Axioms {}
   declare_types(edit axioms, source.types)
-  for function in source.functions { declare_signature(edit axioms, function) }
-  for function in source.functions { define(edit axioms, function) }
+  for i, function in source.functions {
+    invariant every name, _ in axioms.functions { is_among(name, source.functions, 0, i) }
+
+    declare_signature(edit axioms, function)
+  }
+
+  for i, function in source.functions {
+    invariant every name, each in axioms.functions {
+      is_covered(axioms, name, each) or is_among(name, source.functions, i, source.functions.size)
+    }
+
+    define(edit axioms, function)
+  }
+
+  confirm_types(axioms)
   if find_endless_function(axioms) is some(endless) {
     name = source.functions[axioms.functions.position(endless) else panic("it was declared")].name
     fail name.mistake("`{endless}` may not terminate, as no argument keeps getting smaller")
   }
 
   axioms
+}
+
+spec fn is_among(name: Text, functions: [FunctionSyntax], from: Int, to: Int) -> Bool {
+  any i, function in functions { from <= i < to and function.name.text == name }
+}
+
+spec fn is_covered(axioms: Axioms, name: Text, function: Function) -> Bool {
+  is_complete(axioms, name, function.parameters, function.equations)
+    and is_disjoint(function.equations)
+}
+
+// The user's slips were refused as the clauses were resolved. The laws rely on this instead, since
+// it's simpler, and sees the equations after they've been split.
+fn confirm_types(axioms: Axioms) {
+  claim every name, function in axioms.functions {
+    every each in function.equations { axioms.is_definition(name, function, each) }
+  }
+
+  for name, function in axioms.functions {
+    if not function.equations.all(each => axioms.can_define(name, function, each)) {
+      panic("resolved equations are well typed")
+    }
+  }
 }
 
 fn declare_types(edit axioms: Axioms, types: [TypeSyntax]) {
@@ -97,6 +144,16 @@ fn declare_signature(edit axioms: Axioms, function: FunctionSyntax) {
 
 fn define(edit axioms: Axioms, function: FunctionSyntax) {
   proved require every _, constructors in axioms.types { are_distinct(constructors) }
+  claim identical(axioms, Axioms { ..old axioms, functions: axioms.functions })
+  claim if succeeds {
+    every name, each in axioms.functions {
+      if name == function.name.text {
+        is_covered(axioms, name, each)
+      } else {
+        identical((old axioms).functions.get(name), some(each))
+      }
+    }
+  }
 
   name = function.name
   clauses = function.clauses.map(sides => resolve_clause(axioms, name.text, sides))

@@ -66,6 +66,23 @@ pub fn Term.is_value(self) -> Bool {
   arguments.all(each => each.is_value())
 }
 
+// Whether the term is made of constructors and variables alone.
+internal fn Term.is_free_of_calls(self) -> Bool {
+  claim result == is_pattern(self)
+
+  :apply(symbol, arguments) = self else return true
+  symbol is :constructor(_) and arguments.all(each => each.is_free_of_calls())
+}
+
+internal fn Term.has_variable(self, index: Size) -> Bool {
+  claim result == occurs_in(:variable(index), self)
+
+  match self {
+    :variable(found) => found == index
+    :apply(_, arguments) => arguments.any(each => each.has_variable(index))
+  }
+}
+
 // Writes the term as it would be typed.
 pub fn Term.show(self, variables: [Variable]) -> Text {
   match self {
@@ -86,6 +103,11 @@ pub spec fn is_scoped(term: Term, count: Int) -> Bool {
     :variable(index) => index < count
     :apply(_, arguments) => every each in arguments.value { is_scoped(each, count) }
   }
+}
+
+pub spec fn is_pattern(term: Term) -> Bool {
+  :apply(symbol, arguments) = term else return true
+  symbol is :constructor(_) and every each in arguments.value { is_pattern(each) }
 }
 
 // Stands for a variable that has no value.

@@ -3,6 +3,7 @@
 import ./axioms { Axioms, Constructor, Function, are_distinct }
 import ./coverage { disjoint_equations }
 import ./resolve { resolve_clause }
+import ./soundness/descent { always_descends }
 import ./soundness/model { has_sound_equations }
 import ./soundness/patterns { is_complete, is_disjoint }
 import ./syntax { ConstructorSyntax, FunctionSyntax, Mistake, Name, Source, TypeSyntax }
@@ -14,6 +15,7 @@ pub spec fn is_well_defined(axioms: Axioms) -> Bool {
     identical(checked.types, axioms.types)
       and identical(checked.functions, axioms.functions)
       and has_sound_equations(checked)
+      and always_descends(checked.functions)
   }
 }
 

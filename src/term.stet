@@ -27,9 +27,22 @@ pub fn Term.arguments(self) -> [Term] {
 
 // Lists the term and all the terms inside it, each before its own arguments.
 internal fn Term.subterms(self) -> List<Term> {
+  claim every part: Term {
+    if occurs_in(part, self) { result.has(part) }
+  }
+
   var found = List<Term>(), pending: List<Term> = [self]
   while pending.pop() is some(term) {
+    invariant every part: Term {
+      if occurs_in(part, self) {
+        found.has(part) or any each in pending { occurs_in(part, each) }
+      }
+    }
+
+    spec others = pending
     for argument in reverse term.arguments() { pending.push(argument) }
+    prove pending == others + term.arguments().reversed()
+    prove every each in term.arguments() { pending.has(each) }
     found.push(term)
   }
 

@@ -2,10 +2,17 @@
 // are finite, so no run can go on for ever if every endless chain of calls would keep shrinking
 // some argument. That covers mutual recursion, swapped arguments and Ackermann's function.
 
+part soundness/chains
+
 import graph
 
-import ./axioms { Axioms }
-import ./term { Term }
+import ./axioms { Axioms, Function }
+import ./soundness/descent {
+  Trace, always_descends, argument_size, has_sizes, has_smaller_argument, is_trace, may_call,
+  may_call_by,
+}
+import ./soundness/meaning { Value }
+import ./term { Equation, Term }
 
 // What's known of a callee's argument, compared with one of its caller's.
 type Change = unrelated | same | smaller
@@ -15,11 +22,27 @@ data Call { caller: Text, callee: Text, changes: List<List<Change>> }
 
 // Returns a function whose recursion can't be shown to end, if there is one.
 pub fn find_endless_function(axioms: Axioms) -> Text? {
-  calls = recursive_calls(axioms)
+  claim if result is none { always_descends(axioms.functions) }
+
+  all_calls = calls_in(axioms)
+  group_of = groups(axioms, all_calls)
+  calls = all_calls.filter(call => group_of[call.caller] == group_of[call.callee])
+  prove are_grouped(axioms.functions, group_of, calls)
+
   var chains = Set.of(calls), pending = copy calls
   while pending.pop() is some(chain) {
+    invariant every call in calls { chains.has(call) }
+    invariant every each in chains { pending.has(each) or is_done(each, calls, chains) }
+
     if can_repeat_for_ever(chain) { return chain.caller }
-    for call in calls {
+    for i, call in calls {
+      invariant every each in calls { chains.has(each) }
+      invariant every each in chains {
+        each == chain or pending.has(each) or is_done(each, calls, chains)
+      }
+
+      invariant is_done(chain, calls[..i], chains)
+
       if call.caller != chain.callee { continue }
       longer = followed_by(chain, call, axioms.functions[call.callee].parameters.size)
       if not chains.has(longer) {
@@ -29,20 +52,51 @@ pub fn find_endless_function(axioms: Axioms) -> Text? {
     }
   }
 
+  proof finished_chains_descend(axioms.functions, group_of, calls, chains)
   none
 }
 
-// Returns the calls that can lead back to their caller.
-fn recursive_calls(axioms: Axioms) -> List<Call> {
+fn calls_in(axioms: Axioms) -> List<Call> {
+  claim every caller, function in axioms.functions {
+    every equation in function.equations { are_listed_for(caller, equation, result) }
+  }
+
   var calls = List<Call>()
   for caller, function in axioms.functions {
-    for equation in function.equations {
-      for term in equation.right.subterms() {
-        :apply(:function(callee), arguments) = term else continue
-        changes = equation.left.arguments().map(before => arguments.map(now => change(before, now)))
-        calls.push(Call { caller, callee, changes })
+    for equation in function.equations { calls.append(calls_by(caller, equation)) }
+  }
+
+  calls
+}
+
+fn calls_by(caller: Str, equation: Equation) -> List<Call> {
+  claim are_listed_for(caller, equation, result)
+
+  equation.right.subterms().filter_map(term => call_at(caller, equation.left.arguments(), term))
+}
+
+fn call_at(caller: Str, patterns: [Term], term: Term) -> Call? {
+  claim if term is :apply(:function(callee), arguments) {
+    result is some(call) and every from: Value {
+      every to: Value {
+        if from.constructor == caller
+            and to.constructor == callee
+            and has_sizes(patterns, arguments.value, from, to) {
+          call.describes(from, to)
+        }
       }
     }
+  }
+
+  :apply(:function(callee), arguments) = term else return none
+  changes = patterns.map(before => arguments.map(now => change(before, now)))
+  Call { caller, callee, changes }
+}
+
+// Numbers the functions, so that a call can only lead back to its caller if both have one number.
+fn groups(axioms: Axioms, calls: [Call]) -> Map<Text, Int> {
+  claim every call in calls {
+    result.get(call.caller) is some(from) and result.get(call.callee) is some(to) and to <= from
   }
 
   edges = calls.map(call => (call.caller, call.callee))
@@ -51,7 +105,11 @@ fn recursive_calls(axioms: Axioms) -> List<Call> {
     for name in names { group_of[name] = group }
   }
 
-  calls.filter(call => group_of[call.caller] == group_of[call.callee])
+  for call in calls {
+    if group_of[call.callee] > group_of[call.caller] { panic("a group comes after those it calls") }
+  }
+
+  group_of
 }
 
 fn change(before: Term, now: Term) -> Change {
@@ -59,6 +117,8 @@ fn change(before: Term, now: Term) -> Change {
 }
 
 fn followed_by(first: Call, second: Call, argument_count: Size) -> Call {
+  claim result.joins(first, second)
+
   changes = first.changes.map(row => List.filled_by(argument_count, to => {
     var best = Change.unrelated
     for middle, earlier in row {
@@ -74,10 +134,22 @@ fn followed_by(first: Call, second: Call, argument_count: Size) -> Call {
   Call { caller: first.caller, callee: second.callee, changes }
 }
 
-// Any endless run ends in repeats of a chain that looks the same when it's made twice.
+// A chain can't go on repeating if some number of repeats makes an argument smaller than it was.
+// That takes at most one repeat for each argument, since by then it has been in every position.
 fn can_repeat_for_ever(chain: Call) -> Bool {
+  claim result or chain.descends()
+
+  if chain.caller != chain.callee { return false }
   count = chain.changes.size
-  chain.caller == chain.callee
-    and followed_by(chain, chain, count) == chain
-    and every i in 0..count { chain.changes[i][i] != :smaller }
+  var repeated = copy chain
+  for _ in 0..count {
+    invariant every called: Value {
+      if chain.describes(called, called) { repeated.describes(called, called) }
+    }
+
+    if any i in 0..count { repeated.changes[i][i] == :smaller } { return false }
+    repeated = followed_by(repeated, chain, count)
+  }
+
+  true
 }

@@ -53,3 +53,24 @@ test "a function that's accepted really stops" {
 
   expect a == 0 or b == 0
 }
+
+// The size-change principle as it's usually put: repeat the chain until doing so twice changes
+// nothing, and then look for an argument that's smaller than it was.
+fn shrinks_once_settled(chain: Call) -> Bool {
+  count = chain.changes.size
+  var repeated = copy chain
+  while followed_by(repeated, repeated, count) != repeated {
+    repeated = followed_by(repeated, chain, count)
+  }
+
+  any i in 0..count { repeated.changes[i][i] == :smaller }
+}
+
+test "every chain on three arguments is judged as the size-change principle says" {
+  for code in 0..3.pow(9) {
+    changes =
+      List.filled_by(3, i => List.filled_by(3, j => Change.all[code / 3.pow(i * 3 + j) % 3]))
+    chain = Call { caller: "f", callee: "f", changes }
+    expect can_repeat_for_ever(chain) != shrinks_once_settled(chain)
+  }
+}

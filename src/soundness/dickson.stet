@@ -27,13 +27,13 @@ pub proof fn no_endless_descent(nth: fn(Int) -> Value, functions: Map<Text, Func
   claim not keeps_descending(nth)
 
   if keeps_descending(nth) {
-    spec boxes = functions.entry_list()
+    spec regions = functions.entry_list()
       .map(entry => Region { name: entry.key, limits: entry.value.parameters.map(_ => none) })
 
-    prove every each in boxes { leaves(nth, each) } by { leaves_any_region(nth, each) }
-    leaves_all(nth, boxes)
+    prove every each in regions { leaves(nth, each) } by { leaves_any_region(nth, each) }
+    leaves_all(nth, regions)
     prove every n: Count {
-      any each in boxes { each.includes(nth(n.value)) }
+      any each in regions { each.includes(nth(n.value)) }
     }
   }
 }
@@ -51,6 +51,10 @@ spec fn Region.below(self, called: Value, index: Int) -> Region {
   require 0 <= index < @limits.size
 
   Region { ..self, limits: @limits.with_item_at(index, argument_size(called, index)) }
+}
+
+spec fn Region.parts_below(self, called: Value) -> [Region] {
+  range_list(0, @limits.size).map(i => @below(called, i))
 }
 
 spec fn is_outside_from(nth: fn(Int) -> Value, region: Region, start: Int) -> Bool {
@@ -76,35 +80,51 @@ proof fn leaves_any_region(nth: fn(Int) -> Value, region: Region) {
   prove every visit: Count {
     if visit.value >= 0 and region.includes(nth(visit.value)) { leaves(nth, region) }
   } by {
-    spec called = nth(visit.value)
-    spec smaller = range_list(0, region.limits.size).map(i => region.below(called, i))
+    spec smaller = region.parts_below(nth(visit.value))
     prove every i in 0..smaller.size { leaves(nth, smaller[i]) } by {
-      leaves_any_region(nth, region.below(called, i))
+      leaves_any_region(nth, region.below(nth(visit.value), i))
     }
 
-    prove every n: Count {
-      if n.value > visit.value and region.includes(nth(n.value)) {
-        any each in smaller { each.includes(nth(n.value)) }
-      }
-    } by {
-      prove has_smaller_argument(called, nth(n.value))
-      prove every i in 0..smaller.size {
-        if argument_size(nth(n.value), i) < argument_size(called, i) {
-          smaller[i].includes(nth(n.value))
-        }
-      }
-    }
-
-    leaves_all(nth, smaller)
-    prove every start: Count {
-      if every each in smaller { is_outside_from(nth, each, start.value) } { leaves(nth, region) }
-    } by {
-      spec later = Count { value: max(start.value, visit.value + 1) }
-      prove is_outside_from(nth, region, later.value)
-    }
+    leaves_with_its_parts(nth, region, visit)
   }
 
   prove is_outside_from(nth, region, zero.value) or leaves(nth, region)
+}
+
+proof fn leaves_with_its_parts(nth: fn(Int) -> Value, region: Region, visit: Count) {
+  spec called = nth(visit.value)
+  spec smaller = region.parts_below(called)
+
+  require keeps_descending(nth), visit.value >= 0, region.includes(called)
+  require every each in smaller { leaves(nth, each) }
+
+  claim leaves(nth, region)
+
+  leaves_all(nth, smaller)
+  prove every start: Count {
+    if every each in smaller { is_outside_from(nth, each, start.value) } { leaves(nth, region) }
+  } by {
+    spec later = Count { value: max(start.value, visit.value + 1) }
+    prove every n: Count {
+      if n.value >= later.value { not region.includes(nth(n.value)) }
+    } by {
+      descending_enters_a_part(region, called, nth(n.value))
+    }
+
+    prove is_outside_from(nth, region, later.value)
+  }
+}
+
+proof fn descending_enters_a_part(region: Region, earlier: Value, later: Value) {
+  spec smaller = region.parts_below(earlier)
+
+  require region.includes(earlier), region.includes(later), has_smaller_argument(earlier, later)
+
+  claim any each in smaller { each.includes(later) }
+
+  prove every i in 0..smaller.size {
+    if argument_size(later, i) < argument_size(earlier, i) { smaller[i].includes(later) }
+  }
 }
 
 proof fn leaves_all(nth: fn(Int) -> Value, regions: [Region]) {

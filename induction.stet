@@ -129,11 +129,7 @@ fn read_theory(text: Str, limits: Limits) -> Theory fails Mistake {
   source = syntax.read_source(text)
   assumptions = source.lemmas.filter(lemma => lemma.is_assumed).map(lemma => lemma.name.text)
   var axioms = declare(source)
-  for lemma in source.lemmas {
-    invariant is_well_defined(axioms) and are_lemmas_earned(axioms, assumptions)
-
-    declare_lemma(edit axioms, lemma, limits)
-  }
+  for lemma in source.lemmas { declare_lemma(edit axioms, lemma, limits) }
 
   Theory { axioms, assumptions }
 }

@@ -68,6 +68,8 @@ pub proof fn checked_theorems_are_true(
 
   functions_obey_their_theory(call, theory)
   lemmas.earned_lemmas_are_true(call, theory.axioms, theory.assumptions, theory.axioms.lemmas.size)
+
+  // With the definitions, types and lemmas all obeyed, each step of the proof is sound.
   replay.check_is_sound(call, theory.axioms, theorem)
 }
 

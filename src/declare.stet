@@ -25,11 +25,7 @@ pub fn declare(source: Source) -> Axioms fails Mistake {
 
   var axioms = Axioms {}
   declare_types(edit axioms, source.types)
-  for i, function in source.functions {
-    invariant every name, _ in axioms.functions { is_among(name, source.functions, 0, i) }
-
-    declare_signature(edit axioms, function)
-  }
+  for function in source.functions { declare_signature(edit axioms, function) }
 
   for i, function in source.functions {
     invariant every name, each in axioms.functions {
@@ -88,8 +84,6 @@ fn declare_types(edit axioms: Axioms, types: [TypeSyntax]) {
     invariant are_all_listed(axioms.types, names)
 
     for ConstructorSyntax { name, fields } in declared.constructors {
-      invariant are_all_listed(axioms.types, names)
-
       if not name.is_capitalized() { fail name.mistake("a constructor starts with a capital") }
       if names.has(name.text) { fail declared_twice(name) }
       names.add(name.text)

@@ -175,11 +175,7 @@ fn is_progress(axioms: Axioms, rewrite: Rewrite, edit budget: Budget) -> Bool {
     invariant budget.follows(old budget, false)
 
     budget.pay_for(term)
-    next = outermost(term, each => {
-      invariant budget.follows(old budget, false)
-
-      by_definition(axioms, each, edit budget)
-    }) else break
+    next = outermost(term, each => by_definition(axioms, each, edit budget)) else break
 
     term = term.replace(next.from, next.to)
   }

@@ -42,7 +42,6 @@ internal fn Term.subterms(self) -> List<Term> {
     spec others = pending
     for argument in reverse term.arguments() { pending.push(argument) }
     prove pending == others + term.arguments().reversed()
-    prove every each in term.arguments() { pending.has(each) }
     found.push(term)
   }
 

@@ -74,9 +74,6 @@ fn renumber(term: Term, edit used: List<Size>) -> Term {
     :apply(symbol, arguments) => {
       var renumbered = List<Term>()
       for i, argument in arguments.value {
-        invariant renumbered.size == i and (old used).is_prefix_of(used)
-        invariant every j in 0..i { is_renumbered(renumbered[j], arguments[j], used) }
-
         spec before = used
         renumbered.push(renumber(argument, edit used))
         prove every j in 0..i { is_renumbered(renumbered[j], arguments[j], used) } by {

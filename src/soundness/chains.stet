@@ -75,18 +75,6 @@ spec fn group(group_of: Map<Text, Int>, called: Value) -> Int {
   group_of.get(called.constructor) else 0
 }
 
-proof fn joining_describes(
-  longer: Call,
-  first: Call,
-  second: Call,
-  from: Value,
-  via: Value,
-  to: Value,
-) {
-  require longer.joins(first, second), first.describes(from, via), second.describes(via, to)
-  claim longer.describes(from, to)
-}
-
 // A trace that stays in one group is described by one of the chains.
 proof fn trace_has_chain(
   functions: Map<Text, Function>,
@@ -105,8 +93,6 @@ proof fn trace_has_chain(
     any chain in chains { chain.describes(nest[0], nest[end]) }
   }
 
-  prove may_call(functions, nest[end - 1], nest[end])
-
   if end > 1 {
     trace_has_chain(functions, group_of, calls, chains, nest, end - 1)
     prove every chain in chains {
@@ -119,8 +105,6 @@ proof fn trace_has_chain(
           }
         }
       }
-    } by {
-      joining_describes(longer, chain, call, nest[0], nest[end - 1], nest[end])
     }
   }
 }

@@ -32,9 +32,6 @@ pub proof fn no_endless_descent(nth: fn(Int) -> Value, functions: Map<Text, Func
 
     prove every each in regions { leaves(nth, each) } by { leaves_any_region(nth, each) }
     leaves_all(nth, regions)
-    prove every n: Count {
-      any each in regions { each.includes(nth(n.value)) }
-    }
   }
 }
 
@@ -76,7 +73,6 @@ proof fn leaves_any_region(nth: fn(Int) -> Value, region: Region) {
   )
   claim leaves(nth, region)
 
-  spec zero = Count { value: 0 }
   prove every visit: Count {
     if visit.value >= 0 and region.includes(nth(visit.value)) { leaves(nth, region) }
   } by {
@@ -87,8 +83,6 @@ proof fn leaves_any_region(nth: fn(Int) -> Value, region: Region) {
 
     leaves_with_its_parts(nth, region, visit)
   }
-
-  prove is_outside_from(nth, region, zero.value) or leaves(nth, region)
 }
 
 proof fn leaves_with_its_parts(nth: fn(Int) -> Value, region: Region, visit: Count) {
@@ -110,8 +104,6 @@ proof fn leaves_with_its_parts(nth: fn(Int) -> Value, region: Region, visit: Cou
     } by {
       descending_enters_a_part(region, called, nth(n.value))
     }
-
-    prove is_outside_from(nth, region, later.value)
   }
 }
 
@@ -121,10 +113,6 @@ proof fn descending_enters_a_part(region: Region, earlier: Value, later: Value) 
   require region.includes(earlier), region.includes(later), has_smaller_argument(earlier, later)
 
   claim any each in smaller { each.includes(later) }
-
-  prove every i in 0..smaller.size {
-    if argument_size(later, i) < argument_size(earlier, i) { smaller[i].includes(later) }
-  }
 }
 
 proof fn leaves_all(nth: fn(Int) -> Value, regions: [Region]) {
@@ -136,19 +124,8 @@ proof fn leaves_all(nth: fn(Int) -> Value, regions: [Region]) {
 
   if regions.last() is some(last) {
     spec others = regions[..regions.size - 1]
+
+    // The later of two starts does for both.
     leaves_all(nth, others)
-    prove every one: Count {
-      every other: Count {
-        if is_outside_from(nth, last, one.value)
-            and every each in others { is_outside_from(nth, each, other.value) } {
-          any start: Count {
-            every each in regions { is_outside_from(nth, each, start.value) }
-          }
-        }
-      }
-    } by {
-      spec later = Count { value: max(one.value, other.value) }
-      prove every each in regions { is_outside_from(nth, each, later.value) }
-    }
   }
 }

@@ -5,9 +5,9 @@
 import ../axioms { Axioms, Function }
 import ../term { Term, occurs_in }
 import ./descent {
-  Trace, always_descends, argument_size, has_sizes, has_smaller_argument, is_trace, may_call,
+  Trace, always_descends, argument_size, has_sizes, has_smaller_argument, may_call,
 }
-import ./dickson { is_declared, keeps_descending }
+import ./dickson { is_declared }
 import ./meaning { Value, value_of }
 import ./model { has_sound_equations }
 import ./running {
@@ -111,8 +111,6 @@ proof fn calls_descend(
   } by {
     calls_stay_endless(call, axioms, start, i + k - 1)
   }
-
-  prove is_trace(axioms.functions, nest.values)
 }
 
 proof fn calls_stay_endless(
@@ -188,8 +186,6 @@ proof fn endless_part_is_a_call(
   claim occurs_in(part, term), part is :apply(:function(_), _)
   claim not ends(functions, call_at(call, part, values))
 
-  spec one = Count { value: 1 }
-  prove run(functions, term, values, one.value) is none
   if term is :apply(_, arguments) {
     if arguments.find_where(each => not has_value(functions, each, values)) is some(i) {
       endless_part_is_a_call(call, functions, arguments[i], values)
@@ -214,15 +210,9 @@ proof fn endless_part_is_a_call(
           model.run_agrees_with_model(call, functions, each, values, most)
         }
 
-        prove arguments.map(each => run(functions, each, values, most) else dummy_value())
-          == arguments.map(each => value_of(call, each, values))
         prove run(functions, term, values, more.value) is none
         runs.more_levels_keep_result(functions, call_at(call, term, values), levels.value, most)
       }
-
-      prove (every each in arguments.value { has_value(functions, each, values) })
-      prove result_of(functions, call_at(call, term, values), one.value) is none
-        and term is :apply(:function(_), _)
     }
   }
 }

@@ -78,6 +78,8 @@ proof fn evaluating_keeps_value(
         and match_left(function.equations[index], applied) is some(bound) {
       spec assigned = Assignment { values: bound.map(each => value_of(call, each, [])) }
       terms.substituting_assigns(call, function.equations[index].left, bound, [])
+
+      // The call is an instance of this equation, which the model obeys.
       prove sides_agree(call, function.equations[index], assigned.values)
       evaluating_keeps_value(call, axioms, function.equations[index].right, bound, levels - 1)
     }

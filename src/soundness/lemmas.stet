@@ -5,9 +5,7 @@ import ../checker { check }
 import ../lemmas { are_lemmas_earned, has_checked_proof, is_earlier }
 import ../proof { Theorem }
 import ../term { Equation }
-import ./meaning {
-  Value, is_model, is_true, obeys_assumptions, obeys_definitions, obeys_lemmas, obeys_types,
-}
+import ./meaning { Value, is_model, is_true, obeys_assumptions, obeys_definitions, obeys_types }
 import ./replay
 
 // An induction over the order in which the lemmas were added.
@@ -34,7 +32,6 @@ pub proof fn earned_lemmas_are_true(
         is_true(call, axioms, latest)
       }
     } by {
-      prove obeys_lemmas(call, earlier)
       checked_is_true(call, earlier, latest)
     }
   }

@@ -1,12 +1,12 @@
 // If every call ends, then running the functions obeys their equations and their types.
 
 import ../axioms { Axioms, Function }
-import ../term { Equation, Term, Variable, is_pattern, is_scoped, occurs_in }
+import ../term { Term, Variable, is_pattern, is_scoped, occurs_in }
 import ./meaning {
   Assignment, Value, are_of_types, fits, is_of_type, obeys_definitions, obeys_types, sides_agree,
   value_of,
 }
-import ./patterns { covers, is_complete, is_disjoint, is_instance }
+import ./patterns { covers, is_complete, is_disjoint }
 import ./running {
   Count, as_written, bindings, dummy_value, ends, equation_for, part_for, result_of, run,
   runs_functions,
@@ -43,7 +43,6 @@ pub proof fn running_is_a_model(call: fn(Text, [Value]) -> Value, axioms: Axioms
     }
   } by {
     spec called = as_written(name, given.values)
-    prove ends(axioms.functions, called)
     prove every levels: Count {
       if result_of(axioms.functions, called, levels.value) is some(value) {
         is_of_type(axioms, value, function.result)
@@ -117,7 +116,6 @@ proof fn instance_finds_its_equation(
     bindings(equation, called)[i] == (values.get(i) else dummy_value())
   }
 
-  prove axioms.is_definition(name, function, equation)
   prove every i in 0..equation.variables.size {
     bindings(equation, called)[i] == (values.get(i) else dummy_value())
   } by {
@@ -130,8 +128,6 @@ proof fn instance_finds_its_equation(
   prove every i in 0..index {
     value_of(as_written, function.equations[i].left, bindings(function.equations[i], called))
       != called
-  } by {
-    instance_is_covered(function.equations[i].left, bindings(function.equations[i], called))
   }
 }
 
@@ -142,11 +138,6 @@ proof fn result_is_typed(axioms: Axioms, called: Value, function: Function, leve
   decreases max(levels, 0)
   claim if result_of(axioms.functions, called, levels) is some(value) {
     is_of_type(axioms, value, function.result)
-  }
-
-  spec arguments = Assignment { values: called.fields }
-  prove any each in function.equations {
-    is_instance(axioms, as_written(called.constructor, arguments.values), each.left, each.variables)
   }
 
   prove every index, equation in function.equations {
@@ -220,11 +211,6 @@ pub proof fn run_agrees_with_model(
     }
 
     prove fields == arguments.map(each => value_of(call, each, values))
-    spec fewer = Count { value: levels - 1 }
-    prove if symbol is :function(name)
-        and result_of(functions, as_written(name, fields), fewer.value) is some(value) {
-      call(name, fields) == value
-    }
   }
 }
 

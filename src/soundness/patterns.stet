@@ -61,10 +61,7 @@ pub proof fn splitting_keeps_instance(
 
   if constructor.pattern(variables.size) returns case {
     spec fields = values[variable].fields
-    spec extended = Assignment { values: values + fields }
-    splits.pattern_has_value(as_written, constructor, variables.size, values, values[variable])
     splits.keeps_value(as_written, pattern, :variable(variable), case, values, fields)
-    prove fits(axioms, extended.values, variables + parts)
   }
 }
 
@@ -91,9 +88,7 @@ pub proof fn renumbering_keeps_instance(
       is_instance(axioms, called, tidy.left, tidy.variables)
     }
   } by {
-    spec fewer = Assignment { values: kept.map(each => value_of(as_written, each, given.values)) }
     terms.substituting_assigns(as_written, tidy.left, kept, given.values)
-    prove fits(axioms, fewer.values, tidy.variables)
   }
 }
 

@@ -2,10 +2,8 @@
 
 import ../axioms { Function }
 import ../term { Term }
-import ./meaning { Value, value_of }
-import ./running {
-  Count, as_written, bindings, dummy_value, equation_for, result_of, run, runs_functions,
-}
+import ./meaning { Value }
+import ./running { as_written, bindings, dummy_value, equation_for, result_of, run }
 
 pub proof fn more_levels_keep_result(
   functions: Map<Text, Function>,
@@ -51,7 +49,6 @@ pub proof fn more_levels_keep_value(
       more_levels_keep_value(functions, each, values, levels - 1, more - 1)
     }
 
-    prove fields == arguments.map(each => run(functions, each, values, more - 1) else dummy_value())
     if symbol is :function(name) {
       more_levels_keep_result(functions, as_written(name, fields), levels - 1, more - 1)
     }

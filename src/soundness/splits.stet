@@ -51,6 +51,7 @@ pub proof fn keeps_value(
   claim value_of(call, term.replace(subject, pattern), values + more)
     == value_of(call, term, values)
 
+  // The term is from before the split, so it doesn't use the new variables.
   terms.new_variables_change_nothing(call, term, values, more)
 
   // With the new variables, the pattern has the subject's value.

@@ -8,12 +8,13 @@
 
 ## Rules that must always hold
 1. Every proof that I'm given passes the checker.
-2. The checker never passes a proof of a false equation.
+2. The checker never passes a proof of a false equation, unless I've assumed a false one.
 3. The induction assumption is used only on strictly smaller parts.
 4. Every counterexample that I'm given really makes the two sides differ.
 5. Running out of steps is reported as unknown, and never as one of the other answers.
 6. A function is accepted only if it has one result for every input, so my definitions can't
    contradict each other.
+7. A lemma is either listed as an assumption, or has a checked proof from the lemmas before it.
 
 ## Other rules
 - Reaching `inductions` or `splits` gives a stuck goal, and not unknown, as does a hunt for a

@@ -90,21 +90,35 @@ aren't generic, and functions aren't values.
 Checking a proof and checking a function's definition have no limit, so don't give them hostile input.
 
 ## What's proved
-The main laws are in proved.stet. They're about calls that return, and hold for any functions that
-obey the theory's types and equations.
-- **The checker only passes true equations,** as long as the theory's lemmas are true. That covers
-  every kind of step, and proofs from anywhere.
+The main laws are in proved.stet. They're about calls that return, and start from the types and
+equations that a text was read into, which `theory.definition` and `theory.equation` show.
+- **Accepted functions have one result for every input.** Every call ends, a call on values of the
+  right types gives a value of the right type, and all the equations hold, so they can't contradict
+  each other. That the equations are well typed, and that the graph library ordered the functions
+  rightly, is checked each time that a theory is read.
+- **The checker only passes true equations,** as long as the lemmas in `theory.assumptions` are true.
+  That covers every kind of step, and proofs from anywhere.
+- **Every other lemma has a proof that the checker passes,** from the lemmas before it.
+  `assumptions` is exactly the names that the text declares with `assume`.
+- `add_lemma` succeeds just when the name is new and the checker passes the theorem. It then stores
+  that theorem's equation and changes nothing else. If it refuses, it changes nothing.
 - **The induction assumption is used only on strictly smaller parts.**
 - **A returned proof is of the equation that you asked about, and passes the checker.** That's checked
   on every call, and a wrong proof from the search would panic.
 - **A counterexample really makes the two sides differ,** and they come to the values that it gives,
   even if you've assumed a false lemma. That its terms are well-typed values is checked on every call.
-- `add_lemma` refuses a theorem that the checker doesn't pass, and then changes nothing.
+- **The answer is "ran out of steps" just when the work asked for more than `steps`** (src/decide.stet).
+  A hunt for a counterexample that runs out is only passed over if it had the whole of its own share.
 
 ## What's only tested
 - Reading a text into the types, equations and lemmas that it means, and writing answers out.
-- That an accepted function covers every call and terminates. The laws rely on that, since no
-  function could obey equations that contradict each other.
-- That running out of steps gives unknown: with fewer steps, you get the same answer or that.
-- That the search finds proofs, that counterexamples are small, and that stuck goals are useful.
-  Generated equations are compared with the machine's own numbers and lists.
+- That the split equations give each call the result of the first one that you wrote for it. Drawn
+  functions on drawn data types are compared with a plain matcher.
+- That good definitions are accepted, and that a slip of types gets a `SourceError` and not a panic.
+  Drawn theories include mutual recursion and nested calls.
+- That with fewer steps you get the same answer or unknown, that going too deep gives unknown, and
+  that the steps count enough of the work to limit its time.
+- That the checker passes right proofs, that the search finds them, that counterexamples are small,
+  and that stuck goals are useful. Drawn equations are compared with the machine's own numbers and
+  lists, and in drawn theories with a plain interpreter.
+- That a false `assume` is refused. Only small values are tried, so one can get in.

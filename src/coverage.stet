@@ -112,6 +112,8 @@ fn split(axioms: Axioms, shape: Shape, variable: Size) -> List<Shape> {
   constructors.map(constructor => shape.in_case(axioms, variable, constructor))
 }
 
+// The calls of this shape in which a variable is made by this constructor. Here and in `narrowed`,
+// `axioms` is only for the claims.
 fn Shape.in_case(self, axioms: Axioms, variable: Size, constructor: Constructor) -> Shape {
   claim if @is_closed() { result.is_closed() }
   claim every called: Value {

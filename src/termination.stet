@@ -135,7 +135,7 @@ fn followed_by(first: Call, second: Call, argument_count: Size) -> Call {
 }
 
 // A chain can't go on repeating if some number of repeats makes an argument smaller than it was.
-// That takes at most one repeat for each argument, since by then it has been in every position.
+// An argument that ever comes back to its own position does so within `count` repeats.
 fn can_repeat_for_ever(chain: Call) -> Bool {
   claim result or chain.descends()
 

@@ -1,9 +1,13 @@
 import ./samples { equation_in, numeral, sample_axioms }
 
+type HasVariables {}
+
 fn value_of(text: Str, steps: Size = 100_000) -> Text {
   axioms = sample_axioms()
+  equation = equation_in(axioms, "{text} = {text}")
+  if not equation.variables.is_empty() { fail HasVariables {} }
   var budget = Budget.new(steps)
-  evaluate(axioms, equation_in(axioms, "{text} = x").left, [], edit budget).show([])
+  evaluate(axioms, equation.left, [], edit budget).show([])
 }
 
 test "arithmetic agrees with the machine's" {

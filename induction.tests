@@ -23,6 +23,23 @@ test "a counterexample is found even if it isn't among the first samples" {
   expect answer("le(n, {numeral(60)}) = True").starts_with("false: when n = {numeral(61)},")
 }
 
+fn repeated(item: Str, count: Size) -> Text { List.filled(count, item).join(", ") }
+
+test "a counterexample is found even if each value of its type is large" {
+  processor = """
+    data Bit = Off | On
+    data Word = Word({repeated("Bit", 32)})
+    data Processor = Processor(Bit, {repeated("Word", 32)})
+    fn halted(Processor) -> Bit
+      halted(Processor(flag, {repeated("_", 32)})) = flag
+
+    """
+
+  law = each("halted(p) = On", "halted(p) = Off")
+  expect Theory.new(processor).prove(law) is :refuted(_)
+  expect Theory.new(processor + "assume wrong: {law}") fails SourceError { line: 6, .. }
+}
+
 test "running out of steps or depth is reported as unknown" {
   expect answer("add(n, Z) = n", Limits { steps: 0 }) == "unknown: ran out of steps"
   expect answer("double(n) = n", Limits { steps: 5 }) == "unknown: ran out of steps"

@@ -21,7 +21,8 @@
   counterexample that uses up `test_steps`. Those limits say what to try, and `steps` cuts it short.
 - The stuck goal is the first case of the outermost induction that no inner induction could finish.
 - A counterexample has as few constructors as possible, not counting each type's simplest one. A
-  sample whose evaluation goes over 1000 levels deep is skipped.
+  sample whose evaluation goes over 1000 levels deep is skipped. The hunt ends at one that has over
+  1000 constructors, not counting the parts that are their type's simplest value.
 - A lemma is used in whichever direction makes a term simpler, however it was written. A function
   counts as simpler than those declared after it.
 - A type's cases come in the order that they were declared, except that the simplest comes first.

@@ -36,13 +36,16 @@ pub spec fn refutes(axioms: Axioms, equation: Equation, found: Counterexample) -
 // How hard to look. No search could try every value, so reaching either limit is a normal end.
 pub data Effort { samples: Size, steps: Size }
 
+// A part of a sample that weighs nothing is chosen whole, so a large value can still be cheap.
+type Choice = made_by(read Constructor) | simplest(Str)
+
 type Hunt {
   axioms: read Axioms,
   equation: read Equation,
   samples_left: Size,
   holes: List<Str>,  // The types of the values that are still to be chosen, with the next one last.
-  chosen: List<read Constructor> = [],  // The sample so far, in prefix order.
-  has_heavier_samples: Bool = true,
+  chosen: List<Choice> = [],  // The sample so far, in prefix order.
+  simplest_values: Map<Text, Term> = Map(),
 }
   claim every method {
     identical(@axioms, old @axioms) and identical(@equation, old @equation)
@@ -74,60 +77,115 @@ fn Hunt.run(edit self, edit budget: Budget) -> Counterexample? {
   claim if succeeds and result is some(found) { refutes(@axioms, @equation, found) }
 
   var weight: Size = 0
-  while @has_heavier_samples and @samples_left > 0 {
-    @has_heavier_samples = false
-    if @fill(weight, edit budget) is some(found) { return found }
+  loop {
+    samples_before = @samples_left
+    if @fill(weight, @holes.size, edit budget) is some(found) { return found }
+
+    // If no sample has this weight, then none is heavier.
+    if @samples_left == samples_before { return none }
     weight += 1
   }
-
-  none
 }
 
-// Tries each way of filling the holes that adds exactly this much weight.
-fn Hunt.fill(edit self, weight: Size, edit budget: Budget) -> Counterexample? {
+// Tries each way of filling the holes that adds exactly this much weight, and puts some of it in
+// one of the next `candidates` holes.
+fn Hunt.fill(
+  edit self,
+  weight: Size,
+  candidates: Size,
+  edit budget: Budget,
+  depth: Size = 1,
+) -> Counterexample? {
   claim budget.follows(old budget, fails Limit.steps)
   claim if succeeds and result is some(found) { refutes(@axioms, @equation, found) }
 
+  if @samples_left == 0 { return none }
   budget.spend(1)
-  if @chosen.size > max_term_depth { fail Limit.depth }
-  hole = @holes.pop() else return if weight == 0 { @try_sample(edit budget) } else { none }
+  if depth > max_term_depth { fail Limit.depth }
+  if weight == 0 { return @try_sample(edit budget) }
+
+  // Each candidate in turn, from the last, is the first hole to get any weight.
+  passed = @holes.split_off(@holes.size - candidates)
+  for hole in reverse passed { @chosen.push(:simplest(hole)) }
+
   axioms = @axioms
-  other_holes = @holes.size
-  for position, constructor in axioms.types[hole] {
-    cost = if position == 0 { 0 } else { 1 }
-    if cost > weight or @samples_left == 0 {
-      @has_heavier_samples = true
-      break
+  for hole in passed {
+    _ = @chosen.pop()
+    other_holes = @holes.size
+    for position, constructor in axioms.types[hole] {
+      @chosen.push(:made_by(constructor))
+      for field in reverse constructor.fields { @holes.push(field) }
+
+      // The simplest constructor weighs nothing, so one of its own fields has to.
+      (rest, next) = if position == 0 {
+        (weight, constructor.fields.size)
+      } else {
+        (weight - 1, @holes.size)
+      }
+
+      // allow(may-not-terminate): each call goes a level deeper, and the depth is limited.
+      if @fill(rest, next, edit budget, depth + 1) is some(found) { return found }
+      @holes.truncate(other_holes)
+      _ = @chosen.pop()
     }
 
-    @chosen.push(constructor)
-    for field in reverse constructor.fields { @holes.push(field) }
-
-    // allow(may-not-terminate): each level adds to `chosen`, whose size is limited.
-    if @fill(weight - cost, edit budget) is some(found) { return found }
-    @holes.truncate(other_holes)
-    _ = @chosen.pop()
+    @holes.push(hole)
   }
 
-  @holes.push(hole)
   none
 }
 
+// The holes that are left get their simplest values.
 fn Hunt.try_sample(edit self, edit budget: Budget) -> Counterexample? {
   claim budget.follows(old budget, fails Limit.steps)
   claim if succeeds and result is some(found) { refutes(@axioms, @equation, found) }
 
   @samples_left -= 1
   var values = List<Term>()
-  for constructor in reverse @chosen {
-    fields = values.split_off(values.size - constructor.fields.size).reversed()
-    values.push(Term.of(:constructor(constructor.name), fields))
+  for hole in @holes {
+    values.push(simplest_value(@axioms, hole, edit @simplest_values, edit budget))
+  }
+
+  for choice in reverse @chosen {
+    match choice {
+      :simplest(hole) =>
+        values.push(simplest_value(@axioms, hole, edit @simplest_values, edit budget))
+      :made_by(constructor) => {
+        fields = values.split_off(values.size - constructor.fields.size).reversed()
+        values.push(Term.of(:constructor(constructor.name), fields))
+      }
+    }
   }
 
   values.reverse()
 
   // Another sample of this weight may not go so deep.
   compare_sides(@axioms, @equation, values, edit budget) catch :depth { none }
+}
+
+// The result may share its parts, so pay for it before walking it.
+fn simplest_value(
+  axioms: Axioms,
+  type_name: Str,
+  edit known: Map<Text, Term>,
+  edit budget: Budget,
+  depth: Size = 1,
+) -> Term fails Limit {
+  claim budget.follows(old budget, fails Limit.steps)
+
+  budget.spend(1)
+  if known.get(type_name) is some(value) { return value }
+  if depth > max_term_depth { fail :depth }
+  constructor = axioms.types[type_name][0]
+  var fields = List<Term>()
+  for field in constructor.fields {
+    // allow(may-not-terminate): each call goes a level deeper, and the depth is limited.
+    fields.push(simplest_value(axioms, field, edit known, edit budget, depth + 1))
+  }
+
+  value = Term.of(:constructor(constructor.name), fields)
+  known[type_name] = value
+  value
 }
 
 fn compare_sides(
@@ -144,6 +202,7 @@ fn compare_sides(
   budget.pay_for(left)
   budget.pay_for(right)
   if left == right { return none }
+  for value in values { budget.pay_for(value) }
   if not (left.is_value()
       and right.is_value()
       and axioms.are_values_for(values, equation.variables, [])) {

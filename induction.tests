@@ -188,6 +188,11 @@ test "a lemma whose sides have different variables proves its instances" {
   expect theory.prove(instance, Limits { inductions: 0 }) is :proved(_)
 }
 
+test "a fact that's too costly to work out doesn't stop other proofs" {
+  theory = Theory.new(sample_source + "assume big: even(pow({numeral(4)}, {numeral(9)})) = True")
+  expect theory.prove("le(n, n) = True") is :proved(_)
+}
+
 test "failures print as sentences" {
   expect "{SourceError { message: "expected `=`", line: 2, column: 7 }}"
     == "line 2, column 7: expected `=`"

@@ -2,7 +2,8 @@
 
 import random
 
-import ../induction { Theory }
+import ../induction { Limits, Theory }
+import ../src/samples { numeral, sample_source }
 import ./plain { Plain, Tree, draw_types, tree_of }
 
 fn repeated(item: Str, count: Size) -> Text { List.filled(count, item).join(", ") }
@@ -57,4 +58,36 @@ test "the lightest counterexample is found, however large the values are" (seed:
   :refuted(found) = outcome else panic("{outcome}")
   pair = found.values[1..3].map(each => tree_of(each, []))
   expect planted.has(pair) and pair.sum(each => weight(each, simplest)) == lightest
+}
+
+// Each fact is about `costly`, which no law mentions, and is true but takes too long to work out.
+test "a lemma about another function doesn't change an answer" {
+  costly = """
+    fn costly() -> Nat
+      costly() = pow({numeral(4)}, {numeral(9)})
+
+    """
+
+  (left, right) = each(
+    ("even(costly())", "True"),
+    ("odd(costly())", "False"),
+    ("minus(costly(), costly())", "Z"),
+    ("minus(add(costly(), n), costly())", "n"),
+    ("minus(add(costly(), S(n)), costly())", "S(n)"),
+    ("drop(costly(), Cons(Z, Nil))", "Nil"),
+    ("take(minus(S(costly()), costly()), Cons(x, Nil))", "Cons(x, Nil)"),
+  )
+
+  fact = each("{left} = {right}", "{right} = {left}")
+  limits = Limits { steps: 200_000, test_steps: 1000 }
+  without = Theory.new(sample_source + costly)
+  theory = Theory.new(sample_source + costly + "assume fact: {fact}", limits)
+  for law in [
+    "le(n, n) = True",
+    "le(S(n), n) = False",
+    "add(n, Z) = n",
+    "reverse(reverse(xs)) = xs",
+  ] {
+    expect theory.prove(law, limits) == without.prove(law, limits)
+  }
 }

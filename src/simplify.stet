@@ -159,8 +159,9 @@ fn by_simplifying_equation(axioms: Axioms, goal: Goal, from: Term, edit budget: 
 fn by_lemma(name: Str, lemma: Equation, from: Term, is_backward: Bool) -> Rewrite? {
   (pattern, other) = if is_backward { (lemma.right, lemma.left) } else { (lemma.left, lemma.right) }
 
-  // A bare variable would match everything, even terms of other types.
-  if pattern is :variable(_) { return none }
+  // Data can't get any simpler, and the other side may be costly to unfold. A bare variable would
+  // also match terms of other types.
+  if pattern.is_free_of_calls() { return none }
   values = try find_values(pattern, from, lemma.variables.size)
   Rewrite { rule: :lemma(name), values, is_backward, from, to: other.substitute(values) }
 }

@@ -188,6 +188,23 @@ test "a lemma whose sides have different variables proves its instances" {
   expect theory.prove(instance, Limits { inductions: 0 }) is :proved(_)
 }
 
+test "a lemma about a function that only calls another is used" {
+  theory = Theory.new(
+    sample_source + """
+      fn fast_reverse(List) -> List
+        fast_reverse(xs) = reverse_onto(xs, Nil)
+      fn is_ordered(List) -> Bool
+        is_ordered(xs) = sorted(sort(xs))
+      lemma same: fast_reverse(xs) = reverse(xs)
+      lemma twice: reverse(reverse(xs)) = xs
+      assume ordered: is_ordered(xs) = True
+      """
+  )
+
+  law = each("is_ordered(xs) = True", "fast_reverse(fast_reverse(xs)) = xs")
+  expect theory.prove(law) is :proved(_)
+}
+
 test "a fact that's too costly to work out doesn't stop other proofs" {
   theory = Theory.new(sample_source + "assume big: even(pow({numeral(4)}, {numeral(9)})) = True")
   expect theory.prove("le(n, n) = True") is :proved(_)

@@ -2,8 +2,8 @@
 
 import random
 
-import ../induction { Limits, Theory }
-import ../src/samples { numeral, sample_source }
+import ../induction { Limits, Term, Theory }
+import ../src/samples { numeral, sample_axioms, sample_source }
 import ./plain { Plain, Tree, draw_types, tree_of }
 
 fn repeated(item: Str, count: Size) -> Text { List.filled(count, item).join(", ") }
@@ -90,4 +90,55 @@ test "a lemma about another function doesn't change an answer" {
   ] {
     expect theory.prove(law, limits) == without.prove(law, limits)
   }
+}
+
+// Each law comes with a call that can't be unfolded, to put around its sides.
+const laws: List<(Text, Text)> = [
+  ("add(n, Z) = n", "max(k, _)"),
+  ("half(double(n)) = n", "max(k, _)"),
+  ("minus(add(m, n), m) = n", "max(k, _)"),
+  ("length(append(xs, ys)) = add(length(xs), length(ys))", "max(k, _)"),
+  ("reverse(reverse(xs)) = xs", "take(k, _)"),
+  ("reverse_onto(xs, Nil) = reverse(xs)", "take(k, _)"),
+  ("sorted(sort(xs)) = True", "and(p, _)"),
+]
+
+// With no inductions or splits, only the lemma can prove these.
+const lemmas_only = Limits { test_steps: 1000, inductions: 0, splits: 0 }
+
+fn parts_of(term: Term) -> List<Term> { [term] + term.arguments().flat_map(each => parts_of(each)) }
+
+test "a lemma is used whichever part of it is written as a call of a helper" {
+  (law, context) = laws[each(0..laws.size)]
+  equation = Theory.new(sample_source).equation(law)
+  (left, right) = (equation.left.show(equation.variables), equation.right.show(equation.variables))
+  parts = parts_of(equation.left) + parts_of(equation.right)
+  part = parts[each(0..parts.size)]
+  if part is :variable(_) { return }
+
+  body = part.show(equation.variables)
+  used = parts_of(part)
+    .filter_map(each => if each is :variable(i) { equation.variables[i] } else { none })
+  parameters = Map.of(used, each => (each.name, each.type_name))
+  (names, types) = (parameters.keys().join(", "), parameters.values().join(", "))
+  result = sample_axioms().type_of(part, equation.variables) else panic("it's well typed")
+  lemma = each(law, "{right} = {left}").replace(body, "{each("helper", "outer")}({names})")
+  theory = Theory.new(
+    sample_source + """
+      fn outer({types}) -> {result} outer({names}) = helper({names})
+      fn helper({types}) -> {result} helper({names}) = {body}
+      assume hidden: {lemma}
+      """,
+    lemmas_only,
+  )
+
+  goal = "{context.replace("_", left)} = {context.replace("_", right)}"
+  expect theory.prove(goal, lemmas_only) is :proved(_)
+}
+
+test "a lemma proves its own instances, whatever they unfold to" {
+  (law, _) = laws[each(0..laws.size)]
+  theory = Theory.new(sample_source + "assume law: {law}", lemmas_only)
+  instance = law.replace("xs", each("Cons(x, xs)", "Cons(x, Nil)", "insert(x, Cons(y, xs))"))
+  expect theory.prove(instance, lemmas_only) is :proved(_)
 }

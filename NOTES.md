@@ -25,6 +25,9 @@
   1000 constructors, not counting the parts that are their type's simplest value.
 - A lemma is used in whichever direction makes a term simpler, however it was written. A function
   counts as simpler than those declared after it.
+- Goals are unfolded by the definitions, so a lemma's sides are matched unfolded too, and the proof
+  folds them back. A side isn't matched if it unfolds to a constructor, loses a variable, takes over
+  10,000 steps, or can't be folded back. An instance of a whole lemma is proved as it stands.
 - A type's cases come in the order that they were declared, except that the simplest comes first.
 - A text can't nest terms over 1000 deep, or use `data`, `fn`, `lemma` or `assume` as a name.
 - A function without parameters is called as `f()`. Its bare name is refused, and isn't a variable.

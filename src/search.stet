@@ -6,7 +6,7 @@ import ./generalize { generalize, seems_true }
 import ./goal { Goal }
 import ./heuristics { Split }
 import ./proof { Case, Ending, Place, Proof, Step, Theorem }
-import ./simplify { apply, by_hypothesis, closing_lemma, simplify, term_at }
+import ./simplify { Rules, apply, by_hypothesis, closing_lemma, simplify, term_at }
 import ./syntax { max_term_depth }
 import ./term { Equation, Term }
 import ./variables { fresh_parts, fresh_variable }
@@ -27,24 +27,31 @@ pub fn find_proof(
 ) -> Proof fails Stuck | Limit {
   claim budget.follows(old budget, fails Limit.steps)
 
-  solve(axioms, Goal.of(equation), Allowance { inductions, splits }, edit budget)
+  // Simplifying could take an instance of a lemma apart, so look for one first.
+  goal = Goal.of(equation)
+  if closing_lemma(axioms, goal, edit budget) is some(step) {
+    return Proof { steps: [step], ending: :same }
+  }
+
+  rules = Rules.new(axioms, edit budget)
+  solve(rules, goal, Allowance { inductions, splits }, edit budget)
 }
 
-fn solve(axioms: Axioms, take start: Goal, allowance: Allowance, edit budget: Budget) -> Proof
+fn solve(rules: Rules, take start: Goal, allowance: Allowance, edit budget: Budget) -> Proof
     fails Stuck | Limit {
   claim budget.follows(old budget, fails Limit.steps)
 
   if allowance.depth == 0 { fail Limit.depth }
   var goal = start
-  steps = simplify(axioms, edit goal, edit budget)
+  steps = simplify(rules, edit goal, edit budget)
 
   // allow(may-not-terminate): every cycle comes through here, and uses up a level of depth.
-  rest = finish(axioms, goal, Allowance { ..allowance, depth: allowance.depth - 1 }, edit budget)
+  rest = finish(rules, goal, Allowance { ..allowance, depth: allowance.depth - 1 }, edit budget)
   Proof { steps: steps + rest.steps, ending: rest.ending }
 }
 
 // Proves a goal that's already as simple as it gets, by the first method that works.
-fn finish(axioms: Axioms, goal: Goal, allowance: Allowance, edit budget: Budget) -> Proof
+fn finish(rules: Rules, goal: Goal, allowance: Allowance, edit budget: Budget) -> Proof
     fails Stuck | Limit {
   claim budget.follows(old budget, fails Limit.steps)
 
@@ -53,7 +60,7 @@ fn finish(axioms: Axioms, goal: Goal, allowance: Allowance, edit budget: Budget)
     return Proof { ending: :contradiction(index) }
   }
 
-  if closing_lemma(axioms, goal, edit budget) is some(step) {
+  if closing_lemma(rules.axioms, goal, edit budget) is some(step) {
     return Proof { steps: [step], ending: :same }
   }
 
@@ -62,27 +69,27 @@ fn finish(axioms: Axioms, goal: Goal, allowance: Allowance, edit budget: Budget)
     if name != other { fail Stuck { goal } }
     var proofs = List<Proof>()
     for i in 0..lefts.size {
-      proofs.push(solve(axioms, goal.with_sides(lefts[i], rights[i]), allowance, edit budget))
+      proofs.push(solve(rules, goal.with_sides(lefts[i], rights[i]), allowance, edit budget))
     }
 
     return Proof { ending: :arguments(proofs) }
   }
 
-  if split(axioms, goal, allowance, edit budget) is some(ending) { return Proof { ending } }
-  if use_hypothesis(axioms, goal, allowance, edit budget) is some(proof) { return proof }
+  if split(rules, goal, allowance, edit budget) is some(ending) { return Proof { ending } }
+  if use_hypothesis(rules, goal, allowance, edit budget) is some(proof) { return proof }
   if allowance.inductions == 0 { fail Stuck { goal } }
 
   // An induction drops the conditions, and the goal may be false without them.
-  if not goal.conditions.is_empty() and not seems_true(axioms, goal.equation(), edit budget) {
+  if not goal.conditions.is_empty() and not seems_true(rules.axioms, goal.equation(), edit budget) {
     fail Stuck { goal }
   }
 
-  if induct_on_generalization(axioms, goal, allowance, edit budget) is some(ending) {
+  if induct_on_generalization(rules, goal, allowance, edit budget) is some(ending) {
     return Proof { ending }
   }
 
   // If an inner induction fails, the lemma that's missing is the one that it was meant to prove.
-  ending = induct(axioms, goal, allowance, edit budget) catch Stuck(inner) {
+  ending = induct(rules, goal, allowance, edit budget) catch Stuck(inner) {
     fail if goal.conditions.is_empty() { inner } else { Stuck { goal } }
   }
 
@@ -90,20 +97,20 @@ fn finish(axioms: Axioms, goal: Goal, allowance: Allowance, edit budget: Budget)
 }
 
 // Unlike an induction, a split keeps the hypothesis and the conditions.
-fn split(axioms: Axioms, goal: Goal, allowance: Allowance, edit budget: Budget) -> Ending?
+fn split(rules: Rules, goal: Goal, allowance: Allowance, edit budget: Budget) -> Ending?
     fails Limit {
   claim budget.follows(old budget, fails Limit.steps)
 
-  Split { subject, kind } = try heuristics.best_split(axioms, goal, edit budget)
+  Split { subject, kind } = try heuristics.best_split(rules.axioms, goal, edit budget)
   var inner = allowance
   if kind != :test { inner.splits = try Size.of(inner.splits - 1) }
-  cases = solve_cases(axioms, goal, subject, inner, edit budget) catch Stuck(_) { return none }
+  cases = solve_cases(rules, goal, subject, inner, edit budget) catch Stuck(_) { return none }
   :cases(subject, cases)
 }
 
 // Simplifying only uses the hypothesis to make a term simpler. This tries it in each direction on
 // each side, and then sets it aside, so that simplifying can't undo what it did.
-fn use_hypothesis(axioms: Axioms, goal: Goal, allowance: Allowance, edit budget: Budget) -> Proof?
+fn use_hypothesis(rules: Rules, goal: Goal, allowance: Allowance, edit budget: Budget) -> Proof?
     fails Limit {
   claim budget.follows(old budget, fails Limit.steps)
 
@@ -113,14 +120,14 @@ fn use_hypothesis(axioms: Axioms, goal: Goal, allowance: Allowance, edit budget:
       var rewritten = Goal { ..goal, hypothesis: none }, steps = List<Step>(), done = List<Term>()
       for term in term_at(goal, place).subterms() {
         budget.spend(1)
-        rewrite = by_hypothesis(axioms, goal, term, is_backward) else continue
+        rewrite = by_hypothesis(rules.axioms, goal, term, is_backward) else continue
         if done.has(term) or not term_at(rewritten, place).subterms().has(term) { continue }
         steps.push(apply(rewrite, edit rewritten, place, edit budget))
         done.push(term)
       }
 
       if steps.is_empty() { continue }
-      rest = solve(axioms, rewritten, allowance, edit budget) catch Stuck(_) { continue }
+      rest = solve(rules, rewritten, allowance, edit budget) catch Stuck(_) { continue }
       return Proof { steps: steps + rest.steps, ending: rest.ending }
     }
   }
@@ -129,15 +136,15 @@ fn use_hypothesis(axioms: Axioms, goal: Goal, allowance: Allowance, edit budget:
 }
 
 fn induct_on_generalization(
-  axioms: Axioms,
+  rules: Rules,
   goal: Goal,
   allowance: Allowance,
   edit budget: Budget,
 ) -> Ending? fails Limit {
   claim budget.follows(old budget, fails Limit.steps)
 
-  general = try generalize(axioms, goal.equation(), edit budget)
-  ending = induct(axioms, Goal.of(general.equation), allowance, edit budget) catch Stuck(_) {
+  general = try generalize(rules.axioms, goal.equation(), edit budget)
+  ending = induct(rules, Goal.of(general.equation), allowance, edit budget) catch Stuck(_) {
     return none
   }
 
@@ -146,16 +153,16 @@ fn induct_on_generalization(
 
 // Tries each variable that a function recurses on. If all of them fail, it reports where the most
 // promising one got stuck.
-fn induct(axioms: Axioms, goal: Goal, allowance: Allowance, edit budget: Budget) -> Ending
+fn induct(rules: Rules, goal: Goal, allowance: Allowance, edit budget: Budget) -> Ending
     fails Stuck | Limit {
   claim budget.follows(old budget, fails Limit.steps)
 
   inner = Allowance { ..allowance, inductions: allowance.inductions - 1 }
   var first_stuck: Stuck? = none
-  for variable in heuristics.induction_variables(axioms, goal, edit budget) {
+  for variable in heuristics.induction_variables(rules.axioms, goal, edit budget) {
     assumed = goal.with_induction(variable)
     subject = Term.variable(variable)
-    cases = solve_cases(axioms, assumed, subject, inner, edit budget) catch Stuck(stuck) {
+    cases = solve_cases(rules, assumed, subject, inner, edit budget) catch Stuck(stuck) {
       if first_stuck is none { first_stuck = stuck }
       continue
     }
@@ -167,7 +174,7 @@ fn induct(axioms: Axioms, goal: Goal, allowance: Allowance, edit budget: Budget)
 }
 
 fn solve_cases(
-  axioms: Axioms,
+  rules: Rules,
   goal: Goal,
   subject: Term,
   allowance: Allowance,
@@ -177,13 +184,14 @@ fn solve_cases(
 
   whole = match subject {
     :variable(index) => goal.variables[index]
-    else => fresh_variable(heuristics.type_of(axioms, subject, goal.variables), goal.variables)
+    else =>
+      fresh_variable(heuristics.type_of(rules.axioms, subject, goal.variables), goal.variables)
   }
 
   var cases = List<Case>()
-  for constructor in axioms.types[whole.type_name] {
+  for constructor in rules.axioms.types[whole.type_name] {
     names = fresh_parts(whole, constructor, goal.variables).map(each => each.name)
-    proof = solve(axioms, goal.in_case(subject, constructor, names), allowance, edit budget)
+    proof = solve(rules, goal.in_case(subject, constructor, names), allowance, edit budget)
     cases.push(Case { constructor: constructor.name, names, proof })
   }
 

@@ -11,15 +11,53 @@ import ./term { Equation, Term }
 // A way to turn one term into another.
 pub data Rewrite { rule: Rule, values: List<Term>, is_backward: Bool = false, from: Term, to: Term }
 
-pub fn simplify(axioms: Axioms, edit goal: Goal, edit budget: Budget) -> List<Step> fails Limit {
+// A theory, with its lemmas made ready for rewriting.
+pub type Rules { pub readonly axioms: read Axioms, triggers: List<Trigger> }
+
+// What one side of a lemma looks like in a goal, where the definitions have already been applied.
+data Trigger {
+  name: Str,
+  lemma: read Equation,
+  is_backward: Bool,
+  pattern: Term,
+  unfolding: List<Rewrite>,
+}
+
+// A side that takes more steps than this to unfold is left as it's written.
+const unfolding_steps = 10_000
+
+pub fn Rules.new(axioms: Axioms, edit budget: Budget) -> Rules fails Limit {
+  claim budget.follows(old budget, fails Limit.steps)
+
+  var triggers = List<Trigger>()
+  for name, lemma in axioms.lemmas {
+    for (is_backward, side) in [(false, lemma.left), (true, lemma.right)] {
+      (pattern, unfolding) = budget.lend(unfolding_steps, (edit share) => {
+        unfolded(axioms, side, edit share) catch _ { (side, []) }
+      })
+
+      // Data can't get any simpler, and the other side may be costly to unfold. A bare variable
+      // would also match terms of other types.
+      if pattern.is_free_of_calls() { continue }
+
+      // Folding a constructor back into a call would hide it from the functions around it.
+      if pattern is :apply(:constructor(_), _) and side is :apply(:function(_), _) { continue }
+      triggers.push(Trigger { name, lemma, is_backward, pattern, unfolding })
+    }
+  }
+
+  Rules { axioms, triggers }
+}
+
+pub fn simplify(rules: Rules, edit goal: Goal, edit budget: Budget) -> List<Step> fails Limit {
   claim budget.follows(old budget, fails Limit.steps)
 
   var steps = List<Step>()
   for place in List.filled_by(goal.conditions.size, i => Place.condition(i))
       + [Place.left, Place.right] {
     budget.pay_for(term_at(goal, place))
-    while next_rewrite(axioms, goal, place, edit budget) is some(rewrite) {
-      steps.push(apply(rewrite, edit goal, place, edit budget))
+    while next_rewrites(rules, goal, place, edit budget) is some(rewrites) {
+      for rewrite in rewrites { steps.push(apply(rewrite, edit goal, place, edit budget)) }
     }
   }
 
@@ -87,21 +125,24 @@ pub fn closing_lemma(axioms: Axioms, goal: Goal, edit budget: Budget) -> Step? f
 fn paired(left: Term, right: Term) -> Term { Term.of(:function("="), [left, right]) }
 
 // Definitions and conditions come first, since they always make progress.
-fn next_rewrite(axioms: Axioms, goal: Goal, place: Place, edit budget: Budget) -> Rewrite? {
+fn next_rewrites(rules: Rules, goal: Goal, place: Place, edit budget: Budget) -> List<Rewrite>? {
   claim budget.follows(old budget, fails Limit.steps)
 
   // A condition is only rewritten by earlier ones, so that no two erase each other.
   usable = if place is :condition(index) { index } else { goal.conditions.size }
   term = term_at(goal, place)
-  outermost(
+  plain = outermost(
     term,
-    each => by_condition(goal, usable, each) else by_definition(axioms, each, edit budget),
-  ) else outermost(term, each => by_simplifying_equation(axioms, goal, each, edit budget))
+    each => by_condition(goal, usable, each) else by_definition(rules.axioms, each, edit budget),
+  )
+
+  if plain is some(rewrite) { return [rewrite] }
+  outermost(term, each => by_simplifying_equation(rules, goal, each, edit budget))
 }
 
 // Going from the outside in never works on an argument that the function then throws away. This is
 // a loop because a proof can't follow a closure through a recursion.
-fn outermost(term: Term, rewrite: fn(Term) -> Rewrite? fails Limit) -> Rewrite? fails Limit {
+fn outermost<T: Owned>(term: Term, rewrite: fn(Term) -> T? fails Limit) -> T? fails Limit {
   var pending: List<read Term> = [term]
   while pending.pop() is some(next) {
     if rewrite(next) is some(found) { return found }
@@ -133,22 +174,28 @@ fn by_definition(axioms: Axioms, from: Term, edit budget: Budget) -> Rewrite? fa
 }
 
 // The hypothesis and the lemmas are used in whichever direction makes this term simpler.
-fn by_simplifying_equation(axioms: Axioms, goal: Goal, from: Term, edit budget: Budget) -> Rewrite?
-    fails Limit {
+fn by_simplifying_equation(
+  rules: Rules,
+  goal: Goal,
+  from: Term,
+  edit budget: Budget,
+) -> List<Rewrite>? fails Limit {
   claim budget.follows(old budget, fails Limit.steps)
 
   if from is :variable(_) { return none }
+  axioms = rules.axioms
   budget.spend(1 + axioms.lemmas.size)
   for is_backward in [false, true] {
     if by_hypothesis(axioms, goal, from, is_backward) is some(rewrite)
-        and is_progress(axioms, rewrite, edit budget) {
-      return rewrite
+        and is_progress(axioms, from, rewrite, edit budget) {
+      return [rewrite]
     }
 
-    for name, lemma in axioms.lemmas {
-      if by_lemma(name, lemma, from, is_backward) is some(rewrite)
-          and is_progress(axioms, rewrite, edit budget) {
-        return rewrite
+    for trigger in rules.triggers {
+      if trigger.is_backward == is_backward
+          and by_lemma(trigger, from, edit budget) is some((folds, rewrite))
+          and is_progress(axioms, from, rewrite, edit budget) {
+        return folds + [rewrite]
       }
     }
   }
@@ -156,36 +203,69 @@ fn by_simplifying_equation(axioms: Axioms, goal: Goal, from: Term, edit budget: 
   none
 }
 
-fn by_lemma(name: Str, lemma: Equation, from: Term, is_backward: Bool) -> Rewrite? {
-  (pattern, other) = if is_backward { (lemma.right, lemma.left) } else { (lemma.left, lemma.right) }
-
-  // Data can't get any simpler, and the other side may be costly to unfold. A bare variable would
-  // also match terms of other types.
-  if pattern.is_free_of_calls() { return none }
-  values = try find_values(pattern, from, lemma.variables.size)
-  Rewrite { rule: :lemma(name), values, is_backward, from, to: other.substitute(values) }
-}
-
-// The result is judged after the definitions have had their turn. Otherwise a lemma could undo one
-// of them for ever.
-fn is_progress(axioms: Axioms, rewrite: Rewrite, edit budget: Budget) -> Bool {
+// The checker only knows the lemma as it's written. So this returns the rewrites that fold the term
+// back into that shape, and then the lemma's own.
+fn by_lemma(trigger: Trigger, from: Term, edit budget: Budget) -> (List<Rewrite>, Rewrite)?
+    fails Limit {
   claim budget.follows(old budget, fails Limit.steps)
 
-  var term = copy rewrite.to
+  lemma = trigger.lemma
+  matched = try find_values(trigger.pattern, from, lemma.variables.size)
+  folds = trigger.unfolding.reversed().map(each => undoing(each, matched))
+  var folded = copy from
+  for fold in folds {
+    folded = folded.replace(fold.from, fold.to)
+    budget.pay_for(folded)
+  }
+
+  // A fold changes every occurrence of a term, so the values may now differ, or not fit at all.
+  is_backward = trigger.is_backward
+  (side, other) = if is_backward { (lemma.right, lemma.left) } else { (lemma.left, lemma.right) }
+  values = try find_values(side, folded, lemma.variables.size)
+  to = other.substitute(values)
+  (folds, Rewrite { rule: :lemma(trigger.name), values, is_backward, from: folded, to })
+}
+
+// Returns the opposite of a rewrite, with these values for the variables in its terms.
+fn undoing(rewrite: Rewrite, values: [Term]) -> Rewrite {
+  Rewrite {
+    rule: rewrite.rule,
+    values: rewrite.values.map(each => each.substitute(values)),
+    is_backward: not rewrite.is_backward,
+    from: rewrite.to.substitute(values),
+    to: rewrite.from.substitute(values),
+  }
+}
+
+// Applies definitions until none matches, and returns the result and the rewrites that led to it.
+fn unfolded(axioms: Axioms, start: Term, edit budget: Budget) -> (Term, List<Rewrite>) fails Limit {
+  claim budget.follows(old budget, fails Limit.steps)
+
+  var term = copy start, rewrites = List<Rewrite>()
   loop {
     invariant budget.follows(old budget, false)
 
     budget.pay_for(term)
     next = outermost(term, each => by_definition(axioms, each, edit budget)) else break
-
     term = term.replace(next.from, next.to)
+    rewrites.push(next)
   }
+
+  (term, rewrites)
+}
+
+// Whether a rewrite leaves something simpler where `before` was. The result is judged after the
+// definitions have had their turn. Otherwise a lemma could undo one of them for ever.
+fn is_progress(axioms: Axioms, before: Term, rewrite: Rewrite, edit budget: Budget) -> Bool {
+  claim budget.follows(old budget, fails Limit.steps)
+
+  (after, _) = unfolded(axioms, rewrite.to, edit budget)
 
   // Rearranging a call is worthwhile if that lets it run, as when add(m, S(n)) is swapped round.
   is_rearranged = rewrite.from is :apply(:function(name), _)
     and rewrite.to is :apply(:function(other), _)
     and name == other
 
-  (is_rearranged and term is :apply(:constructor(_), _))
-    or is_simpler(axioms, term, rewrite.from, edit budget)
+  (is_rearranged and after is :apply(:constructor(_), _))
+    or is_simpler(axioms, after, before, edit budget)
 }

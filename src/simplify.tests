@@ -6,7 +6,8 @@ fn simplified(text: Str, lemmas: [Str] = [], steps: Size = 100_000) -> Text {
   for lemma in lemmas { axioms.lemmas[lemma] = equation_in(axioms, lemma) }
   var replayed = Goal.of(equation_in(axioms, text)), goal = copy replayed
   var budget = Budget.new(steps)
-  for step in simplify(axioms, edit goal, edit budget) { replayed = replayed.after(axioms, step) }
+  rules = Rules.new(axioms, edit budget)
+  for step in simplify(rules, edit goal, edit budget) { replayed = replayed.after(axioms, step) }
   expect replayed == goal
   "{goal.equation()}"
 }
@@ -38,6 +39,20 @@ test "lemmas that could loop put a sum in order instead" {
 
 test "a lemma doesn't undo a definition" {
   expect simplified("even(S(n)) = odd(n)", ["odd(n) = even(S(n))"]) == "odd(n) = odd(n)"
+}
+
+test "a constructor isn't folded back into a call" {
+  expect simplified("add(x, y) = add(S(y), x)", ["add(S(a), b) = add(b, S(a))"])
+    == "add(x, y) = S(add(y, x))"
+}
+
+test "a lemma is used even if folding its side also changes a value" {
+  expect simplified("mul(minus(k, k), Z) = Z", ["mul(minus(add(Z, m), n), Z) = Z"]) == "Z = Z"
+}
+
+test "a lemma is passed over if folding doesn't give its side back" {
+  goal = "minus(half(k), k) = Z"
+  expect simplified(goal, ["minus(half(add(Z, m)), m) = Z"]) == goal
 }
 
 test "simplifying stops when the steps run out" {

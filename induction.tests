@@ -205,6 +205,17 @@ test "a lemma about a function that only calls another is used" {
   expect theory.prove(law) is :proved(_)
 }
 
+test "two lemmas don't undo each other for ever" {
+  theory = Theory.new(
+    sample_source + """
+      lemma add_succ: add(m, S(n)) = S(add(n, m))
+      lemma add_commutes: add(m, n) = add(n, m)
+      """
+  )
+
+  expect theory.prove("half(add(a, S(b))) = half(S(add(a, b)))") is :proved(_)
+}
+
 test "a fact that's too costly to work out doesn't stop other proofs" {
   theory = Theory.new(sample_source + "assume big: even(pow({numeral(4)}, {numeral(9)})) = True")
   expect theory.prove("le(n, n) = True") is :proved(_)

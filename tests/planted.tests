@@ -142,3 +142,46 @@ test "a lemma proves its own instances, whatever they unfold to" {
   instance = law.replace("xs", each("Cons(x, xs)", "Cons(x, Nil)", "insert(x, Cons(y, xs))"))
   expect theory.prove(instance, lemmas_only) is :proved(_)
 }
+
+// Adds up the variables and some ones, in a drawn order and with drawn brackets.
+fn draw_sum(variables: [Text], ones: Size, edit rng: random.Rng) -> Text {
+  var terms = copy variables, ones_left = ones
+  while terms.size > 1 or ones_left > 0 {
+    rng.shuffle(edit terms)
+    if rng.below(terms.size - 1 + ones_left) < ones_left {
+      terms[0] = "S({terms[0]})"
+      ones_left -= 1
+    } else {
+      last = terms.pop() else panic("there are two")
+      terms[0] = "add({terms[0]}, {last})"
+    }
+  }
+
+  terms[0]
+}
+
+fn draw_true_equation(edit rng: random.Rng) -> Text {
+  variables = List.filled_by(2 + rng.below(2), _ => "{["a", "b", "c", "Z"][rng.below(4)]}")
+  ones = rng.below(3)
+  around = ["_", "_", "even(_)", "half(_)"][rng.below(4)]
+  left = around.replace("_", draw_sum(variables, ones, edit rng))
+  "{left} = {around.replace("_", draw_sum(variables, ones, edit rng))}"
+}
+
+fn judge_rewriting(seed: Int) {
+  var rng = random.new(seed)
+  lemmas = List.filled_by(8, i => "assume lemma{i}: {draw_true_equation(edit rng)}")
+  limits = Limits { ..lemmas_only, steps: 200_000 }
+  theory = Theory.new(sample_source + lemmas.join("\n"), limits)
+  for _ in 0..20 {
+    law = draw_true_equation(edit rng)
+    if theory.prove(law, limits) is :unknown(_, _) { panic("{law}, with {lemmas}") }
+  }
+}
+
+test "whatever true lemmas there are, rewriting a small equation comes to an end" {
+  set_time_limit(120s)
+  for seed in 0..200 { judge_rewriting(seed) }
+}
+
+test "rewriting comes to an end for new seeds too" (seed: u32) { judge_rewriting(seed) }

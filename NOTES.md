@@ -24,7 +24,8 @@
   sample whose evaluation goes over 1000 levels deep is skipped. The hunt ends at one that has over
   1000 constructors, not counting the parts that are their type's simplest value.
 - A lemma is used in whichever direction makes a term simpler, however it was written. A function
-  counts as simpler than those declared after it.
+  counts as simpler than those declared after it. If lemmas lead round in a loop, that side of the
+  goal is simplified no further.
 - Goals are unfolded by the definitions, so a lemma's sides are matched unfolded too, and the proof
   folds them back. A side isn't matched if it unfolds to a constructor, loses a variable, takes over
   10,000 steps, or can't be folded back. An instance of a whole lemma is proved as it stands.

@@ -1,4 +1,4 @@
-// Says which of two terms is simpler, so that a lemma is never applied back and forth.
+// Says which of two terms is simpler, which decides the direction that a lemma is used in.
 //
 // This is the lexicographic path order, in Löchner's form, which takes polynomial time. A function
 // outranks those declared before it, since it's usually defined in terms of them. Constructors
@@ -31,6 +31,24 @@ pub fn is_simpler(axioms: Axioms, small: Term, large: Term, edit budget: Budget)
     larges[first_unused..].any(
       each => each == small or is_simpler(axioms, small, each, edit budget)
     )
+  }
+}
+
+// Whether `large` has all the symbols and variables of `small`, in the order that they're written.
+pub fn is_within(small: Term, large: Term) -> Bool {
+  var wanted = small.subterms().reversed()
+  for part in large.subterms() {
+    if wanted.last() is some(next) and start_alike(next, part) { _ = wanted.pop() }
+  }
+
+  wanted.is_empty()
+}
+
+fn start_alike(one: Term, other: Term) -> Bool {
+  if one is :apply(symbol, _) and other is :apply(found, _) {
+    symbol == found
+  } else {
+    one == other
   }
 }
 

@@ -4,7 +4,7 @@ import ./axioms { Axioms }
 import ./budget { Budget, Limit }
 import ./goal { Goal }
 import ./matching { find_bindings, find_values, match_left }
-import ./order { is_simpler }
+import ./order { is_simpler, is_within }
 import ./proof { Place, Rule, Step }
 import ./term { Equation, Term }
 
@@ -55,13 +55,48 @@ pub fn simplify(rules: Rules, edit goal: Goal, edit budget: Budget) -> List<Step
   var steps = List<Step>()
   for place in List.filled_by(goal.conditions.size, i => Place.condition(i))
       + [Place.left, Place.right] {
-    budget.pay_for(term_at(goal, place))
-    while next_rewrites(rules, goal, place, edit budget) is some(rewrites) {
-      for rewrite in rewrites { steps.push(apply(rewrite, edit goal, place, edit budget)) }
-    }
+    steps.append(simplify_at(rules, edit goal, place, edit budget))
   }
 
   steps
+}
+
+// Not every rewrite makes the whole term simpler, so lemmas can lead back to an earlier term, or to
+// that term with more inside it. Simplifying then ends at the earlier term. Loops are found as in
+// Brent's algorithm, by comparing with one checkpoint that moves ever less often.
+fn simplify_at(rules: Rules, edit goal: Goal, place: Place, edit budget: Budget) -> List<Step>
+    fails Limit {
+  claim budget.follows(old budget, fails Limit.steps)
+
+  budget.pay_for(term_at(goal, place))
+  var steps = List<Step>(), checkpoint: (Term, Size)? = none, next_move = 0
+  loop {
+    invariant budget.follows(old budget, false)
+
+    // Definitions and conditions come first, since they always make progress.
+    while plain_rewrite(rules.axioms, goal, place, edit budget) is some(rewrite) {
+      steps.push(apply(rewrite, edit goal, place, edit budget))
+    }
+
+    term = term_at(goal, place)
+    if checkpoint is some((earlier, step_count))
+        and is_within(earlier, term)
+        and not is_simpler(rules.axioms, term, earlier, edit budget) {
+      term_at(edit goal, place) = earlier
+      steps.truncate(step_count)
+      return steps
+    }
+
+    rewrites = outermost(term, each => by_simplifying_equation(rules, goal, each, edit budget))
+      else return steps
+
+    if steps.size >= next_move {
+      checkpoint = (term, steps.size)
+      next_move = 2 * steps.size + 4
+    }
+
+    for rewrite in rewrites { steps.push(apply(rewrite, edit goal, place, edit budget)) }
+  }
 }
 
 pub fn apply(rewrite: Rewrite, edit goal: Goal, place: Place, edit budget: Budget) -> Step
@@ -124,20 +159,15 @@ pub fn closing_lemma(axioms: Axioms, goal: Goal, edit budget: Budget) -> Step? f
 
 fn paired(left: Term, right: Term) -> Term { Term.of(:function("="), [left, right]) }
 
-// Definitions and conditions come first, since they always make progress.
-fn next_rewrites(rules: Rules, goal: Goal, place: Place, edit budget: Budget) -> List<Rewrite>? {
+fn plain_rewrite(axioms: Axioms, goal: Goal, place: Place, edit budget: Budget) -> Rewrite? {
   claim budget.follows(old budget, fails Limit.steps)
 
   // A condition is only rewritten by earlier ones, so that no two erase each other.
   usable = if place is :condition(index) { index } else { goal.conditions.size }
-  term = term_at(goal, place)
-  plain = outermost(
-    term,
-    each => by_condition(goal, usable, each) else by_definition(rules.axioms, each, edit budget),
+  outermost(
+    term_at(goal, place),
+    each => by_condition(goal, usable, each) else by_definition(axioms, each, edit budget),
   )
-
-  if plain is some(rewrite) { return [rewrite] }
-  outermost(term, each => by_simplifying_equation(rules, goal, each, edit budget))
 }
 
 // Going from the outside in never works on an argument that the function then throws away. This is

@@ -55,6 +55,17 @@ test "a lemma is passed over if folding doesn't give its side back" {
   expect simplified(goal, ["minus(half(add(Z, m)), m) = Z"]) == goal
 }
 
+test "a loop that keeps making the term larger is undone" {
+  lemmas = ["odd(n) = even(add(n, S(Z)))", "add(m, S(n)) = S(add(m, n))"]
+  expect simplified("odd(k) = even(k)", lemmas) == "odd(k) = even(k)"
+}
+
+test "a term that gets larger but simpler isn't taken for a loop" {
+  lemma = "reverse_onto(xs, ys) = append(reverse_onto(xs, Nil), ys)"
+  expect simplified("reverse_onto(xs, sort(ys)) = zs", [lemma])
+    == "append(reverse_onto(xs, Nil), sort(ys)) = zs"
+}
+
 test "simplifying stops when the steps run out" {
   expect simplified("mul({numeral(9)}, {numeral(9)}) = n", steps: 100) fails Limit.steps
 }

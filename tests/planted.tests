@@ -175,7 +175,7 @@ fn judge_rewriting(seed: Int) {
   theory = Theory.new(sample_source + lemmas.join("\n"), limits)
   for _ in 0..20 {
     law = draw_true_equation(edit rng)
-    if theory.prove(law, limits) is :unknown(_, _) { panic("{law}, with {lemmas}") }
+    expect theory.prove(law, limits) is not :unknown(_, _)
   }
 }
 

@@ -20,17 +20,24 @@ type Change = unrelated | same | smaller
 // A call, or a chain of them. changes[i][j] compares the callee's argument j with the caller's i.
 data Call { caller: Text, callee: Text, changes: List<List<Change>> }
 
+// The position of one argument of each function in a group. Every call in the group passes that
+// argument on, or a part of it.
+type Anchor = Map<Text, Size>
+
 // Returns a function whose recursion can't be shown to end, if there is one.
 pub fn find_endless_function(axioms: Axioms) -> Text? {
   claim if result is none { always_descends(axioms.functions) }
 
   all_calls = calls_in(axioms)
   group_of = groups(axioms, all_calls)
-  calls = all_calls.filter(call => group_of[call.caller] == group_of[call.callee])
+  recursive = all_calls.filter(call => group_of[call.caller] == group_of[call.callee])
+  prove are_grouped(axioms.functions, group_of, recursive)
+  calls = all_trimmed(recursive, group_of)
   prove are_grouped(axioms.functions, group_of, calls)
 
-  var chains = Set.of(calls), pending = copy calls
-  while pending.pop() is some(chain) {
+  // Short chains come first, since there may be a great many, and an endless one is usually short.
+  var chains = Set.of(calls), pending = Deque.of(calls)
+  while pending.pop_front() is some(chain) {
     invariant every call in calls { chains.has(call) }
     invariant every each in chains { pending.has(each) or is_done(each, calls, chains) }
 
@@ -47,7 +54,7 @@ pub fn find_endless_function(axioms: Axioms) -> Text? {
       longer = followed_by(chain, call, axioms.functions[call.callee].parameters.size)
       if not chains.has(longer) {
         chains.add(longer)
-        pending.push(longer)
+        pending.push_back(longer)
       }
     }
   }
@@ -110,6 +117,66 @@ fn groups(axioms: Axioms, calls: [Call]) -> Map<Text, Int> {
   }
 
   group_of
+}
+
+// There can be a chain for every way to arrange a function's arguments. So this forgets the changes
+// that can't affect the verdict, which for most recursion is all but one.
+fn all_trimmed(calls: [Call], group_of: Map<Text, Int>) -> List<Call> {
+  claim every call in calls {
+    any each in result { each.is_implied_by(call) }
+  }
+
+  var anchors = Map<Int, List<Anchor>>()
+  for group, members in calls.group_by(call => group_of[call.caller]) {
+    anchors[group] = []
+    for position in 0..members[0].changes.size {
+      if anchor_from(members, members[0].caller, position) is some(anchor) {
+        anchors[group].push(anchor)
+      }
+    }
+  }
+
+  calls.map(call => trimmed(call, anchors[group_of[call.caller]]))
+}
+
+// Returns the anchor that includes this argument, if following the group's calls backward finds
+// one.
+fn anchor_from(calls: [Call], function: Str, position: Size) -> Anchor? {
+  var anchor = Map<Text, Size>(), pending: List<Text> = [function]
+  anchor[function] = position
+  while pending.pop() is some(callee) {
+    to = anchor[callee]
+    for call in calls {
+      if call.callee != callee { continue }
+      if not anchor.has(call.caller) {
+        anchor[call.caller] = try call.changes.find_where(row => row[to] != :unrelated)
+        pending.push(call.caller)
+      }
+
+      if call.changes[anchor[call.caller]][to] == :unrelated { return none }
+    }
+  }
+
+  anchor
+}
+
+// No chain can repeat for ever if it has a call that shrinks an anchor. Such a call only has to
+// keep that change, and those of the earlier anchors, which other calls may be relying on.
+fn trimmed(call: Call, anchors: [Anchor]) -> Call {
+  claim result.is_implied_by(call)
+
+  links = anchors.map(anchor => (anchor[call.caller], anchor[call.callee]))
+  last = links.find_where(((from, to)) => call.changes[from][to] == :smaller) else return call
+  changes = List.filled_by(call.changes.size, from => {
+    row = call.changes[from]
+    List.filled_by(row.size, to => if links[..=last].has((from, to)) {
+      row[to]
+    } else {
+      Change.unrelated
+    })
+  })
+
+  Call { ..call, changes }
 }
 
 fn change(before: Term, now: Term) -> Change {

@@ -228,8 +228,8 @@ fn draw_interpreter(has_jump: Bool, edit rng: random.Rng) -> Text {
   source
 }
 
-test "recursion on one argument is judged quickly, whatever happens to the others" (seed: u32) {
-  var rng = random.new(seed)
+test "recursion on one argument is judged quickly, whatever happens to the others" {
+  var rng = random.new(each(0..20))
   expect Theory.new(draw_interpreter(has_jump: false, edit rng)) succeeds
   _ = Theory.new(draw_interpreter(has_jump: true, edit rng)) catch error {
     expect error.message.contains("may not terminate")

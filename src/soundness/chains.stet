@@ -13,6 +13,14 @@ spec fn Call.describes(self, from: Value, to: Value) -> Bool {
   }
 }
 
+spec fn Call.is_implied_by(self, other: Call) -> Bool {
+  every from: Value {
+    every to: Value {
+      if other.describes(from, to) { @describes(from, to) }
+    }
+  }
+}
+
 // Every call that this equation could make is described by one of these.
 spec fn are_listed_for(caller: Str, equation: Equation, calls: [Call]) -> Bool {
   every from: Value {

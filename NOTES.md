@@ -5,6 +5,16 @@
   accepted only with a proof that the checker passes. One that was proved elsewhere is declared with
   `assume`, and is trusted.
 - **Are types generic?** The spec doesn't ask for that, so they aren't: a list is a list of one type.
+- **Should an `assume` that couldn't be tested be refused?** It's accepted, since a fact may be assumed
+  just because it's too costly to run. So `eq(add(N, Z), Z) = True` gets in if N is a numeral of 510,
+  whose one sample goes too deep. So does a claim that no tree has over 8 nodes, since `test_steps`
+  runs out first. Proving either gives a stuck goal, which for the first is `False = True`.
+- **Should checking have a limit?** The spec only limits the search, so it has none. A hand-made proof
+  can double its goal at each step, and 24 such steps take 3 s. A definition that shuffles 12 arguments
+  and recurses on no fixed one takes over 30 s, as does a table of 20 rules on separate pairs of
+  arguments. The alternative is to charge these to `steps`, and refuse what runs out.
+- **Should the checker look at a proof's names?** It doesn't, since they're only for show. A theorem
+  from elsewhere can put any text in a variable's name, and `explain` prints it.
 
 ## Rules that must always hold
 1. Every proof that I'm given passes the checker.

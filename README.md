@@ -75,8 +75,9 @@ aren't generic, and functions aren't values.
 | `:unknown(limit, goal?)` | It ran out of steps, or went over 1000 levels deep. If a shallower search had got stuck, you get that goal too. |
 
 `theory.check(theorem)` replays a proof from anywhere, without the search, and fails with its `Flaw`.
-`explain` and `add_lemma` check theirs first. To write a proof by hand, see `theory.equation` and
-`theory.definition`.
+`explain` and `add_lemma` check theirs first. Names aren't checked, so to be sure what someone else's
+theorem says, compare its `equation` with `theory.equation(text)`. To write a proof by hand, see that
+and `theory.definition`.
 
 `prove` and `Theory.new` also take limits, as in `theory.prove(text, Limits { inductions: 4 })`.
 
@@ -88,6 +89,8 @@ aren't generic, and functions aren't values.
 | `splits` | 4 | Other splits by constructor on one branch, apart from those on conditions. |
 
 Checking a proof and checking a function's definition have no limit, so don't give them hostile input.
+A definition can also be slow to check if it has dozens of overlapping patterns on different arguments,
+or shuffles ten or more arguments and recurses on no fixed one.
 
 ## What's proved
 The main laws are in proved.stet. They're about calls that return, and start from the types and
@@ -116,9 +119,12 @@ equations that a text was read into, which `theory.definition` and `theory.equat
   functions on drawn data types are compared with a plain matcher.
 - That good definitions are accepted, and that a slip of types gets a `SourceError` and not a panic.
   Drawn theories include mutual recursion and nested calls.
-- That with fewer steps you get the same answer or unknown, that going too deep gives unknown, and
-  that the steps count enough of the work to limit its time.
+- That with fewer steps you get the same answer or unknown, that a search that goes too deep gives
+  unknown, and that the steps count enough of the work to limit its time.
 - That the checker passes right proofs, that the search finds them, that counterexamples are small,
   and that stuck goals are useful. Drawn equations are compared with the machine's own numbers and
-  lists, and in drawn theories with a plain interpreter.
-- That a false `assume` is refused. Only small values are tried, so one can get in.
+  lists, and in drawn theories with a plain interpreter. Planted counterexamples have to be found.
+- That lemmas get used, even ones about helper functions, and don't rewrite for ever. One more lemma
+  can still lead the search away from a proof that it found before.
+- That a false `assume` is refused. Only small values are tried, and only those that can be run within
+  the limits, which may be none. So a false one can get in.

@@ -30,6 +30,7 @@ import ./src/term
 pub type Symbol = term.Symbol
 pub type Term = term.Term
 pub type Variable = term.Variable
+pub type Premise = term.Premise
 pub type Equation = term.Equation
 
 pub type Limits = decide.Limits

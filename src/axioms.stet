@@ -117,8 +117,13 @@ pub fn Axioms.type_of(self, term: Term, variables: [Variable]) -> Str? {
 }
 
 pub fn Axioms.is_well_typed(self, equation: Equation) -> Bool {
-  type_name = @type_of(equation.left, equation.variables) else return false
   equation.variables.all(each => @types.has(each.type_name))
-    and @has_type(equation.left, type_name, equation.variables)
-    and @has_type(equation.right, type_name, equation.variables)
+    and @can_equate(equation.left, equation.right, equation.variables)
+    and equation.premises.all(each => @can_equate(each.left, each.right, equation.variables))
+}
+
+// Whether two terms are well typed, and of the same type.
+pub fn Axioms.can_equate(self, left: Term, right: Term, variables: [Variable]) -> Bool {
+  type_name = @type_of(left, variables) else return false
+  @has_type(left, type_name, variables) and @has_type(right, type_name, variables)
 }

@@ -1,4 +1,4 @@
-// Looks for values on which the sides of an equation differ, starting from the smallest.
+// Looks for values on which an equation's premises hold and its sides differ, from the smallest up.
 //
 // A sample has a value for each variable. Its weight is the number of its constructors that aren't
 // their type's simplest, so Z weighs 0, S(S(Z)) weighs 2, and Cons(S(Z), Nil) weighs 2.
@@ -22,10 +22,15 @@ Counterexample is Shown {
   }
 }
 
-// The values have the variables' types, and the sides evaluate to different constructor terms.
+// The values have the variables' types, the sides of each premise evaluate to the same term, and
+// the equation's own sides evaluate to different constructor terms.
 pub spec fn refutes(axioms: Axioms, equation: Equation, found: Counterexample) -> Bool {
   found.equation == equation
     and axioms.are_values_for(found.values, equation.variables, [])
+    and (every each in equation.premises {
+      evaluated(axioms, each.left, found.values, max_term_depth)
+        == evaluated(axioms, each.right, found.values, max_term_depth)
+    })
     and found.left == evaluated(axioms, equation.left, found.values, max_term_depth)
     and found.right == evaluated(axioms, equation.right, found.values, max_term_depth)
     and found.left.is_value()
@@ -197,10 +202,12 @@ fn compare_sides(
   claim budget.follows(old budget, fails Limit.steps)
   claim if succeeds and result is some(found) { refutes(axioms, equation, found) }
 
-  left = evaluate(axioms, equation.left, values, edit budget)
-  right = evaluate(axioms, equation.right, values, edit budget)
-  budget.pay_for(left)
-  budget.pay_for(right)
+  for premise in equation.premises {
+    (one, other) = evaluate_both(axioms, premise.left, premise.right, values, edit budget)
+    if one != other { return none }
+  }
+
+  (left, right) = evaluate_both(axioms, equation.left, equation.right, values, edit budget)
   if left == right { return none }
   for value in values { budget.pay_for(value) }
   if not (left.is_value()
@@ -210,4 +217,20 @@ fn compare_sides(
   }
 
   Counterexample { equation, values, left, right }
+}
+
+fn evaluate_both(
+  axioms: Axioms,
+  left: Term,
+  right: Term,
+  values: [Term],
+  edit budget: Budget,
+) -> (Term, Term) fails Limit {
+  claim budget.follows(old budget, fails Limit.steps)
+
+  one = evaluate(axioms, left, values, edit budget)
+  other = evaluate(axioms, right, values, edit budget)
+  budget.pay_for(one)
+  budget.pay_for(other)
+  (one, other)
 }

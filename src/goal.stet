@@ -26,6 +26,7 @@ pub type Flaw =
   | no_such_rule
   | no_such_condition
   | not_smaller
+  | premise_not_shown
   | sides_differ
   | no_contradiction
   | wrong_arguments
@@ -117,6 +118,7 @@ internal fn Goal.equal_terms(self, axioms: Axioms, rule: Rule, values: [Term]) -
 internal fn Goal.instance(self, axioms: Axioms, equation: Equation, values: [Term]) -> (Term, Term)
     fails Flaw {
   if not axioms.are_values_for(values, equation.variables, @variables) { fail :ill_typed }
+  if not equation.premises.is_empty() { fail :premise_not_shown }
   (equation.left.substitute(values), equation.right.substitute(values))
 }
 
@@ -155,6 +157,7 @@ table explanation(flaw: Flaw) -> Str {
   :no_such_rule      => "a step uses a definition, lemma or hypothesis that isn't there"
   :no_such_condition => "the goal has no such condition"
   :not_smaller       => "the induction hypothesis is used on something that isn't a smaller part"
+  :premise_not_shown => "a law is used without showing each of its premises"
   :sides_differ      => "the two sides aren't the same after the last step"
   :no_contradiction  => "the condition isn't impossible"
   :wrong_arguments   => "the sides don't have the same symbol, with one proof for each argument"

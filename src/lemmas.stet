@@ -44,14 +44,14 @@ pub spec fn are_lemmas_earned(axioms: Axioms, trusted: [Text]) -> Bool {
 
 pub fn declare_lemma(edit axioms: Axioms, lemma: LemmaSyntax, limits: Limits) fails Mistake {
   claim if succeeds {
-    stated = resolve_claim(old axioms, lemma.sides)
+    stated = resolve_claim(old axioms, lemma.law)
     adds_lemma(old axioms, axioms, lemma.name.text, stated)
       and (lemma.is_assumed or has_checked_proof(old axioms, stated))
   }
 
   name = lemma.name
   if axioms.lemmas.has(name.text) { fail declared_twice(name) }
-  equation = resolve_claim(axioms, lemma.sides)
+  equation = resolve_claim(axioms, lemma.law)
   if lemma.is_assumed {
     // A false lemma would prove anything, so a slip in typing one is worth looking for.
     if refutation(axioms, equation, limits.test_steps) is some(counterexample) {

@@ -1,17 +1,58 @@
 // Turns an equation's syntax into terms, by looking up its names and working out its types.
 
 import ./axioms { Axioms }
-import ./syntax { Expression, Mistake, Name, Sides }
-import ./term { Equation, Symbol, Term, Variable }
+import ./syntax { Expression, Law, Mistake, Name, Sides }
+import ./term { Equation, Premise, Symbol, Term, Variable }
 
 // Where a term is decides what it may contain.
 type Role = claimed | pattern | result
 
 // Resolves a claim, in which any name that isn't a constructor or a call is a variable.
-pub fn resolve_claim(axioms: Axioms, sides: Sides) -> Equation fails Mistake {
-  head = symbol_of(axioms, sides.left) else symbol_of(axioms, sides.right)
-  symbol = head else fail sides.left.name.mistake("the type of these variables can't be told")
-  resolve_sides(axioms, sides, result_type(axioms, symbol), :claimed, :claimed)
+pub fn resolve_claim(axioms: Axioms, law: Law) -> Equation fails Mistake {
+  equations = law.premises + [law.conclusion]
+  known_types = variable_types(axioms, equations)
+  var variables = List<Variable>(), premises = List<Premise>()
+  for sides in equations {
+    type_name = evident_type(axioms, sides)
+      else known_types.get(sides.left.name.text)
+      else fail sides.left.name.mistake("the type of these variables can't be told")
+
+    left = resolve(axioms, sides.left, type_name, :claimed, edit variables)
+    right = resolve(axioms, sides.right, type_name, :claimed, edit variables)
+    premises.push(Premise { left, right })
+  }
+
+  conclusion = premises.pop() else panic("the conclusion came last")
+  Equation { variables, left: conclusion.left, right: conclusion.right, premises }
+}
+
+// Returns the type of an equation's sides, unless both are bare variables.
+fn evident_type(axioms: Axioms, sides: Sides) -> Text? {
+  result_type(axioms, try (symbol_of(axioms, sides.left) else symbol_of(axioms, sides.right)))
+}
+
+// Finds the types that `a = b` needs, from the other uses of those variables, before it or after.
+fn variable_types(axioms: Axioms, equations: [Sides]) -> Map<Text, Text> {
+  var variables = List<Variable>(), bare_pairs = List<(Str, Str)>()
+  for sides in equations {
+    if evident_type(axioms, sides) is some(type_name) {
+      _ = resolve(axioms, sides.left, type_name, :claimed, edit variables)
+      _ = resolve(axioms, sides.right, type_name, :claimed, edit variables)
+    } else {
+      (left, right) = (sides.left.name.text[..], sides.right.name.text[..])
+      bare_pairs.append([(left, right), (right, left)])
+    }
+  }
+
+  var types = Map.of(variables, each => (each.name, each.type_name))
+  loop {
+    known_before = types.size
+    for (one, other) in bare_pairs {
+      if not types.has(other) and types.get(one) is some(type_name) { types[other] = type_name }
+    }
+
+    if types.size == known_before { return types }
+  }
 }
 
 // Resolves one of the equations that define a function.
@@ -20,19 +61,10 @@ pub fn resolve_clause(axioms: Axioms, function: Str, sides: Sides) -> Equation f
     fail sides.left.name.mistake("expected an equation that starts with `{function}(`")
   }
 
-  resolve_sides(axioms, sides, axioms.functions[function].result, :pattern, :result)
-}
-
-fn resolve_sides(
-  axioms: Axioms,
-  sides: Sides,
-  type_name: Str,
-  left_role: Role,
-  right_role: Role,
-) -> Equation {
+  type_name = axioms.functions[function].result
   var variables = List<Variable>()
-  left = resolve(axioms, sides.left, type_name, left_role, edit variables)
-  right = resolve(axioms, sides.right, type_name, right_role, edit variables)
+  left = resolve(axioms, sides.left, type_name, :pattern, edit variables)
+  right = resolve(axioms, sides.right, type_name, :result, edit variables)
   Equation { variables, left, right }
 }
 

@@ -31,6 +31,7 @@ pub fn Rules.new(axioms: Axioms, edit budget: Budget) -> Rules fails Limit {
 
   var triggers = List<Trigger>()
   for name, lemma in axioms.lemmas {
+    if not lemma.premises.is_empty() { continue }
     for (is_backward, side) in [(false, lemma.left), (true, lemma.right)] {
       (pattern, unfolding) = budget.lend(unfolding_steps, (edit share) => {
         unfolded(axioms, side, edit share) catch _ { (side, []) }
@@ -142,6 +143,7 @@ pub fn closing_lemma(axioms: Axioms, goal: Goal, edit budget: Budget) -> Step? f
 
   budget.spend(axioms.lemmas.size)
   for name, lemma in axioms.lemmas {
+    if not lemma.premises.is_empty() { continue }
     both_sides = paired(lemma.left, lemma.right)
     for (place, from, to) in [
       (Place.left, goal.left, goal.right),

@@ -14,10 +14,11 @@ pub data Name { text: Text, offset: Size }
 pub data Expression { name: Name, arguments: List<Expression>? }
 
 pub data Sides { left: Expression, right: Expression }
+pub data Law { premises: List<Sides>, conclusion: Sides }
 pub data ConstructorSyntax { name: Name, fields: List<Name> }
 pub data TypeSyntax { name: Name, constructors: List<ConstructorSyntax> }
 pub data FunctionSyntax { name: Name, parameters: List<Name>, result: Name, clauses: List<Sides> }
-pub data LemmaSyntax { name: Name, sides: Sides, is_assumed: Bool }
+pub data LemmaSyntax { name: Name, law: Law, is_assumed: Bool }
 
 pub data Source {
   types: List<TypeSyntax> = [],
@@ -51,11 +52,11 @@ pub fn read_source(text: Str) -> Source fails Mistake {
   source
 }
 
-pub fn read_equation(text: Str) -> Sides fails Mistake {
+pub fn read_equation(text: Str) -> Law fails Mistake {
   var input = scanner(text)
-  sides = read_sides(edit input)
+  law = read_law(edit input)
   if input.skip_to_token() is not none { fail expected(input, "the end of the equation") }
-  sides
+  law
 }
 
 fn scanner(text: Str) -> Scanner { scan.new(text, scan.Comments { line: "//" }) }
@@ -81,6 +82,9 @@ fn read_function(edit input: Scanner) -> FunctionSyntax {
   var clauses = List<Sides>()
   while input.skip_to_token() is not none and not is_at_keyword(input) {
     clauses.push(read_sides(edit input))
+    if is_at(edit input, ",") or is_at(edit input, "=>") {
+      fail Mistake { offset: input.offset(), message: "a function's equation can't have premises" }
+    }
   }
 
   FunctionSyntax { name, parameters, result, clauses }
@@ -89,7 +93,7 @@ fn read_function(edit input: Scanner) -> FunctionSyntax {
 fn read_lemma(edit input: Scanner, is_assumed: Bool) -> LemmaSyntax {
   name = read_name(edit input)
   read_token(edit input, ":")
-  LemmaSyntax { name, sides: read_sides(edit input), is_assumed }
+  LemmaSyntax { name, law: read_law(edit input), is_assumed }
 }
 
 fn read_type_names(edit input: Scanner) -> List<Name> {
@@ -98,8 +102,24 @@ fn read_type_names(edit input: Scanner) -> List<Name> {
   names
 }
 
+fn read_law(edit input: Scanner) -> Law {
+  first = read_sides(edit input)
+  if not is_at(edit input, ",") and not is_at(edit input, "=>") {
+    return Law { premises: [], conclusion: first }
+  }
+
+  var premises: List<Sides> = [first]
+  while not input.eat_token("=>") {
+    if not input.eat_token(",") { fail expected(input, "`,` or `=>`") }
+    premises.push(read_sides(edit input))
+  }
+
+  Law { premises, conclusion: read_sides(edit input) }
+}
+
 fn read_sides(edit input: Scanner) -> Sides {
   left = read_expression(edit input, 1)
+  if is_at(edit input, "=>") { fail expected(input, "`=`") }
   read_token(edit input, "=")
   Sides { left, right: read_expression(edit input, 1) }
 }
@@ -136,6 +156,13 @@ fn read_name(edit input: Scanner) -> Name {
 
 fn read_token(edit input: Scanner, token: Str) {
   if not input.eat_token(token) { fail expected(input, "`{token}`") }
+}
+
+// Moves up to the next token, but not past it.
+fn is_at(edit input: Scanner, token: Str) -> Bool {
+  _ = input.skip_to_token()
+  var ahead = copy input
+  ahead.eat_token(token)
 }
 
 fn is_at_keyword(input: Scanner) -> Bool {

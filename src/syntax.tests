@@ -14,7 +14,7 @@ test "a source has types and functions, in any layout" {
 }
 
 test "a call without arguments isn't a bare name" {
-  sides = read_equation("one() = database")
+  sides = read_equation("one() = database").conclusion
   expect sides.left.arguments is some([]) and sides.right.arguments is none
 }
 

@@ -8,8 +8,16 @@ pub type Term = variable(Size) | apply(Symbol, Frozen<List<Term>>)
 
 pub data Variable { name: Text, type_name: Text }
 
-// Says that the two sides are equal for all values of the variables.
-pub data Equation { variables: List<Variable>, left: Term, right: Term }
+// Holds where its two sides are equal. Its variables are those of the equation or goal that has it.
+pub data Premise { left: Term, right: Term }
+
+// Says that the two sides are equal for all values of the variables that make every premise hold.
+pub data Equation {
+  variables: List<Variable>,
+  left: Term,
+  right: Term,
+  premises: List<Premise> = [],
+}
 
 pub fn Symbol.text(self) -> Str {
   match self {
@@ -105,8 +113,16 @@ pub fn Term.show(self, variables: [Variable]) -> Text {
   }
 }
 
+pub fn Premise.show(self, variables: [Variable]) -> Text {
+  "{@left.show(variables)} = {@right.show(variables)}"
+}
+
 Equation is Shown {
-  fn text(self) -> Text { "{@left.show(@variables)} = {@right.show(@variables)}" }
+  fn text(self) -> Text {
+    sides = "{@left.show(@variables)} = {@right.show(@variables)}"
+    if @premises.is_empty() { return sides }
+    "{@premises.map(each => each.show(@variables)).join(", ")} => {sides}"
+  }
 }
 
 // Whether a term only uses the first `count` variables.

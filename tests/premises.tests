@@ -1,0 +1,109 @@
+// Laws with premises, as a user of the package meets them.
+
+import ../induction { Proof, SourceError, Step, Theorem, Theory }
+
+const sorting = """
+  data Bool = False | True
+  data Nat = Z | S(Nat)
+  data List = Nil | Cons(Nat, List)
+  fn and(Bool, Bool) -> Bool
+    and(True, b) = b
+    and(False, _) = False
+  fn if(Bool, List, List) -> List
+    if(True, xs, _) = xs
+    if(False, _, ys) = ys
+  fn even(Nat) -> Bool
+    even(Z) = True
+    even(S(Z)) = False
+    even(S(S(n))) = even(n)
+  fn le(Nat, Nat) -> Bool
+    le(Z, _) = True
+    le(_, Z) = False
+    le(S(m), S(n)) = le(m, n)
+  fn insert(Nat, List) -> List
+    insert(n, Nil) = Cons(n, Nil)
+    insert(n, Cons(x, xs)) = if(le(n, x), Cons(n, Cons(x, xs)), Cons(x, insert(n, xs)))
+  fn sort(List) -> List
+    sort(Nil) = Nil
+    sort(Cons(x, xs)) = insert(x, sort(xs))
+  fn sorted(List) -> Bool
+    sorted(Cons(x, Cons(y, xs))) = and(le(x, y), sorted(Cons(y, xs)))
+    sorted(_) = True
+
+  """
+
+const trans = "le(a, b) = True, le(b, c) = True => le(a, c) = True"
+
+test "a law prints as it's written" {
+  law = each(trans, "a = b => le(a, b) = True", "Z = Z, xs = Nil, Z = Z => Nil = xs")
+  expect "{Theory.new(sorting).equation(law)}" == law
+}
+
+test "a variable gets its type from any use, and is numbered where it first appears" {
+  equation = Theory.new(sorting).equation("a = b, xs = ys, c = b, ys = Cons(d, Nil) => c = d")
+  expect equation.variables.map(each => "{each.name}: {each.type_name}")
+    == ["a: Nat", "b: Nat", "xs: List", "ys: List", "c: Nat", "d: Nat"]
+}
+
+fn refusal(law: Str) -> Text? {
+  _ = Theory.new(sorting).prove(law) catch error { return "{error}" }
+  none
+}
+
+test refusal {
+  "=> le(a, a) = True"             => "line 1, column 1: expected a name"
+  "le(a, b) = True =>"             => "line 1, column 19: expected a name"
+  "a = b => b = a"                 => "line 1, column 1: the type of these variables can't be told"
+  "Z = Nil => Z = Z"               => "line 1, column 5: `Nil` is of type List, but Nat is expected here"
+  "le(a, b) => le(a, S(b)) = True" => "line 1, column 10: expected `=`"
+  "a = Z => b = Z => a = b"        => "line 1, column 16: expected the end of the equation"
+  "a = Z, b = Z"                   => "line 1, column 13: expected `,` or `=>`"
+  "a = Z, => a = Z"                => "line 1, column 8: expected a name"
+  "a = Z => a = Z, a = Z"          => "line 1, column 15: expected the end of the equation"
+  "a = Z,\n xs = Nil => a = xs"    => "line 2, column 18: `xs` is of type List, but Nat is expected here"
+  "a = Z, b = c => a = Z"          => "line 1, column 8: the type of these variables can't be told"
+  "_ = a => a = Z"                 => "line 1, column 1: `_` can only be used in a pattern"
+}
+
+test "a function's equation can't have a premise" {
+  (clause, column) = each(("f(n) = n => f(n) = Z", 10), ("f(n) = n, n = Z => f(n) = Z", 9))
+  expect Theory.new("data Nat = Z fn f(Nat) -> Nat\n{clause}") fails SourceError {
+    message: "a function's equation can't have premises",
+    line: 2,
+    column: found,
+  } and found == column
+}
+
+test "no new word is reserved" {
+  theory = Theory.new(sorting + "fn when(Nat) -> Nat when(n) = n")
+  expect theory.prove("when(n) = n") is :proved(_)
+}
+
+test "a counterexample is the smallest that makes every premise hold" {
+  theory = Theory.new(sorting)
+  expect "{theory.prove("le(a, b) = False => a = S(b)")}"
+    == "false: when a = S(S(Z)), b = Z, the left side is S(S(Z)) and the right side is S(Z)"
+
+  expect "{theory.prove("even(n) = True => n = Z")}".starts_with("false: when n = S(S(Z)),")
+  expect "{theory.prove("even(a) = False, le(b, a) = False => a = Z")}".starts_with(
+    "false: when a = S(Z), b = S(S(Z)),"
+  )
+}
+
+test "an assumption is only refused for values that make its premises hold" {
+  expect Theory.new(sorting + "assume trans: {trans}").assumptions == ["trans"]
+  expect Theory.new(sorting + "assume bad: le(a, b) = True => a = b") fails SourceError {
+    message: "`bad` is false: when a = Z, b = S(Z), the left side is Z and the right side is S(Z)",
+    ..,
+  }
+}
+
+test "a lemma can't be cited without showing its premise" {
+  theory = Theory.new(sorting + "assume sort_keeps: sorted(xs) = True => sort(xs) = xs")
+  step = Step { place: :left, rule: :lemma("sort_keeps"), values: [:variable(0)] }
+  proof = Proof { steps: [step], ending: :same }
+  expect theory.check(Theorem {
+    equation: theory.equation("sort(xs) = xs"),
+    proof,
+  }) fails :premise_not_shown
+}

@@ -25,16 +25,39 @@ internal fn replay(axioms: Axioms, start: Goal, proof: Proof) fails Flaw {
       replay_cases(axioms, goal.with_induction(variable), :variable(variable), cases)
     :instance(theorem, values) => {
       check(axioms, theorem)
-      (left, right) = goal.instance(axioms, theorem.equation, values)
-      if left != goal.left or right != goal.right { fail :not_an_instance }
+      instance = goal.instance(axioms, theorem.equation, values)
+      if instance.left != goal.left or instance.right != goal.right { fail :not_an_instance }
+      if not instance.premises.all(each => goal.assumes(each)) { fail :premise_not_shown }
+    }
+    :impossible_premise(index) => {
+      premise = goal.premises.get(index) else fail :no_such_premise
+      if not premise.is_impossible() { fail :no_contradiction }
+    }
+    :parts(index, rest) => replay(axioms, goal.with_parts(index), rest)
+    :also(premise, shown, rest) => {
+      if not axioms.can_equate(premise.left, premise.right, goal.variables) { fail :ill_typed }
+      replay(axioms, goal.with_sides(premise.left, premise.right), shown)
+      replay(axioms, goal.with_premise(premise), rest)
     }
   }
 }
 
 internal fn after_steps(axioms: Axioms, start: Goal, steps: [Step]) -> Goal fails Flaw {
   var goal = copy start
-  for step in steps { goal = goal.after(axioms, step) }
+  for step in steps {
+    replay_premises(axioms, goal, step)
+    goal = goal.after(axioms, step)
+  }
+
   goal
+}
+
+internal fn replay_premises(axioms: Axioms, goal: Goal, step: Step) fails Flaw {
+  needed = goal.equal_terms(axioms, step.rule, step.values).premises
+  if step.premises.size != needed.size { fail :premise_not_shown }
+  for i, proof in step.premises {
+    replay(axioms, goal.with_sides(needed[i].left, needed[i].right), proof)
+  }
 }
 
 internal fn replay_arguments(axioms: Axioms, goal: Goal, proofs: [Proof]) fails Flaw {

@@ -1,5 +1,6 @@
 import ./proof { Rule }
 import ./samples { equation_in, sample_axioms }
+import ./term { Equation, Premise }
 
 fn flaw_in(claim_text: Str, proof: Proof) -> Flaw? {
   axioms = sample_axioms()
@@ -131,4 +132,103 @@ test "a step has to name a rule, and give it values of the right types" {
   ] {
     expect flaw_in("add(Z, n) = n", same_after([step])) == flaw
   }
+}
+
+fn truth(name: Str) -> Term { Term.of(:constructor(name), []) }
+fn by_premise(index: Size) -> Proof { same_after([on_left(:premise(index), [])]) }
+
+fn on_premise(index: Size, rule: Rule, values: [Term]) -> Step {
+  Step { place: :premise_left(index), rule, values }
+}
+
+test "a premise rewrites the goal, in either direction" {
+  expect flaw_in("a = Z => S(a) = S(Z)", by_premise(0)) is none
+  expect flaw_in("a = Z => S(a) = S(Z)", by_premise(1)) == :no_such_premise
+  backward = Step { ..on_left(:premise(0), []), is_backward: true }
+  expect flaw_in("Z = a => S(a) = S(Z)", same_after([backward])) is none
+}
+
+test "a premise is impossible only if its sides can never be equal" {
+  impossible = ending_with(:impossible_premise(0))
+  for premise in ["Z = S(n)", "n = S(S(n))", "Cons(n, xs) = xs"] {
+    expect flaw_in("{premise} => True = False", impossible) is none
+  }
+
+  for premise in ["S(m) = S(n)", "n = S(m)", "n = S(half(n))", "half(n) = n", "Z = Z"] {
+    expect flaw_in("{premise} => True = False", impossible) == :no_contradiction
+  }
+
+  expect flaw_in("True = False", impossible) == :no_such_premise
+}
+
+test "a premise is only taken apart under one constructor" {
+  proof = ending_with(:parts(0, by_premise(0)))
+  expect flaw_in("S(a) = S(b) => a = b", proof) is none
+  expect flaw_in("half(a) = half(b) => a = b", proof) == :no_parts
+  expect flaw_in("S(a) = half(b) => a = b", proof) == :no_parts
+}
+
+// The cases of add(n, Z) = Z => n = Z, where the second takes `shown` for the hypothesis's premise.
+fn cases_by_hypothesis(shown: [Proof]) -> List<Case> {
+  use = Step { ..on_left(:hypothesis, [v(1)]), premises: shown }
+  unfold_add = on_premise(0, :definition("add", 1), [v(1), zero()])
+  nat_cases(ending_with(:same), Proof { steps: [use, unfold_add], ending: :impossible_premise(0) })
+}
+
+test "the hypothesis needs its premises to be shown for the part, and not for the whole" {
+  law = "add(n, Z) = Z => n = Z"
+  attempts: List<(List<Proof>, Flaw)> = [
+    ([], Flaw.premise_not_shown),
+    ([ending_with(:same)], Flaw.sides_differ),
+    ([by_premise(0)], Flaw.sides_differ),
+    ([by_premise(0), by_premise(0)], Flaw.premise_not_shown),
+  ]
+
+  for (shown, flaw) in attempts {
+    expect flaw_in(law, ending_with(:induction(0, cases_by_hypothesis(shown)))) == flaw
+  }
+}
+
+test "the hypothesis is used once its premise is shown" {
+  unfold_le = on_premise(0, :definition("le", 2), [succ(v(1)), v(1)])
+  use = Step { ..on_left(:hypothesis, [v(1)]), premises: [by_premise(0)] }
+  base = Proof {
+    steps: [on_premise(0, :definition("le", 1), [zero()])],
+    ending: :impossible_premise(0),
+  }
+
+  proof = ending_with(:induction(0, nat_cases(base, same_after([unfold_le, use]))))
+  expect flaw_in("le(S(n), n) = True => True = False", proof) is none
+}
+
+test "another premise has to be well typed, and shown without itself" {
+  premise = Premise { left: v(0), right: zero() }
+  expect flaw_in("n = Z => S(n) = S(Z)", ending_with(:also(premise, by_premise(0), by_premise(1))))
+    is none
+
+  expect flaw_in("n = Z", ending_with(:also(premise, by_premise(0), by_premise(0))))
+    == :no_such_premise
+
+  same = ending_with(:same)
+  expect flaw_in("Z = Z", ending_with(:also(Premise { left: v(0), right: v(0) }, same, same)))
+    == :ill_typed
+}
+
+test "a general theorem's premises have to be among the goal's" {
+  theorem = Theorem {
+    equation: equation_in(sample_axioms(), "a = Z => a = Z"),
+    proof: by_premise(0),
+  }
+
+  proof = ending_with(:instance(theorem, [call("half", v(0))]))
+  expect flaw_in("half(k) = Z => half(k) = Z", proof) is none
+  expect flaw_in("half(k) = Z", proof) == :premise_not_shown
+  expect flaw_in("half(k) = S(Z) => half(k) = Z", proof) == :premise_not_shown
+}
+
+test "a theorem's premises have to be well typed" {
+  axioms = sample_axioms()
+  premises: List<Premise> = [Premise { left: zero(), right: each(truth("True"), v(0)) }]
+  equation = Equation { ..equation_in(axioms, "Z = Z"), premises }
+  expect check(axioms, Theorem { equation, proof: ending_with(:same) }) fails :ill_typed
 }

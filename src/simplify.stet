@@ -115,6 +115,8 @@ pub fn term_at(goal: Goal, place: Place) -> edit Term {
     :left => goal.left
     :right => goal.right
     :condition(index) => goal.conditions[index].term
+    :premise_left(index) => goal.premises[index].left
+    :premise_right(index) => goal.premises[index].right
   }
 }
 
@@ -126,13 +128,14 @@ pub fn by_hypothesis(axioms: Axioms, goal: Goal, from: Term, is_backward: Bool) 
 
   // The goal has all of the hypothesis's variables, so one that's left open can stand for itself.
   values = List.filled_by(bindings.size, i => bindings[i] else Term.variable(i))
-  (left, right) = goal.equal_terms(axioms, :hypothesis, values) catch _ { return none }
+  used = goal.equal_terms(axioms, :hypothesis, values) catch _ { return none }
+  if not used.premises.is_empty() { return none }
   Rewrite {
     rule: :hypothesis,
     values,
     is_backward,
     from,
-    to: if is_backward { left } else { right },
+    to: if is_backward { used.left } else { used.right },
   }
 }
 

@@ -80,6 +80,11 @@ internal fn Term.has_part(self, part: Term) -> Bool {
   arguments.any(each => each == part or each.has_part(part))
 }
 
+// Whether the terms start with different constructors, so that they can't be equal.
+internal fn Term.clashes_with(self, term: Term) -> Bool {
+  self is :apply(:constructor(one), _) and term is :apply(:constructor(other), _) and one != other
+}
+
 // Whether the term is made of constructors alone.
 pub fn Term.is_value(self) -> Bool {
   :apply(:constructor(_), arguments) = self else return false
@@ -111,6 +116,29 @@ pub fn Term.show(self, variables: [Variable]) -> Text {
     :apply(symbol, arguments) =>
       "{symbol.text()}({arguments.map(each => each.show(variables)).join(", ")})"
   }
+}
+
+internal fn Premise.substitute(self, values: [Term]) -> Premise {
+  Premise { left: @left.substitute(values), right: @right.substitute(values) }
+}
+
+internal fn Premise.replace(self, from: Term, to: Term) -> Premise {
+  Premise { left: @left.replace(from, to), right: @right.replace(from, to) }
+}
+
+internal fn Premise.is_trivial(self) -> Bool { @left == @right }
+
+internal fn Premise.is_impossible(self) -> Bool {
+  @left.clashes_with(@right) or @left.has_part(@right) or @right.has_part(@left)
+}
+
+// If the sides have the same constructor, the premise holds just when their arguments are equal.
+// That isn't so of a function, which may give one result for different arguments.
+internal fn Premise.parts(self) -> List<Premise>? {
+  :apply(:constructor(one), lefts) = @left else return none
+  :apply(:constructor(other), rights) = @right else return none
+  if one != other or lefts.size != rights.size { return none }
+  List.filled_by(lefts.size, i => Premise { left: lefts[i], right: rights[i] })
 }
 
 pub fn Premise.show(self, variables: [Variable]) -> Text {

@@ -1,6 +1,6 @@
 // Laws with premises, as a user of the package meets them.
 
-import ../induction { Proof, SourceError, Step, Theorem, Theory }
+import ../induction { Case, Proof, SourceError, Step, Theorem, Theory }
 
 const sorting = """
   data Bool = False | True
@@ -106,4 +106,39 @@ test "a lemma can't be cited without showing its premise" {
     equation: theory.equation("sort(xs) = xs"),
     proof,
   }) fails :premise_not_shown
+}
+
+test "the induction assumption can't be used without showing its premise" {
+  theory = Theory.new(sorting)
+  step = Step { place: :left, rule: :hypothesis, values: [:variable(1)] }
+  cases: List<Case> = [
+    Case { constructor: "Z", names: [], proof: Proof { ending: :same } },
+    Case { constructor: "S", names: ["n1"], proof: Proof { steps: [step], ending: :same } },
+  ]
+
+  equation = theory.equation("even(n) = True => n = Z")
+  expect theory.check(Theorem {
+    equation,
+    proof: Proof { ending: :induction(0, cases) },
+  }) fails :premise_not_shown
+}
+
+test "the written proof shows how a lemma's premise was shown" {
+  theory = Theory.new(sorting + "assume sort_keeps: sorted(xs) = True => sort(xs) = xs")
+  shown = Proof { steps: [Step { place: :left, rule: :premise(0), values: [] }], ending: :same }
+  step = Step {
+    place: :left,
+    rule: :lemma("sort_keeps"),
+    values: [:variable(0)],
+    premises: [shown],
+  }
+
+  equation = theory.equation("sorted(ys) = True => sort(ys) = ys")
+  expect theory.explain(Theorem { equation, proof: Proof { steps: [step], ending: :same } }) == """
+    sorted(ys) = True => sort(ys) = ys
+    ys = ys  by lemma sort_keeps, since:
+      sorted(ys) = True
+      True = True  by sorted(ys) = True
+
+    """
 }

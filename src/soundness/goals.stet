@@ -86,7 +86,7 @@ pub proof fn instance_is_scoped(
   terms_given: [Term],
 ) {
   claim if goal.instance(axioms, equation, terms_given) returns sides {
-    is_scoped(sides.0, goal.variables.size) and is_scoped(sides.1, goal.variables.size)
+    is_scoped(sides.left, goal.variables.size) and is_scoped(sides.right, goal.variables.size)
   }
 
   if goal.instance(axioms, equation, terms_given) returns _ {
@@ -118,8 +118,8 @@ pub proof fn instance_assigns(
 
   claim if goal.instance(axioms, equation, terms_given) returns sides {
     fits(axioms, assigned, equation.variables)
-      and value_of(call, sides.0, values) == value_of(call, equation.left, assigned)
-      and value_of(call, sides.1, values) == value_of(call, equation.right, assigned)
+      and value_of(call, sides.left, values) == value_of(call, equation.left, assigned)
+      and value_of(call, sides.right, values) == value_of(call, equation.right, assigned)
   }
 
   if goal.instance(axioms, equation, terms_given) returns _ {
@@ -146,7 +146,7 @@ pub proof fn instance_assigns(
 proof fn rule_is_scoped(axioms: Axioms, goal: Goal, rule: Rule, terms_given: [Term]) {
   require is_closed(goal)
   claim if goal.equal_terms(axioms, rule, terms_given) returns sides {
-    is_scoped(sides.0, goal.variables.size) and is_scoped(sides.1, goal.variables.size)
+    is_scoped(sides.left, goal.variables.size) and is_scoped(sides.right, goal.variables.size)
   }
 
   if rule is :definition(name, index)
@@ -176,7 +176,7 @@ proof fn rule_is_sound(
 ) {
   require is_model(call, axioms), applies(call, axioms, goal, values)
   claim if goal.equal_terms(axioms, rule, terms_given) returns sides {
-    value_of(call, sides.0, values) == value_of(call, sides.1, values)
+    value_of(call, sides.left, values) == value_of(call, sides.right, values)
   }
 
   spec given = Assignment { values: terms_given.map(each => value_of(call, each, values)) }
@@ -248,10 +248,10 @@ pub proof fn step_keeps_goal_closed(axioms: Axioms, goal: Goal, step: Step) {
 
   rule_is_scoped(axioms, goal, step.rule, step.values)
   if goal.equal_terms(axioms, step.rule, step.values) returns sides {
-    replacing_keeps_goal_closed(goal, step.place, sides.0, sides.1)
+    replacing_keeps_goal_closed(goal, step.place, sides.left, sides.right)
 
     // The step may go backward.
-    replacing_keeps_goal_closed(goal, step.place, sides.1, sides.0)
+    replacing_keeps_goal_closed(goal, step.place, sides.right, sides.left)
   }
 }
 
@@ -269,8 +269,8 @@ proof fn step_keeps_meaning(
 
   rule_is_sound(call, axioms, goal, step.rule, step.values, values)
   if goal.equal_terms(axioms, step.rule, step.values) returns sides {
-    replacing_keeps_meaning(call, axioms, goal, step.place, sides.0, sides.1, values)
-    replacing_keeps_meaning(call, axioms, goal, step.place, sides.1, sides.0, values)
+    replacing_keeps_meaning(call, axioms, goal, step.place, sides.left, sides.right, values)
+    replacing_keeps_meaning(call, axioms, goal, step.place, sides.right, sides.left, values)
   }
 }
 

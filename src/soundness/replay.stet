@@ -162,7 +162,8 @@ proof fn instance_is_sound(
 ) {
   require is_model(call, axioms), is_true(call, axioms, equation)
   require goal.instance(axioms, equation, terms_given) returns sides
-    and sides == (goal.left, goal.right)
+    and sides.left == goal.left
+    and sides.right == goal.right
   claim is_valid(call, axioms, goal)
 
   prove every given: Assignment {

@@ -107,7 +107,7 @@ fn checked_search(
   claim if succeeds { is_justified(axioms, equation, result) }
 
   proof = find_proof(axioms, equation, inductions, limits.splits, edit budget) catch Stuck(stuck) {
-    return :stuck(stuck.goal)
+    return :stuck(stuck.goal.without_trivial_premises())
   }
 
   theorem = Theorem { equation, proof }

@@ -34,6 +34,24 @@ pub fn is_simpler(axioms: Axioms, small: Term, large: Term, edit budget: Budget)
   }
 }
 
+// Whether a premise that equates two terms should turn `from` into `to`. It never makes a term grow
+// around itself. Otherwise it gets rid of a variable, or else shows a call's constructor.
+pub fn is_preferred(axioms: Axioms, to: Term, from: Term, edit budget: Budget) -> Bool fails Limit {
+  claim budget.follows(old budget, fails Limit.steps)
+
+  budget.pay_for(to)
+  if is_within(from, to) { return false }
+  if is_within(to, from) { return true }
+  if vagueness(to) != vagueness(from) { return vagueness(to) < vagueness(from) }
+  is_simpler(axioms, to, from, edit budget)
+}
+
+table vagueness(term: Term) -> Int {
+  :apply(:constructor(_), _) => 0
+  :apply(:function(_), _)    => 1
+  :variable(_)               => 2
+}
+
 // Whether `large` has all the symbols and variables of `small`, in the order that they're written.
 pub fn is_within(small: Term, large: Term) -> Bool {
   var wanted = small.subterms().reversed()

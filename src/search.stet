@@ -60,13 +60,26 @@ fn finish(rules: Rules, goal: Goal, allowance: Allowance, edit budget: Budget) -
     return Proof { ending: :contradiction(index) }
   }
 
+  if goal.premises.find_where(each => each.is_impossible()) is some(index) {
+    return Proof { ending: :impossible_premise(index) }
+  }
+
+  if goal.premises.find_where(each => not each.is_trivial() and each.parts() is not none)
+      is some(index) {
+    apart = goal.with_parts(index) catch _ { panic("the premise has parts") }
+    return Proof { ending: :parts(index, solve(rules, apart, allowance, edit budget)) }
+  }
+
   if closing_lemma(rules.axioms, goal, edit budget) is some(step) {
     return Proof { steps: [step], ending: :same }
   }
 
+  // Such a goal is only true if its premises turn out to be impossible.
+  if goal.left.clashes_with(goal.right) and goal.premises.is_empty() { fail Stuck { goal } }
+
   if goal.left is :apply(:constructor(name), lefts)
-      and goal.right is :apply(:constructor(other), rights) {
-    if name != other { fail Stuck { goal } }
+      and goal.right is :apply(:constructor(other), rights)
+      and name == other {
     var proofs = List<Proof>()
     for i in 0..lefts.size {
       proofs.push(solve(rules, goal.with_sides(lefts[i], rights[i]), allowance, edit budget))

@@ -4,7 +4,7 @@ import ./axioms { Axioms }
 import ./budget { Budget, Limit }
 import ./goal { Goal }
 import ./matching { find_bindings, find_values, match_left }
-import ./order { is_simpler, is_within }
+import ./order { is_preferred, is_simpler, is_within }
 import ./proof { Place, Rule, Step }
 import ./term { Equation, Term }
 
@@ -53,13 +53,32 @@ pub fn Rules.new(axioms: Axioms, edit budget: Budget) -> Rules fails Limit {
 pub fn simplify(rules: Rules, edit goal: Goal, edit budget: Budget) -> List<Step> fails Limit {
   claim budget.follows(old budget, fails Limit.steps)
 
+  // One premise can let another be simplified, so it may take a round for each.
   var steps = List<Step>()
-  for place in List.filled_by(goal.conditions.size, i => Place.condition(i))
-      + [Place.left, Place.right] {
+  for _ in 0..=goal.premises.size {
+    steps_before = steps.size
+    for place in assumed_places(goal) {
+      steps.append(simplify_at(rules, edit goal, place, edit budget))
+    }
+
+    if goal.premises.any(each => each.is_impossible()) { return steps }
+    if steps.size == steps_before { break }
+  }
+
+  for place in [Place.left, Place.right] {
     steps.append(simplify_at(rules, edit goal, place, edit budget))
   }
 
   steps
+}
+
+fn assumed_places(goal: Goal) -> List<Place> {
+  var places = List<Place>()
+  for i, premise in goal.premises {
+    if not premise.is_trivial() { places.append([:premise_left(i), :premise_right(i)]) }
+  }
+
+  places + List.filled_by(goal.conditions.size, i => Place.condition(i))
 }
 
 // Not every rewrite makes the whole term simpler, so lemmas can lead back to an earlier term, or to
@@ -88,7 +107,8 @@ fn simplify_at(rules: Rules, edit goal: Goal, place: Place, edit budget: Budget)
       return steps
     }
 
-    rewrites = outermost(term, each => by_simplifying_equation(rules, goal, each, edit budget))
+    rewrites = premise_rewrite(rules.axioms, goal, place, edit budget)
+      else outermost(term, each => by_simplifying_equation(rules, goal, each, edit budget))
       else return steps
 
     if steps.size >= next_move {
@@ -173,6 +193,34 @@ fn plain_rewrite(axioms: Axioms, goal: Goal, place: Place, edit budget: Budget) 
     term_at(goal, place),
     each => by_condition(goal, usable, each) else by_definition(axioms, each, edit budget),
   )
+}
+
+fn premise_rewrite(axioms: Axioms, goal: Goal, place: Place, edit budget: Budget) -> List<Rewrite>?
+    fails Limit {
+  claim budget.follows(old budget, fails Limit.steps)
+
+  if goal.premises.is_empty() { return none }
+  [try outermost(term_at(goal, place), each => by_premise(axioms, goal, place, each, edit budget))]
+}
+
+fn by_premise(axioms: Axioms, goal: Goal, place: Place, from: Term, edit budget: Budget) -> Rewrite?
+    fails Limit {
+  claim budget.follows(old budget, fails Limit.steps)
+
+  budget.spend(goal.premises.size)
+  for index, premise in goal.premises {
+    is_backward = premise.left != from
+    if is_backward and premise.right != from { continue }
+
+    // A premise would erase itself.
+    if place == :premise_left(index) or place == :premise_right(index) { continue }
+    to = if is_backward { premise.left } else { premise.right }
+    if is_preferred(axioms, to, from, edit budget) {
+      return Rewrite { rule: :premise(index), values: [], is_backward, from, to }
+    }
+  }
+
+  none
 }
 
 // Going from the outside in never works on an argument that the function then throws away. This is

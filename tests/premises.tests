@@ -1,6 +1,6 @@
 // Laws with premises, as a user of the package meets them.
 
-import ../induction { Case, Proof, SourceError, Step, Theorem, Theory }
+import ../induction { Case, Limits, Proof, SourceError, Step, Theorem, Theory }
 
 const sorting = """
   data Bool = False | True
@@ -139,6 +139,77 @@ test "the written proof shows how a lemma's premise was shown" {
     ys = ys  by lemma sort_keeps, since:
       sorted(ys) = True
       True = True  by sorted(ys) = True
+
+    """
+}
+
+// With these, only rewriting can prove a law.
+const no_cases = Limits { inductions: 0, splits: 0 }
+
+test "premises are simplified, taken apart, and used to rewrite the goal and each other" {
+  law = each(
+    "Cons(a, xs) = Cons(b, ys) => sort(xs) = sort(ys)",
+    "le(S(a), S(b)) = True => le(a, b) = True",
+    "True = le(a, b) => if(le(a, b), xs, ys) = xs",
+    "a = b, b = c, even(c) = True => even(a) = True",
+    "le(b, a) = c, a = S(Z), b = S(a) => c = False",
+    "sort(xs) = ys => sorted(ys) = sorted(sort(xs))",
+    "sort(xs) = xs => sort(sort(xs)) = xs",
+    "sort(xs) = Cons(n, sort(insert(n, xs))) => Cons(n, sort(insert(n, xs))) = sort(xs)",
+    "even(a) = even(b), even(b) = even(a) => even(b) = even(a)",
+  )
+
+  expect "{Theory.new(sorting).prove(law, no_cases)}" == "proved: {law}"
+}
+
+test "a law whose premises plainly can't hold is true" {
+  premises = each(
+    "le(Z, a) = False",
+    "even(a) = True, even(a) = False",
+    "a = S(a)",
+    "a = S(b), b = S(c), c = S(a)",
+    "sort(xs) = Cons(a, sort(ys)), xs = ys",
+    "Cons(S(a), xs) = Cons(Z, ys)",
+  )
+
+  expect Theory.new(sorting).prove("{premises} => sort(zs) = Nil", no_cases) is :proved(_)
+}
+
+test "the search splits and inducts on what a premise waits for" {
+  law = each(
+    "le(a, Z) = True => a = Z",
+    "and(p, q) = True => q = True",
+    "sorted(Cons(x, xs)) = True => sorted(xs) = True",
+  )
+
+  expect Theory.new(sorting).prove(law) is :proved(_)
+}
+
+test "a stuck goal holds and prints the premises in force" {
+  theory = Theory.new(sorting)
+  total = "le(a, b) = False => le(b, a) = True"
+  expect "{theory.prove(total, no_cases)}" == "stuck at {total}"
+  expect theory.prove(total, Limits { steps: 5 }) is :unknown(:steps, _)
+
+  :stuck(goal) = theory.prove(
+    "le(Z, b) = True, le(S(a), S(b)) = False => le(b, a) = True",
+    no_cases,
+  ) else panic("it needs an induction")
+  expect goal.premises.map(each => each.show(goal.variables)) == ["le(a, b) = False"]
+}
+
+test "the written proof shows what became of the premises" {
+  theory = Theory.new(sorting)
+  :proved(theorem) = theory.prove("Cons(a, xs) = Cons(Z, ys), le(a, b) = False => xs = Nil")
+    else panic("it's provable")
+
+  expect theory.explain(theorem) == """
+    Cons(a, xs) = Cons(Z, ys), le(a, b) = False => xs = Nil
+    so a = Z  by Cons(a, xs) = Cons(Z, ys)
+    so xs = ys  by Cons(a, xs) = Cons(Z, ys)
+    so le(Z, b) = False  by a = Z
+    so True = False  by le
+    but True = False is impossible
 
     """
 }

@@ -14,6 +14,12 @@ pub fn find_bindings(pattern: Term, term: Term, variable_count: Size) -> List<Te
   if bind(pattern, term, edit bindings) { bindings } else { none }
 }
 
+// Like find_bindings, but some of the variables already have values.
+pub fn more_bindings(pattern: Term, term: Term, known: [Term?]) -> List<Term?>? {
+  var bindings = copy known
+  if bind(pattern, term, edit bindings) { bindings } else { none }
+}
+
 // Like find_bindings, but the pattern has to have all of the variables.
 pub fn find_values(pattern: Term, term: Term, variable_count: Size) -> List<Term>? {
   claim if result is some(values) { substituted(pattern, values) == term }

@@ -6,9 +6,11 @@ import ./generalize { generalize, seems_true }
 import ./goal { Goal }
 import ./heuristics { Split }
 import ./proof { Case, Ending, Place, Proof, Step, Theorem }
+import ./showing { Trail }
 import ./simplify { Rules, apply, by_hypothesis, closing_lemma, simplify, term_at }
 import ./syntax { max_term_depth }
 import ./term { Equation, Term }
+import ./uses { closing_use }
 import ./variables { fresh_parts, fresh_variable }
 
 // A goal that the search could do nothing more with.
@@ -34,6 +36,11 @@ pub fn find_proof(
   }
 
   rules = Rules.new(axioms, edit budget)
+  var trail = Trail.new()
+  if closing_use(rules, goal, edit trail, edit budget) is some(step) {
+    return Proof { steps: [step], ending: :same }
+  }
+
   solve(rules, goal, Allowance { inductions, splits }, edit budget)
 }
 
@@ -70,7 +77,10 @@ fn finish(rules: Rules, goal: Goal, allowance: Allowance, edit budget: Budget) -
     return Proof { ending: :parts(index, solve(rules, apart, allowance, edit budget)) }
   }
 
-  if closing_lemma(rules.axioms, goal, edit budget) is some(step) {
+  var trail = Trail.new()
+  if (closing_lemma(rules.axioms, goal, edit budget)
+        else closing_use(rules, goal, edit trail, edit budget))
+      is some(step) {
     return Proof { steps: [step], ending: :same }
   }
 
@@ -128,12 +138,14 @@ fn use_hypothesis(rules: Rules, goal: Goal, allowance: Allowance, edit budget: B
   claim budget.follows(old budget, fails Limit.steps)
 
   if goal.hypothesis is none { return none }
+  var trail = Trail.new()
   for place in [Place.left, Place.right] {
     for is_backward in [false, true] {
       var rewritten = Goal { ..goal, hypothesis: none }, steps = List<Step>(), done = List<Term>()
       for term in term_at(goal, place).subterms() {
         budget.spend(1)
-        rewrite = by_hypothesis(rules.axioms, goal, term, is_backward) else continue
+        rewrite =
+          by_hypothesis(rules, goal, term, is_backward, edit trail, edit budget) else continue
         if done.has(term) or not term_at(rewritten, place).subterms().has(term) { continue }
         steps.push(apply(rewrite, edit rewritten, place, edit budget))
         done.push(term)

@@ -5,14 +5,28 @@ import ./budget { Budget, Limit }
 import ./goal { Goal }
 import ./matching { find_bindings, find_values, match_left }
 import ./order { is_preferred, is_simpler, is_within }
-import ./proof { Place, Rule, Step }
+import ./proof { Place, Proof, Rule, Step }
+import ./showing { Trail }
 import ./term { Equation, Term }
+import ./uses { Use, Uses, clues_in, filled, premise_sides }
 
 // A way to turn one term into another.
-pub data Rewrite { rule: Rule, values: List<Term>, is_backward: Bool = false, from: Term, to: Term }
+pub data Rewrite {
+  rule: Rule,
+  values: List<Term>,
+  is_backward: Bool = false,
+  from: Term,
+  to: Term,
+  premises: List<Proof> = [],
+}
 
 // A theory, with its lemmas made ready for rewriting.
-pub type Rules { pub readonly axioms: read Axioms, triggers: List<Trigger> }
+pub type Rules {
+  pub readonly axioms: read Axioms,
+  triggers: List<Trigger>,
+  // For each lemma with premises, what those look like as they're written and as they unfold.
+  pub readonly clues: Map<Text, List<Term>>,
+}
 
 // What one side of a lemma looks like in a goal, where the definitions have already been applied.
 data Trigger {
@@ -29,13 +43,16 @@ const unfolding_steps = 10_000
 pub fn Rules.new(axioms: Axioms, edit budget: Budget) -> Rules fails Limit {
   claim budget.follows(old budget, fails Limit.steps)
 
-  var triggers = List<Trigger>()
+  var triggers = List<Trigger>(), clues = Map<Text, List<Term>>()
   for name, lemma in axioms.lemmas {
-    if not lemma.premises.is_empty() { continue }
+    if not lemma.premises.is_empty() {
+      var sides = premise_sides(lemma)
+      for side in premise_sides(lemma) { sides.push(briefly_unfolded(axioms, side, edit budget).0) }
+      clues[name] = clues_in(sides)
+    }
+
     for (is_backward, side) in [(false, lemma.left), (true, lemma.right)] {
-      (pattern, unfolding) = budget.lend(unfolding_steps, (edit share) => {
-        unfolded(axioms, side, edit share) catch _ { (side, []) }
-      })
+      (pattern, unfolding) = briefly_unfolded(axioms, side, edit budget)
 
       // Data can't get any simpler, and the other side may be costly to unfold. A bare variable
       // would also match terms of other types.
@@ -43,11 +60,26 @@ pub fn Rules.new(axioms: Axioms, edit budget: Budget) -> Rules fails Limit {
 
       // Folding a constructor back into a call would hide it from the functions around it.
       if pattern is :apply(:constructor(_), _) and side is :apply(:function(_), _) { continue }
+
+      // Nor can a variable that was lost be folded back.
+      if side.subterms().any(each => each is :variable(i) and not pattern.has_variable(i)) {
+        continue
+      }
+
       triggers.push(Trigger { name, lemma, is_backward, pattern, unfolding })
     }
   }
 
-  Rules { axioms, triggers }
+  Rules { axioms, triggers, clues }
+}
+
+fn briefly_unfolded(axioms: Axioms, side: Term, edit budget: Budget) -> (Term, List<Rewrite>)
+    fails Limit {
+  claim budget.follows(old budget, fails Limit.steps)
+
+  budget.lend(unfolding_steps, (edit share) => {
+    unfolded(axioms, side, edit share) catch _ { (side, []) }
+  })
 }
 
 pub fn simplify(rules: Rules, edit goal: Goal, edit budget: Budget) -> List<Step> fails Limit {
@@ -58,15 +90,17 @@ pub fn simplify(rules: Rules, edit goal: Goal, edit budget: Budget) -> List<Step
   for _ in 0..=goal.premises.size {
     steps_before = steps.size
     for place in assumed_places(goal) {
-      steps.append(simplify_at(rules, edit goal, place, edit budget))
+      var trail = Trail.new(place)
+      steps.append(simplify_at(rules, edit goal, place, edit trail, edit budget))
     }
 
     if goal.premises.any(each => each.is_impossible()) { return steps }
     if steps.size == steps_before { break }
   }
 
+  var trail = Trail.new()
   for place in [Place.left, Place.right] {
-    steps.append(simplify_at(rules, edit goal, place, edit budget))
+    steps.append(simplify_at(rules, edit goal, place, edit trail, edit budget))
   }
 
   steps
@@ -84,8 +118,13 @@ fn assumed_places(goal: Goal) -> List<Place> {
 // Not every rewrite makes the whole term simpler, so lemmas can lead back to an earlier term, or to
 // that term with more inside it. Simplifying then ends at the earlier term. Loops are found as in
 // Brent's algorithm, by comparing with one checkpoint that moves ever less often.
-fn simplify_at(rules: Rules, edit goal: Goal, place: Place, edit budget: Budget) -> List<Step>
-    fails Limit {
+pub fn simplify_at(
+  rules: Rules,
+  edit goal: Goal,
+  place: Place,
+  edit trail: Trail,
+  edit budget: Budget,
+) -> List<Step> fails Limit {
   claim budget.follows(old budget, fails Limit.steps)
 
   budget.pay_for(term_at(goal, place))
@@ -108,7 +147,10 @@ fn simplify_at(rules: Rules, edit goal: Goal, place: Place, edit budget: Budget)
     }
 
     rewrites = premise_rewrite(rules.axioms, goal, place, edit budget)
-      else outermost(term, each => by_simplifying_equation(rules, goal, each, edit budget))
+      else outermost(
+        term,
+        each => by_simplifying_equation(rules, goal, each, edit trail, edit budget),
+      )
       else return steps
 
     if steps.size >= next_move {
@@ -127,7 +169,8 @@ pub fn apply(rewrite: Rewrite, edit goal: Goal, place: Place, edit budget: Budge
   edit term = term_at(edit goal, place)
   term = term.replace(rewrite.from, rewrite.to)
   budget.pay_for(term)
-  Step { place, rule: rewrite.rule, values: rewrite.values, is_backward: rewrite.is_backward }
+  Rewrite { rule, values, is_backward, premises, .. } = rewrite
+  Step { place, rule, values, is_backward, premises }
 }
 
 pub fn term_at(goal: Goal, place: Place) -> edit Term {
@@ -141,22 +184,48 @@ pub fn term_at(goal: Goal, place: Place) -> edit Term {
 }
 
 // Returns the use of the hypothesis that rewrites this very term, if the checker would allow it.
-pub fn by_hypothesis(axioms: Axioms, goal: Goal, from: Term, is_backward: Bool) -> Rewrite? {
+pub fn by_hypothesis(
+  rules: Rules,
+  goal: Goal,
+  from: Term,
+  is_backward: Bool,
+  edit trail: Trail,
+  edit budget: Budget,
+) -> Rewrite? fails Limit {
+  claim budget.follows(old budget, fails Limit.steps)
+
   equation = (try goal.hypothesis).equation
   pattern = if is_backward { equation.right } else { equation.left }
   bindings = try find_bindings(pattern, from, equation.variables.size)
 
   // The goal has all of the hypothesis's variables, so one that's left open can stand for itself.
-  values = List.filled_by(bindings.size, i => bindings[i] else Term.variable(i))
-  used = goal.equal_terms(axioms, :hypothesis, values) catch _ { return none }
-  if not used.premises.is_empty() { return none }
-  Rewrite {
-    rule: :hypothesis,
-    values,
-    is_backward,
-    from,
-    to: if is_backward { used.left } else { used.right },
+  rewrite = Rewrite { rule: :hypothesis, values: filled(bindings), is_backward, from, to: from }
+  if not equation.premises.is_empty() {
+    if pattern.is_free_of_calls() { return none }
+    return with_premises(rules, goal, rewrite, equation, bindings, edit trail, edit budget)
   }
+
+  used = goal.equal_terms(rules.axioms, :hypothesis, rewrite.values) catch _ { return none }
+  Rewrite { ..rewrite, to: if is_backward { used.left } else { used.right } }
+}
+
+// Completes a rewrite by a law with premises, if those can be shown.
+fn with_premises(
+  rules: Rules,
+  goal: Goal,
+  rewrite: Rewrite,
+  law: Equation,
+  bindings: [Term?],
+  edit trail: Trail,
+  edit budget: Budget,
+) -> Rewrite? fails Limit {
+  claim budget.follows(old budget, fails Limit.steps)
+
+  var uses = Uses.new(rules.axioms, goal, rewrite.rule, law, bindings)
+  Use { values, premises } = try uses.next(rules, goal, edit trail, edit budget)
+  to = (if rewrite.is_backward { law.left } else { law.right }).substitute(values)
+  if trail.would_erase(goal, rewrite.from, to) { return none }
+  Rewrite { ..rewrite, values, to, premises }
 }
 
 // Returns a step that makes the sides the same, if the goal is an instance of a lemma. Simplifying
@@ -182,7 +251,7 @@ pub fn closing_lemma(axioms: Axioms, goal: Goal, edit budget: Budget) -> Step? f
   none
 }
 
-fn paired(left: Term, right: Term) -> Term { Term.of(:function("="), [left, right]) }
+pub fn paired(left: Term, right: Term) -> Term { Term.of(:function("="), [left, right]) }
 
 fn plain_rewrite(axioms: Axioms, goal: Goal, place: Place, edit budget: Budget) -> Rewrite? {
   claim budget.follows(old budget, fails Limit.steps)
@@ -261,6 +330,7 @@ fn by_simplifying_equation(
   rules: Rules,
   goal: Goal,
   from: Term,
+  edit trail: Trail,
   edit budget: Budget,
 ) -> List<Rewrite>? fails Limit {
   claim budget.follows(old budget, fails Limit.steps)
@@ -269,14 +339,15 @@ fn by_simplifying_equation(
   axioms = rules.axioms
   budget.spend(1 + axioms.lemmas.size)
   for is_backward in [false, true] {
-    if by_hypothesis(axioms, goal, from, is_backward) is some(rewrite)
+    if by_hypothesis(rules, goal, from, is_backward, edit trail, edit budget) is some(rewrite)
         and is_progress(axioms, from, rewrite, edit budget) {
       return [rewrite]
     }
 
     for trigger in rules.triggers {
       if trigger.is_backward == is_backward
-          and by_lemma(trigger, from, edit budget) is some((folds, rewrite))
+          and by_lemma(rules, goal, trigger, from, edit trail, edit budget)
+            is some((folds, rewrite))
           and is_progress(axioms, from, rewrite, edit budget) {
         return folds + [rewrite]
       }
@@ -288,13 +359,22 @@ fn by_simplifying_equation(
 
 // The checker only knows the lemma as it's written. So this returns the rewrites that fold the term
 // back into that shape, and then the lemma's own.
-fn by_lemma(trigger: Trigger, from: Term, edit budget: Budget) -> (List<Rewrite>, Rewrite)?
-    fails Limit {
+fn by_lemma(
+  rules: Rules,
+  goal: Goal,
+  trigger: Trigger,
+  from: Term,
+  edit trail: Trail,
+  edit budget: Budget,
+) -> (List<Rewrite>, Rewrite)? fails Limit {
   claim budget.follows(old budget, fails Limit.steps)
 
   lemma = trigger.lemma
-  matched = try find_values(trigger.pattern, from, lemma.variables.size)
-  folds = trigger.unfolding.reversed().map(each => undoing(each, matched))
+  matched = try find_bindings(trigger.pattern, from, lemma.variables.size)
+
+  // Only a premise could give a value to a variable that this side lacks.
+  if lemma.premises.is_empty() and matched.has(none) { return none }
+  folds = trigger.unfolding.reversed().map(each => undoing(each, filled(matched)))
   var folded = copy from
   for fold in folds {
     folded = folded.replace(fold.from, fold.to)
@@ -304,9 +384,12 @@ fn by_lemma(trigger: Trigger, from: Term, edit budget: Budget) -> (List<Rewrite>
   // A fold changes every occurrence of a term, so the values may now differ, or not fit at all.
   is_backward = trigger.is_backward
   (side, other) = if is_backward { (lemma.right, lemma.left) } else { (lemma.left, lemma.right) }
-  values = try find_values(side, folded, lemma.variables.size)
+  bindings = try find_bindings(side, folded, lemma.variables.size)
+  values = filled(bindings)
   to = other.substitute(values)
-  (folds, Rewrite { rule: :lemma(trigger.name), values, is_backward, from: folded, to })
+  rewrite = Rewrite { rule: :lemma(trigger.name), values, is_backward, from: folded, to }
+  if lemma.premises.is_empty() { return (folds, rewrite) }
+  (folds, try with_premises(rules, goal, rewrite, lemma, bindings, edit trail, edit budget))
 }
 
 // Returns the opposite of a rewrite, with these values for the variables in its terms.
@@ -321,7 +404,8 @@ fn undoing(rewrite: Rewrite, values: [Term]) -> Rewrite {
 }
 
 // Applies definitions until none matches, and returns the result and the rewrites that led to it.
-fn unfolded(axioms: Axioms, start: Term, edit budget: Budget) -> (Term, List<Rewrite>) fails Limit {
+pub fn unfolded(axioms: Axioms, start: Term, edit budget: Budget) -> (Term, List<Rewrite>)
+    fails Limit {
   claim budget.follows(old budget, fails Limit.steps)
 
   var term = copy start, rewrites = List<Rewrite>()

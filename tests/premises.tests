@@ -175,6 +175,17 @@ test "a law whose premises plainly can't hold is true" {
   expect Theory.new(sorting).prove("{premises} => sort(zs) = Nil", no_cases) is :proved(_)
 }
 
+test "the induction assumption is used where its premises can be shown" {
+  law = each(
+    "le(a, b) = False => le(b, a) = True",
+    trans,
+    "le(a, b) = True, le(b, a) = True => a = b",
+    "le(S(n), n) = True => True = False",
+  )
+
+  expect "{Theory.new(sorting).prove(law)}" == "proved: {law}"
+}
+
 test "the search splits and inducts on what a premise waits for" {
   law = each(
     "le(a, Z) = True => a = Z",
@@ -212,4 +223,77 @@ test "the written proof shows what became of the premises" {
     but True = False is impossible
 
     """
+}
+
+// Says that each of the variables x0, x1 and so on is at most the next.
+fn chain(links: Size) -> Text {
+  List.filled_by(links, i => "le(x{i}, x{i + 1}) = True").join(", ")
+}
+
+test "a variable that only a lemma's premises have is found from what the goal knows" {
+  theory = Theory.new(sorting + "assume trans: {trans}")
+  links = each(3, 30)
+  expect theory.prove("{chain(links)} => le(x0, x{links}) = True", no_cases) is :proved(_)
+  expect theory.prove("{chain(links)} => and(le(x0, x{links}), p) = p", no_cases) is :proved(_)
+}
+
+fn is_proved_by(lemmas: Str, law: Str) -> Bool {
+  Theory.new(sorting + lemmas, Limits { test_steps: 1000 }).prove(law, no_cases) is :proved(_)
+}
+
+test "a premise is shown from the goal's cases, the definitions and other lemmas" {
+  keeps = "assume keeps: sorted(xs) = True => sort(xs) = xs "
+  expect is_proved_by(keeps + "assume sorts: sorted(sort(xs)) = True", "sort(sort(xs)) = sort(xs)")
+  expect is_proved_by(keeps, "if(sorted(xs), sort(xs), xs) = xs")
+  expect not is_proved_by(keeps, "sort(sort(xs)) = sort(xs)")
+  expect is_proved_by(
+    "assume total: le(a, b) = False => le(b, a) = True assume trans: {trans}",
+    "le(S(b), S(a)) = False, le(b, c) = True => le(a, c) = True",
+  )
+}
+
+test "a variable is found however the lemma's premises are written" {
+  lemma = each(
+    "True = le(b, c), True = le(a, b) => True = le(a, c)",
+    "and(le(a, b), le(b, c)) = True => le(a, c) = True",
+    "le(S(a), S(b)) = True, le(b, c) = True => le(a, c) = True",
+    "d = a, le(d, b) = True, S(e) = S(c), le(b, e) = True => le(a, c) = True",
+  )
+
+  expect is_proved_by("assume law: {lemma}", "{chain(3)} => le(x0, x3) = True")
+  expect is_proved_by("assume law: {lemma}", lemma)
+}
+
+test "a lemma whose premise leads back to itself doesn't use up the steps" {
+  lemma = each(
+    "le(S(a), b) = True => le(a, b) = True",
+    "le(a, b) = True => le(a, b) = True",
+    "le(S(a), S(b)) = True => le(a, b) = True",
+    "le(S(a), b) = True, le(S(S(a)), b) = True => le(a, b) = True",
+    "le(a, b) = True, le(b, a) = True => a = b",
+    "le(S(a), b) = c, c = True => le(a, b) = c",
+    trans,
+  )
+
+  theory = Theory.new(sorting + "assume back: {lemma}", Limits { test_steps: 1000 })
+  for law in ["le(n, n) = True", "le(n, S(n)) = True"] {
+    expect theory.prove(law, Limits { steps: 20_000 }) is :proved(_)
+  }
+}
+
+test "a premise may keep growing toward one that the goal has" {
+  expect is_proved_by(
+    "assume back: le(S(a), b) = True => le(a, b) = True",
+    "le(S(S(S(S(S(m))))), n) = True => le(m, n) = True",
+  )
+}
+
+test "wherever the steps run out while premises are shown, the answer is unknown" {
+  theory = Theory.new(sorting + "assume trans: {trans}")
+  law = each("{chain(3)} => le(x0, x3) = True", "le(a, b) = False => le(b, a) = True")
+  limits = Limits { test_steps: 20, inductions: each(0, 1) }
+  var steps: Size = 0
+  while theory.prove(law, Limits { ..limits, steps }) is :unknown(:steps, _) { steps += 1 }
+  expect steps > 0
+  expect theory.prove(law, Limits { ..limits, steps }) == theory.prove(law, limits)
 }

@@ -1,0 +1,237 @@
+// Finds the values at which a law with premises may be used in a goal.
+
+import ./axioms { Axioms }
+import ./budget { Budget, Limit }
+import ./goal { Goal }
+import ./heuristics { type_of }
+import ./matching { find_bindings, more_bindings }
+import ./proof { Place, Proof, Rule, Step }
+import ./showing { Trail, show }
+import ./simplify { Rules, paired, unfolded }
+import ./term { Equation, Term }
+
+// Values for a law's variables, and a proof of each of its premises at those values.
+pub data Use { values: List<Term>, premises: List<Proof> = [] }
+
+// A search for the uses of one lemma or the hypothesis, which finds them one at a time.
+pub type Uses {
+  rule: Rule,
+  law: read Equation,
+  pending: List<List<Term?>>,  // Values for some of the variables, with the next to try last.
+  seen: Set<List<Term?>> = Set(),
+}
+
+// Starts from the values that the law's sides were matched at.
+pub fn Uses.new(axioms: Axioms, goal: Goal, rule: Rule, law: Equation, bindings: [Term?]) -> Uses {
+  var starts: List<List<Term?>> = [copy bindings]
+  if rule is :hypothesis and goal.hypothesis is some(hypothesis) {
+    subject = Term.variable(hypothesis.variable)
+    starts = smaller_parts(goal).filter_map(part => more_bindings(subject, part, bindings))
+  }
+
+  // A bare variable matches a term of any type.
+  starts.retain(start => every i, binding in start {
+    binding is not some(term) or type_of(axioms, term, goal.variables) == law.variables[i].type_name
+  })
+
+  Uses { rule, law, pending: starts.reversed() }
+}
+
+pub fn Uses.next(
+  edit self,
+  rules: Rules,
+  goal: Goal,
+  edit trail: Trail,
+  edit budget: Budget,
+) -> Use? fails Limit {
+  claim budget.follows(old budget, fails Limit.steps)
+
+  if trail.is_cut_off { return none }
+  while @pending.pop() is some(bindings) {
+    invariant budget.follows(old budget, false)
+
+    budget.spend(bindings.size + @law.premises.size)
+    if @seen.has(bindings) { continue }
+    @seen.add(bindings)
+    premises = show_settled(rules, goal, @law, bindings, edit trail, edit budget) else continue
+    if not bindings.has(none) { return Use { values: filled(bindings), premises } }
+    @pending.append(extensions(rules, goal, @rule, @law, bindings, edit budget).reversed())
+  }
+
+  none
+}
+
+// Returns a step that makes the sides the same, if they're an instance of those of a law with
+// premises, and those can be shown.
+pub fn closing_use(rules: Rules, goal: Goal, edit trail: Trail, edit budget: Budget) -> Step?
+    fails Limit {
+  claim budget.follows(old budget, fails Limit.steps)
+
+  for (rule, law) in laws_with_premises(rules.axioms, goal) {
+    budget.spend(1)
+    for (place, from, to) in [
+      (Place.left, goal.left, goal.right),
+      (Place.right, goal.right, goal.left),
+    ] {
+      bindings = find_bindings(paired(law.left, law.right), paired(from, to), law.variables.size)
+        else continue
+
+      var uses = Uses.new(rules.axioms, goal, rule, law, bindings)
+      if uses.next(rules, goal, edit trail, edit budget) is some(use) {
+        return Step { place, rule, values: use.values, premises: use.premises }
+      }
+    }
+  }
+
+  none
+}
+
+fn laws_with_premises(axioms: Axioms, goal: Goal) -> List<(Rule, read Equation)> {
+  var laws = List<(Rule, read Equation)>()
+  if goal.hypothesis is some(hypothesis) and not hypothesis.equation.premises.is_empty() {
+    laws.push((:hypothesis, hypothesis.equation))
+  }
+
+  for name, lemma in axioms.lemmas {
+    if not lemma.premises.is_empty() { laws.push((:lemma(name), lemma)) }
+  }
+
+  laws
+}
+
+// Shows each premise whose variables all have values. One that fails rules out any more values.
+fn show_settled(
+  rules: Rules,
+  goal: Goal,
+  law: Equation,
+  bindings: [Term?],
+  edit trail: Trail,
+  edit budget: Budget,
+) -> List<Proof>? fails Limit {
+  claim budget.follows(old budget, fails Limit.steps)
+
+  values = filled(bindings)
+  var proofs = List<Proof>()
+  for premise in law.premises {
+    if is_settled(premise.left, bindings) and is_settled(premise.right, bindings) {
+      // allow(may-not-terminate): each call opens another premise, and their number is limited.
+      proofs.push(try show(rules, goal, premise.substitute(values), edit trail, edit budget))
+    }
+  }
+
+  proofs
+}
+
+// Returns the ways to give a value to one more variable, by the first that has any.
+fn extensions(
+  rules: Rules,
+  goal: Goal,
+  rule: Rule,
+  law: Equation,
+  bindings: [Term?],
+  edit budget: Budget,
+) -> List<List<Term?>> fails Limit {
+  claim budget.follows(old budget, fails Limit.steps)
+
+  known = known_terms(goal)
+  clues = if rule is :lemma(name) { copy rules.clues[name] } else { clues_in(premise_sides(law)) }
+  for variable, binding in bindings {
+    if binding is not none { continue }
+    budget.spend(clues.size)
+    var found = List<List<Term?>>()
+    for clue in clues.filter(each => each.has_variable(variable)) {
+      budget.spend(known.size)
+      found.append(known.filter_map(term => more_bindings(clue, term, bindings)))
+    }
+
+    found.append(by_other_sides(rules.axioms, law, variable, bindings, edit budget))
+
+    // The goal has all of the hypothesis's variables, so one can also stand for itself.
+    itself = Term.variable(variable)
+    if rule is :hypothesis and more_bindings(itself, itself, bindings) is some(more) {
+      found.push(more)
+    }
+
+    if not found.is_empty() { return found }
+  }
+
+  []
+}
+
+// A premise such as `xs = Cons(y, ys)` can give the values for one side from those of the other.
+fn by_other_sides(
+  axioms: Axioms,
+  law: Equation,
+  variable: Size,
+  bindings: [Term?],
+  edit budget: Budget,
+) -> List<List<Term?>> fails Limit {
+  claim budget.follows(old budget, fails Limit.steps)
+
+  var found = List<List<Term?>>()
+  for premise in law.premises {
+    for (side, other) in [(premise.left, premise.right), (premise.right, premise.left)] {
+      if not side.has_variable(variable) or not is_settled(other, bindings) { continue }
+      term = other.substitute(filled(bindings))
+      (simpler, _) = unfolded(axioms, term, edit budget)
+      found.append([term, simpler].filter_map(each => more_bindings(side, each, bindings)))
+    }
+  }
+
+  found
+}
+
+pub fn premise_sides(law: Equation) -> List<Term> {
+  law.premises.flat_map(each => [each.left, each.right])
+}
+
+// The patterns to look for among a goal's known terms. A call inside a side counts too, since a
+// goal that assumed `and(p(x), q(x)) = True` is split into one that knows p(x) and q(x).
+pub fn clues_in(sides: [Term]) -> List<Term> {
+  var clues = Set.of(sides.filter(each => each is not :variable(_)))
+  for side in sides {
+    clues.extend(side.subterms().filter(each => each is :apply(:function(_), _)))
+  }
+
+  clues.keys()
+}
+
+// The sides of what a goal assumes, with those of its hypothesis for each smaller part.
+pub fn known_terms(goal: Goal) -> List<Term> {
+  var known =
+    goal.premises.filter(each => not each.is_trivial()).flat_map(each => [each.left, each.right])
+
+  for condition in goal.conditions {
+    if condition.term is :apply(:function(_), _) { known.append([condition.term, condition.value]) }
+  }
+
+  hypothesis = goal.hypothesis else return known
+  subject = Term.variable(hypothesis.variable)
+  for part in smaller_parts(goal) {
+    if part is not :variable(index) { continue }
+    if goal.variables[index].type_name == goal.variables[hypothesis.variable].type_name {
+      for side in [hypothesis.equation.left, hypothesis.equation.right] {
+        known.push(side.replace(subject, part))
+      }
+    }
+  }
+
+  known
+}
+
+// The search only puts constructors and variables in `whole`, so all that's inside it is smaller.
+fn smaller_parts(goal: Goal) -> List<Term> {
+  if goal.hypothesis is some(hypothesis) { copy hypothesis.whole.subterms()[1..] } else { [] }
+}
+
+fn is_settled(term: Term, bindings: [Term?]) -> Bool {
+  match term {
+    :variable(index) => bindings[index] is not none
+    :apply(_, arguments) => arguments.all(each => is_settled(each, bindings))
+  }
+}
+
+// A variable that has no value is left as it is.
+pub fn filled(bindings: [Term?]) -> List<Term> {
+  List.filled_by(bindings.size, i => bindings[i] else Term.variable(i))
+}

@@ -1,10 +1,12 @@
-// Prepares a goal for an induction. One about reverse(xs) is often easier to prove about any list.
+// Prepares a goal for an induction. One about reverse(xs) is often easier to prove about any list,
+// and a premise that isn't needed only makes the hypothesis harder to use.
 
 import ./axioms { Axioms }
 import ./budget { Budget, Limit }
 import ./counterexample { Effort, find_counterexample }
+import ./goal { Condition, Goal }
 import ./heuristics { type_of }
-import ./term { Equation, Term }
+import ./term { Equation, Premise, Term }
 import ./variables { fresh_variable, without_unused }
 
 // Substituting the values into the equation gives back the one that it came from.
@@ -17,6 +19,40 @@ pub fn seems_true(axioms: Axioms, equation: Equation, edit budget: Budget) -> Bo
   find_counterexample(axioms, without_unused(equation).0, brief_test, edit budget) is none
 }
 
+// Returns the goal with only the premises that it seems to need, and with any conditions that it
+// needs as premises too. Returns none if it's a case that's false even with all of them.
+pub fn with_needed_premises(axioms: Axioms, goal: Goal, edit budget: Budget) -> Equation?
+    fails Limit {
+  claim budget.follows(old budget, fails Limit.steps)
+
+  var law = goal.without_trivial_premises().equation()
+  for Condition { term, value } in goal.conditions {
+    if term is :apply(:function(_), _) { law.premises.push(Premise { left: term, right: value }) }
+  }
+
+  if not goal.conditions.is_empty() and not seems_true(axioms, law, edit budget) { return none }
+  for index in reverse 0..law.premises.size {
+    var guess = copy law
+    _ = guess.premises.remove(index)
+    if seems_true(axioms, guess, edit budget) { law = guess }
+  }
+
+  law
+}
+
+// Returns an equation such as `False = True`, if the theory has a type that makes one easily.
+pub fn absurdity(axioms: Axioms) -> Premise? {
+  for type_name, constructors in axioms.types {
+    [simplest, other, ..] = constructors else continue
+    if simplest.fields.is_empty() and other.fields.all(field => field == type_name) {
+      left = Term.of(:constructor(simplest.name), [])
+      return Premise { left, right: Term.of(:constructor(other.name), other.fields.map(_ => left)) }
+    }
+  }
+
+  none
+}
+
 // Replaces each repeated term by a variable, from the outside in, as long as the equation still
 // seems true. Returns none if there's no such term.
 pub fn generalize(axioms: Axioms, equation: Equation, edit budget: Budget) -> Generalization?
@@ -27,6 +63,9 @@ pub fn generalize(axioms: Axioms, equation: Equation, edit budget: Budget) -> Ge
   var values = List.filled_by(equation.variables.size, index => Term.variable(index))
   for term in subterms(equation) {
     if term is :variable(_) or tried.has(term) { continue }
+
+    // A True that each premise repeats is no coincidence.
+    if term.is_value() and not equation.premises.is_empty() { continue }
     tried.push(term)
     remaining = subterms(general)
     budget.spend(remaining.size)
@@ -38,6 +77,7 @@ pub fn generalize(axioms: Axioms, equation: Equation, edit budget: Budget) -> Ge
         + [fresh_variable(type_of(axioms, term, equation.variables), general.variables)],
       left: general.left.replace(term, variable),
       right: general.right.replace(term, variable),
+      premises: general.premises.map(each => each.replace(term, variable)),
     }
 
     if seems_true(axioms, guess, edit budget) {
@@ -52,5 +92,5 @@ pub fn generalize(axioms: Axioms, equation: Equation, edit budget: Budget) -> Ge
 }
 
 fn subterms(equation: Equation) -> List<Term> {
-  equation.left.subterms() + equation.right.subterms()
+  ([equation.left, equation.right] + equation.premise_sides()).flat_map(each => each.subterms())
 }

@@ -54,6 +54,11 @@ internal fn Goal.without_trivial_premises(self) -> Goal {
   Goal { ..self, premises: @premises.filter(each => not each.is_trivial()) }
 }
 
+// The sides of the premises that still say something.
+internal fn Goal.premise_sides(self) -> List<Term> {
+  @premises.filter(each => not each.is_trivial()).flat_map(each => [each.left, each.right])
+}
+
 // Another goal, with the same assumptions.
 internal fn Goal.with_sides(self, left: Term, right: Term) -> Goal { Goal { ..self, left, right } }
 

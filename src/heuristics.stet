@@ -15,7 +15,7 @@ pub fn induction_variables(axioms: Axioms, goal: Goal, edit budget: Budget) -> L
   claim budget.follows(old budget, fails Limit.steps)
 
   var counts = Map<Size, Int>()
-  for blockage in blockages(axioms, [goal.left, goal.right] + premise_sides(goal), edit budget) {
+  for blockage in blockages(axioms, [goal.left, goal.right] + goal.premise_sides(), edit budget) {
     if blockage.subject is :variable(index) { counts.increment(index) }
   }
 
@@ -34,7 +34,7 @@ pub data Split { subject: Term, kind: SplitKind }
 pub fn best_split(axioms: Axioms, goal: Goal, edit budget: Budget) -> Split? fails Limit {
   claim budget.follows(old budget, fails Limit.steps)
 
-  terms = [goal.left, goal.right] + premise_sides(goal) + goal.conditions.map(each => each.term)
+  terms = [goal.left, goal.right] + goal.premise_sides() + goal.conditions.map(each => each.term)
   var splits = List<Split>()
   for Blockage { call, subject } in blockages(axioms, terms, edit budget) {
     is_flat = not is_recursive(axioms, type_of(axioms, subject, goal.variables))
@@ -51,10 +51,6 @@ pub fn best_split(axioms: Axioms, goal: Goal, edit budget: Budget) -> Split? fai
   }
 
   splits.min_by(split => Int(split.kind))
-}
-
-fn premise_sides(goal: Goal) -> List<Term> {
-  goal.premises.filter(each => not each.is_trivial()).flat_map(each => [each.left, each.right])
 }
 
 pub fn type_of(axioms: Axioms, term: Term, variables: [Variable]) -> Text {

@@ -2,7 +2,7 @@
 
 import ./axioms { Axioms }
 import ./budget { Budget, Limit }
-import ./generalize { generalize, seems_true }
+import ./generalize { Generalization, absurdity, generalize, seems_true, with_needed_premises }
 import ./goal { Goal }
 import ./heuristics { Split }
 import ./proof { Case, Ending, Place, Proof, Step, Theorem }
@@ -11,7 +11,7 @@ import ./simplify { Rules, apply, by_hypothesis, closing_lemma, simplify, term_a
 import ./syntax { max_term_depth }
 import ./term { Equation, Term }
 import ./uses { closing_use }
-import ./variables { fresh_parts, fresh_variable }
+import ./variables { fresh_parts, fresh_variable, without_unused }
 
 // A goal that the search could do nothing more with.
 pub data Stuck { goal: Goal }
@@ -102,12 +102,22 @@ fn finish(rules: Rules, goal: Goal, allowance: Allowance, edit budget: Budget) -
   if use_hypothesis(rules, goal, allowance, edit budget) is some(proof) { return proof }
   if allowance.inductions == 0 { fail Stuck { goal } }
 
+  if not goal.premises.is_empty() {
+    if (refute_premises(rules, goal, allowance, edit budget)
+          else induct_with_needed_premises(rules, goal, allowance, edit budget))
+        is some(ending) {
+      return Proof { ending }
+    }
+  }
+
   // An induction drops the conditions, and the goal may be false without them.
   if not goal.conditions.is_empty() and not seems_true(rules.axioms, goal.equation(), edit budget) {
     fail Stuck { goal }
   }
 
-  if induct_on_generalization(rules, goal, allowance, edit budget) is some(ending) {
+  if goal.premises.is_empty()
+      and generalize(rules.axioms, goal.equation(), edit budget) is some(general)
+      and induct_on_generalization(rules, general, allowance, edit budget) is some(ending) {
     return Proof { ending }
   }
 
@@ -160,7 +170,20 @@ fn use_hypothesis(rules: Rules, goal: Goal, allowance: Allowance, edit budget: B
   none
 }
 
-fn induct_on_generalization(
+// If no sample makes the premises hold, the goal's own sides would only get in the way.
+fn refute_premises(rules: Rules, goal: Goal, allowance: Allowance, edit budget: Budget) -> Ending?
+    fails Limit {
+  claim budget.follows(old budget, fails Limit.steps)
+
+  if goal.left.clashes_with(goal.right) { return none }
+  absurd = try absurdity(rules.axioms)
+  refutation = goal.with_sides(absurd.left, absurd.right)
+  if not seems_true(rules.axioms, refutation.equation(), edit budget) { return none }
+  proof = solve(rules, refutation, allowance, edit budget) catch Stuck(_) { return none }
+  :also(absurd, proof, Proof { ending: :impossible_premise(goal.premises.size) })
+}
+
+fn induct_with_needed_premises(
   rules: Rules,
   goal: Goal,
   allowance: Allowance,
@@ -168,7 +191,26 @@ fn induct_on_generalization(
 ) -> Ending? fails Limit {
   claim budget.follows(old budget, fails Limit.steps)
 
-  general = try generalize(rules.axioms, goal.equation(), edit budget)
+  law = try with_needed_premises(rules.axioms, goal, edit budget)
+  if generalize(rules.axioms, law, edit budget) is some(general)
+      and induct_on_generalization(rules, general, allowance, edit budget) is some(ending) {
+    return ending
+  }
+
+  // The caller goes on to an induction on the goal as it is.
+  if law == goal.without_trivial_premises().equation() { return none }
+  (equation, values) = without_unused(law)
+  induct_on_generalization(rules, Generalization { equation, values }, allowance, edit budget)
+}
+
+fn induct_on_generalization(
+  rules: Rules,
+  general: Generalization,
+  allowance: Allowance,
+  edit budget: Budget,
+) -> Ending? fails Limit {
+  claim budget.follows(old budget, fails Limit.steps)
+
   ending = induct(rules, Goal.of(general.equation), allowance, edit budget) catch Stuck(_) {
     return none
   }

@@ -80,3 +80,17 @@ test "a repeated term is generalized before an induction" {
 test "a call is split if it's all that holds up another" {
   expect stuck_at("take(count(n, sort(xs)), Nil) = Nil", inductions: 0) is none
 }
+
+test "a premise that isn't needed doesn't get in the way of an induction" {
+  law = each("even(n) = True => add(n, Z) = n", "reverse(xs) = ys => reverse(ys) = xs")
+  expect stuck_at(law, inductions: 2) is none
+}
+
+test "an inner induction keeps the premises and the conditions that it needs" {
+  expect stuck_at("le(S(a), b) = True, le(S(b), c) = True => le(S(a), c) = True") is none
+  expect stuck_at("and(le(a, b), le(b, c)) = True => le(a, c) = True") is none
+}
+
+test "premises that can't hold are refuted by induction, whatever follows them" {
+  expect stuck_at("le(S(n), n) = True => reverse(xs) = take(n, xs)") is none
+}

@@ -8,7 +8,7 @@ import ./order { is_preferred, is_simpler, is_within }
 import ./proof { Place, Proof, Rule, Step }
 import ./showing { Trail }
 import ./term { Equation, Term }
-import ./uses { Use, Uses, clues_in, filled, premise_sides }
+import ./uses { Use, Uses, clues_in, filled }
 
 // A way to turn one term into another.
 pub data Rewrite {
@@ -46,8 +46,11 @@ pub fn Rules.new(axioms: Axioms, edit budget: Budget) -> Rules fails Limit {
   var triggers = List<Trigger>(), clues = Map<Text, List<Term>>()
   for name, lemma in axioms.lemmas {
     if not lemma.premises.is_empty() {
-      var sides = premise_sides(lemma)
-      for side in premise_sides(lemma) { sides.push(briefly_unfolded(axioms, side, edit budget).0) }
+      var sides = lemma.premise_sides()
+      for side in lemma.premise_sides() {
+        sides.push(briefly_unfolded(axioms, side, edit budget).0)
+      }
+
       clues[name] = clues_in(sides)
     }
 

@@ -145,6 +145,10 @@ pub fn Premise.show(self, variables: [Variable]) -> Text {
   "{@left.show(variables)} = {@right.show(variables)}"
 }
 
+internal fn Equation.premise_sides(self) -> List<Term> {
+  @premises.flat_map(each => [each.left, each.right])
+}
+
 Equation is Shown {
   fn text(self) -> Text {
     sides = "{@left.show(@variables)} = {@right.show(@variables)}"

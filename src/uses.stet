@@ -134,7 +134,7 @@ fn extensions(
   claim budget.follows(old budget, fails Limit.steps)
 
   known = known_terms(goal)
-  clues = if rule is :lemma(name) { copy rules.clues[name] } else { clues_in(premise_sides(law)) }
+  clues = if rule is :lemma(name) { copy rules.clues[name] } else { clues_in(law.premise_sides()) }
   for variable, binding in bindings {
     if binding is not none { continue }
     budget.spend(clues.size)
@@ -181,10 +181,6 @@ fn by_other_sides(
   found
 }
 
-pub fn premise_sides(law: Equation) -> List<Term> {
-  law.premises.flat_map(each => [each.left, each.right])
-}
-
 // The patterns to look for among a goal's known terms. A call inside a side counts too, since a
 // goal that assumed `and(p(x), q(x)) = True` is split into one that knows p(x) and q(x).
 pub fn clues_in(sides: [Term]) -> List<Term> {
@@ -198,9 +194,7 @@ pub fn clues_in(sides: [Term]) -> List<Term> {
 
 // The sides of what a goal assumes, with those of its hypothesis for each smaller part.
 pub fn known_terms(goal: Goal) -> List<Term> {
-  var known =
-    goal.premises.filter(each => not each.is_trivial()).flat_map(each => [each.left, each.right])
-
+  var known = goal.premise_sides()
   for condition in goal.conditions {
     if condition.term is :apply(:function(_), _) { known.append([condition.term, condition.value]) }
   }

@@ -1,7 +1,7 @@
 // Makes up variables, and tidies those of an equation.
 
 import ./axioms { Constructor }
-import ./term { Equation, Term, Variable, is_scoped, substituted }
+import ./term { Equation, Premise, Term, Variable, is_scoped, substituted }
 
 // Returns a name that isn't in use, such as xs1 or xs2 for xs.
 pub fn fresh_name(like: Str, variables: [Variable]) -> Text {
@@ -43,7 +43,7 @@ pub fn fresh_parts(
   in_use.split_off(variables.size)
 }
 
-// Returns the equation with only the variables that it uses, in the order that they first appear.
+// Returns the equation with only the variables that it uses, starting with those of its sides.
 // The list has the old variable for each new one, so substituting it gives back the old sides.
 pub fn without_unused(equation: Equation) -> (Equation, List<Term>) {
   claim is_scoped(result.0.left, result.1.size)
@@ -56,10 +56,18 @@ pub fn without_unused(equation: Equation) -> (Equation, List<Term>) {
   left = renumber(equation.left, edit used)
   spec used_by_left = used
   right = renumber(equation.right, edit used)
+  var premises = List<Premise>()
+  for premise in equation.premises {
+    invariant used_by_left.is_prefix_of(used)
+
+    first = renumber(premise.left, edit used)
+    premises.push(Premise { left: first, right: renumber(premise.right, edit used) })
+  }
+
   variables = used.map(index => equation.variables[index])
   kept = used.map(index => Term.variable(index))
   proof renumbering_is_substitution(left, equation.left, used_by_left, kept)
-  (Equation { variables, left, right }, kept)
+  (Equation { variables, left, right, premises }, kept)
 }
 
 fn renumber(term: Term, edit used: List<Size>) -> Term {

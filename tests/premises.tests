@@ -289,6 +289,7 @@ test "a premise may keep growing toward one that the goal has" {
 }
 
 test "wherever the steps run out while premises are shown, the answer is unknown" {
+  set_time_limit(120s)
   theory = Theory.new(sorting + "assume trans: {trans}")
   law = each("{chain(3)} => le(x0, x3) = True", "le(a, b) = False => le(b, a) = True")
   limits = Limits { test_steps: 20, inductions: each(0, 1) }

@@ -27,6 +27,7 @@ pub type SplitKind =
   | test  // A call whose type isn't recursive, such as an if's condition. These soon run out.
   | variable
   | call
+  | awaited  // A premise says what a call comes to, and the call is waiting on this.
 
 pub data Split { subject: Term, kind: SplitKind }
 
@@ -35,10 +36,15 @@ pub fn best_split(axioms: Axioms, goal: Goal, edit budget: Budget) -> Split? fai
   claim budget.follows(old budget, fails Limit.steps)
 
   terms = [goal.left, goal.right] + goal.premise_sides() + goal.conditions.map(each => each.term)
+  found = blockages(axioms, terms, edit budget)
   var splits = List<Split>()
-  for Blockage { call, subject } in blockages(axioms, terms, edit budget) {
+  for Blockage { call, subject } in found {
     is_flat = not is_recursive(axioms, type_of(axioms, subject, goal.variables))
-    if not is_flat and not is_partly_matched(axioms, call) { continue }
+    if not is_flat and not is_partly_matched(axioms, call) {
+      if has_known_constructor(goal, call) { splits.push(Split { subject, kind: :awaited }) }
+      continue
+    }
+
     kind: SplitKind = if subject is :variable(_) {
       :variable
     } else if is_flat {
@@ -50,7 +56,18 @@ pub fn best_split(axioms: Axioms, goal: Goal, edit budget: Budget) -> Split? fai
     splits.push(Split { subject, kind })
   }
 
-  splits.min_by(split => Int(split.kind))
+  // A premise always waits on something, so choose what holds up most.
+  best = try splits.min_by(split => Int(split.kind))
+  if best.kind != :awaited { return best }
+  budget.spend(splits.size * found.size)
+  splits.max_by(split => found.count(each => each.subject == split.subject))
+}
+
+fn has_known_constructor(goal: Goal, call: Term) -> Bool {
+  goal.premises.any(each => {
+    (each.left == call and each.right is :apply(:constructor(_), _))
+      or (each.right == call and each.left is :apply(:constructor(_), _))
+  })
 }
 
 pub fn type_of(axioms: Axioms, term: Term, variables: [Variable]) -> Text {

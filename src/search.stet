@@ -137,6 +137,9 @@ fn split(rules: Rules, goal: Goal, allowance: Allowance, edit budget: Budget) ->
   Split { subject, kind } = try heuristics.best_split(rules.axioms, goal, edit budget)
   var inner = allowance
   if kind != :test { inner.splits = try Size.of(inner.splits - 1) }
+
+  // If the cases need an induction, it had better come first.
+  if kind == :awaited { inner.inductions = 0 }
   cases = solve_cases(rules, goal, subject, inner, edit budget) catch Stuck(_) { return none }
   :cases(subject, cases)
 }

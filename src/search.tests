@@ -94,3 +94,14 @@ test "an inner induction keeps the premises and the conditions that it needs" {
 test "premises that can't hold are refuted by induction, whatever follows them" {
   expect stuck_at("le(S(n), n) = True => reverse(xs) = take(n, xs)") is none
 }
+
+test "a call is split if a premise gives its constructor" {
+  expect stuck_at("length(xs) = Z => xs = Nil", inductions: 0) is none
+  law = each(
+    "double(a) = double(b) => a = b",
+    "even(b) = True, even(a) = True => even(add(a, b)) = True",
+    "mirror(s) = mirror(t) => s = t",
+  )
+
+  expect stuck_at(law) is none
+}

@@ -2,6 +2,7 @@
 
 import ./axioms { Axioms }
 import ./budget { Budget, Limit }
+import ./consequences { Consequence, hypothesis_consequences, lemma_consequence }
 import ./generalize { Generalization, absurdity, generalize, seems_true, with_needed_premises }
 import ./goal { Goal }
 import ./heuristics { Split }
@@ -84,6 +85,10 @@ fn finish(rules: Rules, goal: Goal, allowance: Allowance, edit budget: Budget) -
     return Proof { steps: [step], ending: :same }
   }
 
+  if lemma_consequence(rules, goal, edit budget) is some(found) {
+    return solve_knowing(rules, goal, [found], allowance, edit budget)
+  }
+
   // Such a goal is only true if its premises turn out to be impossible.
   if goal.left.clashes_with(goal.right) and goal.premises.is_empty() { fail Stuck { goal } }
 
@@ -98,6 +103,7 @@ fn finish(rules: Rules, goal: Goal, allowance: Allowance, edit budget: Budget) -
     return Proof { ending: :arguments(proofs) }
   }
 
+  if assume_hypothesis(rules, goal, allowance, edit budget) is some(proof) { return proof }
   if split(rules, goal, allowance, edit budget) is some(ending) { return Proof { ending } }
   if use_hypothesis(rules, goal, allowance, edit budget) is some(proof) { return proof }
   if allowance.inductions == 0 { fail Stuck { goal } }
@@ -127,6 +133,45 @@ fn finish(rules: Rules, goal: Goal, allowance: Allowance, edit budget: Budget) -
   }
 
   Proof { ending }
+}
+
+fn solve_knowing(
+  rules: Rules,
+  goal: Goal,
+  consequences: [Consequence],
+  allowance: Allowance,
+  edit budget: Budget,
+) -> Proof fails Stuck | Limit {
+  claim budget.follows(old budget, fails Limit.steps)
+
+  premises = goal.premises + consequences.map(each => each.premise)
+  var proof = solve(rules, Goal { ..goal, premises }, allowance, edit budget)
+  for found in reverse consequences {
+    proof = Proof { ending: :also(found.premise, found.proof, proof) }
+  }
+
+  proof
+}
+
+// Takes what the hypothesis says about the smaller parts as premises, and sets it aside. This is
+// tried again after each split, so it doesn't go deeper itself.
+fn assume_hypothesis(rules: Rules, goal: Goal, allowance: Allowance, edit budget: Budget) -> Proof?
+    fails Limit {
+  claim budget.follows(old budget, fails Limit.steps)
+
+  if goal.premises.is_empty() { return none }
+  found = hypothesis_consequences(rules, goal, edit budget)
+  if found.is_empty() { return none }
+  shallow = Allowance { ..allowance, inductions: 0, splits: 0 }
+  solve_knowing(
+    rules,
+    Goal { ..goal, hypothesis: none },
+    found,
+    shallow,
+    edit budget,
+  ) catch Stuck(_) {
+    none
+  }
 }
 
 // Unlike an induction, a split keeps the hypothesis and the conditions.

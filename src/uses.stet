@@ -22,7 +22,13 @@ pub type Uses {
 }
 
 // Starts from the values that the law's sides were matched at.
-pub fn Uses.new(axioms: Axioms, goal: Goal, rule: Rule, law: Equation, bindings: [Term?]) -> Uses {
+pub fn Uses.new(
+  axioms: Axioms,
+  goal: Goal,
+  rule: Rule,
+  law: Equation,
+  take bindings: List<Term?>,
+) -> Uses {
   var starts: List<List<Term?>> = [copy bindings]
   if rule is :hypothesis and goal.hypothesis is some(hypothesis) {
     subject = Term.variable(hypothesis.variable)

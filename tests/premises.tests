@@ -298,3 +298,45 @@ test "wherever the steps run out while premises are shown, the answer is unknown
   expect steps > 0
   expect theory.prove(law, Limits { ..limits, steps }) == theory.prove(law, limits)
 }
+
+test "a lemma that ends in bare data tells the goal something new" {
+  antisymmetry = "assume same: le(a, b) = True, le(b, a) = True => a = b assume trans: {trans}"
+  expect is_proved_by(antisymmetry, "{chain(2)}, le(x2, x0) = True => even(x0) = even(x2)")
+  expect is_proved_by(
+    antisymmetry,
+    "if(and(le(a, b), le(b, a)), Cons(a, Nil), Cons(b, Nil)) = Cons(b, Nil)",
+  )
+  expect is_proved_by(
+    "assume never: le(S(n), n) = True => True = False",
+    "le(S(k), k) = True => even(k) = True",
+  )
+}
+
+test "a lemma whose consequences lead to more of them doesn't use up the steps" {
+  theory = Theory.new(sorting + "assume more: le(a, b) = True, le(a, S(b)) = p => p = True")
+  expect theory.prove("le(a, b) = True => le(a, S(b)) = True", no_cases) is :proved(_)
+  expect theory.prove("le(a, b) = True, le(b, a) = True => a = b", no_cases) is :stuck(_)
+}
+
+test "insertion sort is proved to sort" {
+  theory = Theory.new(
+    sorting + """
+      lemma total: le(a, b) = False => le(b, a) = True
+      lemma insert_sorted: sorted(xs) = True => sorted(insert(n, xs)) = True
+      lemma sort_sorts: sorted(sort(xs)) = True
+      lemma sort_keeps: sorted(xs) = True => sort(xs) = xs
+      lemma sort_twice: sort(sort(xs)) = sort(xs)
+      """,
+    Limits { inductions: each(1, 3) },
+  )
+
+  expect theory.assumptions.is_empty()
+  expect "{theory.prove("sort(xs) = xs")}".starts_with("false: when xs = Cons(S(Z), Cons(Z, Nil)),")
+
+  step = Step { place: :left, rule: :lemma("sort_keeps"), values: [:variable(0)] }
+  proof = Proof { steps: [step], ending: :same }
+  expect theory.check(Theorem {
+    equation: theory.equation("sort(xs) = xs"),
+    proof,
+  }) fails :premise_not_shown
+}

@@ -1,0 +1,78 @@
+// Reasons forward from what a goal assumes, for the laws that rewriting can't use.
+
+import ./budget { Budget, Limit }
+import ./goal { Goal }
+import ./proof { Proof, Rule, Step }
+import ./showing { Trail }
+import ./simplify { Rules, simplify_at }
+import ./term { Equation, Premise, Term }
+import ./uses { Use, Uses, known_terms }
+
+// Something that a goal may take as another premise, and why.
+pub data Consequence { premise: Premise, proof: Proof }
+
+// A lemma that ends in `a = b` has no call for rewriting to look for. It's only used on terms that
+// the goal already has, so that its consequences run out.
+pub fn lemma_consequence(rules: Rules, goal: Goal, edit budget: Budget) -> Consequence?
+    fails Limit {
+  claim budget.follows(old budget, fails Limit.steps)
+
+  for name, lemma in rules.axioms.lemmas {
+    if lemma.premises.is_empty() { continue }
+    if not lemma.left.is_free_of_calls() or not lemma.right.is_free_of_calls() { continue }
+    known = (known_terms(goal) + [goal.left, goal.right]).flat_map(each => each.subterms())
+    var uses = all_uses(rules, goal, :lemma(name), lemma), trail = Trail.new()
+    while uses.next(rules, goal, edit trail, edit budget) is some(use) {
+      invariant budget.follows(old budget, false)
+
+      budget.spend(known.size)
+      if not use.values.all(value => known.has(value)) { continue }
+      found = consequence(:lemma(name), lemma, use)
+      if is_new(rules, goal, found.premise, edit budget) { return found }
+    }
+  }
+
+  none
+}
+
+// The hypothesis for a part such as Cons(y, ys) only looks like the goal once it's been simplified.
+pub fn hypothesis_consequences(rules: Rules, goal: Goal, edit budget: Budget) -> List<Consequence>
+    fails Limit {
+  claim budget.follows(old budget, fails Limit.steps)
+
+  hypothesis = goal.hypothesis else return []
+  var found = List<Consequence>(), informed = Goal { ..goal, hypothesis: none }
+  var uses = all_uses(rules, goal, :hypothesis, hypothesis.equation), trail = Trail.new()
+  while uses.next(rules, goal, edit trail, edit budget) is some(use) {
+    invariant budget.follows(old budget, false)
+
+    next = consequence(:hypothesis, hypothesis.equation, use)
+    if is_new(rules, informed, next.premise, edit budget) {
+      informed.premises.push(next.premise)
+      found.push(next)
+    }
+  }
+
+  found
+}
+
+fn all_uses(rules: Rules, goal: Goal, rule: Rule, law: Equation) -> Uses {
+  Uses.new(rules.axioms, goal, rule, law, List<Term?>.filled(law.variables.size, none))
+}
+
+fn consequence(rule: Rule, law: Equation, use: Use) -> Consequence {
+  step = Step { place: :left, rule, values: use.values, premises: use.premises }
+  Consequence {
+    premise: Premise { left: law.left, right: law.right }.substitute(use.values),
+    proof: Proof { steps: [step], ending: :same },
+  }
+}
+
+fn is_new(rules: Rules, goal: Goal, premise: Premise, edit budget: Budget) -> Bool fails Limit {
+  claim budget.follows(old budget, fails Limit.steps)
+
+  var simpler = goal.with_sides(premise.left, premise.right), trail = Trail.new()
+  _ = simplify_at(rules, edit simpler, :left, edit trail, edit budget)
+  _ = simplify_at(rules, edit simpler, :right, edit trail, edit budget)
+  simpler.left != simpler.right and not goal.assumes(premise)
+}

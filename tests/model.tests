@@ -2,7 +2,7 @@
 
 import random
 
-import ../induction { Limits, Term, Theory }
+import ../induction { Equation, Limits, Term, Theory }
 import ../src/samples { sample_source }
 
 // A Nat is a list of one number, and a Bool is a list of 0 or 1.
@@ -79,10 +79,15 @@ fn holds_on_samples(theory: Theory, text: Str, samples: Size, edit rng: random.R
       )
     })
 
-    if value_of(equation.left, values) != value_of(equation.right, values) { return false }
+    if is_refuted_by(equation, values) { return false }
   }
 
   true
+}
+
+fn is_refuted_by(equation: Equation, values: [Value]) -> Bool {
+  equation.premises.all(each => value_of(each.left, values) == value_of(each.right, values))
+    and value_of(equation.left, values) != value_of(equation.right, values)
 }
 
 // Most pairs of terms are plainly different, so this looks for one that passes a few samples.
@@ -130,7 +135,10 @@ test "fewer steps give the same answer or unknown, and nothing else" (seed: u32)
   set_time_limit(120s)
   theory = Theory.new(sample_source)
   var rng = random.new(seed)
-  text = plausible_equation(theory, edit rng)
+  judge_fewer_steps(theory, plausible_equation(theory, edit rng), edit rng)
+}
+
+fn judge_fewer_steps(theory: Theory, text: Str, edit rng: random.Rng) {
   full = theory.prove(text, modest)
   var steps: Size = 0
   while steps < modest.steps {
@@ -142,4 +150,115 @@ test "fewer steps give the same answer or unknown, and nothing else" (seed: u32)
 
     steps = steps * 2 + 1 + rng.below(10)
   }
+}
+
+// One side always has a function or a constructor, so that the equation's type can be told.
+fn random_equation(edit rng: random.Rng) -> Text {
+  kind = "NLBB"[rng.below(4)]
+  loop {
+    left = random_term(kind, 1 + rng.below(2), edit rng)
+    if left.contains("(") {
+      return "{left} = {random_term(kind, rng.below(2), edit rng)}"
+    }
+  }
+}
+
+// Looks for a law that passes a few samples, though it fails them without its premises.
+fn plausible_law(theory: Theory, edit rng: random.Rng) -> Text {
+  loop {
+    premises = List.filled_by(1 + rng.below(2), _ => random_equation(edit rng)).join(", ")
+    conclusion = random_equation(edit rng)
+    law = "{premises} => {conclusion}"
+    if holds_on_samples(theory, law, 20, edit rng)
+        and not holds_on_samples(theory, conclusion, 10, edit rng)
+        and (rng.below(20) == 0
+          or not holds_on_samples(theory, "{premises} => Z = S(Z)", 20, edit rng)) {
+      return law
+    }
+  }
+}
+
+// Every value of this type with exactly this weight, as NOTES.md measures it.
+fn values_weighing(type_name: Str, weight: Size) -> List<Value> {
+  if type_name == "Nat" { return [[weight]] }
+  if weight == 0 { return [[]] }
+  var lists = List<Value>()
+  for head in 0..weight {
+    lists.append(values_weighing("List", weight - 1 - head).map(tail => [head] + tail))
+  }
+
+  lists
+}
+
+// Whether the variables that aren't chosen yet can refute the law, with at most this much weight.
+fn can_refute(equation: Equation, chosen: [Value], weight: Size) -> Bool {
+  next = equation.variables.get(chosen.size) else return is_refuted_by(equation, chosen)
+  any used in 0..=weight {
+    values_weighing(next.type_name, used)
+      .any(value => can_refute(equation, chosen + [value], weight - used))
+  }
+}
+
+data Tally { proved: Int = 0, by_lemma: Int = 0, refuted: Int = 0, open: Int = 0 }
+
+// Each theorem becomes a lemma, so later answers also rest on earlier ones.
+fn judge_laws(seed: Int, rounds: Size, edit tally: Tally) {
+  var theory = Theory.new(sample_source), rng = random.new(seed)
+  for round in 0..rounds {
+    text = plausible_law(theory, edit rng)
+    equation = theory.equation(text)
+    expect "{equation}".replace(" ", "") == text.replace(" ", "")
+    match theory.prove(text, modest) {
+      :proved(theorem) => {
+        expect holds_on_samples(theory, text, 100, edit rng) and not can_refute(equation, [], 4)
+        tally.proved += 1
+        if theory.explain(theorem).contains("by lemma") { tally.by_lemma += 1 }
+        theory.add_lemma("law{round}", theorem)
+        expect theory.prove(text, Limits { ..modest, inductions: 0, splits: 0 }) is :proved(_)
+      }
+      :refuted(found) => {
+        values = found.values.map(each => value_of(each, []))
+        expect is_refuted_by(equation, values)
+        lengths = List.filled_by(values.size, i => if equation.variables[i].type_name == "List" {
+          values[i].size
+        } else {
+          0
+        })
+
+        weight = values.sum(each => each.sum()) + lengths.sum()
+        expect weight == 0 or not can_refute(equation, [], weight - 1)
+        tally.refuted += 1
+      }
+      :stuck(_) | :unknown(_, _) => tally.open += 1
+    }
+  }
+}
+
+test "proved laws are true, and a counterexample is the lightest that meets the premises" {
+  set_time_limit(120s)
+  var tally = Tally {}
+  for seed in 0..10 { judge_laws(seed, 30, edit tally) }
+
+  // Giving up is always sound, so make sure that it's rare.
+  expect tally.proved >= 100 and tally.by_lemma >= 1 and tally.refuted >= 100 and tally.open <= 25
+}
+
+test "answers about laws are right for new seeds too" (seed: u32) {
+  set_time_limit(120s)
+  var tally = Tally {}
+  judge_laws(seed, 3, edit tally)
+}
+
+test "fewer steps give the same answer or unknown, even while premises are shown" (seed: u32) {
+  set_time_limit(120s)
+  lemmas = """
+    assume total: le(a, b) = False => le(b, a) = True
+    assume trans: le(a, b) = True, le(b, c) = True => le(a, c) = True
+    assume same: eq(a, b) = True => a = b
+    assume back: le(S(a), b) = True => le(a, b) = True
+    """
+
+  theory = Theory.new(sample_source + lemmas, Limits { test_steps: 100 })
+  var rng = random.new(seed)
+  judge_fewer_steps(theory, plausible_law(theory, edit rng), edit rng)
 }

@@ -39,7 +39,7 @@ pub type Ending =
   // The goal is a more general theorem, at these values. Each of the theorem's premises is then one
   // of the goal's premises or conditions.
   | instance(Theorem, List<Term>)
-  // This premise equates different constructors, or a term with a part of itself.
+  // This premise equates different constructors, or a variable or call with a term built around it.
   | impossible_premise(Size)
   // This premise has the same constructor on both sides, and gives way to one for each argument.
   | parts(Size, Proof)

@@ -3,11 +3,10 @@
 
 import ./budget { Budget, Limit }
 import ./goal { Goal }
-import ./order { is_within }
 import ./proof { Place, Proof, Step }
-import ./simplify { Rules, closing_lemma, paired, simplify_at }
+import ./simplify { Rules, closing_lemma, simplify_at }
 import ./syntax { max_term_depth }
-import ./term { Premise, Term }
+import ./term { Premise, Symbol, Term }
 import ./uses { closing_use, known_terms }
 
 // What's been tried while working on one part of a goal. The rest of the goal mustn't change.
@@ -22,7 +21,19 @@ pub type Trail {
   pub readonly is_cut_off: Bool = false,
 }
 
-data Open { sides: Term, size: Size }
+data Open { premise: Premise, function: Symbol?, size: Size }
+
+fn Open.new(premise: Premise) -> Open {
+  function = [premise.left, premise.right]
+    .filter_map(side => if side is :apply(symbol, _) and symbol is :function(_) {
+      symbol
+    } else {
+      none
+    })
+    .first()
+
+  Open { premise, function, size: premise.left.subterms().size + premise.right.subterms().size }
+}
 
 pub fn Trail.new(subject: Place = :left) -> Trail { Trail { subject } }
 
@@ -58,9 +69,10 @@ pub fn show(
 
   if trail.open.size >= max_term_depth { fail Limit.depth }
   inner = goal_for(premise, goal, trail.subject, edit budget)
-  sides = paired(premise.left, premise.right)
-  open = Open { sides, size: sides.subterms().size }
-  is_cut_off = is_growing(trail.open, open, edit budget) and not is_familiar(inner, edit budget)
+  open = Open.new(premise)
+  budget.spend(trail.open.size)
+  is_cut_off =
+    is_growing(trail.open, open) and not is_familiar(inner, trail.open[0].premise, edit budget)
   failed_before = trail.failed.size
   if not is_cut_off { trail.failed.add(premise) }
 
@@ -120,29 +132,20 @@ fn goal_for(premise: Premise, goal: Goal, subject: Place, edit budget: Budget) -
   inner
 }
 
-// Whether a premise is one that led to it, with more inside. By Higman's lemma, every endless chain
-// of different premises comes to such a one.
-fn is_growing(earlier: [Open], latest: Open, edit budget: Budget) -> Bool fails Limit {
-  claim budget.follows(old budget, fails Limit.steps)
-
-  for open in earlier {
-    budget.spend(1)
-    if open.size >= latest.size { continue }
-    budget.spend(latest.size)
-    if is_within(open.sides, latest.sides) { return true }
-  }
-
-  false
+// Whether the latest premise is about the same function as one that led to it, and is larger. There
+// are only so many functions, so an endless chain of different premises has to come to such a one.
+fn is_growing(earlier: [Open], latest: Open) -> Bool {
+  earlier.any(each => each.function == latest.function and each.size < latest.size)
 }
 
-// Whether the sides are within terms that the goal knows about, so that they may be growing toward
-// those. There are only so many such sides.
-fn is_familiar(goal: Goal, edit budget: Budget) -> Bool fails Limit {
+// Whether the sides' arguments all come from what the goal knows or from the first premise, so that
+// they may be growing toward something that's known. There are only so many such sides.
+fn is_familiar(goal: Goal, first: Premise, edit budget: Budget) -> Bool fails Limit {
   claim budget.follows(old budget, fails Limit.steps)
 
-  known = known_terms(goal)
-  for term in known { budget.pay_for(term) }
-  [goal.left, goal.right].all(side => known.any(each => is_within(side, each)))
+  known = (known_terms(goal) + [first.left, first.right]).flat_map(each => each.subterms())
+  budget.spend(known.size)
+  [goal.left, goal.right].all(side => side.arguments().all(each => known.has(each)))
 }
 
 // Each use of a proof is a copy, so a short search could otherwise build a huge one.

@@ -281,11 +281,10 @@ fn by_premise(axioms: Axioms, goal: Goal, place: Place, from: Term, edit budget:
 
   budget.spend(goal.premises.size)
   for index, premise in goal.premises {
-    is_backward = premise.left != from
-    if is_backward and premise.right != from { continue }
-
     // A premise would erase itself.
     if place == :premise_left(index) or place == :premise_right(index) { continue }
+    is_backward = premise.left != from
+    if is_backward and premise.right != from { continue }
     to = if is_backward { premise.left } else { premise.right }
     if is_preferred(axioms, to, from, edit budget) {
       return Rewrite { rule: :premise(index), values: [], is_backward, from, to }

@@ -129,6 +129,8 @@ internal fn Premise.replace(self, from: Term, to: Term) -> Premise {
 internal fn Premise.is_trivial(self) -> Bool { @left == @right }
 
 internal fn Premise.is_impossible(self) -> Bool {
+  // Under one constructor, it's for the arguments to tell. That saves comparing every part.
+  if @parts() is not none { return false }
   @left.clashes_with(@right) or @left.has_part(@right) or @right.has_part(@left)
 }
 

@@ -44,3 +44,22 @@ test "the checker refuses any proof of a false equation, without panicking" (pro
   theory = Theory.new("data Nat = Z | S(Nat) fn f(Nat) -> Nat f(Z) = Z f(S(n)) = f(n)")
   expect theory.check(Theorem { equation: theory.equation("f(n) = n"), proof }) fails _
 }
+
+test "premises that are nearly as deep as allowed are taken apart" {
+  law = "{nested("S", 990, "a")} = {nested("S", 990, "b")} => a = b"
+  expect Theory.new(sample_source).prove(law, Limits { test_steps: 1000 }) is :proved(_)
+}
+
+test "premises that double a term sixty times are unknown, and don't fill the memory" {
+  premises = List.filled_by(60, i => "t{i} = Node(t{i + 1}, Z, t{i + 1})").join(", ")
+  limits = Limits { steps: 100_000, test_steps: 1000 }
+  expect Theory.new(sample_source).prove("{premises} => mirror(mirror(t0)) = t0", limits)
+    is :unknown(:steps, _)
+}
+
+test "a proof whose premises double sixty times is unknown, and doesn't fill the memory" {
+  limits = Limits { steps: 100_000, test_steps: 1000 }
+  lemma = "assume twice: even(n) = True, even(n) = True => even(double(n)) = True"
+  law = "even(n) = True => even({nested("double", 60, "n")}) = True"
+  expect Theory.new(sample_source + lemma, limits).prove(law, limits) is :unknown(:steps, _)
+}

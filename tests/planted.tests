@@ -238,3 +238,32 @@ test "recursion on one argument is judged quickly, whatever happens to the other
 
   panic("the jump was accepted")
 }
+
+// Each of these true lemmas has a premise that leads back to itself, alone or through the others.
+const circular_lemmas: List<Text> = [
+  "le(a, b) = True, le(b, c) = True => le(a, c) = True",
+  "le(S(a), b) = True => le(a, b) = True",
+  "le(double(a), b) = True => le(a, b) = True",
+  "le(a, half(b)) = True => le(a, b) = True",
+  "le(add(a, a), b) = True => le(a, b) = True",
+  "le(max(a, b), b) = True => le(a, b) = True",
+  "le(a, minus(b, a)) = True => le(a, b) = True",
+  "le(double(a), double(b)) = True => le(a, b) = True",
+  "le(b, a) = False => le(a, b) = True",
+  "le(S(b), a) = True => le(a, b) = False",
+  "eq(a, b) = True => le(a, b) = True",
+  "a = b => eq(a, b) = True",
+  "le(a, b) = True, le(b, a) = True => a = b",
+  "double(a) = double(b) => a = b",
+]
+
+test "premises that lead back to each other leave enough steps for a proof" {
+  set_time_limit(120s)
+  var rng = random.new(each(0..6)), lemmas = copy circular_lemmas
+  rng.shuffle(edit lemmas)
+  source = List.filled_by(10, i => "assume lemma{i}: {lemmas[i]}").join("\n")
+  theory = Theory.new(sample_source + source, lemmas_only)
+  for law in ["le(n, n) = True", "le(n, S(n)) = True", "le(half(n), n) = True"] {
+    expect theory.prove(law) is :proved(_)
+  }
+}

@@ -286,6 +286,18 @@ test "a premise may keep growing toward one that the goal has" {
     "assume back: le(S(a), b) = True => le(a, b) = True",
     "le(S(S(S(S(S(m))))), n) = True => le(m, n) = True",
   )
+
+  rising = List.filled_by(6, i => "{"insert(n, ".repeat(i)}xs{")".repeat(i)}")
+  links = List.filled_by(5, i => "before({rising[i]}, {rising[i + 1]}) = True").join(", ")
+  expect is_proved_by(
+    """
+      fn before(List, List) -> Bool
+        before(Nil, _) = True
+        before(Cons(_, xs), ys) = before(xs, ys)
+      assume trans: before(a, b) = True, before(b, c) = True => before(a, c) = True
+      """,
+    "{links}, before({rising[5]}, ys) = True, before(ys, zs) = True => before(xs, zs) = True",
+  )
 }
 
 test "wherever the steps run out while premises are shown, the answer is unknown" {

@@ -11,7 +11,7 @@ import ./src/soundness/ending
 import ./src/soundness/evaluation
 import ./src/soundness/lemmas
 import ./src/soundness/meaning {
-  Value, fits, is_true, obeys_assumptions, obeys_definitions, obeys_types, value_of,
+  Value, fits, is_true, obeys_assumptions, obeys_definitions, obeys_types, premises_hold, value_of,
 }
 import ./src/soundness/model { has_sound_equations }
 import ./src/soundness/replay
@@ -55,8 +55,9 @@ pub proof fn functions_obey_their_theory(call: fn(Text, [Value]) -> Value, theor
   }
 }
 
-// If the checker passes a theorem, its sides are equal for all values of its variables, as long as
-// the theory's assumptions are true. Its other lemmas follow from those, however they were added.
+// If the checker passes a theorem, its sides are equal for all values of its variables that make
+// its premises hold, as long as the theory's assumptions are true. Its other lemmas follow from
+// those, however they were added.
 pub proof fn checked_theorems_are_true(
   call: fn(Text, [Value]) -> Value,
   theory: Theory,
@@ -81,8 +82,9 @@ pub proof fn returned_proofs_pass(theory: Theory, text: Text, limits: Limits) {
   }
 }
 
-// A counterexample gives each variable a value of its type. The sides then come to the values that
-// it says, and those differ. That's so even if a lemma was assumed and is false.
+// A counterexample gives each variable a value of its type. Every premise then holds, and the sides
+// come to the values that it says, which differ. That's so even if a lemma was assumed and is
+// false.
 pub proof fn counterexamples_are_real(
   call: fn(Text, [Value]) -> Value,
   theory: Theory,
@@ -94,6 +96,7 @@ pub proof fn counterexamples_are_real(
     equation = theory.equation(text)
     values = found.values.map(each => value_of(call, each, []))
     fits(theory.axioms, values, equation.variables)
+      and premises_hold(call, equation.premises, values)
       and value_of(call, equation.left, values) == value_of(call, found.left, [])
       and value_of(call, equation.right, values) == value_of(call, found.right, [])
       and value_of(call, equation.left, values) != value_of(call, equation.right, values)

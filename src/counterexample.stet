@@ -202,7 +202,13 @@ fn compare_sides(
   claim budget.follows(old budget, fails Limit.steps)
   claim if succeeds and result is some(found) { refutes(axioms, equation, found) }
 
-  for premise in equation.premises {
+  for i, premise in equation.premises {
+    invariant budget.follows(old budget, false)
+    invariant every each in equation.premises[..i] {
+      evaluated(axioms, each.left, values, max_term_depth)
+        == evaluated(axioms, each.right, values, max_term_depth)
+    }
+
     (one, other) = evaluate_both(axioms, premise.left, premise.right, values, edit budget)
     if one != other { return none }
   }
@@ -227,6 +233,10 @@ fn evaluate_both(
   edit budget: Budget,
 ) -> (Term, Term) fails Limit {
   claim budget.follows(old budget, fails Limit.steps)
+  claim if succeeds {
+    result.0 == evaluated(axioms, left, values, max_term_depth)
+      and result.1 == evaluated(axioms, right, values, max_term_depth)
+  }
 
   one = evaluate(axioms, left, values, edit budget)
   other = evaluate(axioms, right, values, edit budget)

@@ -29,7 +29,7 @@ fn Page.add_subproof(edit self, goal: Goal, proof: Proof, level: Size) fails Fla
 
 fn Page.add_proof(edit self, take start: Goal, proof: Proof, level: Size) fails Flaw {
   var goal = start
-  for step in proof.steps { goal = @add_step(goal, step, level) }
+  for step in proof.steps { @add_step(edit goal, step, level) }
 
   match proof.ending {
     :same => {}
@@ -74,8 +74,7 @@ fn Page.add_proof(edit self, take start: Goal, proof: Proof, level: Size) fails 
   }
 }
 
-// Returns the goal after the step.
-fn Page.add_step(edit self, goal: Goal, step: Step, level: Size) -> Goal fails Flaw {
+fn Page.add_step(edit self, edit goal: Goal, step: Step, level: Size) fails Flaw {
   next = goal.after(@axioms, step)
   changed = match step.place {
     :left | :right => sides(next)
@@ -89,7 +88,7 @@ fn Page.add_step(edit self, goal: Goal, step: Step, level: Size) -> Goal fails F
     @add_subproof(goal.with_sides(needed.left, needed.right), step.premises[i], level + 1)
   }
 
-  next
+  goal = next
 }
 
 fn Page.add_cases(edit self, goal: Goal, subject: Term, cases: [Case], level: Size) fails Flaw {

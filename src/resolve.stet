@@ -9,21 +9,25 @@ type Role = claimed | pattern | result
 
 // Resolves a claim, in which any name that isn't a constructor or a call is a variable.
 pub fn resolve_claim(axioms: Axioms, law: Law) -> Equation fails Mistake {
-  equations = law.premises + [law.conclusion]
-  known_types = variable_types(axioms, equations)
-  var variables = List<Variable>(), premises = List<Premise>()
-  for sides in equations {
-    type_name = evident_type(axioms, sides)
-      else known_types.get(sides.left.name.text)
-      else fail sides.left.name.mistake("the type of these variables can't be told")
+  types = variable_types(axioms, law.premises + [law.conclusion])
+  var variables = List<Variable>()
+  premises = law.premises.map(sides => resolve_sides(axioms, sides, types, edit variables))
+  Premise { left, right } = resolve_sides(axioms, law.conclusion, types, edit variables)
+  Equation { variables, left, right, premises }
+}
 
-    left = resolve(axioms, sides.left, type_name, :claimed, edit variables)
-    right = resolve(axioms, sides.right, type_name, :claimed, edit variables)
-    premises.push(Premise { left, right })
-  }
+fn resolve_sides(
+  axioms: Axioms,
+  sides: Sides,
+  types: Map<Text, Text>,
+  edit variables: List<Variable>,
+) -> Premise {
+  type_name = evident_type(axioms, sides)
+    else types.get(sides.left.name.text)
+    else fail sides.left.name.mistake("the type of these variables can't be told")
 
-  conclusion = premises.pop() else panic("the conclusion came last")
-  Equation { variables, left: conclusion.left, right: conclusion.right, premises }
+  left = resolve(axioms, sides.left, type_name, :claimed, edit variables)
+  Premise { left, right: resolve(axioms, sides.right, type_name, :claimed, edit variables) }
 }
 
 // Returns the type of an equation's sides, unless both are bare variables.

@@ -149,6 +149,7 @@ pub fn simplify_at(
       return steps
     }
 
+    // allow(may-not-terminate): each cycle opens another premise, and their number is limited.
     rewrites = premise_rewrite(rules.axioms, goal, place, edit budget)
       else outermost(
         term,
@@ -272,7 +273,11 @@ fn premise_rewrite(axioms: Axioms, goal: Goal, place: Place, edit budget: Budget
   claim budget.follows(old budget, fails Limit.steps)
 
   if goal.premises.is_empty() { return none }
-  [try outermost(term_at(goal, place), each => by_premise(axioms, goal, place, each, edit budget))]
+  outermost(term_at(goal, place), each => {
+    invariant budget.follows(old budget, false)
+
+    [try by_premise(axioms, goal, place, each, edit budget)]
+  })
 }
 
 fn by_premise(axioms: Axioms, goal: Goal, place: Place, from: Term, edit budget: Budget) -> Rewrite?

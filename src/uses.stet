@@ -120,7 +120,6 @@ fn show_settled(
   var proofs = List<Proof>()
   for premise in law.premises {
     if is_settled(premise.left, bindings) and is_settled(premise.right, bindings) {
-      // allow(may-not-terminate): each call opens another premise, and their number is limited.
       proofs.push(try show(rules, goal, premise.substitute(values), edit trail, edit budget))
     }
   }

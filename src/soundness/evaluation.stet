@@ -7,7 +7,8 @@ import ../matching { match_left }
 import ../syntax { max_term_depth }
 import ../term { Equation, Term }
 import ./meaning {
-  Assignment, Value, fits, is_of_type, obeys_definitions, obeys_types, sides_agree, value_of,
+  Assignment, Value, fits, is_of_type, obeys_definitions, obeys_types, premises_hold, sides_agree,
+  value_of,
 }
 import ./terms
 
@@ -24,6 +25,7 @@ pub proof fn refutation_is_sound(
     refutes(axioms, equation, found)
 
   claim fits(axioms, values, equation.variables)
+  claim premises_hold(call, equation.premises, values)
   claim value_of(call, equation.left, values) == value_of(call, found.left, [])
   claim value_of(call, equation.right, values) == value_of(call, found.right, [])
   claim value_of(call, found.left, []) != value_of(call, found.right, [])
@@ -39,6 +41,13 @@ pub proof fn refutation_is_sound(
       [],
       [],
     )
+  }
+
+  prove every each in equation.premises {
+    value_of(call, each.left, values) == value_of(call, each.right, values)
+  } by {
+    evaluating_keeps_value(call, axioms, each.left, found.values, max_term_depth)
+    evaluating_keeps_value(call, axioms, each.right, found.values, max_term_depth)
   }
 
   evaluating_keeps_value(call, axioms, equation.left, found.values, max_term_depth)

@@ -3,10 +3,10 @@
 import ../axioms { Axioms, Constructor }
 import ../goal { Condition, Goal }
 import ../proof { Place, Rule, Step }
-import ../term { Equation, Term, Variable, is_scoped, substituted }
+import ../term { Equation, Premise, Term, Variable, is_scoped, substituted }
 import ./meaning {
-  Assignment, Value, fits, is_model, is_of_type, is_true, obeys_types, sides_agree, size_of,
-  value_of,
+  Assignment, Value, fits, is_model, is_of_type, is_true, obeys_types, premises_hold, sides_agree,
+  size_of, value_of,
 }
 import ./terms
 
@@ -21,7 +21,8 @@ pub spec fn holds_below(
   every given: Assignment {
     if fits(axioms, given.values, equation.variables)
         and given.values.get(variable) is some(value)
-        and size_of(value) < bound {
+        and size_of(value) < bound
+        and premises_hold(call, equation.premises, given.values) {
       sides_agree(call, equation, given.values)
     }
   }
@@ -36,6 +37,7 @@ pub spec fn assumptions_hold(
   (every each in goal.conditions {
     value_of(call, each.term, values) == value_of(call, each.value, values)
   })
+    and premises_hold(call, goal.premises, values)
     and if goal.hypothesis is some(hypothesis) {
       holds_below(
         call,
@@ -68,11 +70,28 @@ pub spec fn is_valid(call: fn(Text, [Value]) -> Value, axioms: Axioms, goal: Goa
   }
 }
 
+// Each of these premises holds wherever the goal's assumptions do.
+pub spec fn are_shown(
+  call: fn(Text, [Value]) -> Value,
+  axioms: Axioms,
+  goal: Goal,
+  premises: [Premise],
+) -> Bool {
+  every given: Assignment {
+    if applies(call, axioms, goal, given.values) { premises_hold(call, premises, given.values) }
+  }
+}
+
+pub spec fn are_scoped(premises: [Premise], count: Int) -> Bool {
+  every each in premises { is_scoped(each.left, count) and is_scoped(each.right, count) }
+}
+
 // A goal only uses its own variables, so those that a split adds are new.
 pub spec fn is_closed(goal: Goal) -> Bool {
   count = goal.variables.size
   is_scoped(goal.left, count)
     and is_scoped(goal.right, count)
+    and are_scoped(goal.premises, count)
     and (every each in goal.conditions {
       is_scoped(each.term, count) and is_scoped(each.value, count)
     })
@@ -86,7 +105,9 @@ pub proof fn instance_is_scoped(
   terms_given: [Term],
 ) {
   claim if goal.instance(axioms, equation, terms_given) returns sides {
-    is_scoped(sides.left, goal.variables.size) and is_scoped(sides.right, goal.variables.size)
+    is_scoped(sides.left, goal.variables.size)
+      and is_scoped(sides.right, goal.variables.size)
+      and are_scoped(sides.premises, goal.variables.size)
   }
 
   if goal.instance(axioms, equation, terms_given) returns _ {
@@ -101,6 +122,13 @@ pub proof fn instance_is_scoped(
 
     terms.substituting_keeps_scope(equation.left, terms_given, goal.variables.size)
     terms.substituting_keeps_scope(equation.right, terms_given, goal.variables.size)
+    prove every each in equation.premises {
+      is_scoped(substituted(each.left, terms_given), goal.variables.size)
+        and is_scoped(substituted(each.right, terms_given), goal.variables.size)
+    } by {
+      terms.substituting_keeps_scope(each.left, terms_given, goal.variables.size)
+      terms.substituting_keeps_scope(each.right, terms_given, goal.variables.size)
+    }
   }
 }
 
@@ -120,6 +148,8 @@ pub proof fn instance_assigns(
     fits(axioms, assigned, equation.variables)
       and value_of(call, sides.left, values) == value_of(call, equation.left, assigned)
       and value_of(call, sides.right, values) == value_of(call, equation.right, assigned)
+      and premises_hold(call, sides.premises, values)
+        == premises_hold(call, equation.premises, assigned)
   }
 
   if goal.instance(axioms, equation, terms_given) returns _ {
@@ -140,13 +170,24 @@ pub proof fn instance_assigns(
 
     // The same goes for the other side.
     terms.substituting_assigns(call, equation.right, terms_given, values)
+    prove every each in equation.premises {
+      value_of(call, substituted(each.left, terms_given), values)
+          == value_of(call, each.left, assigned)
+        and value_of(call, substituted(each.right, terms_given), values)
+          == value_of(call, each.right, assigned)
+    } by {
+      terms.substituting_assigns(call, each.left, terms_given, values)
+      terms.substituting_assigns(call, each.right, terms_given, values)
+    }
   }
 }
 
-proof fn rule_is_scoped(axioms: Axioms, goal: Goal, rule: Rule, terms_given: [Term]) {
+pub proof fn rule_is_scoped(axioms: Axioms, goal: Goal, rule: Rule, terms_given: [Term]) {
   require is_closed(goal)
   claim if goal.equal_terms(axioms, rule, terms_given) returns sides {
-    is_scoped(sides.left, goal.variables.size) and is_scoped(sides.right, goal.variables.size)
+    is_scoped(sides.left, goal.variables.size)
+      and is_scoped(sides.right, goal.variables.size)
+      and are_scoped(sides.premises, goal.variables.size)
   }
 
   if rule is :definition(name, index)
@@ -175,7 +216,8 @@ proof fn rule_is_sound(
   values: [Value],
 ) {
   require is_model(call, axioms), applies(call, axioms, goal, values)
-  claim if goal.equal_terms(axioms, rule, terms_given) returns sides {
+  claim if goal.equal_terms(axioms, rule, terms_given) returns sides
+      and premises_hold(call, sides.premises, values) {
     value_of(call, sides.left, values) == value_of(call, sides.right, values)
   }
 
@@ -190,7 +232,10 @@ proof fn rule_is_sound(
   if rule is :lemma(name) and axioms.lemmas.get(name) is some(lemma) {
     instance_assigns(call, axioms, goal, lemma, terms_given, values)
     prove is_true(call, axioms, lemma)
-    prove if fits(axioms, given.values, lemma.variables) { sides_agree(call, lemma, given.values) }
+    prove if fits(axioms, given.values, lemma.variables)
+        and premises_hold(call, lemma.premises, given.values) {
+      sides_agree(call, lemma, given.values)
+    }
   }
 
   if rule is :hypothesis
@@ -199,7 +244,8 @@ proof fn rule_is_sound(
     instance_assigns(call, axioms, goal, hypothesis.equation, terms_given, values)
     terms.part_is_smaller(call, hypothesis.whole, part, values)
     prove if hypothesis.whole.has_part(part)
-        and fits(axioms, given.values, hypothesis.equation.variables) {
+        and fits(axioms, given.values, hypothesis.equation.variables)
+        and premises_hold(call, hypothesis.equation.premises, given.values) {
       sides_agree(call, hypothesis.equation, given.values)
     }
   }
@@ -217,6 +263,14 @@ proof fn replacing_keeps_goal_closed(goal: Goal, place: Place, from: Term, to: T
   // or one of the conditions.
   if place is :condition(index) and goal.conditions.get(index) is some(condition) {
     terms.replacing_keeps_scope(condition.term, from, to, goal.variables.size)
+  }
+
+  if place is :premise_left(index) and goal.premises.get(index) is some(premise) {
+    terms.replacing_keeps_scope(premise.left, from, to, goal.variables.size)
+  }
+
+  if place is :premise_right(index) and goal.premises.get(index) is some(premise) {
+    terms.replacing_keeps_scope(premise.right, from, to, goal.variables.size)
   }
 }
 
@@ -239,6 +293,14 @@ proof fn replacing_keeps_meaning(
   terms.replacing_keeps_value(call, goal.right, from, to, values)
   if place is :condition(index) and goal.conditions.get(index) is some(condition) {
     terms.replacing_keeps_value(call, condition.term, from, to, values)
+  }
+
+  if place is :premise_left(index) and goal.premises.get(index) is some(premise) {
+    terms.replacing_keeps_value(call, premise.left, from, to, values)
+  }
+
+  if place is :premise_right(index) and goal.premises.get(index) is some(premise) {
+    terms.replacing_keeps_value(call, premise.right, from, to, values)
   }
 }
 
@@ -263,6 +325,8 @@ proof fn step_keeps_meaning(
   values: [Value],
 ) {
   require is_model(call, axioms), applies(call, axioms, goal, values)
+  require goal.equal_terms(axioms, step.rule, step.values) returns used
+    and premises_hold(call, used.premises, values)
   claim if goal.after(axioms, step) returns next {
     applies(call, axioms, next, values) and is_met(call, next, values) == is_met(call, goal, values)
   }
@@ -281,6 +345,8 @@ pub proof fn step_is_sound(
   step: Step,
 ) {
   require is_model(call, axioms)
+  require goal.equal_terms(axioms, step.rule, step.values) returns used
+    and are_shown(call, axioms, goal, used.premises)
   claim if goal.after(axioms, step) returns next and is_valid(call, axioms, next) {
     is_valid(call, axioms, goal)
   }

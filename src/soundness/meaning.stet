@@ -5,7 +5,7 @@
 // arguments.
 
 import ../axioms { Axioms, Constructor }
-import ../term { Equation, Term, Variable }
+import ../term { Equation, Premise, Term, Variable }
 
 // A finite tree of constructors, of any size.
 pub spec data Value { constructor: Text, fields: List<Value> }
@@ -63,9 +63,22 @@ pub spec fn sides_agree(
   value_of(call, equation.left, values) == value_of(call, equation.right, values)
 }
 
+pub spec fn premises_hold(
+  call: fn(Text, [Value]) -> Value,
+  premises: [Premise],
+  values: [Value],
+) -> Bool {
+  every each in premises {
+    value_of(call, each.left, values) == value_of(call, each.right, values)
+  }
+}
+
 pub spec fn is_true(call: fn(Text, [Value]) -> Value, axioms: Axioms, equation: Equation) -> Bool {
   every given: Assignment {
-    if fits(axioms, given.values, equation.variables) { sides_agree(call, equation, given.values) }
+    if fits(axioms, given.values, equation.variables)
+        and premises_hold(call, equation.premises, given.values) {
+      sides_agree(call, equation, given.values)
+    }
   }
 }
 

@@ -1,12 +1,15 @@
 // A proof that the checker passes shows that its goal is valid.
 
 import ../axioms { Axioms }
-import ../checker { after_steps, check, replay, replay_arguments, replay_cases }
+import ../checker { after_steps, check, replay, replay_arguments, replay_cases, replay_premises }
 import ../goal { Goal }
 import ../proof { Case, Proof, Step, Theorem }
 import ../term { Equation, Term, is_scoped }
-import ./goals { applies, is_closed, is_met, is_valid }
-import ./meaning { Assignment, Value, are_of_types, is_model, is_true, sides_agree, value_of }
+import ./goals { applies, are_shown, is_closed, is_met, is_valid }
+import ./meaning {
+  Assignment, Value, are_of_types, is_model, is_true, premises_hold, sides_agree, value_of,
+}
+import ./premises
 import ./splits
 import ./terms
 
@@ -16,7 +19,23 @@ pub proof fn check_is_sound(call: fn(Text, [Value]) -> Value, axioms: Axioms, th
 
   unfold check
   if check(axioms, theorem) returns _ {
+    spec equation = theorem.equation
+    premises.equated_terms_are_scoped(axioms, equation.left, equation.right, equation.variables)
+    prove every each in equation.premises {
+      is_scoped(each.left, equation.variables.size)
+        and is_scoped(each.right, equation.variables.size)
+    } by {
+      premises.equated_terms_are_scoped(axioms, each.left, each.right, equation.variables)
+    }
+
     replay_is_sound(call, axioms, Goal.of(theorem.equation), theorem.proof)
+  }
+}
+
+// Whatever goal the checker passes this proof for is valid.
+spec fn is_reliable(call: fn(Text, [Value]) -> Value, axioms: Axioms, proof: Proof) -> Bool {
+  every goal: Goal {
+    if is_closed(goal) and replay(axioms, goal, proof) returns _ { is_valid(call, axioms, goal) }
   }
 }
 
@@ -29,6 +48,18 @@ proof fn replay_is_sound(
 ) {
   require is_model(call, axioms), is_closed(start), replay(axioms, start, proof) returns _
   claim is_valid(call, axioms, start)
+
+  prove every step in proof.steps {
+    every shown in step.premises {
+      every goal: Goal {
+        if is_closed(goal) and replay(axioms, goal, shown) returns _ {
+          is_valid(call, axioms, goal)
+        }
+      }
+    }
+  } by {
+    replay_is_sound(call, axioms, goal, shown)
+  }
 
   unfold replay
   steps_are_sound(call, axioms, start, proof.steps)
@@ -59,6 +90,23 @@ proof fn replay_is_sound(
     if proof.ending is :instance(theorem, values) {
       check_is_sound(call, axioms, theorem)
       instance_is_sound(call, axioms, goal, theorem.equation, values)
+    }
+
+    if proof.ending is :impossible_premise(index) {
+      premises.impossible_premise_is_sound(call, axioms, goal, index)
+    }
+
+    if proof.ending is :parts(index, rest) and goal.with_parts(index) returns next {
+      premises.parts_keep_goal_closed(goal, index)
+      replay_is_sound(call, axioms, next, rest)
+      premises.parts_are_sound(call, axioms, goal, index)
+    }
+
+    if proof.ending is :also(premise, shown, rest) and goal.with_premise(premise) returns next {
+      premises.equated_terms_are_scoped(axioms, premise.left, premise.right, goal.variables)
+      replay_is_sound(call, axioms, goal.with_sides(premise.left, premise.right), shown)
+      replay_is_sound(call, axioms, next, rest)
+      premises.another_premise_is_sound(call, axioms, goal, premise)
     }
   }
 }
@@ -126,6 +174,10 @@ proof fn steps_are_sound(
   steps: [Step],
 ) {
   require is_model(call, axioms), is_closed(start)
+  require every step in steps {
+    every shown in step.premises { is_reliable(call, axioms, shown) }
+  }
+
   decreases steps.size
   claim if after_steps(axioms, start, steps) returns end {
     is_closed(end) and (is_valid(call, axioms, start) or not is_valid(call, axioms, end))
@@ -139,7 +191,30 @@ proof fn steps_are_sound(
     if after_steps(axioms, start, earlier) returns before {
       prove before.after(axioms, step) returns next and next == end
       goals.step_keeps_goal_closed(axioms, before, step)
+      premises_are_shown(call, axioms, before, step)
       goals.step_is_sound(call, axioms, before, step)
+    }
+  }
+}
+
+proof fn premises_are_shown(
+  call: fn(Text, [Value]) -> Value,
+  axioms: Axioms,
+  goal: Goal,
+  step: Step,
+) {
+  require is_closed(goal), replay_premises(axioms, goal, step) returns _
+  require every shown in step.premises { is_reliable(call, axioms, shown) }
+  claim goal.equal_terms(axioms, step.rule, step.values) returns used
+    and are_shown(call, axioms, goal, used.premises)
+
+  every_premise(axioms, goal, step)
+  goals.rule_is_scoped(axioms, goal, step.rule, step.values)
+  if goal.equal_terms(axioms, step.rule, step.values) returns used {
+    prove every i in 0..used.premises.size {
+      is_valid(call, axioms, goal.with_sides(used.premises[i].left, used.premises[i].right))
+    } by {
+      prove is_reliable(call, axioms, step.premises[i])
     }
   }
 }
@@ -164,6 +239,7 @@ proof fn instance_is_sound(
   require goal.instance(axioms, equation, terms_given) returns sides
     and sides.left == goal.left
     and sides.right == goal.right
+    and every each in sides.premises { goal.assumes(each) }
   claim is_valid(call, axioms, goal)
 
   prove every given: Assignment {
@@ -173,7 +249,7 @@ proof fn instance_is_sound(
   }
 }
 
-// The last three lemmas say what each of the checker's loops has done once it returns.
+// The last four lemmas say what each of the checker's loops has done once it returns.
 
 proof fn last_step(axioms: Axioms, start: Goal, steps: [Step]) {
   spec earlier = steps[..steps.size - 1]
@@ -183,9 +259,28 @@ proof fn last_step(axioms: Axioms, start: Goal, steps: [Step]) {
 
   claim if after_steps(axioms, start, steps) returns end {
     after_steps(axioms, start, earlier) returns _
+      and replay_premises(axioms, after_steps(axioms, start, earlier), step) returns _
       and after_steps(axioms, start, earlier).after(axioms, step) returns _
       and after_steps(axioms, start, earlier).after(axioms, step) == end
   }
+
+  unfold after_steps
+}
+
+proof fn every_premise(axioms: Axioms, goal: Goal, step: Step) {
+  claim if replay_premises(axioms, goal, step) returns _ {
+    goal.equal_terms(axioms, step.rule, step.values) returns used
+      and used.premises.size == step.premises.size
+      and every i in 0..used.premises.size {
+        replay(
+          axioms,
+          goal.with_sides(used.premises[i].left, used.premises[i].right),
+          step.premises[i],
+        ) returns _
+      }
+  }
+
+  unfold replay_premises
 }
 
 proof fn every_argument(axioms: Axioms, goal: Goal, proofs: [Proof]) {

@@ -4,7 +4,9 @@ import ../axioms { Axioms, Constructor }
 import ../goal { Goal }
 import ../term { Term, is_scoped }
 import ./goals { applies, holds_below, is_closed, is_met, is_valid }
-import ./meaning { Assignment, Value, are_of_types, fits, sides_agree, size_of, value_of }
+import ./meaning {
+  Assignment, Value, are_of_types, fits, premises_hold, sides_agree, size_of, value_of,
+}
 import ./terms
 
 pub proof fn case_is_closed(goal: Goal, subject: Term, constructor: Constructor, names: [Text]) {
@@ -26,6 +28,14 @@ pub proof fn case_is_closed(goal: Goal, subject: Term, constructor: Constructor,
     prove every each in goal.conditions {
       is_scoped(each.term.replace(subject, pattern), larger)
         and is_scoped(each.value.replace(subject, pattern), larger)
+    }
+
+    prove every each in goal.premises {
+      is_scoped(each.left.replace(subject, pattern), larger)
+        and is_scoped(each.right.replace(subject, pattern), larger)
+    } by {
+      stays_scoped(each.left, subject, pattern, count, larger)
+      stays_scoped(each.right, subject, pattern, count, larger)
     }
   }
 }
@@ -113,6 +123,14 @@ proof fn case_covers(
         == value_of(call, each.value.replace(subject, pattern), extended)
     }
 
+    prove every each in goal.premises {
+      value_of(call, each.left.replace(subject, pattern), extended)
+        == value_of(call, each.right.replace(subject, pattern), extended)
+    } by {
+      keeps_value(call, each.left, subject, pattern, values, value.fields)
+      keeps_value(call, each.right, subject, pattern, values, value.fields)
+    }
+
     prove fits(axioms, extended, case.variables)
   }
 }
@@ -157,7 +175,8 @@ proof fn holds_below_any_bound(
   prove every given: Assignment {
     if fits(axioms, given.values, goal.variables)
         and given.values.get(variable) is some(value)
-        and size_of(value) < bound {
+        and size_of(value) < bound
+        and premises_hold(call, goal.premises, given.values) {
       sides_agree(call, goal.equation(), given.values)
     }
   } by {
@@ -175,7 +194,10 @@ pub proof fn induction_is_sound(
   claim is_valid(call, axioms, goal)
 
   prove every given: Assignment {
-    if fits(axioms, given.values, goal.variables) { is_met(call, goal, given.values) }
+    if fits(axioms, given.values, goal.variables)
+        and premises_hold(call, goal.premises, given.values) {
+      is_met(call, goal, given.values)
+    }
   } by {
     holds_below_any_bound(call, axioms, goal, variable, size_of(given.values[variable]) + 1)
   }

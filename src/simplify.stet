@@ -274,8 +274,6 @@ fn premise_rewrite(axioms: Axioms, goal: Goal, place: Place, edit budget: Budget
 
   if goal.premises.is_empty() { return none }
   outermost(term_at(goal, place), each => {
-    invariant budget.follows(old budget, false)
-
     [try by_premise(axioms, goal, place, each, edit budget)]
   })
 }

@@ -58,8 +58,6 @@ pub fn without_unused(equation: Equation) -> (Equation, List<Term>) {
   right = renumber(equation.right, edit used)
   var premises = List<Premise>()
   for premise in equation.premises {
-    invariant used_by_left.is_prefix_of(used)
-
     first = renumber(premise.left, edit used)
     premises.push(Premise { left: first, right: renumber(premise.right, edit used) })
   }

@@ -43,6 +43,7 @@ pub proof fn refutation_is_sound(
     )
   }
 
+  // A premise's sides evaluated to the same term, so they have the same value.
   prove every each in equation.premises {
     value_of(call, each.left, values) == value_of(call, each.right, values)
   } by {

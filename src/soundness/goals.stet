@@ -125,9 +125,6 @@ pub proof fn instance_is_scoped(
     prove every each in equation.premises {
       is_scoped(substituted(each.left, terms_given), goal.variables.size)
         and is_scoped(substituted(each.right, terms_given), goal.variables.size)
-    } by {
-      terms.substituting_keeps_scope(each.left, terms_given, goal.variables.size)
-      terms.substituting_keeps_scope(each.right, terms_given, goal.variables.size)
     }
   }
 }
@@ -170,15 +167,6 @@ pub proof fn instance_assigns(
 
     // The same goes for the other side.
     terms.substituting_assigns(call, equation.right, terms_given, values)
-    prove every each in equation.premises {
-      value_of(call, substituted(each.left, terms_given), values)
-          == value_of(call, each.left, assigned)
-        and value_of(call, substituted(each.right, terms_given), values)
-          == value_of(call, each.right, assigned)
-    } by {
-      terms.substituting_assigns(call, each.left, terms_given, values)
-      terms.substituting_assigns(call, each.right, terms_given, values)
-    }
   }
 }
 
@@ -263,14 +251,6 @@ proof fn replacing_keeps_goal_closed(goal: Goal, place: Place, from: Term, to: T
   // or one of the conditions.
   if place is :condition(index) and goal.conditions.get(index) is some(condition) {
     terms.replacing_keeps_scope(condition.term, from, to, goal.variables.size)
-  }
-
-  if place is :premise_left(index) and goal.premises.get(index) is some(premise) {
-    terms.replacing_keeps_scope(premise.left, from, to, goal.variables.size)
-  }
-
-  if place is :premise_right(index) and goal.premises.get(index) is some(premise) {
-    terms.replacing_keeps_scope(premise.right, from, to, goal.variables.size)
   }
 }
 

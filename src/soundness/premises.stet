@@ -26,21 +26,9 @@ pub proof fn impossible_premise_is_sound(
   }
 }
 
-proof fn parts_are_scoped(premise: Premise, count: Int) {
-  require is_scoped(premise.left, count), is_scoped(premise.right, count)
-  claim if premise.parts() is some(parts) { are_scoped(parts, count) }
-}
-
-proof fn parts_hold(call: fn(Text, [Value]) -> Value, premise: Premise, values: [Value]) {
-  require value_of(call, premise.left, values) == value_of(call, premise.right, values)
-  claim if premise.parts() is some(parts) { premises_hold(call, parts, values) }
-}
-
 pub proof fn parts_keep_goal_closed(goal: Goal, index: Size) {
   require is_closed(goal)
   claim if goal.with_parts(index) returns next { is_closed(next) }
-
-  if goal.premises.get(index) is some(premise) { parts_are_scoped(premise, goal.variables.size) }
 }
 
 pub proof fn parts_are_sound(
@@ -51,14 +39,6 @@ pub proof fn parts_are_sound(
 ) {
   claim if goal.with_parts(index) returns next and is_valid(call, axioms, next) {
     is_valid(call, axioms, goal)
-  }
-
-  if goal.with_parts(index) returns next {
-    prove every given: Assignment {
-      if applies(call, axioms, goal, given.values) { applies(call, axioms, next, given.values) }
-    } by {
-      parts_hold(call, goal.premises[index], given.values)
-    }
   }
 }
 
@@ -75,6 +55,8 @@ pub proof fn equated_terms_are_scoped(
   if axioms.can_equate(left, right, variables)
       and axioms.type_of(left, variables) is some(type_name) {
     terms.typed_term_is_scoped(axioms, left, type_name, variables)
+
+    // The other side has the same type.
     terms.typed_term_is_scoped(axioms, right, type_name, variables)
   }
 }

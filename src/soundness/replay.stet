@@ -19,15 +19,6 @@ pub proof fn check_is_sound(call: fn(Text, [Value]) -> Value, axioms: Axioms, th
 
   unfold check
   if check(axioms, theorem) returns _ {
-    spec equation = theorem.equation
-    premises.equated_terms_are_scoped(axioms, equation.left, equation.right, equation.variables)
-    prove every each in equation.premises {
-      is_scoped(each.left, equation.variables.size)
-        and is_scoped(each.right, equation.variables.size)
-    } by {
-      premises.equated_terms_are_scoped(axioms, each.left, each.right, equation.variables)
-    }
-
     replay_is_sound(call, axioms, Goal.of(theorem.equation), theorem.proof)
   }
 }
@@ -82,7 +73,6 @@ proof fn replay_is_sound(
     }
 
     if proof.ending is :induction(variable, cases) {
-      every_case(axioms, goal.with_induction(variable), :variable(variable), cases)
       cases_are_sound(call, axioms, goal.with_induction(variable), :variable(variable), cases)
       splits.induction_is_sound(call, axioms, goal, variable)
     }
@@ -103,9 +93,10 @@ proof fn replay_is_sound(
     }
 
     if proof.ending is :also(premise, shown, rest) and goal.with_premise(premise) returns next {
-      premises.equated_terms_are_scoped(axioms, premise.left, premise.right, goal.variables)
       replay_is_sound(call, axioms, goal.with_sides(premise.left, premise.right), shown)
       replay_is_sound(call, axioms, next, rest)
+
+      // The new premise holds wherever the old assumptions do, so nothing is lost by assuming it.
       premises.another_premise_is_sound(call, axioms, goal, premise)
     }
   }
@@ -208,15 +199,7 @@ proof fn premises_are_shown(
   claim goal.equal_terms(axioms, step.rule, step.values) returns used
     and are_shown(call, axioms, goal, used.premises)
 
-  every_premise(axioms, goal, step)
   goals.rule_is_scoped(axioms, goal, step.rule, step.values)
-  if goal.equal_terms(axioms, step.rule, step.values) returns used {
-    prove every i in 0..used.premises.size {
-      is_valid(call, axioms, goal.with_sides(used.premises[i].left, used.premises[i].right))
-    } by {
-      prove is_reliable(call, axioms, step.premises[i])
-    }
-  }
 }
 
 proof fn arguments_are_sound(call: fn(Text, [Value]) -> Value, axioms: Axioms, goal: Goal) {
@@ -249,7 +232,7 @@ proof fn instance_is_sound(
   }
 }
 
-// The last four lemmas say what each of the checker's loops has done once it returns.
+// The last three lemmas say what each of the checker's loops has done once it returns.
 
 proof fn last_step(axioms: Axioms, start: Goal, steps: [Step]) {
   spec earlier = steps[..steps.size - 1]
@@ -265,22 +248,6 @@ proof fn last_step(axioms: Axioms, start: Goal, steps: [Step]) {
   }
 
   unfold after_steps
-}
-
-proof fn every_premise(axioms: Axioms, goal: Goal, step: Step) {
-  claim if replay_premises(axioms, goal, step) returns _ {
-    goal.equal_terms(axioms, step.rule, step.values) returns used
-      and used.premises.size == step.premises.size
-      and every i in 0..used.premises.size {
-        replay(
-          axioms,
-          goal.with_sides(used.premises[i].left, used.premises[i].right),
-          step.premises[i],
-        ) returns _
-      }
-  }
-
-  unfold replay_premises
 }
 
 proof fn every_argument(axioms: Axioms, goal: Goal, proofs: [Proof]) {

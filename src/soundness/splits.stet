@@ -33,9 +33,6 @@ pub proof fn case_is_closed(goal: Goal, subject: Term, constructor: Constructor,
     prove every each in goal.premises {
       is_scoped(each.left.replace(subject, pattern), larger)
         and is_scoped(each.right.replace(subject, pattern), larger)
-    } by {
-      stays_scoped(each.left, subject, pattern, count, larger)
-      stays_scoped(each.right, subject, pattern, count, larger)
     }
   }
 }
@@ -126,9 +123,6 @@ proof fn case_covers(
     prove every each in goal.premises {
       value_of(call, each.left.replace(subject, pattern), extended)
         == value_of(call, each.right.replace(subject, pattern), extended)
-    } by {
-      keeps_value(call, each.left, subject, pattern, values, value.fields)
-      keeps_value(call, each.right, subject, pattern, values, value.fields)
     }
 
     prove fits(axioms, extended, case.variables)

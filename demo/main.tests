@@ -12,3 +12,14 @@ test "the demo proves, refutes, gets stuck, and gets past that with a lemma" {
   expect stuck.starts_with("stuck at onto(onto(xs1, Cons(n1, Nil)), Nil) = Cons(n1, xs1)")
   expect proved == "proved: onto(onto(xs, Nil), Nil) = xs"
 }
+
+test "the demo proves that a sort sorts, and shows how each premise was shown" {
+  var stdout = FakeStdout.new()
+  with Console = edit stdout { show_sorting_proof() }
+  expect stdout.out.utf8_lossy().contains("""
+        sorted(insert(n1, sort(xs1))) = True  by sort
+        True = True  by lemma insert_sorted, since:
+          sorted(sort(xs1)) = True
+          True = True  by the hypothesis
+    """)
+}

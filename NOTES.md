@@ -28,8 +28,11 @@ None.
 - Goals are unfolded by the definitions, so a lemma's sides are matched unfolded too, and the proof
   folds them back. A side isn't matched if it unfolds to a constructor, loses a variable, takes over
   10,000 steps, or can't be folded back. An instance of a whole lemma is proved as it stands.
-- A lemma's premise is shown by rewriting alone, with no split or induction of its own. One that leads
-  back to itself is given up, and the search goes on without that use of the lemma.
+- A lemma's premise is shown by rewriting alone, with no split or induction of its own. One that comes
+  up again while it's being shown is given up. One that comes back larger, about the same function, has
+  to do without lemmas that have premises, unless its arguments are terms that the goal already has.
+- A lemma's variable that only its premises have is found from the goal's premises, cases and induction
+  assumption, or from the other side of a premise, and never from another lemma.
 - A stuck goal's premises are simplified, and those that have become `x = x` are left out.
 - A type's cases come in the order that they were declared, except that the simplest comes first.
 - A text can't nest terms over 1000 deep, or use `data`, `fn`, `lemma` or `assume` as a name.

@@ -50,19 +50,48 @@ by induction on m:
 
 proved: half(add(n, n)) = n
 ```
-demo/main.stet does the same for lists.
+demo/main.stet does the same for lists, and proves that insertion sort sorts.
 
 ## Writing a theory
 | Declaration | What it says |
 |-|-|
 | `data List = Nil \| Cons(Nat, List)` | A type and its constructors, which start with a capital. It needs a finite value. |
 | `fn length(List) -> Nat`, and then its equations | The first equation that matches a call is used, and `_` matches anything. They have to cover every call. Recursion has to keep taking constructors off some argument, and may be mutual. |
-| `lemma NAME: LEFT = RIGHT` | It's proved as the theory is read, from the lemmas above it. |
+| `lemma NAME: LEFT = RIGHT` | It's proved as the theory is read, from the lemmas above it. It may have premises, as may an `assume`. |
 | `assume NAME: LEFT = RIGHT` | You've proved it elsewhere. It's tested on small values, and then trusted. `theory.assumptions` lists these. |
 
 Any other name without parentheses is a variable, whose type comes from where it's used. `//` starts a
 comment, and line breaks don't matter. Nothing is built in, so declare your own Bool and `if`. Types
 aren't generic, and functions aren't values.
+
+## Premises
+A law that only holds under a condition starts with one or more equations, and then `=>`:
+```text
+lemma total: le(a, b) = False => le(b, a) = True
+lemma trans: le(a, b) = True, le(b, c) = True => le(a, c) = True
+lemma insert_sorted: sorted(xs) = True => sorted(insert(n, xs)) = True
+lemma sort_sorts: sorted(sort(xs)) = True
+```
+It says that the last two sides are equal for all values that make every premise hold, so it's true if
+the premises can never hold. You can write one anywhere but in a function's definition. A premise may
+equate any two terms of one type, and `a = b` is fine if the rest of the law tells their type.
+
+The search simplifies the premises, rewrites by them, splits and inducts on what they wait for, and
+closes a case in which they're impossible. The induction assumption has the premises too.
+
+A lemma or the induction assumption is only used where its premises are shown, by rewriting with the
+goal's premises and cases, the definitions and the lemmas. A variable that only the premises have, like
+`b` in `trans`, is found by matching them with what the goal knows. A lemma that ends in bare data, such
+as `a = b`, gives the goal another premise. Each `Step` holds a proof of each premise that it needs,
+which `explain` writes after "since":
+```text
+sorted(insert(n1, sort(xs1))) = True  by sort
+True = True  by lemma insert_sorted, since:
+  sorted(sort(xs1)) = True
+  True = True  by the hypothesis
+```
+A premise that leads back to itself is given up. Each such lemma is still tried a little, so a dozen
+about one function can slow a long search until it runs out of steps.
 
 ## Answers
 `theory.prove(text)` fails with a `SourceError` if the text is wrong, and otherwise returns one of these.
@@ -70,20 +99,20 @@ aren't generic, and functions aren't values.
 | Outcome | What it holds |
 |-|-|
 | `:proved(theorem)` | The equation and its proof tree, which is plain data (src/proof.stet). |
-| `:refuted(counterexample)` | A value for each variable, and what the two sides then come to. |
-| `:stuck(goal)` | A case that it couldn't finish, simplified. A lemma that rewrites this goal is probably what's missing. The equation may also be false for larger values than were tried. |
+| `:refuted(counterexample)` | A value for each variable, which makes every premise hold, and what the two sides then come to. |
+| `:stuck(goal)` | A case that it couldn't finish, simplified, with the premises in force. A lemma that rewrites this goal is probably what's missing. The equation may also be false for larger values than were tried. |
 | `:unknown(limit, goal?)` | It ran out of steps, or went over 1000 levels deep. If a shallower search had got stuck, you get that goal too. |
 
 `theory.check(theorem)` replays a proof from anywhere, without the search, and fails with its `Flaw`.
-`explain` and `add_lemma` check theirs first. Names aren't checked, so to be sure what someone else's
-theorem says, compare its `equation` with `theory.equation(text)`. To write a proof by hand, see that
-and `theory.definition`.
+`explain` and `add_lemma` check theirs first. A proof's names are only for show, and aren't checked. So
+to be sure what someone else's theorem says, compare its `equation` with `theory.equation(text)`. To
+write a proof by hand, see that and `theory.definition`.
 
 `prove` and `Theory.new` also take limits, as in `theory.prove(text, Limits { inductions: 4 })`.
 
 | Limit | Default | What it limits |
 |-|-|-|
-| `steps` | 10,000,000 | All the work for one equation. Using them up typically takes under a second, or about ten if an equation has hundreds of levels or variables. |
+| `steps` | 10,000,000 | All the work for one equation, including showing premises. Using them up typically takes under a second, or about ten if an equation has hundreds of levels or variables. |
 | `test_steps` | 500,000 | The part of that which one hunt for a counterexample may take. |
 | `inductions` | 3 | Inductions inside each other. The inner ones prove simple lemmas for you. |
 | `splits` | 4 | Other splits by constructor on one branch, apart from those on conditions. |
@@ -99,8 +128,9 @@ equations that a text was read into, which `theory.definition` and `theory.equat
   right types gives a value of the right type, and all the equations hold, so they can't contradict
   each other. That the equations are well typed, and that the graph library ordered the functions
   rightly, is checked each time that a theory is read.
-- **The checker only passes true equations,** as long as the lemmas in `theory.assumptions` are true.
-  That covers every kind of step, and proofs from anywhere.
+- **The checker only passes true laws,** as long as the lemmas in `theory.assumptions` are true. That
+  covers every kind of step, and proofs from anywhere. A lemma and the induction assumption are only
+  taken to hold where their premises do, so no use that skips a premise can prove anything false.
 - **Every other lemma has a proof that the checker passes,** from the lemmas before it.
   `assumptions` is exactly the names that the text declares with `assume`.
 - `add_lemma` succeeds just when the name is new and the checker passes the theorem. It then stores
@@ -108,10 +138,12 @@ equations that a text was read into, which `theory.definition` and `theory.equat
 - **The induction assumption is used only on strictly smaller parts.**
 - **A returned proof is of the equation that you asked about, and passes the checker.** That's checked
   on every call, and a wrong proof from the search would panic.
-- **A counterexample really makes the two sides differ,** and they come to the values that it gives,
-  even if you've assumed a false lemma. That its terms are well-typed values is checked on every call.
+- **A counterexample really makes every premise hold and the two sides differ,** and they come to the
+  values that it gives, even if you've assumed a false lemma. That its terms are well-typed values is
+  checked on every call.
 - **The answer is "ran out of steps" just when the work asked for more than `steps`** (src/decide.stet).
-  A hunt for a counterexample that runs out is only passed over if it had the whole of its own share.
+  That includes showing premises. A hunt for a counterexample that runs out is only passed over if it
+  had the whole of its own share.
 
 ## What's only tested
 - Reading a text into the types, equations and lemmas that it means, and writing answers out.
@@ -124,7 +156,10 @@ equations that a text was read into, which `theory.definition` and `theory.equat
 - That the checker passes right proofs, that the search finds them, that counterexamples are small,
   and that stuck goals are useful. Drawn equations are compared with the machine's own numbers and
   lists, and in drawn theories with a plain interpreter. Planted counterexamples have to be found.
+- That a proof is refused for leaving out a premise even when its law is true. That premises get shown
+  and used, that ones which lead back to themselves leave enough steps, and that a counterexample is
+  the smallest that meets them. Drawn laws are judged in the same two ways as drawn equations.
 - That lemmas get used, even ones about helper functions, and don't rewrite for ever. One more lemma
   can still lead the search away from a proof that it found before.
-- That a false `assume` is refused. Only small values are tried, and only those that can be run within
-  the limits, which may be none. So a false one can get in.
+- That a false `assume` is refused. Only small values are tried, and only those that meet its premises
+  and can be run within the limits, which may be none. It's trusted even so, and a false one can get in.

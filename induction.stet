@@ -86,6 +86,7 @@ pub fn Theory.new(source: Str, limits: Limits = Limits {}) -> Theory fails Sourc
 }
 
 // Tries to prove an equation, such as "reverse(reverse(xs)) = xs", for all values of its variables.
+// One with premises, such as "le(a, b) = False => le(b, a) = True", is about those that meet them.
 pub fn Theory.prove(self, text: Str, limits: Limits = Limits {}) -> Outcome fails SourceError {
   claim if succeeds { result == decide.decide(@axioms, @equation(text), limits) }
 
@@ -115,7 +116,8 @@ pub fn Theory.add_lemma(edit self, name: Str, theorem: Theorem) fails Flaw | Nam
   @axioms.lemmas[name] = theorem.equation
 }
 
-// Reads an equation. Its variables are numbered in the order that they first appear.
+// Reads an equation and any premises. Its variables are numbered in the order that they first
+// appear.
 pub fn Theory.equation(self, text: Str) -> Equation fails SourceError {
   resolve_claim(@axioms, syntax.read_equation(text)) catch mistake { fail located(mistake, text) }
 }

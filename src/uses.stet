@@ -199,7 +199,7 @@ pub fn clues_in(sides: [Term]) -> List<Term> {
 
 // The sides of what a goal assumes, with those of its hypothesis for each smaller part.
 pub fn known_terms(goal: Goal) -> List<Term> {
-  var known = goal.premise_sides()
+  var known = goal.premises.flat_map(each => [each.left, each.right])
   for condition in goal.conditions {
     if condition.term is :apply(:function(_), _) { known.append([condition.term, condition.value]) }
   }

@@ -264,6 +264,11 @@ test "a variable is found however the lemma's premises are written" {
   expect is_proved_by("assume law: {lemma}", lemma)
 }
 
+test "a variable is found even from a premise that says nothing" {
+  law = "le(a, b) = False, even(n) = even(n) => le(b, a) = True"
+  expect is_proved_by("assume law: {law}", law)
+}
+
 test "a lemma whose premise leads back to itself doesn't use up the steps" {
   lemma = each(
     "le(S(a), b) = True => le(a, b) = True",

@@ -1,7 +1,10 @@
 # Notes
 
 ## Open questions
-None.
+- The ticket says that the theory's lemmas help to discharge an assumption. Taken to the letter, that
+  would let one prove itself, and break rules 2 and 7. So the assumption is left out, and so is each
+  lemma that rests on it. That goes by the proof that the lemma has, even if another could do without
+  the assumption. Should a discharge try to prove such lemmas again? For now it doesn't.
 
 ## Rules that must always hold
 1. Every proof that I'm given passes the checker.
@@ -13,7 +16,10 @@ None.
    other answers.
 6. A function is accepted only if it has one result for every input, so my definitions can't
    contradict each other.
-7. A lemma is either listed as an assumption, or has a checked proof from the lemmas before it.
+7. A lemma is either listed as an assumption, or has a checked proof from other lemmas. No lemma rests
+   on itself, either directly or through others.
+8. A name leaves the list of assumptions only when I discharge it and the answer is proved.
+9. Every proof that passed the checker before I discharged an assumption still passes afterwards.
 
 ## Other rules
 - Reaching `inductions` or `splits` gives a stuck goal, and not unknown, as does a hunt for a
@@ -40,3 +46,5 @@ None.
 - An equation between two bare variables is refused, unless the rest of its law gives their type.
 - A function's equation is refused if those above it leave it nothing to match.
 - A lemma's name can't be used twice.
+- A lemma rests on each one that its proof cites anywhere, even needlessly, and on all that those rest
+  on. A discharged assumption rests on what its new proof cites, and those that cited it now do too.

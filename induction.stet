@@ -16,6 +16,7 @@ import scan
 import ./src/axioms { Axioms }
 import ./src/budget
 import ./src/checker
+import ./src/citations { Citations }
 import ./src/counterexample
 import ./src/decide
 import ./src/declare { declare, is_well_defined }
@@ -67,6 +68,7 @@ NameTaken is Shown {
 // Data types, functions that are known to give one result for every input, and lemmas.
 pub type Theory {
   internal readonly axioms: Axioms,
+  internal readonly citations: Citations,
   // The names of the lemmas that were taken on trust. A proof is only as good as these are.
   pub readonly assumptions: List<Text>,
 }
@@ -113,6 +115,7 @@ pub fn Theory.add_lemma(edit self, name: Str, theorem: Theorem) fails Flaw | Nam
 
   if @axioms.lemmas.has(name) { fail NameTaken { name } }
   @check(theorem)
+  @citations.record(name, theorem.proof)
   @axioms.lemmas[name] = theorem.equation
 }
 
@@ -131,10 +134,10 @@ pub fn Theory.definition(self, function: Str) -> [Equation]? {
 fn read_theory(text: Str, limits: Limits) -> Theory fails Mistake {
   source = syntax.read_source(text)
   assumptions = source.lemmas.filter(lemma => lemma.is_assumed).map(lemma => lemma.name.text)
-  var axioms = declare(source)
-  for lemma in source.lemmas { declare_lemma(edit axioms, lemma, limits) }
+  var axioms = declare(source), citations = Citations.new()
+  for lemma in source.lemmas { declare_lemma(edit axioms, edit citations, lemma, limits) }
 
-  Theory { axioms, assumptions }
+  Theory { axioms, citations, assumptions }
 }
 
 fn located(mistake: Mistake, text: Str) -> SourceError {

@@ -165,6 +165,20 @@ test "a lemma can't rest on itself, or on one that comes after it" {
   expect source_refusal(needy + needed)?.starts_with("`halves` isn't proved") == true
 }
 
+test "a theory remembers what its lemmas rest on, however they were added" {
+  var theory = Theory.new(
+    sample_source + """
+      assume halves: half(add(n, n)) = n
+      lemma written: half(add(double(n), double(n))) = double(n)
+      lemma apart: le(n, n) = True
+      """
+  )
+
+  :proved(theorem) = theory.prove("half(add(n, n)) = n") else panic("it was assumed")
+  theory.add_lemma("added", theorem)
+  expect theory.citations.resting_on("halves") == Set.of(["halves", "written", "added"])
+}
+
 test "only an assumption can bring in a false equation, and it stays listed" {
   // This is false from 61 on, which is further than these limits let the hunt go.
   limits = Limits { test_steps: 500 }

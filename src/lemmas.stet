@@ -3,6 +3,7 @@
 import ./axioms { Axioms }
 import ./budget { Budget }
 import ./checker
+import ./citations { Citations }
 import ./counterexample { Counterexample, Effort, find_counterexample }
 import ./decide { Limits, decide }
 import ./declare { declared_twice }
@@ -42,7 +43,12 @@ pub spec fn are_lemmas_earned(axioms: Axioms, trusted: [Text]) -> Bool {
   }
 }
 
-pub fn declare_lemma(edit axioms: Axioms, lemma: LemmaSyntax, limits: Limits) fails Mistake {
+pub fn declare_lemma(
+  edit axioms: Axioms,
+  edit citations: Citations,
+  lemma: LemmaSyntax,
+  limits: Limits,
+) fails Mistake {
   claim if succeeds {
     stated = resolve_claim(old axioms, lemma.law)
     adds_lemma(old axioms, axioms, lemma.name.text, stated)
@@ -59,7 +65,8 @@ pub fn declare_lemma(edit axioms: Axioms, lemma: LemmaSyntax, limits: Limits) fa
     }
   } else {
     outcome = decide(axioms, equation, limits)
-    if outcome is not :proved(_) { fail name.mistake("`{name.text}` isn't proved ({outcome})") }
+    :proved(theorem) = outcome else fail name.mistake("`{name.text}` isn't proved ({outcome})")
+    citations.record(name.text, theorem.proof)
   }
 
   axioms.lemmas[name.text] = equation

@@ -65,11 +65,18 @@ NameTaken is Shown {
   fn text(self) -> Text { "there's already a lemma `{@name}`" }
 }
 
+// This name isn't in a theory's list of assumptions, so there's nothing to discharge.
+pub data NotAssumed { name: Text }
+
+NotAssumed is Shown {
+  fn text(self) -> Text { "`{@name}` isn't an assumption" }
+}
+
 // Data types, functions that are known to give one result for every input, and lemmas.
 pub type Theory {
   internal readonly axioms: Axioms,
   internal readonly citations: Citations,
-  // The names of the lemmas that were taken on trust. A proof is only as good as these are.
+  // The names of the lemmas that are still taken on trust. A proof is only as good as these are.
   pub readonly assumptions: List<Text>,
 }
   claim is_well_defined(@axioms)
@@ -117,6 +124,26 @@ pub fn Theory.add_lemma(edit self, name: Str, theorem: Theorem) fails Flaw | Nam
   @check(theorem)
   @citations.record(name, theorem.proof)
   @axioms.lemmas[name] = theorem.equation
+}
+
+// Tries to prove an assumption, from all the lemmas that don't rest on it. If that's done, its name
+// leaves `assumptions`, and it stays a lemma. Any other answer changes nothing.
+pub fn Theory.discharge(edit self, name: Str, limits: Limits = Limits {}) -> Outcome
+    fails NotAssumed {
+  if not @assumptions.has(name) { fail NotAssumed { name } }
+  outcome = decide.decide(@axioms_without(name), @axioms.lemmas[name], limits)
+  if outcome is :proved(theorem) {
+    @citations.record(name, theorem.proof)
+    @assumptions.retain(each => each != name)
+  }
+
+  outcome
+}
+
+// Leaves out a lemma and those that rest on it, since a proof of it from them would be circular.
+internal fn Theory.axioms_without(self, name: Str) -> Axioms {
+  resting = @citations.resting_on(name)
+  Axioms { ..@axioms, lemmas: @axioms.lemmas.filter((each, _) => not resting.has(each)) }
 }
 
 // Reads an equation and any premises. Its variables are numbered in the order that they first

@@ -164,3 +164,84 @@ test "a discharge leaves a copy of the theory alone" {
   expect theory.discharge("add_zero") is :proved(_)
   expect original.assumptions == ["add_zero", "halves", "total"]
 }
+
+// The false ones only fail on values that `hasty` never tries, and several laws prove each other.
+table Law     | text: Str                               | is_true: Bool {
+  add_zero    | "add(n, Z) = n"                         | true
+  add_succ    | "add(m, S(n)) = S(add(m, n))"           | true
+  commutes    | "add(m, n) = add(n, m)"                 | true
+  halves      | "half(add(n, n)) = n"                   | true
+  total       | "le(a, b) = False => le(b, a) = True"   | true
+  small       | "le(n, S(Z)) = True"                    | false
+  half_small  | "le(half(n), S(Z)) = True"              | false
+  small_if_so | "le(Z, n) = True => le(n, S(Z)) = True" | false
+}
+
+const hasty = Limits { steps: 20_000, test_steps: 0, inductions: 1 }
+
+type Action = add(Law) | discharge(u8)
+
+// What a user could write down about a lemma, from the written-out proofs alone.
+data Entry { name: Text, law: Law, is_assumed: Bool, proof: Text = "" }
+
+fn rests_on(entries: [Entry], entry: Entry, name: Str) -> Bool {
+  entry.name == name or entries.any(other => {
+    entry.proof.contains("lemma {other.name}") and rests_on(entries, other, name)
+  })
+}
+
+fn assuming(entries: [Entry]) -> Theory {
+  Theory.new(
+    definitions + entries.map(each => "assume {each.name}: {each.law.text}\n").join(""),
+    hasty,
+  )
+}
+
+// No name is the start of another.
+fn name_at(index: Size) -> Text { "lemma_{index}_" }
+
+test "a discharge answers as a theory would that only had the lemmas that don't rest on it" (
+  first: Law,
+  others: List<Law>,
+  actions: List<Action>,
+) {
+  set_time_limit(120s)
+  assumed = [first] + others
+  var entries =
+    List.filled_by(assumed.size, i => Entry { name: name_at(i), law: assumed[i], is_assumed: true })
+  var theory = assuming(entries), theorems = List<Theorem>()
+  for action in actions {
+    match action {
+      :add(law) => {
+        :proved(theorem) = theory.prove(law.text, hasty) else continue
+        name = name_at(entries.size)
+        theory.add_lemma(name, theorem)
+        entries.push(Entry { name, law, is_assumed: false, proof: theory.explain(theorem) })
+        theorems.push(theorem)
+      }
+      :discharge(pick) => {
+        index = Int(pick) % entries.size
+        Entry { name, law, is_assumed, .. } = entries[index]
+        if is_assumed {
+          usable = entries.filter(each => not rests_on(entries, each, name))
+          outcome = theory.discharge(name, hasty)
+          expect outcome == assuming(usable).prove(law.text, hasty)
+          if outcome is :proved(theorem) {
+            entries[index] = Entry { name, law, is_assumed: false, proof: theory.explain(theorem) }
+            theorems.push(theorem)
+          }
+        } else {
+          expect theory.discharge(name, hasty) fails NotAssumed { .. }
+        }
+      }
+    }
+
+    listed = entries.filter(each => each.is_assumed)
+    expect theory.assumptions == listed.map(each => each.name)
+
+    // A false lemma always leaves a false assumption in the list.
+    expect entries.all(each => each.law.is_true) or listed.any(each => not each.law.is_true)
+  }
+
+  for theorem in theorems { expect theory.check(theorem) succeeds }
+}

@@ -1,4 +1,4 @@
-import ./proof { Case, Ending, Step, Theorem }
+import ./proof { Ending, Theorem }
 import ./term { Equation, Premise, Term }
 
 const done = Proof { ending: :same }

@@ -16,15 +16,16 @@ import scan
 import ./src/axioms { Axioms }
 import ./src/budget
 import ./src/checker
-import ./src/citations { Citations }
+import ./src/citations { Citations, Names }
 import ./src/counterexample
 import ./src/decide
 import ./src/declare { declare, is_well_defined }
 import ./src/explain
 import ./src/goal
-import ./src/lemmas { adds_lemma, are_lemmas_earned, declare_lemma }
+import ./src/lemmas { adds_lemma, are_lemmas_earned, declare_lemma, is_part }
 import ./src/proof
 import ./src/resolve { resolve_claim }
+import ./src/soundness/earning
 import ./src/syntax { Mistake }
 import ./src/term
 
@@ -80,7 +81,8 @@ pub type Theory {
   pub readonly assumptions: List<Text>,
 }
   claim is_well_defined(@axioms)
-  claim are_lemmas_earned(@axioms, @assumptions)
+  claim are_lemmas_earned(@axioms, @citations, @assumptions)
+  claim every pub method except [discharge] { @assumptions == old @assumptions }
 
 // Reads declarations, which are written as README.md describes. Each `lemma` is proved in turn,
 // within the limits.
@@ -124,16 +126,55 @@ pub fn Theory.add_lemma(edit self, name: Str, theorem: Theorem) fails Flaw | Nam
   @check(theorem)
   @citations.record(name, theorem.proof)
   @axioms.lemmas[name] = theorem.equation
+  proof earning.proving_keeps_lemmas_earned(
+    old @axioms,
+    @axioms,
+    old @citations,
+    @citations,
+    @assumptions,
+    name,
+    theorem,
+  )
 }
 
 // Tries to prove an assumption, from all the lemmas that don't rest on it. If that's done, its name
 // leaves `assumptions`, and it stays a lemma. Any other answer changes nothing.
 pub fn Theory.discharge(edit self, name: Str, limits: Limits = Limits {}) -> Outcome
     fails NotAssumed {
+  claim succeeds == (old @assumptions).has(name)
+  claim if succeeds {
+    result == decide.decide((old self).axioms_without(name), (old @axioms).lemmas[name], limits)
+  }
+
+  claim if succeeds and result is :proved(theorem) {
+    @assumptions == (old @assumptions).filter(each => each != name)
+      and @axioms.lemmas.get(name) == theorem.equation
+      and @check(theorem) returns _
+  } else {
+    identical(self, old self)
+  }
+
+  // No lemma is lost, changed or moved, so no proof stops passing.
+  claim identical(@axioms, old @axioms)
+  claim every theorem: Theorem {
+    if (old self).check(theorem) returns _ { @check(theorem) returns _ }
+  }
+
   if not @assumptions.has(name) { fail NotAssumed { name } }
-  outcome = decide.decide(@axioms_without(name), @axioms.lemmas[name], limits)
+  usable = @axioms_without(name)
+  outcome = decide.decide(usable, @axioms.lemmas[name], limits)
   if outcome is :proved(theorem) {
+    @check(theorem) catch flaw { panic("more lemmas can't spoil a proof: {flaw}") }
     @citations.record(name, theorem.proof)
+    proof earning.discharging_keeps_lemmas_earned(
+      @axioms,
+      usable,
+      old @citations,
+      @citations,
+      @assumptions,
+      name,
+      theorem,
+    )
     @assumptions.retain(each => each != name)
   }
 
@@ -142,6 +183,11 @@ pub fn Theory.discharge(edit self, name: Str, limits: Limits = Limits {}) -> Out
 
 // Leaves out a lemma and those that rest on it, since a proof of it from them would be circular.
 internal fn Theory.axioms_without(self, name: Str) -> Axioms {
+  claim is_part(result, @axioms)
+  claim every each, _ in @axioms.lemmas {
+    result.lemmas.has(each) == not @citations.resting_on(name).has(each)
+  }
+
   resting = @citations.resting_on(name)
   Axioms { ..@axioms, lemmas: @axioms.lemmas.filter((each, _) => not resting.has(each)) }
 }
@@ -162,7 +208,12 @@ fn read_theory(text: Str, limits: Limits) -> Theory fails Mistake {
   source = syntax.read_source(text)
   assumptions = source.lemmas.filter(lemma => lemma.is_assumed).map(lemma => lemma.name.text)
   var axioms = declare(source), citations = Citations.new()
-  for lemma in source.lemmas { declare_lemma(edit axioms, edit citations, lemma, limits) }
+  spec trusted = Names { names: assumptions }
+  for lemma in source.lemmas {
+    invariant are_lemmas_earned(axioms, citations, trusted.names)
+
+    declare_lemma(edit axioms, edit citations, lemma, limits)
+  }
 
   Theory { axioms, citations, assumptions }
 }

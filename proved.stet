@@ -4,8 +4,9 @@
 // A law with a `call` is about any that `runs_functions`, which means that it gives the results of
 // running the user's equations. The first law shows that every theory has one.
 
-import ./induction { Limits, Theorem, Theory }
+import ./induction { Counterexample, Equation, Limits, Theorem, Theory }
 import ./src/axioms { Axioms }
+import ./src/decide { decide }
 import ./src/soundness/descent { always_descends }
 import ./src/soundness/ending
 import ./src/soundness/evaluation
@@ -68,7 +69,7 @@ pub proof fn checked_theorems_are_true(
   claim if theory.check(theorem) returns _ { is_true(call, theory.axioms, theorem.equation) }
 
   functions_obey_their_theory(call, theory)
-  lemmas.earned_lemmas_are_true(call, theory.axioms, theory.assumptions, theory.axioms.lemmas.size)
+  lemmas.earned_lemmas_are_true(call, theory.axioms, theory.citations, theory.assumptions)
 
   // With the definitions, types and lemmas all obeyed, each step of the proof is sound.
   replay.check_is_sound(call, theory.axioms, theorem)
@@ -83,8 +84,22 @@ pub proof fn returned_proofs_pass(theory: Theory, text: Text, limits: Limits) {
 }
 
 // A counterexample gives each variable a value of its type. Every premise then holds, and the sides
-// come to the values that it says, which differ. That's so even if a lemma was assumed and is
-// false.
+// come to the values that it says, which differ.
+spec fn is_real(
+  call: fn(Text, [Value]) -> Value,
+  axioms: Axioms,
+  equation: Equation,
+  found: Counterexample,
+) -> Bool {
+  values = found.values.map(each => value_of(call, each, []))
+  fits(axioms, values, equation.variables)
+    and premises_hold(call, equation.premises, values)
+    and value_of(call, equation.left, values) == value_of(call, found.left, [])
+    and value_of(call, equation.right, values) == value_of(call, found.right, [])
+    and value_of(call, equation.left, values) != value_of(call, equation.right, values)
+}
+
+// That's so even if a lemma was assumed and is false.
 pub proof fn counterexamples_are_real(
   call: fn(Text, [Value]) -> Value,
   theory: Theory,
@@ -93,17 +108,35 @@ pub proof fn counterexamples_are_real(
 ) {
   require runs_functions(call, theory.axioms.functions)
   claim if theory.prove(text, limits) returns outcome and outcome is :refuted(found) {
-    equation = theory.equation(text)
-    values = found.values.map(each => value_of(call, each, []))
-    fits(theory.axioms, values, equation.variables)
-      and premises_hold(call, equation.premises, values)
-      and value_of(call, equation.left, values) == value_of(call, found.left, [])
-      and value_of(call, equation.right, values) == value_of(call, found.right, [])
-      and value_of(call, equation.left, values) != value_of(call, equation.right, values)
+    is_real(call, theory.axioms, theory.equation(text), found)
   }
 
   functions_obey_their_theory(call, theory)
   if theory.prove(text, limits) returns outcome and outcome is :refuted(found) {
     evaluation.refutation_is_sound(call, theory.axioms, theory.equation(text), found)
+  }
+}
+
+// The same goes for one from Theory.discharge, which claims to return this answer.
+pub proof fn refuted_assumptions_are_false(
+  call: fn(Text, [Value]) -> Value,
+  theory: Theory,
+  name: Text,
+  limits: Limits,
+) {
+  require runs_functions(call, theory.axioms.functions)
+  claim if theory.axioms.lemmas.get(name) is some(law)
+      and theory.axioms_without(name) returns usable
+      and decide(usable, law, limits) returns outcome
+      and outcome is :refuted(found) {
+    is_real(call, theory.axioms, law, found)
+  }
+
+  functions_obey_their_theory(call, theory)
+  if theory.axioms.lemmas.get(name) is some(law)
+      and theory.axioms_without(name) returns usable
+      and decide(usable, law, limits) returns outcome
+      and outcome is :refuted(found) {
+    evaluation.refutation_is_sound(call, usable, law, found)
   }
 }

@@ -12,6 +12,20 @@ pub spec fn Citations.has(self, user: Text, used: Text) -> Bool {
   @citers.get(used) is some(users) and users.has(user)
 }
 
+// A list of names of any length, for `every` to range over.
+pub spec data Names { names: List<Text> }
+
+// Each of these lemmas cites one of them, so following the citations would never end.
+pub spec fn Citations.is_circle(self, names: [Text]) -> Bool {
+  not names.is_empty() and every user in names {
+    any used in names { @has(user, used) }
+  }
+}
+
+pub spec fn Citations.has_no_circle(self) -> Bool {
+  every group: Names { not @is_circle(group.names) }
+}
+
 pub fn Citations.new() -> Citations {
   claim every user: Text {
     every used: Text { not result.has(user, used) }

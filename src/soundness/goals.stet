@@ -82,6 +82,15 @@ pub spec fn are_shown(
   }
 }
 
+// If this rule is a lemma, that's true. The theory's other lemmas needn't be.
+pub spec fn obeys_rule(call: fn(Text, [Value]) -> Value, axioms: Axioms, rule: Rule) -> Bool {
+  if rule is :lemma(name) and axioms.lemmas.get(name) is some(lemma) {
+    is_true(call, axioms, lemma)
+  } else {
+    true
+  }
+}
+
 pub spec fn are_scoped(premises: [Premise], count: Int) -> Bool {
   every each in premises { is_scoped(each.left, count) and is_scoped(each.right, count) }
 }
@@ -203,7 +212,9 @@ proof fn rule_is_sound(
   terms_given: [Term],
   values: [Value],
 ) {
-  require is_model(call, axioms), applies(call, axioms, goal, values)
+  require is_model(call, axioms),
+    obeys_rule(call, axioms, rule),
+    applies(call, axioms, goal, values)
   claim if goal.equal_terms(axioms, rule, terms_given) returns sides
       and premises_hold(call, sides.premises, values) {
     value_of(call, sides.left, values) == value_of(call, sides.right, values)
@@ -304,7 +315,8 @@ proof fn step_keeps_meaning(
   step: Step,
   values: [Value],
 ) {
-  require is_model(call, axioms), applies(call, axioms, goal, values)
+  require is_model(call, axioms), obeys_rule(call, axioms, step.rule)
+  require applies(call, axioms, goal, values)
   require goal.equal_terms(axioms, step.rule, step.values) returns used
     and premises_hold(call, used.premises, values)
   claim if goal.after(axioms, step) returns next {
@@ -324,7 +336,7 @@ pub proof fn step_is_sound(
   goal: Goal,
   step: Step,
 ) {
-  require is_model(call, axioms)
+  require is_model(call, axioms), obeys_rule(call, axioms, step.rule)
   require goal.equal_terms(axioms, step.rule, step.values) returns used
     and are_shown(call, axioms, goal, used.premises)
   claim if goal.after(axioms, step) returns next and is_valid(call, axioms, next) {

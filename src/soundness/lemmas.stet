@@ -1,49 +1,61 @@
 // If the lemmas that were trusted are true, then so are all the others.
 
 import ../axioms { Axioms }
-import ../checker { check }
-import ../lemmas { are_lemmas_earned, has_checked_proof, is_earlier }
+import ../citations { Citations, Names }
+import ../lemmas { are_lemmas_earned, has_recorded_proof, is_part, is_recorded_proof }
 import ../proof { Theorem }
-import ../term { Equation }
-import ./meaning { Value, is_model, is_true, obeys_assumptions, obeys_definitions, obeys_types }
+import ./meaning { Value, is_model, is_true, obeys_assumptions, obeys_lemmas }
 import ./replay
 
-// An induction over the order in which the lemmas were added.
+// Each false lemma would have to cite another false one, and so they'd make a circle.
 pub proof fn earned_lemmas_are_true(
   call: fn(Text, [Value]) -> Value,
   axioms: Axioms,
+  citations: Citations,
   trusted: [Text],
-  count: Int,
 ) {
-  spec lemmas = axioms.lemmas.entry_list()
+  require are_lemmas_earned(axioms, citations, trusted)
+  require is_model(call, axioms), obeys_assumptions(call, axioms, trusted)
+  claim obeys_lemmas(call, axioms)
 
-  require are_lemmas_earned(axioms, trusted), 0 <= count <= lemmas.size
-  require obeys_definitions(call, axioms), obeys_types(call, axioms)
-  require obeys_assumptions(call, axioms, trusted)
-  decreases count
-
-  claim every i in 0..count { is_true(call, axioms, lemmas[i].value) }
-
-  if count > 0 {
-    spec latest = lemmas[count - 1].value
-    earned_lemmas_are_true(call, axioms, trusted, count - 1)
-    prove every earlier: Axioms {
-      if is_earlier(earlier, axioms, count - 1) and has_checked_proof(earlier, latest) {
-        is_true(call, axioms, latest)
-      }
-    } by {
-      checked_is_true(call, earlier, latest)
-    }
+  spec wrong = Names { names: axioms.lemmas.keys().filter(name => is_false(call, axioms, name)) }
+  prove every user in wrong.names {
+    any used in wrong.names { citations.has(user, used) }
+  } by {
+    false_lemma_cites_another(call, axioms, citations, user, wrong.names)
   }
+
+  prove not citations.is_circle(wrong.names)
 }
 
-proof fn checked_is_true(call: fn(Text, [Value]) -> Value, axioms: Axioms, equation: Equation) {
-  require is_model(call, axioms)
-  claim if has_checked_proof(axioms, equation) { is_true(call, axioms, equation) }
+spec fn is_false(call: fn(Text, [Value]) -> Value, axioms: Axioms, name: Text) -> Bool {
+  axioms.lemmas.get(name) is some(lemma) and not is_true(call, axioms, lemma)
+}
 
-  prove every theorem: Theorem {
-    if check(axioms, theorem) returns _ { is_true(call, axioms, theorem.equation) }
+proof fn false_lemma_cites_another(
+  call: fn(Text, [Value]) -> Value,
+  axioms: Axioms,
+  citations: Citations,
+  name: Text,
+  wrong: [Text],
+) {
+  require is_model(call, axioms), is_false(call, axioms, name)
+  require has_recorded_proof(axioms, citations, name, axioms.lemmas[name])
+  require every each, _ in axioms.lemmas {
+    if is_false(call, axioms, each) { wrong.has(each) }
+  }
+
+  claim any used in wrong { citations.has(name, used) }
+
+  prove every part: Axioms {
+    every theorem: Theorem {
+      if is_part(part, axioms)
+          and is_recorded_proof(part, citations, name, theorem)
+          and (every used in wrong { not citations.has(name, used) }) {
+        is_true(call, axioms, theorem.equation)
+      }
+    }
   } by {
-    replay.check_is_sound(call, axioms, theorem)
+    replay.check_is_sound(call, part, theorem)
   }
 }

@@ -117,5 +117,5 @@ pub spec fn obeys_assumptions(
 }
 
 pub spec fn is_model(call: fn(Text, [Value]) -> Value, axioms: Axioms) -> Bool {
-  obeys_definitions(call, axioms) and obeys_types(call, axioms) and obeys_lemmas(call, axioms)
+  obeys_definitions(call, axioms) and obeys_types(call, axioms)
 }

@@ -1,11 +1,13 @@
-// A proof that the checker passes shows that its goal is valid.
+// A proof that the checker passes shows that its goal is valid, if the lemmas that it cites are
+// true.
 
 import ../axioms { Axioms }
 import ../checker { after_steps, check, replay, replay_arguments, replay_cases, replay_premises }
+import ../citations { cites }
 import ../goal { Goal }
 import ../proof { Case, Proof, Step, Theorem }
 import ../term { Equation, Term, is_scoped }
-import ./goals { applies, are_shown, is_closed, is_met, is_valid }
+import ./goals { applies, are_shown, is_closed, is_met, is_valid, obeys_rule }
 import ./meaning {
   Assignment, Value, are_of_types, is_model, is_true, premises_hold, sides_agree, value_of,
 }
@@ -13,8 +15,14 @@ import ./premises
 import ./splits
 import ./terms
 
+pub spec fn obeys_cited(call: fn(Text, [Value]) -> Value, axioms: Axioms, proof: Proof) -> Bool {
+  every name: Text {
+    if cites(proof, name) { obeys_rule(call, axioms, :lemma(name)) }
+  }
+}
+
 pub proof fn check_is_sound(call: fn(Text, [Value]) -> Value, axioms: Axioms, theorem: Theorem) {
-  require is_model(call, axioms)
+  require is_model(call, axioms), obeys_cited(call, axioms, theorem.proof)
   claim if check(axioms, theorem) returns _ { is_true(call, axioms, theorem.equation) }
 
   unfold check
@@ -38,8 +46,10 @@ proof fn replay_is_sound(
   proof: Proof,
 ) {
   require is_model(call, axioms), is_closed(start), replay(axioms, start, proof) returns _
+  require obeys_cited(call, axioms, proof)
   claim is_valid(call, axioms, start)
 
+  inner_proofs_cite_less(call, axioms, proof)
   prove every step in proof.steps {
     every shown in step.premises {
       every goal: Goal {
@@ -102,6 +112,25 @@ proof fn replay_is_sound(
   }
 }
 
+proof fn inner_proofs_cite_less(call: fn(Text, [Value]) -> Value, axioms: Axioms, proof: Proof) {
+  require obeys_cited(call, axioms, proof)
+  claim every step in proof.steps {
+    obeys_rule(call, axioms, step.rule)
+      and every shown in step.premises { obeys_cited(call, axioms, shown) }
+  }
+
+  claim match proof.ending {
+    :same | :contradiction(_) | :impossible_premise(_) => true
+    :arguments(proofs) => every inner in proofs { obeys_cited(call, axioms, inner) }
+    :cases(_, cases) | :induction(_, cases) => every case in cases {
+      obeys_cited(call, axioms, case.proof)
+    }
+    :instance(theorem, _) => obeys_cited(call, axioms, theorem.proof)
+    :parts(_, rest) => obeys_cited(call, axioms, rest)
+    :also(_, shown, rest) => obeys_cited(call, axioms, shown) and obeys_cited(call, axioms, rest)
+  }
+}
+
 proof fn cases_are_sound(
   call: fn(Text, [Value]) -> Value,
   axioms: Axioms,
@@ -112,6 +141,7 @@ proof fn cases_are_sound(
   require is_model(call, axioms),
     is_closed(goal),
     replay_cases(axioms, goal, subject, cases) returns _
+  require every case in cases { obeys_cited(call, axioms, case.proof) }
   claim is_valid(call, axioms, goal)
 
   // The checker replayed a case for each constructor, and one of those makes the subject's value.
@@ -166,7 +196,8 @@ proof fn steps_are_sound(
 ) {
   require is_model(call, axioms), is_closed(start)
   require every step in steps {
-    every shown in step.premises { is_reliable(call, axioms, shown) }
+    obeys_rule(call, axioms, step.rule)
+      and every shown in step.premises { is_reliable(call, axioms, shown) }
   }
 
   decreases steps.size
@@ -234,7 +265,7 @@ proof fn instance_is_sound(
 
 // The last three lemmas say what each of the checker's loops has done once it returns.
 
-proof fn last_step(axioms: Axioms, start: Goal, steps: [Step]) {
+pub proof fn last_step(axioms: Axioms, start: Goal, steps: [Step]) {
   spec earlier = steps[..steps.size - 1]
   spec step = steps[steps.size - 1]
 
@@ -250,7 +281,7 @@ proof fn last_step(axioms: Axioms, start: Goal, steps: [Step]) {
   unfold after_steps
 }
 
-proof fn every_argument(axioms: Axioms, goal: Goal, proofs: [Proof]) {
+pub proof fn every_argument(axioms: Axioms, goal: Goal, proofs: [Proof]) {
   claim if replay_arguments(axioms, goal, proofs) returns _ {
     goal.left is :apply(symbol, lefts)
       and goal.right is :apply(other, rights)
@@ -265,7 +296,7 @@ proof fn every_argument(axioms: Axioms, goal: Goal, proofs: [Proof]) {
   unfold replay_arguments
 }
 
-proof fn every_case(axioms: Axioms, goal: Goal, subject: Term, cases: [Case]) {
+pub proof fn every_case(axioms: Axioms, goal: Goal, subject: Term, cases: [Case]) {
   claim if replay_cases(axioms, goal, subject, cases) returns _ {
     axioms.type_of(subject, goal.variables) is some(type_name)
       and axioms.is_typed(subject, type_name, goal.variables)

@@ -120,13 +120,7 @@ fn add_all_cited(edit cited: Set<Text>, proofs: [Proof]) {
     cited.has(name) == ((old cited).has(name) or any proof in proofs { cites(proof, name) })
   }
 
-  for i, proof in proofs {
-    invariant every name: Text {
-      cited.has(name) == ((old cited).has(name) or any j in 0..i { cites(proofs[j], name) })
-    }
-
-    add_cited(edit cited, proof)
-  }
+  for proof in proofs { add_cited(edit cited, proof) }
 }
 
 fn add_cited_in_cases(edit cited: Set<Text>, cases: [Case]) {
@@ -134,11 +128,5 @@ fn add_cited_in_cases(edit cited: Set<Text>, cases: [Case]) {
     cited.has(name) == ((old cited).has(name) or any case in cases { cites(case.proof, name) })
   }
 
-  for i, case in cases {
-    invariant every name: Text {
-      cited.has(name) == ((old cited).has(name) or any j in 0..i { cites(cases[j].proof, name) })
-    }
-
-    add_cited(edit cited, case.proof)
-  }
+  for case in cases { add_cited(edit cited, case.proof) }
 }

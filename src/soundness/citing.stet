@@ -2,12 +2,12 @@
 // circle, unless one of those rests on what it proves.
 
 import ../axioms { Axioms }
-import ../checker { after_steps, check, replay, replay_cases, replay_premises }
+import ../checker { after_steps, check, replay, replay_cases }
 import ../citations { Citations, Names, adds_proof, cites, step_cites }
 import ../goal { Goal }
 import ../proof { Case, Proof, Step, Theorem }
 import ../term { Term }
-import ./replay as replaying { every_argument, every_case, last_step }
+import ./replay as replaying { last_step }
 
 pub proof fn cited_lemmas_exist(axioms: Axioms, theorem: Theorem) {
   require check(axioms, theorem) returns _
@@ -48,7 +48,6 @@ proof fn replay_finds_lemma(axioms: Axioms, start: Goal, proof: Proof, name: Tex
   steps_find_lemma(axioms, start, proof.steps, name)
   if after_steps(axioms, start, proof.steps) returns goal {
     if proof.ending is :arguments(proofs) {
-      every_argument(axioms, goal, proofs)
       if goal.left is :apply(_, lefts) and goal.right is :apply(_, rights) {
         prove every i in 0..proofs.size { not cites(proofs[i], name) } by {
           replay_finds_lemma(axioms, goal.with_sides(lefts[i], rights[i]), proofs[i], name)
@@ -84,7 +83,6 @@ proof fn cases_find_lemma(axioms: Axioms, goal: Goal, subject: Term, cases: [Cas
   require replay_cases(axioms, goal, subject, cases) returns _, not axioms.lemmas.has(name)
   claim every case in cases { not cites(case.proof, name) }
 
-  every_case(axioms, goal, subject, cases)
   if axioms.type_of(subject, goal.variables) is some(type_name)
       and axioms.types.get(type_name) is some(constructors) {
     prove every i in 0..cases.size { not cites(cases[i].proof, name) } by {
@@ -110,16 +108,7 @@ proof fn steps_find_lemma(axioms: Axioms, start: Goal, steps: [Step], name: Text
   if steps.size > 0 {
     last_step(axioms, start, steps)
     steps_find_lemma(axioms, start, steps[..steps.size - 1], name)
-    if after_steps(axioms, start, steps[..steps.size - 1]) returns before {
-      step_finds_lemma(axioms, before, steps[steps.size - 1], name)
-    }
   }
-}
-
-proof fn step_finds_lemma(axioms: Axioms, goal: Goal, step: Step, name: Text) {
-  require replay_premises(axioms, goal, step) returns _, not axioms.lemmas.has(name)
-  require every shown in step.premises { is_refused(axioms, shown) or not cites(shown, name) }
-  claim not step_cites(step, name)
 }
 
 // `resting` holds the lemma `name` and all that rest on it, and its new proof cites none of them.

@@ -20,7 +20,6 @@ pub proof fn assuming_keeps_lemmas_earned(
   require adds_lemma(before, after, name, equation)
   claim are_lemmas_earned(after, citations, trusted)
 
-  adding_keeps_others(before, after, name, equation)
   proofs_are_kept(before, after, citations, citations)
 }
 
@@ -40,8 +39,6 @@ pub proof fn proving_keeps_lemmas_earned(
 
   adding_keeps_others(before, after, name, theorem.equation)
   proofs_are_kept(before, after, citations, recorded)
-  prove is_recorded_proof(before, recorded, name, theorem)
-  prove has_recorded_proof(after, recorded, name, theorem.equation)
 
   // Nothing can rest on a lemma that's new.
   citing.cited_lemmas_exist(before, theorem)

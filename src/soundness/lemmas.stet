@@ -25,6 +25,7 @@ pub proof fn earned_lemmas_are_true(
     false_lemma_cites_another(call, axioms, citations, user, wrong.names)
   }
 
+  // There are no circles, so there are no false lemmas.
   prove not citations.is_circle(wrong.names)
 }
 

@@ -281,7 +281,7 @@ pub proof fn last_step(axioms: Axioms, start: Goal, steps: [Step]) {
   unfold after_steps
 }
 
-pub proof fn every_argument(axioms: Axioms, goal: Goal, proofs: [Proof]) {
+proof fn every_argument(axioms: Axioms, goal: Goal, proofs: [Proof]) {
   claim if replay_arguments(axioms, goal, proofs) returns _ {
     goal.left is :apply(symbol, lefts)
       and goal.right is :apply(other, rights)
@@ -296,7 +296,7 @@ pub proof fn every_argument(axioms: Axioms, goal: Goal, proofs: [Proof]) {
   unfold replay_arguments
 }
 
-pub proof fn every_case(axioms: Axioms, goal: Goal, subject: Term, cases: [Case]) {
+proof fn every_case(axioms: Axioms, goal: Goal, subject: Term, cases: [Case]) {
   claim if replay_cases(axioms, goal, subject, cases) returns _ {
     axioms.type_of(subject, goal.variables) is some(type_name)
       and axioms.is_typed(subject, type_name, goal.variables)

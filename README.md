@@ -58,7 +58,7 @@ demo/main.stet does the same for lists, and proves that insertion sort sorts.
 | `data List = Nil \| Cons(Nat, List)` | A type and its constructors, which start with a capital. It needs a finite value. |
 | `fn length(List) -> Nat`, and then its equations | The first equation that matches a call is used, and `_` matches anything. They have to cover every call. Recursion has to keep taking constructors off some argument, and may be mutual. |
 | `lemma NAME: LEFT = RIGHT` | It's proved as the theory is read, from the lemmas above it. It may have premises, as may an `assume`. |
-| `assume NAME: LEFT = RIGHT` | You've proved it elsewhere. It's tested on small values, and then trusted. `theory.assumptions` lists these. |
+| `assume NAME: LEFT = RIGHT` | You've proved it elsewhere. It's tested on small values, and then trusted. `theory.assumptions` lists these, until you discharge them. |
 
 Any other name without parentheses is a variable, whose type comes from where it's used. `//` starts a
 comment, and line breaks don't matter. Nothing is built in, so declare your own Bool and `if`. Types
@@ -108,7 +108,7 @@ about one function can slow a long search until it runs out of steps.
 to be sure what someone else's theorem says, compare its `equation` with `theory.equation(text)`. To
 write a proof by hand, see that and `theory.definition`.
 
-`prove` and `Theory.new` also take limits, as in `theory.prove(text, Limits { inductions: 4 })`.
+`prove`, `discharge` and `Theory.new` also take limits, as in `theory.prove(text, Limits { inductions: 4 })`.
 
 | Limit | Default | What it limits |
 |-|-|-|
@@ -121,6 +121,33 @@ Checking a proof and checking a function's definition have no limit, so don't gi
 A definition can also be slow to check if it has dozens of overlapping patterns on different arguments,
 or shuffles ten or more arguments and recurses on no fixed one.
 
+## Discharging an assumption
+When a law gets stuck, you can `assume` it and come back to it later. Say that the first example's
+text ends with `assume halves: half(add(n, n)) = n`:
+```stet
+Console.print("{theory.discharge("halves")}")
+if theory.prove("add(m, Succ(n)) = Succ(add(m, n))") is :proved(theorem) {
+  theory.add_lemma("add_succ", theorem)
+}
+
+Console.print("{theory.discharge("halves")}")
+Console.print("{theory.assumptions.size} assumptions left")
+```
+```text
+stuck at half(Succ(add(n1, Succ(n1)))) = Succ(n1), when n = Succ(n1)
+proved: half(add(n, n)) = n
+0 assumptions left
+```
+`discharge` tries to prove the law, and gives one of the four answers above. If it's proved, the name
+leaves `theory.assumptions`, and the law stays a lemma under that name. Any other answer changes
+nothing. A name that isn't in the list fails with `NotAssumed`.
+
+The other lemmas help, even assumed ones and those that were added later. But a proof can't go round in
+a circle, so a lemma is left out if its own proof cites this assumption, either directly or through
+other lemmas. So of two assumptions that prove each other, the second needs a proof of its own. If a
+lemma that you need cited the assumption needlessly, prove it in a theory that doesn't have the
+assumption, and give that theorem to `add_lemma` under a new name.
+
 ## What's proved
 The main laws are in proved.stet. They're about calls that return, and start from the types and
 equations that a text was read into, which `theory.definition` and `theory.equation` show.
@@ -131,10 +158,16 @@ equations that a text was read into, which `theory.definition` and `theory.equat
 - **The checker only passes true laws,** as long as the lemmas in `theory.assumptions` are true. That
   covers every kind of step, and proofs from anywhere. A lemma and the induction assumption are only
   taken to hold where their premises do, so no use that skips a premise can prove anything false.
-- **Every other lemma has a proof that the checker passes,** from the lemmas before it.
-  `assumptions` is exactly the names that the text declares with `assume`.
+- **Every other lemma has a proof that the checker passes, and none rests on itself,** in whatever
+  order you add lemmas and discharge assumptions.
+- **A name only leaves `assumptions` when you discharge it and the answer is proved.** The list starts
+  as exactly the names that the text declares with `assume`, and keeps their order. `discharge` refuses
+  just the names that aren't listed, and changes nothing unless the answer is proved.
+- **Every proof that passed the checker still passes after a discharge,** which leaves all the lemmas as
+  they were.
 - `add_lemma` succeeds just when the name is new and the checker passes the theorem. It then stores
-  that theorem's equation and changes nothing else. If it refuses, it changes nothing.
+  that theorem's equation, and leaves the other lemmas, the definitions and `assumptions` alone. If it
+  refuses, it changes nothing.
 - **The induction assumption is used only on strictly smaller parts.**
 - **A returned proof is of the equation that you asked about, and passes the checker.** That's checked
   on every call, and a wrong proof from the search would panic.
@@ -161,5 +194,7 @@ equations that a text was read into, which `theory.definition` and `theory.equat
   the smallest that meets them. Drawn laws are judged in the same two ways as drawn equations.
 - That lemmas get used, even ones about helper functions, and don't rewrite for ever. One more lemma
   can still lead the search away from a proof that it found before.
+- That a lemma which doesn't rest on an assumption helps to discharge it. Drawn runs of additions and
+  discharges are compared with a plain model, which reads the citations from the written-out proofs.
 - That a false `assume` is refused. Only small values are tried, and only those that meet its premises
   and can be run within the limits, which may be none. It's trusted even so, and a false one can get in.

@@ -63,3 +63,18 @@ test "a proof whose premises double sixty times is unknown, and doesn't fill the
   law = "even(n) = True => even({nested("double", 60, "n")}) = True"
   expect Theory.new(sample_source + lemma, limits).prove(law, limits) is :unknown(:steps, _)
 }
+
+test "an assumption that's nearly as deep as allowed is discharged" {
+  law = "{nested("S", 990, "add(n, Z)")} = {nested("S", 990, "n")}"
+  var theory = Theory.new(sample_source + "assume deep: {law}")
+  expect theory.discharge("deep") is :proved(_)
+}
+
+test "a thousand copies of an assumption can be discharged by each other, but not the last" {
+  copies = List.filled_by(1000, i => "assume copy{i}: half(add(n, n)) = n\n").join("")
+  var theory = Theory.new(sample_source + copies, Limits { test_steps: 0 })
+  for i in 0..999 { expect theory.discharge("copy{i}") is :proved(_) }
+
+  expect theory.discharge("copy999") is :stuck(_)
+  expect theory.assumptions == ["copy999"]
+}

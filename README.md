@@ -149,17 +149,18 @@ lemma that you need cited the assumption needlessly, prove it in a theory that d
 assumption, and give that theorem to `add_lemma` under a new name.
 
 ## What's proved
-The main laws are in proved.stet. They're about calls that return, and start from the types and
-equations that a text was read into, which `theory.definition` and `theory.equation` show.
+The main laws are in proved.stet. They say what's true of an answer once you have it, and not that the
+package answers soon or never panics. They're about your text as it was read, which `theory.definition`
+and `theory.equation` show.
 - **Accepted functions have one result for every input.** Every call ends, a call on values of the
   right types gives a value of the right type, and all the equations hold, so they can't contradict
-  each other. That the equations are well typed, and that the graph library ordered the functions
-  rightly, is checked each time that a theory is read.
+  each other. Two parts of that are checked each time that a theory is read: that the types fit, and
+  that no mutual recursion was overlooked.
 - **The checker only passes true laws,** as long as the lemmas in `theory.assumptions` are true. That
-  covers every kind of step, and proofs from anywhere. A lemma and the induction assumption are only
-  taken to hold where their premises do, so no use that skips a premise can prove anything false.
-- **Every other lemma has a proof that the checker passes, and none rests on itself,** in whatever
-  order you add lemmas and discharge assumptions.
+  covers every kind of step, laws with premises, and proofs from anywhere.
+- **Every lemma that isn't in that list has a proof that the checker passes, and none rests on itself,**
+  in whatever order you add lemmas and discharge assumptions. The proof may use assumptions that are
+  still listed, so a discharged law can be false if one of those is.
 - **A name only leaves `assumptions` when you discharge it and the answer is proved.** The list starts
   as exactly the names that the text declares with `assume`, and keeps their order. `discharge` refuses
   just the names that aren't listed, and changes nothing unless the answer is proved.
@@ -168,15 +169,15 @@ equations that a text was read into, which `theory.definition` and `theory.equat
 - `add_lemma` succeeds just when the name is new and the checker passes the theorem. It then stores
   that theorem's equation, and leaves the other lemmas, the definitions and `assumptions` alone. If it
   refuses, it changes nothing.
-- **The induction assumption is used only on strictly smaller parts.**
+- **The checker only lets the induction assumption be used on strictly smaller parts.**
 - **A returned proof is of the equation that you asked about, and passes the checker.** That's checked
   on every call, and a wrong proof from the search would panic.
 - **A counterexample really makes every premise hold and the two sides differ,** and they come to the
-  values that it gives, even if you've assumed a false lemma. That its terms are well-typed values is
+  values that it gives, even if you've assumed a false lemma. That its values have the right types is
   checked on every call.
-- **The answer is "ran out of steps" just when the work asked for more than `steps`** (src/decide.stet).
-  That includes showing premises. A hunt for a counterexample that runs out is only passed over if it
-  had the whole of its own share.
+- **The answer is "ran out of steps" just when the steps that were counted go over `steps`,** even while
+  showing a premise or hunting for a counterexample (src/decide.stet). Using up `test_steps` only ends
+  that hunt, so a false law can still come back as stuck.
 
 ## What's only tested
 - Reading a text into the types, equations and lemmas that it means, and writing answers out.
@@ -185,7 +186,8 @@ equations that a text was read into, which `theory.definition` and `theory.equat
 - That good definitions are accepted, and that a slip of types gets a `SourceError` and not a panic.
   Drawn theories include mutual recursion and nested calls.
 - That with fewer steps you get the same answer or unknown, that a search that goes too deep gives
-  unknown, and that the steps count enough of the work to limit its time.
+  unknown, and that the steps count enough of the work to limit its time. They don't always: a law
+  about a constructor with hundreds of fields can take minutes.
 - That the checker passes right proofs, that the search finds them, that counterexamples are small,
   and that stuck goals are useful. Drawn equations are compared with the machine's own numbers and
   lists, and in drawn theories with a plain interpreter. Planted counterexamples have to be found.

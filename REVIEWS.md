@@ -63,3 +63,80 @@ README.md or NOTES.md names each of these gaps, so I don't count them as bugs.
 3. **Already settled, and still so.** `assume small: le(n, N) = True` is accepted if N is the numeral
    400. A second copy of it then discharges the first, and stays listed itself. And `explain` prints a
    hand-made `n = n` as `S(Z) = Z // n = S(Z) = Z // n`, if that's how its variable is named.
+
+## 2027-01-09, a second look, at c3d2429
+Three more bugs, all in the time or memory that `Theory.new` takes to accept a good definition. No
+limit stops it. README.md warns of slow definitions, but these are smaller than those that it names, or
+of another kind. I saw no panic, and no sign of a wrong proof or counterexample. Bugs 1 and 2 are still
+open, since the code hasn't changed.
+
+**Tried,** through a caller that isn't committed, built by `stet build`: interpreters, state machines
+and catch-all patterns of growing size. Theories with up to 3,000 lemmas. Chains of up to 900 premises,
+conditions, summands and list items. Types with 5,000 constructors. 36,000 drawn laws, and 60,000 more
+among drawn lemmas. 389,000 pairs of a real proof and a drawn law through `explain`, of which none
+passed for a refuted law. Four tasks proving deep laws in one theory at once.
+
+### Bug 3: an interpreter with eight registers and a loop fills the memory
+```text
+data Nat = Z | S(Nat)
+data Code = Halt | Inc(Code) | Swap(Code) | Rot(Code) | Copy(Code) | Again
+fn run(Nat, Code, Code, Nat, Nat, Nat, Nat, Nat, Nat, Nat, Nat) -> Nat
+  run(fuel, all, Inc(k), a, b, c, d, e, f, g, h) = run(fuel, all, k, S(a), b, c, d, e, f, g, h)
+  run(fuel, all, Swap(k), a, b, c, d, e, f, g, h) = run(fuel, all, k, b, a, c, d, e, f, g, h)
+  run(fuel, all, Rot(k), a, b, c, d, e, f, g, h) = run(fuel, all, k, b, c, d, e, f, g, h, a)
+  run(fuel, all, Copy(k), a, b, c, d, e, f, g, h) = run(fuel, all, k, a, a, c, d, e, f, g, h)
+  run(S(fuel), all, Again, a, b, c, d, e, f, g, h) = run(fuel, all, all, a, b, c, d, e, f, g, h)
+  run(_, _, _, a, _, _, _, _, _, _, _) = a
+```
+- **Input:** that text, to `Theory.new`.
+- **Right:** accepted within seconds. Each call shrinks the fuel, or keeps it and shrinks the code, as
+  Ackermann's function does. README.md only warns of one that "shuffles ten or more arguments and
+  recurses on no fixed one", and this shuffles eight.
+- **Got:** no answer. I stopped it at 10 GB, after 87 s. With seven registers it takes 15 s and 1.1 GB,
+  and with six 0.6 s. Without the equation for `Again`, eight take under a millisecond.
+
+### Bug 4: a function with eight equations fills the memory
+```text
+data Bool = False | True
+data Rank = Ace | R2 | R3 | R4 | R5 | R6 | R7 | R8 | R9 | R10 | R11 | R12 | R13
+fn has_ace(Rank, Rank, Rank, Rank, Rank, Rank, Rank) -> Bool
+  has_ace(Ace, _, _, _, _, _, _) = True  has_ace(_, Ace, _, _, _, _, _) = True
+  has_ace(_, _, Ace, _, _, _, _) = True  has_ace(_, _, _, Ace, _, _, _) = True
+  has_ace(_, _, _, _, Ace, _, _) = True  has_ace(_, _, _, _, _, Ace, _) = True
+  has_ace(_, _, _, _, _, _, Ace) = True  has_ace(_, _, _, _, _, _, _) = False
+```
+- **Input:** that text, to `Theory.new`.
+- **Right:** accepted within seconds, or at worst refused with a `SourceError`. README.md says that it
+  takes "dozens of overlapping patterns on different arguments" to be slow, and this has seven.
+- **Got:** no answer. I stopped it at 10 GB, after 17 s. Six cards take 6 s and 2.4 GB. Just three such
+  patterns take 1 GB if the type has 128 constructors, as ASCII does.
+
+### Bug 5: a state machine over bytes takes minutes to accept
+Here `…` runs up to `B255`, and there's a function like `s0` for each of `s0` to `s599`, as a generated
+lexer might have. Each goes on to the next on `B1`, with `s599` going to `s0`, and otherwise to `s0`.
+```text
+data Bool = False | True
+data Byte = B0 | B1 | …
+data Bytes = Nil | Cons(Byte, Bytes)
+fn s0(Bytes) -> Bool  s0(Nil) = False  s0(Cons(B1, r)) = s1(r)  s0(Cons(_, r)) = s0(r)
+```
+- **Input:** that text, to `Theory.new`.
+- **Right:** accepted within seconds. Every call shrinks the only argument, and README.md's warnings
+  don't cover it.
+- **Got:** accepted after 152 s. 400 states take 43 s, and 200 take 7 s. The same 600 functions take
+  0.9 s if `Byte` has two constructors.
+
+### For the owner to decide
+Nothing rules these out, so I don't count them as bugs.
+1. **A premise that always holds can lose a proof.** With bug 2's lists and the ticket's `le`,
+   `rev(rev(ys)) = ys` is proved, and so is `le(m, n) = True => rev(rev(ys)) = ys`. But
+   `le(Z, n) = True => rev(rev(ys)) = ys` is stuck at `rev(app(rev(ys1), Cons(n1, Nil))) = Cons(n1, ys1)`,
+   which shows no premise, so nothing points to the one that's in the way.
+2. **Many worked examples slow every proof, even one about other functions.** A times table up to 30
+   by 30, as 900 lemmas such as `mul(S(Z), S(Z)) = S(Z)`, takes 89 s to read. `rev(rev(xs)) = xs` then
+   runs out of steps. Up to 20 by 20, it takes 12 s and the law is still proved. README.md only says
+   that one more lemma can lead the search away.
+3. **A list that gets shorter may not count as smaller.** `big(Cons(x, Cons(y, ys))) =
+   big(Cons(max(x, y), ys))` is refused, "as no argument keeps getting smaller", and so is
+   `f(S(n)) = f(Z)`. That's safe, but README.md's "keep taking constructors off some argument" could be
+   read as allowing both. Should it say that the new argument has to be a part of the old pattern?

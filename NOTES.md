@@ -1,10 +1,7 @@
 # Notes
 
 ## Open questions
-- The ticket says that the theory's lemmas help to discharge an assumption. Taken to the letter, that
-  would let one prove itself, and break rules 2 and 7. So the assumption is left out, and so is each
-  lemma that rests on it. That goes by the proof that the lemma has, even if another could do without
-  the assumption. Should a discharge try to prove such lemmas again? For now it doesn't.
+None.
 
 ## Rules that must always hold
 1. Every proof that I'm given passes the checker.
@@ -48,3 +45,4 @@
 - A lemma's name can't be used twice.
 - A lemma rests on each one that its proof cites anywhere, even needlessly, and on all that those rest
   on. A discharged assumption rests on what its new proof cites, and those that cited it now do too.
+- A discharge leaves out each lemma that rests on the assumption, and doesn't try to prove it again.

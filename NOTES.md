@@ -17,6 +17,7 @@ None.
    on itself, either directly or through others.
 8. A name leaves the list of assumptions only when I discharge it and the answer is proved.
 9. Every proof that passed the checker before I discharged an assumption still passes afterwards.
+10. Which line ending I use never changes what a text means.
 
 ## Other rules
 - Reaching `inductions` or `splits` gives a stuck goal, and not unknown, as does a hunt for a

@@ -61,7 +61,8 @@ demo/main.stet does the same for lists, and proves that insertion sort sorts.
 | `assume NAME: LEFT = RIGHT` | You've proved it elsewhere. It's tested on small values, and then trusted. `theory.assumptions` lists these, until you discharge them. |
 
 Any other name without parentheses is a variable, whose type comes from where it's used. `//` starts a
-comment, and line breaks don't matter. Nothing is built in, so declare your own Bool and `if`. Types
+comment, which ends with its line, and line breaks don't matter otherwise. A line feed, a carriage return
+and the two together each end one line. Nothing is built in, so declare your own Bool and `if`. Types
 aren't generic, and functions aren't values.
 
 ## Premises
@@ -180,7 +181,8 @@ and `theory.equation` show.
   that hunt, so a false law can still come back as stuck.
 
 ## What's only tested
-- Reading a text into the types, equations and lemmas that it means, and writing answers out.
+- Reading a text into the types, equations and lemmas that it means, and writing answers out. Drawn
+  texts have to mean the same with any mix of line endings.
 - That the split equations give each call the result of the first one that you wrote for it. Drawn
   functions on drawn data types are compared with a plain matcher.
 - That good definitions are accepted, and that a slip of types gets a `SourceError` and not a panic.

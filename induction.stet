@@ -11,8 +11,6 @@
 
 pub module
 
-import scan
-
 import ./src/axioms { Axioms }
 import ./src/budget
 import ./src/checker
@@ -219,6 +217,6 @@ fn read_theory(text: Str, limits: Limits) -> Theory fails Mistake {
 }
 
 fn located(mistake: Mistake, text: Str) -> SourceError {
-  position = scan.position(text, mistake.offset)
+  position = mistake.position(text)
   SourceError { message: mistake.message, line: position.line, column: position.column }
 }

@@ -1,11 +1,11 @@
 // Reads the text of a theory or an equation. Names aren't looked up yet.
 
-import scan { Scanner }
+import scan { Position, Scanner }
 
 // Terms are walked by recursion, so their depth is limited by the stack.
 pub const max_term_depth = 1000
 
-// Something that's wrong with a text, at a byte offset.
+// Something that's wrong with a text, at an offset that `position` understands.
 pub data Mistake { offset: Size, message: Text }
 
 pub data Name { text: Text, offset: Size }
@@ -34,7 +34,8 @@ pub fn Name.is_capitalized(self) -> Bool { @text.get(0) is some('A'..='Z') }
 pub fn Name.mistake(self, message: Str) -> Mistake { Mistake { offset: @offset, message } }
 
 pub fn read_source(text: Str) -> Source fails Mistake {
-  var input = scanner(text), source = Source {}
+  lines = with_line_feeds(text)
+  var input = scanner(lines), source = Source {}
   while input.skip_to_token() is not none {
     if input.eat_keyword("data", name_bytes) {
       source.types.push(read_type(edit input))
@@ -53,11 +54,20 @@ pub fn read_source(text: Str) -> Source fails Mistake {
 }
 
 pub fn read_equation(text: Str) -> Law fails Mistake {
-  var input = scanner(text)
+  lines = with_line_feeds(text)
+  var input = scanner(lines)
   law = read_law(edit input)
   if input.skip_to_token() is not none { fail expected(input, "the end of the equation") }
   law
 }
+
+// Returns the line and column of a mistake in the text that was read.
+pub fn Mistake.position(self, text: Str) -> Position {
+  scan.position(with_line_feeds(text), @offset)
+}
+
+// A line may also end in a carriage return, or in both, but `scan` only knows line feeds.
+fn with_line_feeds(text: Str) -> Text { text.replace("\r\n", "\n").replace("\r", "\n") }
 
 fn scanner(text: Str) -> Scanner { scan.new(text, scan.Comments { line: "//" }) }
 

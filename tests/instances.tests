@@ -1,7 +1,10 @@
 // An instance of a whole lemma, with its premises, is proved as it stands.
 
+import random
+
 import ../induction { Limits, Theory }
 import ../src/samples { sample_source }
+import ./plain { Local, Plain, Tree, draw_theory }
 
 const no_cases = Limits { inductions: 0, splits: 0 }
 
@@ -37,3 +40,77 @@ test "lists that sort alike have one sum, even if one starts with Cons" {
   law = "sort(Cons(x, xs)) = zs, sort(ys) = zs => sum(Cons(x, xs)) = sum(ys)"
   expect "{theory.prove(law)}" == "proved: {law}"
 }
+
+data Sides { left: Tree, right: Tree }
+
+fn Sides.filled_in(self, bound: Map<Text, Tree>) -> Sides {
+  Sides { left: @left.filled_in(bound), right: @right.filled_in(bound) }
+}
+
+fn law_text(premises: [Sides], conclusion: Sides) -> Text {
+  written = premises.map(each => "{each.left} = {each.right}").join(", ")
+  "{written}{if premises.is_empty() { "" } else { " => " }}{conclusion.left} = {conclusion.right}"
+}
+
+// One side is often a bare variable. The other never is, so that it tells their type.
+fn draw_sides(plain: Plain, locals: [Local], edit rng: random.Rng) -> Sides {
+  kind = rng.below(plain.types.size)
+  one = plain.draw_term(kind, 2, locals, edit rng)
+  other = plain.draw_term(kind, rng.below(2), locals, edit rng)
+  if rng.below(2) == 0 {
+    Sides { left: one, right: other }
+  } else {
+    Sides { left: other, right: one }
+  }
+}
+
+fn is_accepted(plain: Plain) -> Bool {
+  _ = Theory.new(plain.source()) catch _ { return false }
+  true
+}
+
+// Most drawn lemmas are false, so nothing is tried on samples. They're assumed three at a time, so
+// that each has others to get in its way.
+fn judge_instances(seed: Int, rounds: Size) {
+  var rng = random.new(seed)
+  plain = draw_theory(edit rng, is_accepted)
+  limits = Limits { ..no_cases, test_steps: 0 }
+  locals =
+    List.filled_by(plain.types.size * 3, i => Local { name: "x{i}", kind: i % plain.types.size })
+
+  for _ in 0..rounds {
+    lemmas = List.filled_by(3, _ => {
+      premises = List.filled_by(rng.below(5), _ => draw_sides(plain, locals, edit rng))
+      (premises, draw_sides(plain, locals, edit rng))
+    })
+
+    var source = plain.source()
+    for i, (premises, conclusion) in lemmas {
+      source.add("assume lemma{i}: {law_text(premises, conclusion)}\n")
+    }
+
+    theory = Theory.new(source, limits)
+    for (premises, conclusion) in lemmas {
+      bound = Map.of(locals, each => {
+        (each.name, plain.draw_term(each.kind, rng.below(3), locals, edit rng))
+      })
+
+      var given = premises.map(each => each.filled_in(bound))
+      instance = law_text(given, conclusion.filled_in(bound))
+      expect "{theory.prove(instance, limits)}" == "proved: {theory.equation(instance)}"
+
+      // Nor does the order of the premises matter, or another one among them.
+      given.push(draw_sides(plain, locals, edit rng))
+      rng.shuffle(edit given)
+      shuffled = law_text(given, conclusion.filled_in(bound))
+      expect "{theory.prove(shuffled, limits)}" == "proved: {theory.equation(shuffled)}"
+    }
+  }
+}
+
+test "in any theory, any instance of any lemma is proved" {
+  set_time_limit(120s)
+  for seed in 0..50 { judge_instances(seed, 10) }
+}
+
+test "instances are proved for new seeds too" (seed: u32) { judge_instances(seed, 2) }

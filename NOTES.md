@@ -18,6 +18,7 @@ None.
 8. A name leaves the list of assumptions only when I discharge it and the answer is proved.
 9. Every proof that passed the checker before I discharged an assumption still passes afterwards.
 10. Which line ending I use never changes what a text means.
+11. An instance of a whole lemma, with its premises, is proved as it stands.
 
 ## Other rules
 - Reaching `inductions` or `splits` gives a stuck goal, and not unknown, as does a hunt for a
@@ -31,7 +32,9 @@ None.
   goal is simplified no further.
 - Goals are unfolded by the definitions, so a lemma's sides are matched unfolded too, and the proof
   folds them back. A side isn't matched if it unfolds to a constructor, loses a variable, takes over
-  10,000 steps, or can't be folded back. An instance of a whole lemma is proved as it stands.
+  10,000 steps, or can't be folded back.
+- An instance of a lemma may also have its premises in another order, or among others. Matching those
+  up is a search, which can run out of steps.
 - A lemma's premise is shown by rewriting alone, with no split or induction of its own. One that comes
   up again while it's being shown is given up. One that comes back larger, about the same function, has
   to do without lemmas that have premises, unless its arguments are terms that the goal already has.

@@ -80,7 +80,8 @@ equate any two terms of one type, and `a = b` is fine if the rest of the law tel
 The search simplifies the premises, rewrites by them, splits and inducts on what they wait for, and
 closes a case in which they're impossible. The induction assumption has the premises too.
 
-A lemma or the induction assumption is only used where its premises are shown, by rewriting with the
+An instance of a whole lemma, with its premises, is proved as it stands. Otherwise
+a lemma or the induction assumption is only used where its premises are shown, by rewriting with the
 goal's premises and cases, the definitions and the lemmas. A variable that only the premises have, like
 `b` in `trans`, is found by matching them with what the goal knows. A lemma that ends in bare data, such
 as `a = b`, gives the goal another premise. Each `Step` holds a proof of each premise that it needs,
@@ -196,6 +197,7 @@ and `theory.equation` show.
 - That a proof is refused for leaving out a premise even when its law is true. That premises get shown
   and used, that ones which lead back to themselves leave enough steps, and that a counterexample is
   the smallest that meets them. Drawn laws are judged in the same two ways as drawn equations.
+- That an instance of a whole lemma is proved. Drawn lemmas are tried at drawn terms, in drawn theories.
 - That lemmas get used, even ones about helper functions, and don't rewrite for ever. One more lemma
   can still lead the search away from a proof that it found before.
 - That a lemma which doesn't rest on an assumption helps to discharge it. Drawn runs of additions and

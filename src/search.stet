@@ -6,6 +6,7 @@ import ./consequences { Consequence, hypothesis_consequences, lemma_consequence 
 import ./generalize { Generalization, absurdity, generalize, seems_true, with_needed_premises }
 import ./goal { Goal }
 import ./heuristics { Split }
+import ./instances { closing_instance }
 import ./proof { Case, Ending, Place, Proof, Step, Theorem }
 import ./showing { Trail }
 import ./simplify { Rules, apply, by_hypothesis, closing_lemma, simplify, term_at }
@@ -32,13 +33,17 @@ pub fn find_proof(
 
   // Simplifying could take an instance of a lemma apart, so look for one first.
   goal = Goal.of(equation)
-  if closing_lemma(axioms, goal, edit budget) is some(step) {
+  if (closing_lemma(axioms, goal, edit budget)
+        else closing_instance(axioms, goal, :same_order, edit budget))
+      is some(step) {
     return Proof { steps: [step], ending: :same }
   }
 
   rules = Rules.new(axioms, edit budget)
   var trail = Trail.new()
-  if closing_use(rules, goal, edit trail, edit budget) is some(step) {
+  if (closing_use(rules, goal, edit trail, edit budget)
+        else closing_instance(axioms, goal, :any_order, edit budget))
+      is some(step) {
     return Proof { steps: [step], ending: :same }
   }
 

@@ -98,11 +98,8 @@ fn by_rewriting(rules: Rules, take start: Goal, edit trail: Trail, edit budget: 
   claim budget.follows(old budget, fails Limit.steps)
 
   var goal = start
-  if goal.premises.find(Premise { left: goal.left, right: goal.right }) is some(index) {
-    return Proof {
-      steps: [Step { place: :left, rule: :premise(index), values: [] }],
-      ending: :same,
-    }
+  if by_own_premise(goal, Premise { left: goal.left, right: goal.right }) is some(proof) {
+    return proof
   }
 
   var steps = simplify_at(rules, edit goal, :left, edit trail, edit budget)
@@ -115,6 +112,12 @@ fn by_rewriting(rules: Rules, take start: Goal, edit trail: Trail, edit budget: 
   }
 
   Proof { steps, ending: :same }
+}
+
+// Shows a premise that the goal has, just as it stands.
+pub fn by_own_premise(goal: Goal, premise: Premise) -> Proof? {
+  index = try goal.premises.find(premise)
+  Proof { steps: [Step { place: :left, rule: :premise(index), values: [] }], ending: :same }
 }
 
 // The assumption that's being simplified is made trivial, so that it isn't used on itself.

@@ -1,0 +1,98 @@
+// Recognizes a goal that's an instance of a whole lemma, with its premises. This only compares the
+// terms as they stand, so it doesn't depend on where rewriting would take them.
+
+import ./axioms { Axioms }
+import ./budget { Budget, Limit }
+import ./goal { Goal }
+import ./matching { find_bindings, more_bindings }
+import ./proof { Place, Step }
+import ./showing { by_own_premise }
+import ./simplify { paired }
+import ./term { Equation, Term }
+import ./uses { filled }
+
+// How the goal's premises may be arranged, beside the lemma's. Any order can take a long search.
+pub type Order = same_order | any_order
+
+// Values for some of a lemma's variables, and its premises that are still to be found in the goal.
+data Attempt { bindings: List<Term?>, missing: List<Size> }
+
+// Returns a step that makes the sides the same, by a lemma whose premises the goal has.
+pub fn closing_instance(axioms: Axioms, goal: Goal, order: Order, edit budget: Budget) -> Step?
+    fails Limit {
+  claim budget.follows(old budget, fails Limit.steps)
+
+  if goal.premises.is_empty() { return none }
+  for name, lemma in axioms.lemmas {
+    if lemma.premises.is_empty() { continue }
+    for (place, from, to) in [
+      (Place.left, goal.left, goal.right),
+      (Place.right, goal.right, goal.left),
+    ] {
+      budget.spend(1)
+      start = find_bindings(paired(lemma.left, lemma.right), paired(from, to), lemma.variables.size)
+        else continue
+
+      found = match order {
+        :same_order => in_same_order(axioms, lemma, goal, start)
+        :any_order => in_any_order(axioms, lemma, goal, start, edit budget)
+      }
+
+      values = found else continue
+      premises = lemma.premises.map(each => {
+        by_own_premise(goal, each.substitute(values)) else panic("it was matched with one")
+      })
+
+      return Step { place, rule: :lemma(name), values, premises }
+    }
+  }
+
+  none
+}
+
+fn in_same_order(axioms: Axioms, lemma: Equation, goal: Goal, start: [Term?]) -> List<Term>? {
+  wanted = Term.of(:function(","), lemma.premise_sides())
+  given = Term.of(:function(","), goal.equation().premise_sides())
+  typed_values(axioms, lemma, goal, try more_bindings(wanted, given, start))
+}
+
+fn in_any_order(
+  axioms: Axioms,
+  lemma: Equation,
+  goal: Goal,
+  start: [Term?],
+  edit budget: Budget,
+) -> List<Term>? fails Limit {
+  claim budget.follows(old budget, fails Limit.steps)
+
+  given = Set.of(goal.premises).map(each => paired(each.left, each.right))
+  var pending: List<Attempt> = [
+    Attempt { bindings: start, missing: List.filled_by(lemma.premises.size, i => i) },
+  ]
+
+  while pending.pop() is some(Attempt { bindings, missing }) {
+    invariant budget.follows(old budget, false)
+
+    budget.spend(1 + missing.size * given.size)
+    choices = missing.map(index => {
+      wanted = paired(lemma.premises[index].left, lemma.premises[index].right)
+      given.filter_map(each => more_bindings(wanted, each, bindings))
+    })
+
+    // Taking the premise with the fewest matches first soon ends an attempt that can't work.
+    if choices.find_min_by(each => each.size) is some(at) {
+      rest = missing[..at] + missing[at + 1..]
+      for more in choices[at] { pending.push(Attempt { bindings: more, missing: rest }) }
+    } else if typed_values(axioms, lemma, goal, bindings) is some(values) {
+      return values
+    }
+  }
+
+  none
+}
+
+// A bare variable matches a term of any type.
+fn typed_values(axioms: Axioms, lemma: Equation, goal: Goal, bindings: [Term?]) -> List<Term>? {
+  values = filled(bindings)
+  if axioms.are_values_for(values, lemma.variables, goal.variables) { values } else { none }
+}

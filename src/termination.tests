@@ -1,4 +1,6 @@
-import ./samples { refusal }
+import random
+
+import ./samples { axioms_of, equation_in, refusal }
 
 fn is_accepted(source: Str) -> Bool {
   message = refusal(source) else return true
@@ -95,4 +97,55 @@ test "every chain on three arguments is judged as the size-change principle says
     chain = Call { caller: "f", callee: "f", changes }
     expect can_repeat_for_ever(chain) != shrinks_once_settled(chain)
   }
+}
+
+// Collects every chain of calls, with no short cuts, and reports the first that can repeat for
+// ever.
+fn plain_verdict(axioms: Axioms) -> Text? {
+  calls = calls_in(axioms)
+  var chains = Set.of(calls), done = 0
+  while done < chains.size {
+    chain = copy chains.key_at(done)
+    if chain.caller == chain.callee and not shrinks_once_settled(chain) { return chain.caller }
+    for call in calls {
+      if call.caller == chain.callee { chains.add(followed_by(chain, call, 3)) }
+    }
+
+    done += 1
+  }
+
+  none
+}
+
+// Gives three functions a few equations that call each other. They needn't cover every call.
+fn draw_calls(seed: Int) -> Axioms {
+  declarations = List.filled_by(3, i => "fn f{i}(Nat, Nat, Nat) -> Nat f{i}(_, _, _) = Z\n")
+  var rng = random.new(seed), axioms = axioms_of("data Nat = Z | S(Nat)\n" + declarations.join(""))
+  function_count = 1 + rng.below(3)
+  for _ in 0..=rng.below(5) {
+    patterns = List.filled_by(3, i => ["x{i}", "S(x{i})", "S(x{i})", "Z"][rng.below(4)])
+    arguments = List.filled_by(3, own => {
+      i = if rng.below(2) == 0 { own } else { rng.below(3) }
+      if patterns[i] == "Z" { "Z" } else { ["x{i}", "x{i}", "S(x{i})"][rng.below(3)] }
+    })
+
+    (caller, callee) = ("f{rng.below(function_count)}", "f{rng.below(function_count)}")
+    text = "{caller}({patterns.join(", ")}) = {callee}({arguments.join(", ")})"
+    equation = equation_in(axioms, text)
+    axioms.functions[caller].equations.push(equation)
+  }
+
+  axioms
+}
+
+test "the short cuts never change the verdict, or the function that's blamed" {
+  var accepted = 0
+  for seed in 0..2000 {
+    axioms = draw_calls(seed)
+    verdict = find_endless_function(axioms)
+    expect verdict == plain_verdict(axioms)
+    if verdict is none { accepted += 1 }
+  }
+
+  expect 500 <= accepted <= 1500
 }

@@ -156,8 +156,8 @@ package answers soon or never panics. They're about your text as it was read, wh
 and `theory.equation` show.
 - **Accepted functions have one result for every input.** Every call ends, a call on values of the
   right types gives a value of the right type, and all the equations hold, so they can't contradict
-  each other. Two parts of that are checked each time that a theory is read: that the types fit, and
-  that no mutual recursion was overlooked.
+  each other. Three parts of that are checked each time that a theory is read: that the types fit, that
+  no mutual recursion was overlooked, and that an argument which counts down is passed on by each call.
 - **The checker only passes true laws,** as long as the lemmas in `theory.assumptions` are true. That
   covers every kind of step, laws with premises, and proofs from anywhere.
 - **Every lemma that isn't in that list has a proof that the checker passes, and none rests on itself,**

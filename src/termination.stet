@@ -29,11 +29,14 @@ pub fn find_endless_function(axioms: Axioms) -> Text? {
   claim if result is none { always_descends(axioms.functions) }
 
   all_calls = calls_in(axioms)
-  group_of = groups(axioms, all_calls)
-  recursive = all_calls.filter(call => group_of[call.caller] == group_of[call.callee])
-  prove are_grouped(axioms.functions, group_of, recursive)
-  calls = all_trimmed(recursive, group_of)
-  prove are_grouped(axioms.functions, group_of, calls)
+  calls = doubtful(axioms, all_calls)
+  proof listed_calls_descend(axioms.functions, all_calls)
+  first_endless(axioms, calls)
+}
+
+// Looks at every chain of these calls. There can be one for each way to arrange the arguments.
+fn first_endless(axioms: Axioms, calls: [Call]) -> Text? {
+  claim if result is none { all_descend(calls) }
 
   // Short chains come first, since there may be a great many, and an endless one is usually short.
   var chains = Set.of(calls), pending = Deque.of(calls)
@@ -59,21 +62,32 @@ pub fn find_endless_function(axioms: Axioms) -> Text? {
     }
   }
 
-  proof finished_chains_descend(axioms.functions, group_of, calls, chains)
+  proof finished_chains_descend(calls, chains)
   none
 }
 
+// Splitting copies a call into many equations, but it's only listed once.
 fn calls_in(axioms: Axioms) -> List<Call> {
   claim every caller, function in axioms.functions {
     every equation in function.equations { are_listed_for(caller, equation, result) }
   }
 
-  var calls = List<Call>()
+  var calls = Set<Call>()
   for caller, function in axioms.functions {
-    for equation in function.equations { calls.append(calls_by(caller, equation)) }
+    invariant every name, done in axioms.functions {
+      _rest.has(name) or every each in done.equations { are_listed_for(name, each, calls.keys()) }
+    }
+
+    spec earlier = calls
+    for i, equation in function.equations {
+      invariant every call in earlier { calls.has(call) }
+      invariant every each in function.equations[..i] { are_listed_for(caller, each, calls.keys()) }
+
+      calls.extend(calls_by(caller, equation))
+    }
   }
 
-  calls
+  calls.keys()
 }
 
 fn calls_by(caller: Str, equation: Equation) -> List<Call> {
@@ -100,6 +114,26 @@ fn call_at(caller: Str, patterns: [Term], term: Term) -> Call? {
   Call { caller, callee, changes }
 }
 
+// Leaves out calls that can't keep coming back: those that leave their group, and those that shrink
+// its anchor. The rest may then fall into smaller groups, with anchors of their own. Most recursion
+// has no call left in the end.
+fn doubtful(axioms: Axioms, all_calls: [Call]) -> List<Call> {
+  claim if all_descend(result) { all_descend(all_calls) }
+
+  var calls = copy all_calls
+  loop {
+    invariant if all_descend(calls) { all_descend(all_calls) }
+
+    group_of = groups(axioms, calls)
+    recursive = calls.filter(call => group_of[call.caller] == group_of[call.callee])
+    proof groups_descend(group_of, calls, recursive)
+    anchor = anchors(recursive, group_of)
+    calls = recursive.filter(call => change_of(anchor, call) == :same)
+    proof anchor_descends(anchor, recursive, calls)
+    if calls.size == recursive.size { return calls }
+  }
+}
+
 // Numbers the functions, so that a call can only lead back to its caller if both have one number.
 fn groups(axioms: Axioms, calls: [Call]) -> Map<Text, Int> {
   claim every call in calls {
@@ -119,64 +153,58 @@ fn groups(axioms: Axioms, calls: [Call]) -> Map<Text, Int> {
   group_of
 }
 
-// There can be a chain for every way to arrange a function's arguments. So this forgets the changes
-// that can't affect the verdict, which for most recursion is all but one.
-fn all_trimmed(calls: [Call], group_of: Map<Text, Int>) -> List<Call> {
-  claim every call in calls {
-    any each in result { each.is_implied_by(call) }
-  }
+// Joins the anchors of all the groups, choosing for each one that some call shrinks, if it can.
+fn anchors(calls: [Call], group_of: Map<Text, Int>) -> Anchor {
+  claim every call in calls { change_of(result, call) != :unrelated }
 
-  var anchors = Map<Int, List<Anchor>>()
-  for group, members in calls.group_by(call => group_of[call.caller]) {
-    anchors[group] = []
+  var joined = Map<Text, Size>()
+  for _, members in calls.group_by(call => group_of[call.caller]) {
+    calls_to = members.group_by(call => call.callee)
     for position in 0..members[0].changes.size {
-      if anchor_from(members, members[0].caller, position) is some(anchor) {
-        anchors[group].push(anchor)
+      anchor = anchor_from(calls_to, members[0].caller, position) else continue
+      if members.any(call => change_of(anchor, call) == :smaller) {
+        for function, each in anchor { joined[function] = each }
+        break
       }
     }
   }
 
-  calls.map(call => trimmed(call, anchors[group_of[call.caller]]))
+  if calls.any(call => change_of(joined, call) == :unrelated) { panic("an anchor is passed on") }
+  joined
 }
 
 // Returns the anchor that includes this argument, if following the group's calls backward finds
 // one.
-fn anchor_from(calls: [Call], function: Str, position: Size) -> Anchor? {
+fn anchor_from(calls_to: Map<Text, List<Call>>, function: Str, position: Size) -> Anchor? {
   var anchor = Map<Text, Size>(), pending: List<Text> = [function]
   anchor[function] = position
   while pending.pop() is some(callee) {
     to = anchor[callee]
-    for call in calls {
-      if call.callee != callee { continue }
-      if not anchor.has(call.caller) {
-        anchor[call.caller] = try call.changes.find_where(row => row[to] != :unrelated)
-        pending.push(call.caller)
+    for caller, calls in calls_to[callee].group_by(call => call.caller[..]) {
+      // A constant such as Z is the same as every pattern Z, so one call alone may mislead.
+      is_passed_on = List.filled_by(calls[0].changes.size, from => {
+        calls.all(call => call.changes[from][to] != :unrelated)
+      })
+
+      if not anchor.has(caller) {
+        anchor[caller] = try is_passed_on.find(true)
+        pending.push(caller)
       }
 
-      if call.changes[anchor[call.caller]][to] == :unrelated { return none }
+      if not is_passed_on[anchor[caller]] { return none }
     }
   }
 
   anchor
 }
 
-// No chain can repeat for ever if it has a call that shrinks an anchor. Such a call only has to
-// keep that change, and those of the earlier anchors, which other calls may be relying on.
-fn trimmed(call: Call, anchors: [Anchor]) -> Call {
-  claim result.is_implied_by(call)
-
-  links = anchors.map(anchor => (anchor[call.caller], anchor[call.callee]))
-  last = links.find_where(((from, to)) => call.changes[from][to] == :smaller) else return call
-  changes = List.filled_by(call.changes.size, from => {
-    row = call.changes[from]
-    List.filled_by(row.size, to => if links[..=last].has((from, to)) {
-      row[to]
-    } else {
-      Change.unrelated
-    })
-  })
-
-  Call { ..call, changes }
+// A group that has no anchor has nothing to change.
+fn change_of(anchor: Anchor, call: Call) -> Change {
+  match (anchor.get(call.caller), anchor.get(call.callee)) {
+    (some(from), some(to)) => call.changes[from][to]
+    (none, none) => :same
+    else => :unrelated
+  }
 }
 
 fn change(before: Term, now: Term) -> Change {

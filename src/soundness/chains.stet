@@ -13,14 +13,6 @@ spec fn Call.describes(self, from: Value, to: Value) -> Bool {
   }
 }
 
-spec fn Call.is_implied_by(self, other: Call) -> Bool {
-  every from: Value {
-    every to: Value {
-      if other.describes(from, to) { @describes(from, to) }
-    }
-  }
-}
-
 // Every call that this equation could make is described by one of these.
 spec fn are_listed_for(caller: Str, equation: Equation, calls: [Call]) -> Bool {
   every from: Value {
@@ -62,20 +54,89 @@ spec fn is_done(chain: Call, calls: [Call], chains: Set<Call>) -> Bool {
   }
 }
 
-// No call goes to a higher group, and those that stay in one are among `calls`.
-spec fn are_grouped(
-  functions: Map<Text, Function>,
-  group_of: Map<Text, Int>,
-  calls: [Call],
-) -> Bool {
+// Each step of the trace is described by one of the calls.
+spec fn follows(calls: [Call], nest: [Value]) -> Bool {
+  every i in 1..nest.size {
+    any call in calls { call.describes(nest[i - 1], nest[i]) }
+  }
+}
+
+// Whenever these calls bring a function back to itself, some argument is smaller.
+spec fn all_descend(calls: [Call]) -> Bool {
+  every nest: Trace {
+    if nest.values is [first, .., last]
+        and first.constructor == last.constructor
+        and follows(calls, nest.values) {
+      has_smaller_argument(first, last)
+    }
+  }
+}
+
+proof fn listed_calls_descend(functions: Map<Text, Function>, calls: [Call]) {
+  require every caller, function in functions {
+    every equation in function.equations { are_listed_for(caller, equation, calls) }
+  }
+
+  claim if all_descend(calls) { always_descends(functions) }
+
+  prove every nest: Trace {
+    if is_trace(functions, nest.values) { follows(calls, nest.values) }
+  }
+}
+
+// No call raises the rank, and each one that may leave it as it is has been kept.
+spec fn are_ranked(rank: fn(Value) -> Int, calls: [Call], kept: [Call]) -> Bool {
   every from: Value {
     every to: Value {
-      if may_call(functions, from, to) {
-        group(group_of, to) < group(group_of, from)
-          or (group(group_of, to) == group(group_of, from)
-            and any call in calls { call.describes(from, to) })
+      if any call in calls { call.describes(from, to) } {
+        rank(to) < rank(from)
+          or (rank(to) == rank(from) and any call in kept { call.describes(from, to) })
       }
     }
+  }
+}
+
+// A trace either lowers the rank, or only makes the calls that were kept.
+proof fn trace_is_ranked(
+  rank: fn(Value) -> Int,
+  calls: [Call],
+  kept: [Call],
+  nest: [Value],
+  end: Int,
+) {
+  require are_ranked(rank, calls, kept), follows(calls, nest), 0 <= end < nest.size
+  decreases end
+  claim rank(nest[end]) <= rank(nest[0])
+  claim if rank(nest[end]) == rank(nest[0]) {
+    every i in 1..end + 1 {
+      any call in kept { call.describes(nest[i - 1], nest[i]) }
+    }
+  }
+
+  if end > 0 { trace_is_ranked(rank, calls, kept, nest, end - 1) }
+}
+
+proof fn ranked_calls_descend(rank: fn(Value) -> Int, calls: [Call], kept: [Call]) {
+  require are_ranked(rank, calls, kept)
+  require every from: Value {
+    every to: Value {
+      if from.constructor == to.constructor and rank(to) < rank(from) {
+        has_smaller_argument(from, to)
+      }
+    }
+  }
+
+  claim if all_descend(kept) { all_descend(calls) }
+
+  prove every nest: Trace {
+    if all_descend(kept)
+        and nest.values is [first, .., last]
+        and first.constructor == last.constructor
+        and follows(calls, nest.values) {
+      has_smaller_argument(first, last)
+    }
+  } by {
+    trace_is_ranked(rank, calls, kept, nest.values, nest.values.size - 1)
   }
 }
 
@@ -83,26 +144,51 @@ spec fn group(group_of: Map<Text, Int>, called: Value) -> Int {
   group_of.get(called.constructor) else 0
 }
 
-// A trace that stays in one group is described by one of the chains.
-proof fn trace_has_chain(
-  functions: Map<Text, Function>,
-  group_of: Map<Text, Int>,
-  calls: [Call],
-  chains: Set<Call>,
-  nest: [Value],
-  end: Int,
-) {
-  require are_grouped(functions, group_of, calls), is_trace(functions, nest), 1 <= end < nest.size
+proof fn groups_descend(group_of: Map<Text, Int>, calls: [Call], kept: [Call]) {
+  require every call in calls {
+    group_of.get(call.caller) is some(from)
+      and group_of.get(call.callee) is some(to)
+      and (to < from or (to == from and kept.has(call)))
+  }
+
+  claim if all_descend(kept) { all_descend(calls) }
+
+  ranked_calls_descend(called => group(group_of, called), calls, kept)
+}
+
+spec fn anchor_size(anchor: Anchor, called: Value) -> Int {
+  if anchor.get(called.constructor) is some(position) { argument_size(called, position) } else { 0 }
+}
+
+// The call doesn't make the anchor larger, and it's been kept unless it makes it smaller.
+spec fn is_anchored(anchor: Anchor, call: Call, kept: [Call]) -> Bool {
+  every from: Value {
+    every to: Value {
+      if call.describes(from, to) {
+        anchor_size(anchor, to) < anchor_size(anchor, from)
+          or (anchor_size(anchor, to) == anchor_size(anchor, from) and kept.has(call))
+      }
+    }
+  }
+}
+
+proof fn anchor_descends(anchor: Anchor, calls: [Call], kept: [Call]) {
+  require every call in calls { is_anchored(anchor, call, kept) }
+  claim if all_descend(kept) { all_descend(calls) }
+
+  ranked_calls_descend(called => anchor_size(anchor, called), calls, kept)
+}
+
+// A trace is described by one of the chains.
+proof fn trace_has_chain(calls: [Call], chains: Set<Call>, nest: [Value], end: Int) {
+  require follows(calls, nest), 1 <= end < nest.size
   require every call in calls { chains.has(call) },
     every chain in chains { is_done(chain, calls, chains) }
   decreases end
-  claim group(group_of, nest[end]) <= group(group_of, nest[0])
-  claim if group(group_of, nest[end]) == group(group_of, nest[0]) {
-    any chain in chains { chain.describes(nest[0], nest[end]) }
-  }
+  claim any chain in chains { chain.describes(nest[0], nest[end]) }
 
   if end > 1 {
-    trace_has_chain(functions, group_of, calls, chains, nest, end - 1)
+    trace_has_chain(calls, chains, nest, end - 1)
     prove every chain in chains {
       every call in calls {
         every longer in chains {
@@ -117,26 +203,20 @@ proof fn trace_has_chain(
   }
 }
 
-proof fn finished_chains_descend(
-  functions: Map<Text, Function>,
-  group_of: Map<Text, Int>,
-  calls: [Call],
-  chains: Set<Call>,
-) {
-  require are_grouped(functions, group_of, calls)
+proof fn finished_chains_descend(calls: [Call], chains: Set<Call>) {
   require every call in calls { chains.has(call) },
     every chain in chains { is_done(chain, calls, chains) }
-  claim always_descends(functions)
+  claim all_descend(calls)
 
   prove every nest: Trace {
     if nest.values is [first, .., last]
         and first.constructor == last.constructor
-        and is_trace(functions, nest.values) {
+        and follows(calls, nest.values) {
       has_smaller_argument(first, last)
     }
   } by {
     spec (start, end) = (nest.values[0], nest.values[nest.values.size - 1])
-    trace_has_chain(functions, group_of, calls, chains, nest.values, nest.values.size - 1)
+    trace_has_chain(calls, chains, nest.values, nest.values.size - 1)
 
     // With no argument smaller, the chain would also describe a call that leads to itself.
     prove every chain in chains {

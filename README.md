@@ -121,7 +121,8 @@ write a proof by hand, see that and `theory.definition`.
 
 Checking a proof and checking a function's definition have no limit, so don't give them hostile input.
 A definition can also be slow to check if it has dozens of overlapping patterns on different arguments,
-or shuffles ten or more arguments and recurses on no fixed one.
+or if it has no arguments that count down in a fixed order, and shuffles seven or more that it also
+takes apart.
 
 ## Discharging an assumption
 When a law gets stuck, you can `assume` it and come back to it later. Say that the first example's
@@ -187,7 +188,7 @@ and `theory.equation` show.
 - That the split equations give each call the result of the first one that you wrote for it. Drawn
   functions on drawn data types are compared with a plain matcher.
 - That good definitions are accepted, and that a slip of types gets a `SourceError` and not a panic.
-  Drawn theories include mutual recursion and nested calls.
+  Drawn theories include mutual recursion and nested calls, and rings of functions with many arguments.
 - That with fewer steps you get the same answer or unknown, that a search that goes too deep gives
   unknown, and that the steps count enough of the work to limit its time. They don't always: a law
   about a constructor with hundreds of fields can take minutes.

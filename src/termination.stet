@@ -24,12 +24,15 @@ data Call { caller: Text, callee: Text, changes: List<List<Change>> }
 // argument on, or a part of it.
 type Anchor = Map<Text, Size>
 
+// An argument of a caller and one of its callee, each as the function's name and a position.
+type Link = ((Text, Size), (Text, Size))
+
 // Returns a function whose recursion can't be shown to end, if there is one.
 pub fn find_endless_function(axioms: Axioms) -> Text? {
   claim if result is none { always_descends(axioms.functions) }
 
   all_calls = calls_in(axioms)
-  calls = doubtful(axioms, all_calls)
+  calls = trimmed(doubtful(axioms, all_calls))
   proof listed_calls_descend(axioms.functions, all_calls)
   first_endless(axioms, calls)
 }
@@ -140,14 +143,19 @@ fn groups(axioms: Axioms, calls: [Call]) -> Map<Text, Int> {
     result.get(call.caller) is some(from) and result.get(call.callee) is some(to) and to <= from
   }
 
-  edges = calls.map(call => (call.caller, call.callee))
-  var group_of = Map<Text, Int>()
-  for group, names in graph.strongly_connected_components(axioms.functions.keys(), edges) {
-    for name in names { group_of[name] = group }
-  }
-
+  group_of = numbered(axioms.functions.keys(), calls.map(call => (call.caller, call.callee)))
   for call in calls {
     if group_of[call.callee] > group_of[call.caller] { panic("a group comes after those it calls") }
+  }
+
+  group_of
+}
+
+// Two nodes get the same number if each leads to the other.
+fn numbered<Node: Key + Copy + Owned>(nodes: [Node], edges: [(Node, Node)]) -> Map<Node, Int> {
+  var group_of = Map<Node, Int>()
+  for group, members in graph.strongly_connected_components(nodes, edges) {
+    for node in members { group_of[node] = group }
   }
 
   group_of
@@ -205,6 +213,50 @@ fn change_of(anchor: Anchor, call: Call) -> Change {
     (none, none) => :same
     else => :unrelated
   }
+}
+
+// Forgets the changes that can't affect the verdict, so that fewer chains differ. One only matters
+// if some argument's way back to itself can take in both it and a call that shrinks that argument.
+fn trimmed(calls: [Call]) -> List<Call> {
+  claim if all_descend(result) { all_descend(calls) }
+
+  links = links_that_matter(calls)
+  simpler = calls.map(call => call.with_only(links))
+  proof ranked_calls_descend(_ => 0, calls, simpler)
+  simpler
+}
+
+fn links_that_matter(calls: [Call]) -> Set<Link> {
+  var links = List<Link>(), shrinking = List<Link>()
+  for call in calls {
+    for from, row in call.changes {
+      for to, each in row {
+        if each != :unrelated { links.push(call.link(from, to)) }
+        if each == :smaller { shrinking.push(call.link(from, to)) }
+      }
+    }
+  }
+
+  group_of = numbered(Set.of(links.flat_map(((from, to)) => [from, to])).keys(), links)
+  shrinking.retain(((from, to)) => group_of[from] == group_of[to])
+  shrunk = Set.of(shrinking.map(((from, _)) => group_of[from]))
+  Set.of(links.filter(((from, to)) => group_of[from] == group_of[to] and shrunk.has(group_of[to])))
+}
+
+fn Call.link(self, from: Size, to: Size) -> Link { ((@caller, from), (@callee, to)) }
+
+fn Call.with_only(self, links: Set<Link>) -> Call {
+  claim every from: Value {
+    every to: Value {
+      if @describes(from, to) { result.describes(from, to) }
+    }
+  }
+
+  changes = List.filled_by(@changes.size, from => List.filled_by(@changes[from].size, to => {
+    if links.has(@link(from, to)) { @changes[from][to] } else { Change.unrelated }
+  }))
+
+  Call { ..self, changes }
 }
 
 fn change(before: Term, now: Term) -> Change {

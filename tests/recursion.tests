@@ -126,3 +126,16 @@ test "a way round that counts nothing down is found among them" (seed: u32) {
   expect Theory.new(draw_ring(seed, is_endless: true)) fails SourceError { message, .. }
     and message.contains("may not terminate")
 }
+
+test "two programs that take turns may shuffle sixteen registers" {
+  registers = List.filled_by(16, i => "r{i}")
+  (all, rest) = (registers.join(", "), registers[2..].join(", "))
+  expect Theory.new("""
+    data Nat = Z | S(Nat)
+    data Code = Halt | Swap(Code) | Rot(Code)
+    fn run(Code, Code, {registers.map(_ => "Nat").join(", ")}) -> Nat
+      run(Swap(k), other, {all}) = run(other, k, r1, r0, {rest})
+      run(Rot(k), other, {all}) = run(other, k, r1, {rest}, r0)
+      run(Halt, _, {all}) = r0
+    """) succeeds
+}

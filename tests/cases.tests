@@ -1,6 +1,6 @@
 // Splitting a few equations can give a great many cases. That mustn't fill the memory.
 
-import ../induction { Theory }
+import ../induction { Term, Theory }
 
 fn ranks(count: Size) -> Text {
   others = List.filled_by(count - 1, i => "R{i + 2}").join(" | ")
@@ -46,4 +46,51 @@ test "five cards are accepted" {
 test "seven cards are still refused for a missing equation" {
   expect refusal(ranks(13) + aces("has_ace", 7))
     == "line 3, column 4: `has_ace` has no equation for has_ace(R2, R2, R2, R2, R2, R2, R2)"
+}
+
+// The ways that a short text can come to a great deal once it's split.
+type Growth = many_functions | long_result | many_arguments | large_type | repeated_variable
+
+fn grown(growth: Growth) -> Text {
+  match growth {
+    :many_functions => {
+      functions = List.filled_by(50, i => aces("f{i}", 4) + "f{i}({repeated("_", 4)}) = False\n")
+      ranks(13) + functions.join("")
+    }
+    :long_result => """
+      {ranks(13)}
+      fn all({repeated("Bool", 1500)}) -> Bool  all({repeated("_", 1500)}) = True
+      {aces("f", 4)}  f({repeated("_", 4)}) = all({repeated("True", 1500)})
+      """
+    :many_arguments => ranks(3) + has_ace(100)
+    :large_type => """
+      {ranks(2000)}
+      fn same(Rank, Rank) -> Bool
+        {List.filled_by(1999, i => "same(R{i + 2}, R{i + 2}) = True").join("\n")}
+        same(_, _) = False
+      """
+    :repeated_variable => """
+      data Nat = Z | S(Nat) | Many({repeated("Nat", 100)})
+      fn f(Nat) -> Nat  f({"S(".repeat(900)}Z{")".repeat(900)}) = Z  f(n) = Many({repeated("n", 100)})
+      """
+  }
+}
+
+fn name_count(term: Term) -> Int { 1 + term.arguments().sum(each => name_count(each)) }
+
+// Counts the cases of a theory as README.md says.
+fn case_count(theory: Theory) -> Int {
+  theory.axioms.functions.values().sum(function => function.equations.sum(each => {
+    (name_count(each.left) + name_count(each.right)).ceil_div(30)
+  }))
+}
+
+test "however a theory grows, it's either within the limit or refused for that" {
+  set_time_limit(120s)
+  theory = Theory.new(grown(each(Growth.all))) catch error {
+    expect error.message.contains("has too many cases")
+    return
+  }
+
+  expect case_count(theory) <= 1_000_000
 }

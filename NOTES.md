@@ -12,7 +12,7 @@ None.
 5. Running out of steps, even while showing a premise, is reported as unknown, and never as one of the
    other answers.
 6. A function is accepted only if it has one result for every input, so my definitions can't
-   contradict each other.
+   contradict each other. It always ends, and the result is that of the first equation that matches.
 7. A lemma is either listed as an assumption, or has a checked proof from other lemmas. No lemma rests
    on itself, either directly or through others.
 8. A name leaves the list of assumptions only when I discharge it and the answer is proved.
@@ -46,6 +46,8 @@ None.
 - A function without parameters is called as `f()`. Its bare name is refused, and isn't a variable.
 - An equation between two bare variables is refused, unless the rest of its law gives their type.
 - A function's equation is refused if those above it leave it nothing to match.
+- A theory with too many cases is refused for that, even if counting on would have found an equation
+  that's missing or has nothing to match.
 - A lemma's name can't be used twice.
 - A lemma rests on each one that its proof cites anywhere, even needlessly, and on all that those rest
   on. A discharged assumption rests on what its new proof cites, and those that cited it now do too.

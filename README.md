@@ -65,6 +65,22 @@ comment, which ends with its line, and line breaks don't matter otherwise. A lin
 and the two together each end one line. Nothing is built in, so declare your own Bool and `if`. Types
 aren't generic, and functions aren't values.
 
+### The limit on cases
+A function's equations are split by constructor until no two overlap, and `theory.definition` lists
+those cases. **A theory can have 1,000,000 cases in all,** where a long one counts once for every 30
+names in it, rounding up. One with more is refused, at the function that has the most. One near the
+limit takes some seconds to read, and from half a gigabyte to three if its cases are long.
+
+Cases multiply when equations look at different arguments. With 13 ranks, an equation for an ace in
+each place gives 271,453 cases for five cards, and too many for six. So look at one argument at a time,
+in a helper, and join the answers. This has 16 cases, and more cards add hardly any:
+```text
+fn is_ace(Rank) -> Bool  is_ace(Ace) = True  is_ace(_) = False
+fn or(Bool, Bool) -> Bool  or(True, _) = True  or(False, b) = b
+fn has_ace(Rank, Rank, Rank) -> Bool
+  has_ace(a, b, c) = or(is_ace(a), or(is_ace(b), is_ace(c)))
+```
+
 ## Premises
 A law that only holds under a condition starts with one or more equations, and then `=>`:
 ```text
@@ -119,10 +135,10 @@ write a proof by hand, see that and `theory.definition`.
 | `inductions` | 3 | Inductions inside each other. The inner ones prove simple lemmas for you. |
 | `splits` | 4 | Other splits by constructor on one branch, apart from those on conditions. |
 
-Checking a proof and checking a function's definition have no limit, so don't give them hostile input.
-A definition can also be slow to check if it has dozens of overlapping patterns on different arguments,
-or if it has no arguments that count down in a fixed order, and shuffles seven or more that it also
-takes apart.
+The steps don't limit checking a proof or a definition, so don't give those hostile input. Recursion is
+quick to check if some arguments count down in a fixed order, whatever the others do. If none do, it can
+take minutes and gigabytes when the calls shuffle seven or more arguments that they also take apart, or
+go round thousands of functions.
 
 ## Discharging an assumption
 When a law gets stuck, you can `assume` it and come back to it later. Say that the first example's
@@ -187,6 +203,7 @@ and `theory.equation` show.
   texts have to mean the same with any mix of line endings.
 - That the split equations give each call the result of the first one that you wrote for it. Drawn
   functions on drawn data types are compared with a plain matcher.
+- That the limit on cases is kept, and that large definitions are read in time.
 - That good definitions are accepted, and that a slip of types gets a `SourceError` and not a panic.
   Drawn theories include mutual recursion and nested calls, and rings of functions with many arguments.
 - That with fewer steps you get the same answer or unknown, that a search that goes too deep gives

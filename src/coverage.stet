@@ -8,12 +8,15 @@ import ./soundness/patterns { are_apart, covers, is_complete, is_disjoint, is_in
 import ./soundness/running { as_written, part_for }
 import ./soundness/splits
 import ./term { Equation, Term, Variable, is_scoped, occurs_in }
-import ./variables { fresh_parts, fresh_variable, without_unused }
+import ./variables { fresh_parameters, fresh_parts, without_unused }
 
 pub type Gap = missing_case(Text) | unused_clause(Size)
 
-// The calls that have a certain shape.
-data Shape { variables: List<Variable>, call: Term }
+// A case counts once for this many symbols, since a long one takes the memory of several.
+const symbols_per_case = 30
+
+// The calls that have a certain shape, and the positions of the only clauses that might match them.
+data Shape { variables: List<Variable>, call: Term, candidates: Frozen<List<Size>> }
 
 spec fn Shape.is_closed(self) -> Bool { is_scoped(@call, @variables.size) }
 
@@ -27,17 +30,46 @@ spec fn are_all_apart(shapes: [Shape]) -> Bool {
   }
 }
 
-// Returns equations of which exactly one applies to each call on values.
-pub fn disjoint_equations(axioms: Axioms, function: Str, clauses: [Equation]) -> List<Equation>
+// Counts the cases that the clauses split into, without keeping them. It stops once they're over
+// `most`, and may not have come to a gap by then.
+pub fn count_cases(axioms: Axioms, function: Str, clauses: [Equation], most: Size) -> Size
     fails Gap {
   proved require every _, constructors in axioms.types { are_distinct(constructors) }
-  claim if succeeds {
-    is_complete(axioms, function, axioms.functions[function].parameters, result)
-      and is_disjoint(result)
+
+  var count: Size = 0, is_used = List.filled(clauses.size, false)
+  var pending: List<Shape> = [any_call(axioms, function, clauses.size)]
+  while pending.pop() is some(shape) {
+    invariant every each in pending { each.is_closed() }
+
+    index = shape.first_clause(clauses) else fail :missing_case(with_blanks(shape))
+    if fit(clauses[index].left, shape.call) is :depends_on(:variable(variable)) {
+      pending.append(split(axioms, clauses, shape, variable).reversed())
+    } else {
+      count += symbol_count(clauses[index], shape).ceil_div(symbols_per_case)
+      if count > most { return count }
+      is_used[index] = true
+    }
   }
 
-  var equations = List<Equation>(), is_used = List.filled(clauses.size, false)
-  var pending: List<Shape> = [any_call(axioms, function)]
+  if is_used.find(false) is some(index) { fail :unused_clause(index) }
+  count
+}
+
+// Counts the symbols of the equation that `narrowed` would make.
+fn symbol_count(clause: Equation, shape: Shape) -> Size {
+  sizes = values_for(clause, shape).map(each => each.symbol_count())
+  shape.call.symbol_count()
+    + clause.right.subterms().sum(each => if each is :variable(index) { sizes[index] } else { 1 })
+}
+
+// Returns equations of which exactly one applies to each call on values. Count them first.
+pub fn disjoint_equations(axioms: Axioms, function: Str, clauses: [Equation]) -> List<Equation> {
+  proved require every _, constructors in axioms.types { are_distinct(constructors) }
+  claim is_complete(axioms, function, axioms.functions[function].parameters, result)
+  claim is_disjoint(result)
+
+  var equations = List<Equation>()
+  var pending: List<Shape> = [any_call(axioms, function, clauses.size)]
   while pending.pop() is some(shape) {
     invariant every each in pending { each.is_closed() }
     invariant every given: Assignment {
@@ -53,21 +85,24 @@ pub fn disjoint_equations(axioms: Axioms, function: Str, clauses: [Equation]) ->
       every each in pending { are_apart(done.left, each.call) }
     }
 
-    first = clauses.find_where(clause => fit(clause.left, shape.call) is not :clashes)
-    index = first else fail :missing_case(with_blanks(shape))
+    index = shape.first_clause(clauses) else panic("counting finds a missing case")
     if fit(clauses[index].left, shape.call) is :depends_on(:variable(variable)) {
-      pending.append(split(axioms, shape, variable).reversed())
+      pending.append(split(axioms, clauses, shape, variable).reversed())
     } else {
       equations.push(narrowed(axioms, clauses[index], shape))
-      is_used[index] = true
     }
   }
 
-  if is_used.find(false) is some(index) { fail :unused_clause(index) }
   equations
 }
 
-fn any_call(axioms: Axioms, function: Str) -> Shape {
+fn Shape.first_clause(self, clauses: [Equation]) -> Size? {
+  @candidates.first_where(index => @may_match(clauses[index]))
+}
+
+fn Shape.may_match(self, clause: Equation) -> Bool { fit(clause.left, @call) is not :clashes }
+
+fn any_call(axioms: Axioms, function: Str, clause_count: Size) -> Shape {
   claim result.is_closed()
   claim every given: Assignment {
     if are_of_types(axioms, given.values, axioms.functions[function].parameters) {
@@ -76,9 +111,7 @@ fn any_call(axioms: Axioms, function: Str) -> Shape {
   }
 
   parameters = axioms.functions[function].parameters
-  var variables = List<Variable>()
-  for type_name in parameters { variables.push(fresh_variable(type_name, variables)) }
-
+  variables = fresh_parameters(parameters)
   arguments = List.filled_by(variables.size, index => Term.variable(index))
   call = Term.of(:function(function), arguments)
   prove every given: Assignment {
@@ -88,10 +121,10 @@ fn any_call(axioms: Axioms, function: Str) -> Shape {
     }
   }
 
-  Shape { variables, call }
+  Shape { variables, call, candidates: Frozen.of(List.filled_by(clause_count, index => index)) }
 }
 
-fn split(axioms: Axioms, shape: Shape, variable: Size) -> List<Shape> {
+fn split(axioms: Axioms, clauses: [Equation], shape: Shape, variable: Size) -> List<Shape> {
   proved require shape.is_closed(), occurs_in(:variable(variable), shape.call)
   proved require every _, constructors in axioms.types { are_distinct(constructors) }
   claim every each in result { each.is_closed() }
@@ -109,12 +142,19 @@ fn split(axioms: Axioms, shape: Shape, variable: Size) -> List<Shape> {
   }
 
   constructors = axioms.types[shape.variables[variable].type_name]
-  constructors.map(constructor => shape.in_case(axioms, variable, constructor))
+  candidates = Frozen.of(shape.candidates.filter(index => shape.may_match(clauses[index])))
+  constructors.map(constructor => shape.in_case(axioms, variable, constructor, candidates))
 }
 
 // The calls of this shape in which a variable is made by this constructor. Here and in `narrowed`,
 // `axioms` is only for the claims.
-fn Shape.in_case(self, axioms: Axioms, variable: Size, constructor: Constructor) -> Shape {
+fn Shape.in_case(
+  self,
+  axioms: Axioms,
+  variable: Size,
+  constructor: Constructor,
+  candidates: Frozen<List<Size>>,
+) -> Shape {
   claim if @is_closed() { result.is_closed() }
   claim every called: Value {
     if covers(result.call, called) and occurs_in(:variable(variable), @call) {
@@ -157,7 +197,11 @@ fn Shape.in_case(self, axioms: Axioms, variable: Size, constructor: Constructor)
     )
   }
 
-  Shape { variables: @variables + parts, call: @call.replace(:variable(variable), case) }
+  Shape {
+    variables: @variables + parts,
+    call: @call.replace(:variable(variable), case),
+    candidates,
+  }
 }
 
 fn narrowed(axioms: Axioms, clause: Equation, shape: Shape) -> Equation {
@@ -169,8 +213,7 @@ fn narrowed(axioms: Axioms, clause: Equation, shape: Shape) -> Equation {
     if shape.includes(axioms, called) { is_instance(axioms, called, result.left, result.variables) }
   }
 
-  values = match_left(clause, shape.call) else panic("the clause fits all calls of this shape")
-  right = clause.right.substitute(values)
+  right = clause.right.substitute(values_for(clause, shape))
   (tidy, _kept) = without_unused(Equation { variables: shape.variables, left: shape.call, right })
   prove every called: Value {
     if shape.includes(axioms, called) { is_instance(axioms, called, tidy.left, tidy.variables) }
@@ -185,6 +228,10 @@ fn narrowed(axioms: Axioms, clause: Equation, shape: Shape) -> Equation {
   }
 
   tidy
+}
+
+fn values_for(clause: Equation, shape: Shape) -> List<Term> {
+  match_left(clause, shape.call) else panic("the clause fits all calls of this shape")
 }
 
 fn with_blanks(shape: Shape) -> Text {

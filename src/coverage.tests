@@ -1,4 +1,6 @@
+import ./declare { declare }
 import ./samples { refusal, sample_axioms }
+import ./syntax
 
 test refusal {
   "fn f(Nat) -> Nat"                                      => "`f` has no equation for f(_)"
@@ -60,4 +62,27 @@ test "each call has one equation, with the result of the first clause that match
       axioms.functions["f"].equations.filter(each => match_left(each, wanted.left) is not none)
     expect found.map(each => each.right) == [wanted.right]
   }
+}
+
+fn refusal_within(source: Str, limit: Size) -> Text? {
+  _ = declare(syntax.read_source(samples.basic_types + source), limit) catch mistake {
+    return mistake.message
+  }
+
+  none
+}
+
+test "the limit is on all the cases, of which a long one counts once for each 30 symbols" {
+  // The cases are f(Z) = S(S(..Z)), with three more symbols than `depth`, and f(S(n)) = S(n).
+  (depth, cases) = each((0, 2), (27, 2), (28, 3), (57, 3), (58, 4))
+  source = "fn f(Nat) -> Nat f(Z) = {samples.numeral(depth)} f(n) = n fn g() -> Nat g() = Z"
+  expect refusal_within(source, cases + 1) is none
+  expect refusal_within(source, cases)
+    == "`f` has too many cases, as a theory can have {cases} in all"
+}
+
+test "a variable counts as all the symbols that splitting puts in its place" {
+  // The longest case, f(S^14(n)) = S^14(n), has 31 symbols.
+  source = "fn f(Nat) -> Nat f({samples.numeral(13)}) = Z f(n) = n"
+  expect refusal_within(source, 16) is none and refusal_within(source, 15) is not none
 }

@@ -1,12 +1,13 @@
 // Turns a source's declarations into axioms, and refuses any that would make them unsound.
 
 import ./axioms { Axioms, Constructor, Function, are_distinct }
-import ./coverage { disjoint_equations }
+import ./coverage { count_cases, disjoint_equations }
 import ./resolve { resolve_clause }
 import ./soundness/descent { always_descends }
 import ./soundness/model { has_sound_equations }
 import ./soundness/patterns { is_complete, is_disjoint }
 import ./syntax { ConstructorSyntax, FunctionSyntax, Mistake, Name, Source, TypeSyntax }
+import ./term { Equation }
 import ./termination { find_endless_function }
 
 // The types and functions are some that passed all the checks. Adding a lemma doesn't change that.
@@ -19,20 +20,24 @@ pub spec fn is_well_defined(axioms: Axioms) -> Bool {
   }
 }
 
+// How many cases a theory's functions may split into. Each takes some hundreds of bytes.
+const max_cases = 1_000_000
+
 // Declares the types and functions, which may refer to each other in any order.
-pub fn declare(source: Source) -> Axioms fails Mistake {
+pub fn declare(source: Source, case_limit: Size = max_cases) -> Axioms fails Mistake {
   claim if succeeds { result.lemmas.is_empty() and is_well_defined(result) }
 
   var axioms = Axioms {}
   declare_types(edit axioms, source.types)
   for function in source.functions { declare_signature(edit axioms, function) }
 
+  clauses = checked_clauses(axioms, source.functions, case_limit)
   for i, function in source.functions {
     invariant every name, each in axioms.functions {
       is_covered(axioms, name, each) or is_among(name, source.functions, i, source.functions.size)
     }
 
-    define(edit axioms, function)
+    define(edit axioms, function.name.text, clauses[i])
   }
 
   confirm_types(axioms)
@@ -138,31 +143,57 @@ fn declare_signature(edit axioms: Axioms, function: FunctionSyntax) {
   axioms.functions[name.text] = Function { parameters, result: type_name(axioms, function.result) }
 }
 
-fn define(edit axioms: Axioms, function: FunctionSyntax) {
+// Returns each function's clauses, once it's known that they can all be split.
+fn checked_clauses(
+  axioms: Axioms,
+  functions: [FunctionSyntax],
+  case_limit: Size,
+) -> List<List<Equation>> {
   proved require every _, constructors in axioms.types { are_distinct(constructors) }
-  claim identical(axioms, Axioms { ..old axioms, functions: axioms.functions })
-  claim if succeeds {
-    every name, each in axioms.functions {
-      if name == function.name.text {
-        is_covered(axioms, name, each)
-      } else {
-        identical((old axioms).functions.get(name), some(each))
+
+  var checked = List<List<Equation>>(), counts = List<Size>(), total: Size = 0
+  for function in functions {
+    name = function.name
+    clauses = function.clauses.map(sides => resolve_clause(axioms, name.text, sides))
+    count = count_cases(axioms, name.text, clauses, case_limit) catch gap {
+      fail match gap {
+        :missing_case(call) => name.mistake("`{name.text}` has no equation for {call}")
+        :unused_clause(index) => function.clauses[index].left.name.mistake(
+          "the equations above this one leave it nothing to match"
+        )
       }
     }
-  }
 
-  name = function.name
-  clauses = function.clauses.map(sides => resolve_clause(axioms, name.text, sides))
-  equations = disjoint_equations(axioms, name.text, clauses) catch gap {
-    fail match gap {
-      :missing_case(call) => name.mistake("`{name.text}` has no equation for {call}")
-      :unused_clause(index) => function.clauses[index].left.name.mistake(
-        "the equations above this one leave it nothing to match"
-      )
+    checked.push(clauses)
+    counts.push(count)
+    total += count
+    if total > case_limit and counts.find_max_by(each => each) is some(largest) {
+      fail too_many_cases(functions[largest].name, case_limit)
     }
   }
 
-  axioms.functions[name.text].equations = equations
+  checked
+}
+
+fn too_many_cases(name: Name, limit: Size) -> Mistake {
+  name.mistake(
+    "`{name.text}` has too many cases, as a theory can have {limit.with_commas()} in all"
+  )
+}
+
+fn define(edit axioms: Axioms, function: Str, clauses: [Equation]) {
+  proved require every _, constructors in axioms.types { are_distinct(constructors) }
+  claim identical(axioms, Axioms { ..old axioms, functions: axioms.functions })
+  claim every name, each in axioms.functions {
+    if name == function {
+      is_covered(axioms, name, each)
+    } else {
+      identical((old axioms).functions.get(name), some(each))
+    }
+  }
+
+  equations = disjoint_equations(axioms, function, clauses)
+  axioms.functions[function].equations = equations
 }
 
 fn type_names(axioms: Axioms, names: [Name]) -> List<Text> {

@@ -138,14 +138,16 @@ fn symbol_of(axioms: Axioms, expression: Expression) -> Symbol? {
     return :constructor(name.text)
   }
 
-  function = axioms.functions.get(name.text)
   if expression.arguments is not none {
-    if function is none { fail name.mistake("there's no function `{name.text}`") }
+    if not axioms.functions.has(name.text) {
+      fail name.mistake("there's no function `{name.text}`")
+    }
+
     return :function(name.text)
   }
 
   // Reading this as a variable would silently change what the equation says.
-  if function is some(constant) and constant.parameters.is_empty() {
+  if axioms.functions.get(name.text) is some(constant) and constant.parameters.is_empty() {
     fail name.mistake("`{name.text}` is a function, so write `{name.text}()`")
   }
 

@@ -56,6 +56,9 @@ internal fn Term.subterms(self) -> List<Term> {
   found
 }
 
+// Counts the variables too.
+internal fn Term.symbol_count(self) -> Size { 1 + @arguments().sum(each => each.symbol_count()) }
+
 // Puts values[i] in place of variable i.
 internal fn Term.substitute(self, values: [Term]) -> Term {
   claim is_scoped(self, values.size) and result == substituted(self, values)
@@ -70,6 +73,7 @@ internal fn Term.substitute(self, values: [Term]) -> Term {
 internal fn Term.replace(self, from: Term, to: Term) -> Term {
   if self == from { return copy to }
   :apply(symbol, arguments) = self else return self
+  if arguments.is_empty() { return self }
   Term.of(symbol, arguments.map(each => each.replace(from, to)))
 }
 

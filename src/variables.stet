@@ -3,20 +3,40 @@
 import ./axioms { Constructor }
 import ./term { Equation, Premise, Term, Variable, is_scoped, substituted }
 
-// Returns a name that isn't in use, such as xs1 or xs2 for xs.
-pub fn fresh_name(like: Str, variables: [Variable]) -> Text {
+// Gives out names that none of the variables has.
+type Namer { taken: Set<Str>, last_numbers: Map<Text, Size> = Map() }
+
+fn Namer.new(variables: [Variable]) -> Namer {
+  Namer { taken: Set.of(variables.map(each => each.name[..])) }
+}
+
+// Returns the next name that's free, such as xs1 or xs2 for xs.
+fn Namer.next(edit self, like: Str) -> Text {
   var stem: Text = like
   while stem.bytes.last() is some('0'..='9') { _ = stem.pop() }
-  var number = 1
-  while variables.any(each => each.name == "{stem}{number}") { number += 1 }
-  "{stem}{number}"
+  edit number = @last_numbers.get_or_insert(stem, 0)
+  loop {
+    number += 1
+    name = "{stem}{number}"
+    if not @taken.has(name) { return name }
+  }
 }
+
+fn initial(type_name: Str) -> Text { type_name.first_bytes(1).lower_ascii() }
 
 // Makes a new variable, which is named after its type's initial.
 pub fn fresh_variable(type_name: Str, variables: [Variable]) -> Variable {
-  claim result.type_name == type_name
+  var namer = Namer.new(variables)
+  Variable { name: namer.next(initial(type_name)), type_name }
+}
 
-  Variable { name: fresh_name(type_name.first_bytes(1).lower_ascii(), variables), type_name }
+// Makes a variable for each of a function's parameters.
+pub fn fresh_parameters(type_names: [Text]) -> List<Variable> {
+  claim result.size == type_names.size
+  claim every i in 0..result.size { result[i].type_name == type_names[i] }
+
+  var namer = Namer.new([])
+  type_names.map(type_name => Variable { name: namer.next(initial(type_name)), type_name })
 }
 
 // Makes a variable for each field of a constructor. Those of the same type as the whole are named
@@ -29,18 +49,12 @@ pub fn fresh_parts(
   claim result.size == constructor.fields.size
   claim every i in 0..result.size { result[i].type_name == constructor.fields[i] }
 
-  var in_use = copy variables
-  for type_name in constructor.fields {
-    in_use.push(
-      if type_name == whole.type_name {
-        Variable { name: fresh_name(whole.name, in_use), type_name }
-      } else {
-        fresh_variable(type_name, in_use)
-      }
-    )
-  }
-
-  in_use.split_off(variables.size)
+  if constructor.fields.is_empty() { return [] }
+  var namer = Namer.new(variables)
+  constructor.fields.map(type_name => {
+    like = if type_name == whole.type_name { whole.name } else { initial(type_name) }
+    Variable { name: namer.next(like), type_name }
+  })
 }
 
 // Returns the equation with only the variables that it uses, starting with those of its sides.
@@ -77,8 +91,10 @@ fn renumber(term: Term, edit used: List<Size>) -> Term {
       used.push(index)
       :variable(used.size - 1)
     }
+    :apply(_, []) => term
     :apply(symbol, arguments) => {
       var renumbered = List<Term>()
+      renumbered.reserve(arguments.size)
       for i, argument in arguments.value {
         spec before = used
         renumbered.push(renumber(argument, edit used))

@@ -1,6 +1,6 @@
 // Splitting a few equations can give a great many cases. That mustn't fill the memory.
 
-import ../induction { Term, Theory }
+import ../induction { Theory }
 
 fn ranks(count: Size) -> Text {
   others = List.filled_by(count - 1, i => "R{i + 2}").join(" | ")
@@ -76,21 +76,21 @@ fn grown(growth: Growth) -> Text {
   }
 }
 
-fn name_count(term: Term) -> Int { 1 + term.arguments().sum(each => name_count(each)) }
-
-// Counts the cases of a theory as README.md says.
-fn case_count(theory: Theory) -> Int {
-  theory.axioms.functions.values().sum(function => function.equations.sum(each => {
-    (name_count(each.left) + name_count(each.right)).ceil_div(30)
-  }))
+test "however a theory grows past the limit, it's refused before it fills the memory" {
+  set_time_limit(120s)
+  expect refusal(grown(each(Growth.all)))?.contains("has too many cases") == true
 }
 
-test "however a theory grows, it's either within the limit or refused for that" {
-  set_time_limit(120s)
-  theory = Theory.new(grown(each(Growth.all))) catch error {
-    expect error.message.contains("has too many cases")
-    return
-  }
+test "seven cards are fine if each is looked at alone, as README.md says" {
+  theory = Theory.new(
+    ranks(13) + """
+      fn is_ace(Rank) -> Bool  is_ace(Ace) = True  is_ace(_) = False
+      fn or(Bool, Bool) -> Bool  or(True, _) = True  or(False, b) = b
+      fn has_ace(Rank, Rank, Rank, Rank, Rank, Rank, Rank) -> Bool
+        has_ace(a, b, c, d, e, f, g) =
+          or(is_ace(a), or(is_ace(b), or(is_ace(c), or(is_ace(d), or(is_ace(e), or(is_ace(f), is_ace(g)))))))
+      """
+  )
 
-  expect case_count(theory) <= 1_000_000
+  expect theory.prove("has_ace(R2, R3, R4, R5, R6, R7, Ace) = True") is :proved(_)
 }

@@ -19,6 +19,44 @@ fn words(width: Size) -> Text {
     """
 }
 
+// Rotating a word, with lemmas that are as wide as it is.
+fn rotations(width: Size) -> Text {
+  (a, b) = (listed(width, i => "a{i}"), listed(width, i => "b{i}"))
+  words(width) + """
+    data Nat = Z | S(Nat)
+    fn rot(Word) -> Word  rot(W({a})) = W({listed(width, i => "a{(i + 1) % width}")})
+    fn rots(Nat, Word) -> Word  rots(Z, w) = w  rots(S(n), w) = rots(n, rot(w))
+    fn half(Nat) -> Nat  half(S(S(n))) = S(half(n))  half(_) = Z
+    fn add(Nat, Nat) -> Nat  add(Z, n) = n  add(S(m), n) = S(add(m, n))
+    assume swap: wx(W({a}), W({b})) = wx(W({b}), W({a}))
+    assume still: rot(W({a})) = W({a}) => a0 = a1
+    """
+}
+
+// Each field is of the same type as the whole, so there's a hypothesis for each.
+fn trees(width: Size) -> Text {
+  a = listed(width, i => "a{i}")
+  """
+    data Tree = Leaf | N({listed(width, _ => "Tree")})
+    fn flip(Tree) -> Tree
+      flip(Leaf) = Leaf  flip(N({a})) = N({listed(width, i => "flip(a{width - 1 - i})")})
+    fn keep(Tree) -> Tree  keep(Leaf) = Leaf  keep(N({a})) = N({listed(width, i => "keep(a{i})")})
+    """
+}
+
+// Laws that between them take each part of the search through a wide record.
+fn laws_of_every_kind(width: Size) -> List<(Text, List<Text>)> {
+  word = "W({listed(width, i => "a{i}")})"
+  [
+    (words(width), ["wx(a, b) = wx(b, a)", "wx(a, b) = wx(a, c) => b = c"]),
+    (
+      rotations(width),
+      ["rot(a) = a => rots(n, a) = a", "rots(half(add(n, n)), {word}) = rots(n, {word})"],
+    ),
+    (trees(width), ["keep(flip(t)) = flip(keep(t))", "flip(s) = flip(t) => s = t"]),
+  ]
+}
+
 const sum_of_parts = "sum(app(xs, ys)) = wx(sum(xs), sum(ys))"
 const associative = "wx(wx(a, b), c) = wx(a, wx(b, c))"
 
@@ -45,6 +83,13 @@ fn main() {
       if answer_in_time(theory, width, law, steps) is :stuck(_) | :refuted(_) {
         panic("with {width} fields, `{law}` should be proved or unknown")
       }
+    }
+  }
+
+  for width in [500, 4000] {
+    for (source, laws) in laws_of_every_kind(width) {
+      theory = Theory.new(source)
+      for law in laws { _ = answer_in_time(theory, width, law, steps / 4) }
     }
   }
 }

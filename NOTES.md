@@ -23,6 +23,8 @@ None.
 ## Other rules
 - Reaching `inductions` or `splits` gives a stuck goal, and not unknown, as does a hunt for a
   counterexample that uses up `test_steps`. Those limits say what to try, and `steps` cuts it short.
+- Light work takes nothing from `test_steps`. If the hunt that tests an `assume` uses up what `steps`
+  allows of it, the hunt just ends.
 - The stuck goal is the first case of the outermost induction that no inner induction could finish.
 - A counterexample has as few constructors as possible, not counting each type's simplest one. A
   sample whose evaluation goes over 1000 levels deep is skipped. The hunt ends at one that has over

@@ -130,7 +130,7 @@ write a proof by hand, see that and `theory.definition`.
 
 | Limit | Default | What it limits |
 |-|-|-|
-| `steps` | 10,000,000 | All the work for one equation, including showing premises. Using them up typically takes under a second, or about ten if an equation has hundreds of levels or variables. |
+| `steps` | 10,000,000 | All the work for one equation, including showing premises. Each step also allows 100 units of light work, such as matching a wide pattern or copying a variable, and using up either is running out of steps. That typically takes under a second, or up to about ten with wide records or hundreds of levels or variables. |
 | `test_steps` | 500,000 | The part of that which one hunt for a counterexample may take. |
 | `inductions` | 3 | Inductions inside each other. The inner ones prove simple lemmas for you. |
 | `splits` | 4 | Other splits by constructor on one branch, apart from those on conditions. |
@@ -138,7 +138,8 @@ write a proof by hand, see that and `theory.definition`.
 The steps don't limit checking a proof or a definition, so don't give those hostile input. Recursion is
 quick to check if some arguments count down in a fixed order, whatever the others do. If none do, it can
 take minutes and gigabytes when the calls shuffle seven or more arguments that they also take apart, or
-go round thousands of functions.
+go round thousands of functions. Reading a text takes time by the square of its widest record, which
+comes to a few seconds at 16,000 fields.
 
 ## Discharging an assumption
 When a law gets stuck, you can `assume` it and come back to it later. Say that the first example's
@@ -194,9 +195,10 @@ and `theory.equation` show.
 - **A counterexample really makes every premise hold and the two sides differ,** and they come to the
   values that it gives, even if you've assumed a false lemma. That its values have the right types is
   checked on every call.
-- **The answer is "ran out of steps" just when the steps that were counted go over `steps`,** even while
-  showing a premise or hunting for a counterexample (src/decide.stet). Using up `test_steps` only ends
-  that hunt, so a false law can still come back as stuck.
+- **The answer is "ran out of steps" just when the work that was counted goes over its limit,** even
+  while showing a premise or hunting for a counterexample (src/decide.stet). Using up `test_steps` only
+  ends that hunt, so a false law can still come back as stuck. That a hunt's light work is added to the
+  rest is only tested.
 
 ## What's only tested
 - Reading a text into the types, equations and lemmas that it means, and writing answers out. Drawn
@@ -207,8 +209,8 @@ and `theory.equation` show.
 - That good definitions are accepted, and that a slip of types gets a `SourceError` and not a panic.
   Drawn theories include mutual recursion and nested calls, and rings of functions with many arguments.
 - That with fewer steps you get the same answer or unknown, that a search that goes too deep gives
-  unknown, and that the steps count enough of the work to limit its time. They don't always: a law
-  about a constructor with hundreds of fields can take minutes.
+  unknown, and that the steps count enough of the work to limit its time. test/wide_records.stet times
+  laws about records with up to 4,000 fields.
 - That the checker passes right proofs, that the search finds them, that counterexamples are small,
   and that stuck goals are useful. Drawn equations are compared with the machine's own numbers and
   lists, and in drawn theories with a plain interpreter. Planted counterexamples have to be found.

@@ -28,3 +28,22 @@ test "using up a share isn't a failure, but using up the budget is" {
   expect budget.steps_left == 10
   expect budget.lend(100, (edit share) => can_spend(edit share, 11)) fails :steps
 }
+
+test "light work takes no steps, until there's too much of it" {
+  var budget = Budget.new(10)
+  budget.spend_light(1000)
+  expect budget.steps_left == 10
+  expect budget.spend_light(1) fails :steps
+  expect budget.steps_left == 0
+}
+
+fn can_work(edit budget: Budget, light_work: Size) -> Bool {
+  budget.spend_light(light_work) catch _ { return false }
+  true
+}
+
+test "a share's light work comes from the whole budget, which fails if that runs out" {
+  var budget = Budget.new(10)
+  expect budget.lend(1, (edit share) => can_work(edit share, 600))
+  expect budget.lend(1, (edit share) => can_work(edit share, each(401, 402, 9000))) fails :steps
+}

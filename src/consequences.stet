@@ -1,12 +1,12 @@
 // Reasons forward from what a goal assumes, for the laws that rewriting can't use.
 
-import ./budget { Budget, Limit }
+import ./budget { Budget, Limit, copy_work }
 import ./goal { Goal }
 import ./proof { Proof, Rule, Step }
 import ./showing { Trail }
 import ./simplify { Rules, simplify_at }
 import ./term { Equation, Premise, Term }
-import ./uses { Use, Uses, known_terms }
+import ./uses { Use, Uses, are_among, known_terms }
 
 // Something that a goal may take as another premise, and why.
 pub data Consequence { premise: Premise, proof: Proof }
@@ -20,13 +20,15 @@ pub fn lemma_consequence(rules: Rules, goal: Goal, edit budget: Budget) -> Conse
   for name, lemma in rules.axioms.lemmas {
     if lemma.premises.is_empty() { continue }
     if not lemma.left.is_free_of_calls() or not lemma.right.is_free_of_calls() { continue }
-    known = (known_terms(goal) + [goal.left, goal.right]).flat_map(each => each.subterms())
-    var uses = all_uses(rules, goal, :lemma(name), lemma), trail = Trail.new()
+    known =
+      (known_terms(goal, edit budget) + [goal.left, goal.right]).flat_map(each => each.subterms())
+    budget.spend_light(known.size * copy_work)
+    var uses = all_uses(rules, goal, :lemma(name), lemma, edit budget), trail = Trail.new()
     while uses.next(rules, goal, edit trail, edit budget) is some(use) {
       invariant budget.follows(old budget, false)
 
       budget.spend(known.size)
-      if not use.values.all(value => known.has(value)) { continue }
+      if not are_among(use.values, known, edit budget) { continue }
       found = consequence(:lemma(name), lemma, use)
       if is_new(rules, goal, found.premise, edit budget) { return found }
     }
@@ -42,7 +44,8 @@ pub fn hypothesis_consequences(rules: Rules, goal: Goal, edit budget: Budget) ->
 
   hypothesis = goal.hypothesis else return []
   var found = List<Consequence>(), informed = Goal { ..goal, hypothesis: none }
-  var uses = all_uses(rules, goal, :hypothesis, hypothesis.equation), trail = Trail.new()
+  var uses = all_uses(rules, goal, :hypothesis, hypothesis.equation, edit budget)
+  var trail = Trail.new()
   while uses.next(rules, goal, edit trail, edit budget) is some(use) {
     invariant budget.follows(old budget, false)
 
@@ -56,8 +59,11 @@ pub fn hypothesis_consequences(rules: Rules, goal: Goal, edit budget: Budget) ->
   found
 }
 
-fn all_uses(rules: Rules, goal: Goal, rule: Rule, law: Equation) -> Uses {
-  Uses.new(rules.axioms, goal, rule, law, List<Term?>.filled(law.variables.size, none))
+fn all_uses(rules: Rules, goal: Goal, rule: Rule, law: Equation, edit budget: Budget) -> Uses
+    fails Limit {
+  claim budget.follows(old budget, fails Limit.steps)
+
+  Uses.new(rules.axioms, goal, rule, law, List<Term?>.filled(law.variables.size, none), edit budget)
 }
 
 fn consequence(rule: Rule, law: Equation, use: Use) -> Consequence {
@@ -71,6 +77,7 @@ fn consequence(rule: Rule, law: Equation, use: Use) -> Consequence {
 fn is_new(rules: Rules, goal: Goal, premise: Premise, edit budget: Budget) -> Bool fails Limit {
   claim budget.follows(old budget, fails Limit.steps)
 
+  budget.pay_for_copy(goal)
   var simpler = goal.with_sides(premise.left, premise.right), trail = Trail.new()
   _ = simplify_at(rules, edit simpler, :left, edit trail, edit budget)
   _ = simplify_at(rules, edit simpler, :right, edit trail, edit budget)

@@ -3,7 +3,7 @@
 import ./axioms { Axioms }
 import ./budget { Budget, Limit }
 import ./goal { Goal }
-import ./matching { fit }
+import ./matching { counted_fit }
 import ./term { Term, Variable }
 
 // A call that can't be unfolded until the constructor of `subject` is known.
@@ -95,7 +95,12 @@ fn blockages(axioms: Axioms, terms: [Term], edit budget: Budget) -> List<Blockag
     var subjects = List<Term>()
     for equation in axioms.functions[name].equations {
       budget.spend(1)
-      if fit(equation.left, call) is :depends_on(subject) { subjects.push_unique(subject) }
+      var visits: Size = subjects.size
+      if counted_fit(equation.left, call, edit visits) is :depends_on(subject) {
+        subjects.push_unique(subject)
+      }
+
+      budget.spend_light(visits)
     }
 
     for subject in take subjects { found.push(Blockage { call, subject }) }

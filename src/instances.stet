@@ -30,11 +30,15 @@ pub fn closing_instance(axioms: Axioms, goal: Goal, order: Order, edit budget: B
       (Place.right, goal.right, goal.left),
     ] {
       budget.spend(1)
-      start = find_bindings(paired(lemma.left, lemma.right), paired(from, to), lemma.variables.size)
-        else continue
+      start = find_bindings(
+        paired(lemma.left, lemma.right),
+        paired(from, to),
+        lemma.variables.size,
+        edit budget,
+      ) else continue
 
       found = match order {
-        :same_order => in_same_order(axioms, lemma, goal, start)
+        :same_order => in_same_order(axioms, lemma, goal, start, edit budget)
         :any_order => in_any_order(axioms, lemma, goal, start, edit budget)
       }
 
@@ -50,10 +54,19 @@ pub fn closing_instance(axioms: Axioms, goal: Goal, order: Order, edit budget: B
   none
 }
 
-fn in_same_order(axioms: Axioms, lemma: Equation, goal: Goal, start: [Term?]) -> List<Term>? {
+fn in_same_order(
+  axioms: Axioms,
+  lemma: Equation,
+  goal: Goal,
+  start: [Term?],
+  edit budget: Budget,
+) -> List<Term>? fails Limit {
+  claim budget.follows(old budget, fails Limit.steps)
+
+  if lemma.premises.size != goal.premises.size { return none }
   wanted = Term.of(:function(","), lemma.premise_sides())
   given = Term.of(:function(","), goal.equation().premise_sides())
-  typed_values(axioms, lemma, goal, try more_bindings(wanted, given, start))
+  typed_values(axioms, lemma, goal, try more_bindings(wanted, given, start, edit budget))
 }
 
 fn in_any_order(
@@ -76,7 +89,7 @@ fn in_any_order(
     budget.spend(1 + missing.size * given.size)
     choices = missing.map(index => {
       wanted = paired(lemma.premises[index].left, lemma.premises[index].right)
-      given.filter_map(each => more_bindings(wanted, each, bindings))
+      given.filter_map(each => more_bindings(wanted, each, bindings, edit budget))
     })
 
     // Taking the premise with the fewest matches first soon ends an attempt that can't work.

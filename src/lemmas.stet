@@ -106,7 +106,7 @@ pub fn declare_lemma(
   spec law = equation
   if lemma.is_assumed {
     // A false lemma would prove anything, so a slip in typing one is worth looking for.
-    if refutation(axioms, equation, limits.test_steps) is some(counterexample) {
+    if refutation(axioms, equation, limits) is some(counterexample) {
       fail name.mistake("`{name.text}` is false: {counterexample}")
     }
 
@@ -148,9 +148,11 @@ pub fn declare_lemma(
   }
 }
 
-fn refutation(axioms: Axioms, equation: Equation, steps: Size) -> Counterexample? {
-  var budget = Budget.new(steps)
+// The hunt is the same as one for a law that's being proved, but nothing comes after it.
+fn refutation(axioms: Axioms, equation: Equation, limits: Limits) -> Counterexample? {
+  steps = limits.test_steps
+  var budget = Budget.new(max(steps, limits.steps))
   find_counterexample(axioms, equation, Effort { samples: steps, steps }, edit budget) catch _ {
-    panic("the budget covers the whole effort")
+    none
   }
 }

@@ -5,7 +5,8 @@ fn sides(text: Str) -> Equation { equation_in(sample_axioms(), text) }
 
 fn bound(text: Str) -> Text? {
   both = sides(text)
-  bindings = try find_bindings(both.left, both.right, both.variables.size)
+  var budget = Budget.new(1000)
+  bindings = try find_bindings(both.left, both.right, both.variables.size, edit budget)
   bindings.filter_map(each => each?.show(both.variables)).join("; ")
 }
 

@@ -7,7 +7,7 @@ import ./proof { Place, Proof, Step }
 import ./simplify { Rules, closing_lemma, simplify_at }
 import ./syntax { max_term_depth }
 import ./term { Premise, Symbol, Term }
-import ./uses { closing_use, known_terms }
+import ./uses { are_among, closing_use, known_terms }
 
 // What's been tried while working on one part of a goal. The rest of the goal mustn't change.
 pub type Trail {
@@ -146,9 +146,10 @@ fn is_growing(earlier: [Open], latest: Open) -> Bool {
 fn is_familiar(goal: Goal, first: Premise, edit budget: Budget) -> Bool fails Limit {
   claim budget.follows(old budget, fails Limit.steps)
 
-  known = (known_terms(goal) + [first.left, first.right]).flat_map(each => each.subterms())
+  known =
+    (known_terms(goal, edit budget) + [first.left, first.right]).flat_map(each => each.subterms())
   budget.spend(known.size)
-  [goal.left, goal.right].all(side => side.arguments().all(each => known.has(each)))
+  are_among(goal.left.arguments() + goal.right.arguments(), known, edit budget)
 }
 
 // Each use of a proof is a copy, so a short search could otherwise build a huge one.

@@ -1,9 +1,9 @@
 // Rewrites a goal as far as it will go, and records the steps for the checker.
 
 import ./axioms { Axioms }
-import ./budget { Budget, Limit }
-import ./goal { Goal }
-import ./matching { find_bindings, find_values, match_left }
+import ./budget { Budget, Limit, copy_work }
+import ./goal { Goal, Hypothesis }
+import ./matching { find_bindings, find_values }
 import ./order { is_preferred, is_simpler, is_within }
 import ./proof { Place, Proof, Rule, Step }
 import ./showing { Trail }
@@ -65,15 +65,17 @@ pub fn Rules.new(axioms: Axioms, edit budget: Budget) -> Rules fails Limit {
       if pattern is :apply(:constructor(_), _) and side is :apply(:function(_), _) { continue }
 
       // Nor can a variable that was lost be folded back.
-      if side.subterms().any(each => each is :variable(i) and not pattern.has_variable(i)) {
-        continue
-      }
+      if not variables_in(pattern).has_all(variables_in(side)) { continue }
 
       triggers.push(Trigger { name, lemma, is_backward, pattern, unfolding })
     }
   }
 
   Rules { axioms, triggers, clues }
+}
+
+fn variables_in(term: Term) -> Set<Term> {
+  Set.of(term.subterms().filter(each => each is :variable(_)))
 }
 
 fn briefly_unfolded(axioms: Axioms, side: Term, edit budget: Budget) -> (Term, List<Rewrite>)
@@ -91,6 +93,7 @@ pub fn simplify(rules: Rules, edit goal: Goal, edit budget: Budget) -> List<Step
   // One premise can let another be simplified, so it may take a round for each.
   var steps = List<Step>()
   for _ in 0..=goal.premises.size {
+    budget.pay_for_copy(goal)
     steps_before = steps.size
     for place in assumed_places(goal) {
       var trail = Trail.new(place)
@@ -198,9 +201,9 @@ pub fn by_hypothesis(
 ) -> Rewrite? fails Limit {
   claim budget.follows(old budget, fails Limit.steps)
 
-  equation = (try goal.hypothesis).equation
+  Hypothesis { equation, whole, .. } = try goal.hypothesis
   pattern = if is_backward { equation.right } else { equation.left }
-  bindings = try find_bindings(pattern, from, equation.variables.size)
+  bindings = try find_bindings(pattern, from, equation.variables.size, edit budget)
 
   // The goal has all of the hypothesis's variables, so one that's left open can stand for itself.
   rewrite = Rewrite { rule: :hypothesis, values: filled(bindings), is_backward, from, to: from }
@@ -209,6 +212,7 @@ pub fn by_hypothesis(
     return with_premises(rules, goal, rewrite, equation, bindings, edit trail, edit budget)
   }
 
+  budget.skim([whole])
   used = goal.equal_terms(rules.axioms, :hypothesis, rewrite.values) catch _ { return none }
   Rewrite { ..rewrite, to: if is_backward { used.left } else { used.right } }
 }
@@ -225,7 +229,7 @@ fn with_premises(
 ) -> Rewrite? fails Limit {
   claim budget.follows(old budget, fails Limit.steps)
 
-  var uses = Uses.new(rules.axioms, goal, rewrite.rule, law, bindings)
+  var uses = Uses.new(rules.axioms, goal, rewrite.rule, law, bindings, edit budget)
   Use { values, premises } = try uses.next(rules, goal, edit trail, edit budget)
   to = (if rewrite.is_backward { law.left } else { law.right }).substitute(values)
   if trail.would_erase(goal, rewrite.from, to) { return none }
@@ -245,7 +249,8 @@ pub fn closing_lemma(axioms: Axioms, goal: Goal, edit budget: Budget) -> Step? f
       (Place.left, goal.left, goal.right),
       (Place.right, goal.right, goal.left),
     ] {
-      values = find_values(both_sides, paired(from, to), lemma.variables.size) else continue
+      values =
+        find_values(both_sides, paired(from, to), lemma.variables.size, edit budget) else continue
       if axioms.are_values_for(values, lemma.variables, goal.variables) {
         return Step { place, rule: :lemma(name), values }
       }
@@ -321,7 +326,7 @@ fn by_definition(axioms: Axioms, from: Term, edit budget: Budget) -> Rewrite? fa
   :apply(:function(name), _) = from else return none
   for index, equation in axioms.functions[name].equations {
     budget.spend(1)
-    if match_left(equation, from) is some(values) {
+    if find_values(equation.left, from, equation.variables.size, edit budget) is some(values) {
       to = equation.right.substitute(values)
       return Rewrite { rule: :definition(name, index), values, from, to }
     }
@@ -375,7 +380,7 @@ fn by_lemma(
   claim budget.follows(old budget, fails Limit.steps)
 
   lemma = trigger.lemma
-  matched = try find_bindings(trigger.pattern, from, lemma.variables.size)
+  matched = try find_bindings(trigger.pattern, from, lemma.variables.size, edit budget)
 
   // Only a premise could give a value to a variable that this side lacks.
   if lemma.premises.is_empty() and matched.has(none) { return none }
@@ -389,8 +394,9 @@ fn by_lemma(
   // A fold changes every occurrence of a term, so the values may now differ, or not fit at all.
   is_backward = trigger.is_backward
   (side, other) = if is_backward { (lemma.right, lemma.left) } else { (lemma.left, lemma.right) }
-  bindings = try find_bindings(side, folded, lemma.variables.size)
+  bindings = try find_bindings(side, folded, lemma.variables.size, edit budget)
   values = filled(bindings)
+  budget.skim([other], copy_work)
   to = other.substitute(values)
   rewrite = Rewrite { rule: :lemma(trigger.name), values, is_backward, from: folded, to }
   if lemma.premises.is_empty() { return (folds, rewrite) }

@@ -1,7 +1,7 @@
 // Finds the values at which a law with premises may be used in a goal.
 
 import ./axioms { Axioms }
-import ./budget { Budget, Limit }
+import ./budget { Budget, Limit, copy_work }
 import ./goal { Goal }
 import ./heuristics { type_of }
 import ./matching { find_bindings, more_bindings }
@@ -28,11 +28,16 @@ pub fn Uses.new(
   rule: Rule,
   law: Equation,
   take bindings: List<Term?>,
-) -> Uses {
+  edit budget: Budget,
+) -> Uses fails Limit {
+  claim budget.follows(old budget, fails Limit.steps)
+
   var starts: List<List<Term?>> = [copy bindings]
   if rule is :hypothesis and goal.hypothesis is some(hypothesis) {
     subject = Term.variable(hypothesis.variable)
-    starts = smaller_parts(goal).filter_map(part => more_bindings(subject, part, bindings))
+    budget.skim([hypothesis.whole], copy_work)
+    starts =
+      smaller_parts(goal).filter_map(part => more_bindings(subject, part, bindings, edit budget))
   }
 
   // A bare variable matches a term of any type.
@@ -57,6 +62,7 @@ pub fn Uses.next(
     invariant budget.follows(old budget, false)
 
     budget.spend(bindings.size + @law.premises.size)
+    budget.skim(@law.premise_sides() + filled(bindings))
     if @seen.has(bindings) { continue }
     @seen.add(bindings)
     premises = show_settled(rules, goal, @law, bindings, edit trail, edit budget) else continue
@@ -79,10 +85,14 @@ pub fn closing_use(rules: Rules, goal: Goal, edit trail: Trail, edit budget: Bud
       (Place.left, goal.left, goal.right),
       (Place.right, goal.right, goal.left),
     ] {
-      bindings = find_bindings(paired(law.left, law.right), paired(from, to), law.variables.size)
-        else continue
+      bindings = find_bindings(
+        paired(law.left, law.right),
+        paired(from, to),
+        law.variables.size,
+        edit budget,
+      ) else continue
 
-      var uses = Uses.new(rules.axioms, goal, rule, law, bindings)
+      var uses = Uses.new(rules.axioms, goal, rule, law, bindings, edit budget)
       if uses.next(rules, goal, edit trail, edit budget) is some(use) {
         return Step { place, rule, values: use.values, premises: use.premises }
       }
@@ -138,22 +148,23 @@ fn extensions(
 ) -> List<List<Term?>> fails Limit {
   claim budget.follows(old budget, fails Limit.steps)
 
-  known = known_terms(goal)
+  known = known_terms(goal, edit budget)
   clues = if rule is :lemma(name) { copy rules.clues[name] } else { clues_in(law.premise_sides()) }
   for variable, binding in bindings {
     if binding is not none { continue }
     budget.spend(clues.size)
+    budget.skim(clues)
     var found = List<List<Term?>>()
     for clue in clues.filter(each => each.has_variable(variable)) {
       budget.spend(known.size)
-      found.append(known.filter_map(term => more_bindings(clue, term, bindings)))
+      found.append(known.filter_map(term => more_bindings(clue, term, bindings, edit budget)))
     }
 
     found.append(by_other_sides(rules.axioms, law, variable, bindings, edit budget))
 
     // The goal has all of the hypothesis's variables, so one can also stand for itself.
     itself = Term.variable(variable)
-    if rule is :hypothesis and more_bindings(itself, itself, bindings) is some(more) {
+    if rule is :hypothesis and more_bindings(itself, itself, bindings, edit budget) is some(more) {
       found.push(more)
     }
 
@@ -175,11 +186,14 @@ fn by_other_sides(
 
   var found = List<List<Term?>>()
   for premise in law.premises {
+    budget.skim([premise.left, premise.right])
     for (side, other) in [(premise.left, premise.right), (premise.right, premise.left)] {
       if not side.has_variable(variable) or not is_settled(other, bindings) { continue }
       term = other.substitute(filled(bindings))
       (simpler, _) = unfolded(axioms, term, edit budget)
-      found.append([term, simpler].filter_map(each => more_bindings(side, each, bindings)))
+      found.append(
+        [term, simpler].filter_map(each => more_bindings(side, each, bindings, edit budget))
+      )
     }
   }
 
@@ -198,7 +212,9 @@ pub fn clues_in(sides: [Term]) -> List<Term> {
 }
 
 // The sides of what a goal assumes, with those of its hypothesis for each smaller part.
-pub fn known_terms(goal: Goal) -> List<Term> {
+pub fn known_terms(goal: Goal, edit budget: Budget) -> List<Term> fails Limit {
+  claim budget.follows(old budget, fails Limit.steps)
+
   var known = goal.premises.flat_map(each => [each.left, each.right])
   for condition in goal.conditions {
     if condition.term is :apply(:function(_), _) { known.append([condition.term, condition.value]) }
@@ -210,12 +226,23 @@ pub fn known_terms(goal: Goal) -> List<Term> {
     if part is not :variable(index) { continue }
     if goal.variables[index].type_name == goal.variables[hypothesis.variable].type_name {
       for side in [hypothesis.equation.left, hypothesis.equation.right] {
+        budget.skim([side], copy_work)
         known.push(side.replace(subject, part))
       }
     }
   }
 
   known
+}
+
+pub fn are_among(terms: [Term], known: [Term], edit budget: Budget) -> Bool fails Limit {
+  claim budget.follows(old budget, fails Limit.steps)
+
+  terms.all(term => {
+    position = known.find(term)
+    budget.spend_light(position else known.size)
+    position is not none
+  })
 }
 
 // The search only puts constructors and variables in `whole`, so all that's inside it is smaller.

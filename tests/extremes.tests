@@ -78,3 +78,18 @@ test "a thousand copies of an assumption can be discharged by each other, but no
   expect theory.discharge("copy999") is :stuck(_)
   expect theory.assumptions == ["copy999"]
 }
+
+test "a wide record runs out of light work long before it would of steps, and is then unknown" {
+  set_time_limit(120s)
+  fields = List.filled_by(300, i => i)
+  theory = Theory.new("""
+    data Bit = O | I
+    data Word = W({fields.map(_ => "Bit").join(", ")})
+    fn same(Bit) -> Bit  same(O) = O  same(I) = I
+    """)
+
+  // This takes about 10,000 steps, but each of its 900 goals has 300 variables to copy.
+  law = "W({fields.map(i => "same(a{i})").join(", ")}) = W({fields.map(i => "a{i}").join(", ")})"
+  expect theory.prove(law, Limits { steps: 25_000, test_steps: 0 }) is :unknown(:steps, none)
+  expect theory.prove(law, Limits { steps: 50_000, test_steps: 0 }) is :proved(_)
+}

@@ -59,17 +59,16 @@ pub fn generalize(axioms: Axioms, equation: Equation, edit budget: Budget) -> Ge
     fails Limit {
   claim budget.follows(old budget, fails Limit.steps)
 
-  var general = copy equation, tried = List<Term>()
+  var general = copy equation, tried = Set<Term>(), counts = term_counts(equation)
   var values = List.filled_by(equation.variables.size, index => Term.variable(index))
   for term in subterms(equation) {
     if term is :variable(_) or tried.has(term) { continue }
 
     // A True that each premise repeats is no coincidence.
     if term.is_value() and not equation.premises.is_empty() { continue }
-    tried.push(term)
-    remaining = subterms(general)
-    budget.spend(remaining.size)
-    if remaining.count(each => each == term) < 2 { continue }
+    tried.add(term)
+    budget.spend(counts.values().sum())
+    if (counts.get(term) else 0) < 2 { continue }
 
     variable = Term.variable(general.variables.size)
     guess = Equation {
@@ -81,6 +80,7 @@ pub fn generalize(axioms: Axioms, equation: Equation, edit budget: Budget) -> Ge
     }
 
     if seems_true(axioms, guess, edit budget) {
+      counts = term_counts(guess)
       general = guess
       values.push(term)
     }
@@ -89,6 +89,13 @@ pub fn generalize(axioms: Axioms, equation: Equation, edit budget: Budget) -> Ge
   if values.size == equation.variables.size { return none }
   (tidy, kept) = without_unused(general)
   Generalization { equation: tidy, values: kept.map(each => each.substitute(values)) }
+}
+
+// How often each term occurs. Comparing every two of them would be slow if they're deep.
+fn term_counts(equation: Equation) -> Map<Term, Int> {
+  var counts = Map<Term, Int>()
+  for term in subterms(equation) { counts.increment(term) }
+  counts
 }
 
 fn subterms(equation: Equation) -> List<Term> {

@@ -93,3 +93,8 @@ test "a wide record runs out of light work long before it would of steps, and is
   expect theory.prove(law, Limits { steps: 25_000, test_steps: 0 }) is :unknown(:steps, none)
   expect theory.prove(law, Limits { steps: 50_000, test_steps: 0 }) is :proved(_)
 }
+
+test "looking for a repeated term among deep ones doesn't take far longer than its steps" {
+  numeral = nested("S", 990, "Z")
+  expect Theory.new(sample_source).prove("add({numeral}, n) = add(n, {numeral})") is :proved(_)
+}

@@ -114,12 +114,6 @@ fn any_call(axioms: Axioms, function: Str, clause_count: Size) -> Shape {
   variables = fresh_parameters(parameters)
   arguments = List.filled_by(variables.size, index => Term.variable(index))
   call = Term.of(:function(function), arguments)
-  prove every given: Assignment {
-    if are_of_types(axioms, given.values, parameters) {
-      fits(axioms, given.values, variables)
-        and value_of(as_written, call, given.values) == as_written(function, given.values)
-    }
-  }
 
   Shape { variables, call, candidates: Frozen.of(List.filled_by(clause_count, index => index)) }
 }

@@ -125,6 +125,7 @@ fn doubtful(axioms: Axioms, all_calls: [Call]) -> List<Call> {
 
   var calls = copy all_calls
   loop {
+    // The calls that have been left out so far need no more thought.
     invariant if all_descend(calls) { all_descend(all_calls) }
 
     group_of = groups(axioms, calls)

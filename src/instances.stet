@@ -11,18 +11,25 @@ import ./simplify { paired }
 import ./term { Equation, Term }
 import ./uses { filled }
 
-// How the goal's premises may be arranged, beside the lemma's. Any order can take a long search.
-pub type Order = same_order | any_order
+// How the goal's premises may be arranged, beside the lemma's.
+type Order = same_order | any_order
 
 // Values for some of a lemma's variables, and its premises that are still to be found in the goal.
 data Attempt { bindings: List<Term?>, missing: List<Size> }
 
 // Returns a step that makes the sides the same, by a lemma whose premises the goal has.
-pub fn closing_instance(axioms: Axioms, goal: Goal, order: Order, edit budget: Budget) -> Step?
-    fails Limit {
+pub fn closing_instance(axioms: Axioms, goal: Goal, edit budget: Budget) -> Step? fails Limit {
   claim budget.follows(old budget, fails Limit.steps)
 
   if goal.premises.is_empty() { return none }
+
+  // Any order can take a long search, which mustn't come before a plain instance of another lemma.
+  instance_in(:same_order, axioms, goal, edit budget) else instance_in(:any_order, axioms, goal, edit budget)
+}
+
+fn instance_in(order: Order, axioms: Axioms, goal: Goal, edit budget: Budget) -> Step? fails Limit {
+  claim budget.follows(old budget, fails Limit.steps)
+
   for name, lemma in axioms.lemmas {
     if lemma.premises.is_empty() { continue }
     for (place, from, to) in [
@@ -86,13 +93,17 @@ fn in_any_order(
   while pending.pop() is some(Attempt { bindings, missing }) {
     invariant budget.follows(old budget, false)
 
-    budget.spend(1 + missing.size * given.size)
-    choices = missing.map(index => {
-      wanted = paired(lemma.premises[index].left, lemma.premises[index].right)
-      given.filter_map(each => more_bindings(wanted, each, bindings, edit budget))
-    })
-
     // Taking the premise with the fewest matches first soon ends an attempt that can't work.
+    var choices = List<List<List<Term?>>>()
+    for index in missing {
+      budget.spend(given.size)
+      wanted = paired(lemma.premises[index].left, lemma.premises[index].right)
+      found = given.filter_map(each => more_bindings(wanted, each, bindings, edit budget))
+      is_forced = found.size <= 1
+      choices.push(found)
+      if is_forced { break }
+    }
+
     if choices.find_min_by(each => each.size) is some(at) {
       rest = missing[..at] + missing[at + 1..]
       for more in choices[at] { pending.push(Attempt { bindings: more, missing: rest }) }

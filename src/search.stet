@@ -34,16 +34,14 @@ pub fn find_proof(
   // Simplifying could take an instance of a lemma apart, so look for one first.
   goal = Goal.of(equation)
   if (closing_lemma(axioms, goal, edit budget)
-        else closing_instance(axioms, goal, :same_order, edit budget))
+        else closing_instance(axioms, goal, edit budget))
       is some(step) {
     return Proof { steps: [step], ending: :same }
   }
 
   rules = Rules.new(axioms, edit budget)
   var trail = Trail.new()
-  if (closing_use(rules, goal, edit trail, edit budget)
-        else closing_instance(axioms, goal, :any_order, edit budget))
-      is some(step) {
+  if closing_use(rules, goal, edit trail, edit budget) is some(step) {
     return Proof { steps: [step], ending: :same }
   }
 

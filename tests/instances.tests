@@ -114,3 +114,18 @@ test "in any theory, any instance of any lemma is proved" {
 }
 
 test "instances are proved for new seeds too" (seed: u32) { judge_instances(seed, 2) }
+
+test "premises in another order are matched before rewriting can use up the steps" {
+  judge_instances(22787, 2)
+}
+
+test "a lemma with hundreds of premises has its instances too" {
+  links = List.filled_by(300, i => "le(x{i}, x{i + 1}) = True")
+  theory = Theory.new(
+    sample_source + "assume long: {links.join(", ")} => le(x0, x300) = True",
+    Limits { test_steps: 0 },
+  )
+  premises = each(links, links.reversed() + ["even(x0) = True"]).join(", ")
+  expect theory.prove("{premises} => le(x0, x300) = True", Limits { ..no_cases, test_steps: 0 })
+    is :proved(_)
+}

@@ -114,7 +114,6 @@ fn any_call(axioms: Axioms, function: Str, clause_count: Size) -> Shape {
   variables = fresh_parameters(parameters)
   arguments = List.filled_by(variables.size, index => Term.variable(index))
   call = Term.of(:function(function), arguments)
-
   Shape { variables, call, candidates: Frozen.of(List.filled_by(clause_count, index => index)) }
 }
 

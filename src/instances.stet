@@ -24,7 +24,8 @@ pub fn closing_instance(axioms: Axioms, goal: Goal, edit budget: Budget) -> Step
   if goal.premises.is_empty() { return none }
 
   // Any order can take a long search, which mustn't come before a plain instance of another lemma.
-  instance_in(:same_order, axioms, goal, edit budget) else instance_in(:any_order, axioms, goal, edit budget)
+  instance_in(:same_order, axioms, goal, edit budget)
+    else instance_in(:any_order, axioms, goal, edit budget)
 }
 
 fn instance_in(order: Order, axioms: Axioms, goal: Goal, edit budget: Budget) -> Step? fails Limit {

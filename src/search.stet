@@ -33,8 +33,7 @@ pub fn find_proof(
 
   // Simplifying could take an instance of a lemma apart, so look for one first.
   goal = Goal.of(equation)
-  if (closing_lemma(axioms, goal, edit budget)
-        else closing_instance(axioms, goal, edit budget))
+  if (closing_lemma(axioms, goal, edit budget) else closing_instance(axioms, goal, edit budget))
       is some(step) {
     return Proof { steps: [step], ending: :same }
   }

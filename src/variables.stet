@@ -26,6 +26,8 @@ fn initial(type_name: Str) -> Text { type_name.first_bytes(1).lower_ascii() }
 
 // Makes a new variable, which is named after its type's initial.
 pub fn fresh_variable(type_name: Str, variables: [Variable]) -> Variable {
+  claim result.type_name == type_name
+
   var namer = Namer.new(variables)
   Variable { name: namer.next(initial(type_name)), type_name }
 }

@@ -96,8 +96,9 @@ equate any two terms of one type, and `a = b` is fine if the rest of the law tel
 The search simplifies the premises, rewrites by them, splits and inducts on what they wait for, and
 closes a case in which they're impossible. The induction assumption has the premises too.
 
-An instance of a whole lemma, with its premises, is proved as it stands. Otherwise
-a lemma or the induction assumption is only used where its premises are shown, by rewriting with the
+An instance of a whole lemma, with its premises, is proved as it stands.
+
+A lemma or the induction assumption is only used where its premises are shown, by rewriting with the
 goal's premises and cases, the definitions and the lemmas. A variable that only the premises have, like
 `b` in `trans`, is found by matching them with what the goal knows. A lemma that ends in bare data, such
 as `a = b`, gives the goal another premise. Each `Step` holds a proof of each premise that it needs,
@@ -130,10 +131,13 @@ write a proof by hand, see that and `theory.definition`.
 
 | Limit | Default | What it limits |
 |-|-|-|
-| `steps` | 10,000,000 | All the work for one equation, including showing premises. Each step also allows 100 units of light work, such as matching a wide pattern or copying a variable, and using up either is running out of steps. That typically takes under a second, or up to about ten with wide records or hundreds of levels or variables. |
+| `steps` | 10,000,000 | All the work for one equation, including showing premises. Using them up typically takes under a second, or up to about ten with wide records or hundreds of levels or variables. |
 | `test_steps` | 500,000 | The part of that which one hunt for a counterexample may take. |
 | `inductions` | 3 | Inductions inside each other. The inner ones prove simple lemmas for you. |
 | `splits` | 4 | Other splits by constructor on one branch, apart from those on conditions. |
+
+Each step also allows 100 units of light work, such as comparing a wide pattern or copying a goal's
+variables. A law that uses those up has run out of steps too.
 
 The steps don't limit checking a proof or a definition, so don't give those hostile input. Recursion is
 quick to check if some arguments count down in a fixed order, whatever the others do. If none do, it can

@@ -10,7 +10,8 @@ import ./search { Stuck, find_proof }
 import ./term { Equation }
 
 pub data Limits {
-  // All the work for one equation. A step is about one visit to one symbol.
+  // All the work for one equation. A step is about one visit to one symbol, and allows for some
+  // lighter work that goes with it.
   steps: Size = 10_000_000,
   // How many of those steps one hunt for a counterexample may take.
   test_steps: Size = 500_000,

@@ -98,3 +98,7 @@ test "looking for a repeated term among deep ones doesn't take far longer than i
   numeral = nested("S", 990, "Z")
   expect Theory.new(sample_source).prove("add({numeral}, n) = add(n, {numeral})") is :proved(_)
 }
+
+test "the most steps that can be asked for don't overflow" {
+  expect Theory.new(sample_source).prove("add(n, Z) = n", Limits { steps: 1 << 56 }) is :proved(_)
+}

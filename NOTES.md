@@ -1,12 +1,9 @@
 # Notes
 
-## Open questions
-None.
-
 ## Rules that must always hold
 1. Every proof that I'm given passes the checker.
-2. The checker never passes a proof that uses a lemma or the induction assumption where its premises
-   haven't been shown. Every law that it passes is true, unless I've assumed a false one.
+2. Every law that the checker passes is true, unless I've assumed a false one. It never lets a lemma or
+   the induction assumption be used where its premises haven't been shown.
 3. The induction assumption is used only on strictly smaller parts.
 4. Every counterexample that I'm given makes all the premises hold and the two sides differ.
 5. Running out of steps, even while showing a premise, is reported as unknown, and never as one of the
@@ -15,20 +12,31 @@ None.
    contradict each other. It always ends, and the result is that of the first equation that matches.
 7. A lemma is either listed as an assumption, or has a checked proof from other lemmas. No lemma rests
    on itself, either directly or through others.
-8. A name leaves the list of assumptions only when I discharge it and the answer is proved.
-9. Every proof that passed the checker before I discharged an assumption still passes afterwards.
-10. Which line ending I use never changes what a text means.
-11. An instance of a whole lemma, with its premises, is proved as it stands.
+8. A name leaves the list of assumptions only when I discharge it and the answer is proved. Every proof
+   that passed the checker before that still passes afterwards.
+9. Which line ending I use never changes what a text means.
+10. An instance of a whole lemma, with its premises, is proved as it stands.
 
 ## Other rules
-- Reaching `inductions` or `splits` gives a stuck goal, and not unknown, as does a hunt for a
-  counterexample that uses up `test_steps`. Those limits say what to try, and `steps` cuts it short.
-- Light work takes nothing from `test_steps`. If the hunt that tests an `assume` uses up what `steps`
-  allows of it, the hunt just ends.
-- The stuck goal is the first case of the outermost induction that no inner induction could finish.
+### Reading a text
+- A text can't nest terms over 1000 deep, use `data`, `fn`, `lemma` or `assume` as a name, or give two
+  lemmas one name.
+- A function without parameters is called as `f()`. Its bare name is refused, and isn't a variable.
+- A function's equation is refused if those above it leave it nothing to match. But a theory with too
+  many cases is refused for that, even if counting on would have found such an equation, or a missing one.
+
+### Answers
+- Reaching `inductions` or `splits` gives a stuck goal, and not unknown.
+- The stuck goal is the first case of the outermost induction that no inner induction could finish. Its
+  premises that have become `x = x` are left out.
+- A type's cases come in the order that they were declared, except that the simplest comes first.
 - A counterexample has as few constructors as possible, not counting each type's simplest one. A
   sample whose evaluation goes over 1000 levels deep is skipped. The hunt ends at one that has over
   1000 constructors, not counting the parts that are their type's simplest value.
+- Light work takes nothing from `test_steps`. If the hunt that tests an `assume` uses up what `steps`
+  allows of it, the hunt just ends.
+
+### Using lemmas
 - A lemma is used in whichever direction makes a term simpler, however it was written. A function
   counts as simpler than those declared after it. If lemmas lead round in a loop, that side of the
   goal is simplified no further.
@@ -37,20 +45,11 @@ None.
   10,000 steps, or can't be folded back.
 - An instance of a lemma may also have its premises in another order, or among others. Matching those
   up is a search, which can run out of steps.
-- A lemma's premise is shown by rewriting alone, with no split or induction of its own. One that comes
-  up again while it's being shown is given up. One that comes back larger, about the same function, has
-  to do without lemmas that have premises, unless its arguments are terms that the goal already has.
+- A lemma's premise gets no split or induction of its own. One that comes back larger while it's being
+  shown, about the same function, has to do without lemmas that have premises, unless its arguments are
+  terms that the goal already has.
 - A lemma's variable that only its premises have is found from the goal's premises, cases and induction
   assumption, or from the other side of a premise, and never from another lemma.
-- A stuck goal's premises are simplified, and those that have become `x = x` are left out.
-- A type's cases come in the order that they were declared, except that the simplest comes first.
-- A text can't nest terms over 1000 deep, or use `data`, `fn`, `lemma` or `assume` as a name.
-- A function without parameters is called as `f()`. Its bare name is refused, and isn't a variable.
-- An equation between two bare variables is refused, unless the rest of its law gives their type.
-- A function's equation is refused if those above it leave it nothing to match.
-- A theory with too many cases is refused for that, even if counting on would have found an equation
-  that's missing or has nothing to match.
-- A lemma's name can't be used twice.
 - A lemma rests on each one that its proof cites anywhere, even needlessly, and on all that those rest
-  on. A discharged assumption rests on what its new proof cites, and those that cited it now do too.
-- A discharge leaves out each lemma that rests on the assumption, and doesn't try to prove it again.
+  on. A discharged assumption rests on what its new proof cites, and those that cited it now do too. A
+  discharge doesn't try to prove again the lemmas that it leaves out.

@@ -1,4 +1,5 @@
-import ./src/samples { numeral, sample_source }
+import ./src/samples { numeral, repeated, sample_source }
+import ./tests/helpers { theory_refusal }
 
 fn answer(text: Str, limits: Limits = Limits {}) -> Text {
   "{Theory.new(sample_source).prove(text, limits)}"
@@ -22,8 +23,6 @@ test "the stuck goal is in the case that no inner induction could prove" {
 test "a counterexample is found even if it isn't among the first samples" {
   expect answer("le(n, {numeral(60)}) = True").starts_with("false: when n = {numeral(61)},")
 }
-
-fn repeated(item: Str, count: Size) -> Text { List.filled(count, item).join(", ") }
 
 test "a counterexample is found even if each value of its type is large" {
   processor = """
@@ -118,16 +117,24 @@ test "lemmas in the source are proved in order, and then used" {
   expect theory.prove("half(add(m, n)) = half(add(n, m))", Limits { inductions: 0 }) is :proved(_)
 }
 
-fn source_refusal(lemmas: Str) -> Text? {
-  _ = Theory.new(sample_source + lemmas) catch error { return error.message }
-  none
-}
+test "a lemma that's repeated, false or unproved is refused" {
+  (lemmas, message) = each(
+    ("lemma a: Z = Z lemma a: Z = Z", "`a` is declared twice"),
+    (
+      "lemma a: n = Z",
+      "`a` isn't proved (false: when n = S(Z), the left side is S(Z) and the right side is Z)",
+    ),
+    (
+      "assume a: n = Z",
+      "`a` is false: when n = S(Z), the left side is S(Z) and the right side is Z",
+    ),
+    (
+      "lemma a: even(add(n, n)) = True",
+      "`a` isn't proved (stuck at odd(add(n1, S(n1))) = True, when n = S(n1))",
+    ),
+  )
 
-test source_refusal {
-  "lemma a: Z = Z lemma a: Z = Z"   => "`a` is declared twice"
-  "lemma a: n = Z"                  => "`a` isn't proved (false: when n = S(Z), the left side is S(Z) and the right side is Z)"
-  "assume a: n = Z"                 => "`a` is false: when n = S(Z), the left side is S(Z) and the right side is Z"
-  "lemma a: even(add(n, n)) = True" => "`a` isn't proved (stuck at odd(add(n1, S(n1))) = True, when n = S(n1))"
+  expect theory_refusal(sample_source + lemmas)?.message == message
 }
 
 test "an assumed lemma needs no proof, and is listed" {
@@ -161,8 +168,10 @@ test "a lemma can't rest on itself, or on one that comes after it" {
 
   needed = "lemma add_succ: add(m, S(n)) = S(add(m, n))\n"
   needy = "lemma halves: half(add(n, n)) = n\n"
-  expect source_refusal(needed + needy) is none
-  expect source_refusal(needy + needed)?.starts_with("`halves` isn't proved") == true
+  expect theory_refusal(sample_source + needed + needy) is none
+  expect theory_refusal(sample_source + needy + needed)?.message
+      .starts_with("`halves` isn't proved")
+    == true
 }
 
 test "a theory remembers what its lemmas rest on, however they were added" {

@@ -1,8 +1,6 @@
-import ./declare { declare }
-import ./samples { refusal, sample_axioms }
-import ./syntax
+import ./samples { declaration_refusal, sample_axioms }
 
-test refusal {
+test declaration_refusal {
   "fn f(Nat) -> Nat"                                      => "`f` has no equation for f(_)"
   "fn f(Nat) -> Nat f(Z) = Z f(S(Z)) = Z"                 => "`f` has no equation for f(S(S(_)))"
   "fn f(Bool, Bool) -> Nat f(True, _) = Z f(_, True) = Z" => "`f` has no equation for f(False, False)"
@@ -50,7 +48,7 @@ test "each call has one equation, with the result of the first clause that match
   calls = List.filled_by(9, i => (i / 3, i % 3))
   chosen = calls.map(((m, n)) => clauses.find_where(((a, b)) => accepts(a, m) and accepts(b, n)))
   is_valid = not chosen.has(none) and every i in 0..clauses.size { chosen.has(i) }
-  expect (refusal(source) is none) == is_valid
+  expect (declaration_refusal(source) is none) == is_valid
   if not is_valid { return }
 
   axioms = samples.axioms_of(samples.basic_types + source)
@@ -64,25 +62,17 @@ test "each call has one equation, with the result of the first clause that match
   }
 }
 
-fn refusal_within(source: Str, limit: Size) -> Text? {
-  _ = declare(syntax.read_source(samples.basic_types + source), limit) catch mistake {
-    return mistake.message
-  }
-
-  none
-}
-
 test "the limit is on all the cases, of which a long one counts once for each 30 symbols" {
   // The cases are f(Z) = S(S(..Z)), with three more symbols than `depth`, and f(S(n)) = S(n).
   (depth, cases) = each((0, 2), (27, 2), (28, 3), (57, 3), (58, 4))
   source = "fn f(Nat) -> Nat f(Z) = {samples.numeral(depth)} f(n) = n fn g() -> Nat g() = Z"
-  expect refusal_within(source, cases + 1) is none
-  expect refusal_within(source, cases)
+  expect declaration_refusal(source, cases + 1) is none
+  expect declaration_refusal(source, cases)
     == "`f` has too many cases, as a theory can have {cases} in all"
 }
 
 test "a variable counts as all the symbols that splitting puts in its place" {
   // The longest case, f(S^14(n)) = S^14(n), has 31 symbols.
   source = "fn f(Nat) -> Nat f({samples.numeral(13)}) = Z f(n) = n"
-  expect refusal_within(source, 16) is none and refusal_within(source, 15) is not none
+  expect declaration_refusal(source, 16) is none and declaration_refusal(source, 15) is not none
 }

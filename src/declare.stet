@@ -21,7 +21,7 @@ pub spec fn is_well_defined(axioms: Axioms) -> Bool {
 }
 
 // How many cases a theory's functions may split into. Each takes some hundreds of bytes.
-const max_cases = 1_000_000
+pub const max_cases = 1_000_000
 
 // Declares the types and functions, which may refer to each other in any order.
 pub fn declare(source: Source, case_limit: Size = max_cases) -> Axioms fails Mistake {

@@ -1,6 +1,6 @@
-import ./samples { axioms_of, refusal }
+import ./samples { axioms_of, declaration_refusal }
 
-test refusal {
+test declaration_refusal {
   "data A = A(B) data B = B(A) | End"           => none
   "data Nat = Other"                            => "`Nat` is declared twice"
   "data Other = Z"                              => "`Z` is declared twice"

@@ -1,4 +1,5 @@
-import ./samples { equation_in, sample_axioms }
+import ../tests/helpers { law_refusal }
+import ./samples { equation_in, sample_axioms, sample_source }
 
 test "a variable's type comes from where it's used" {
   axioms = sample_axioms()
@@ -9,18 +10,13 @@ test "a variable's type comes from where it's used" {
   expect "{equation}" == "ys = take(size, append(xs, ys))" and axioms.is_well_typed(equation)
 }
 
-fn claim_refusal(text: Str) -> Text? {
-  _ = equation_in(sample_axioms(), text) catch mistake { return mistake.message }
-  none
-}
-
-test claim_refusal {
-  "x = y"           => "the type of these variables can't be told"
-  "Zero = x"        => "there's no constructor `Zero`"
-  "x = sum(x)"      => "there's no function `sum`"
-  "length(xs) = xs" => "`xs` is of type List, but Nat is expected here"
-  "Nil = Z"         => "`Z` is of type Nat, but List is expected here"
-  "add(x) = x"      => "`add` takes 2 arguments"
-  "S = Z"           => "`S` takes 1 argument"
-  "add(_, Z) = Z"   => "`_` can only be used in a pattern"
+test law_refusal {
+  sample_source, "x = y"           => "line 1, column 1: the type of these variables can't be told"
+  sample_source, "Zero = x"        => "line 1, column 1: there's no constructor `Zero`"
+  sample_source, "x = sum(x)"      => "line 1, column 5: there's no function `sum`"
+  sample_source, "length(xs) = xs" => "line 1, column 14: `xs` is of type List, but Nat is expected here"
+  sample_source, "Nil = Z"         => "line 1, column 7: `Z` is of type Nat, but List is expected here"
+  sample_source, "add(x) = x"      => "line 1, column 1: `add` takes 2 arguments"
+  sample_source, "S = Z"           => "line 1, column 1: `S` takes 1 argument"
+  sample_source, "add(_, Z) = Z"   => "line 1, column 5: `_` can only be used in a pattern"
 }

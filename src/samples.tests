@@ -1,7 +1,8 @@
-// A theory that many tests share, and helpers that read texts.
+// A theory that many tests share, and helpers that write texts and read them into axioms. Those
+// that go through a Theory, as a user does, are in tests/helpers.tests.
 
 import ./axioms { Axioms }
-import ./declare { declare }
+import ./declare { declare, max_cases }
 import ./resolve { resolve_claim }
 import ./syntax
 import ./term { Equation }
@@ -120,11 +121,28 @@ pub fn equation_in(axioms: Axioms, text: Str) -> Equation {
   resolve_claim(axioms, syntax.read_equation(text))
 }
 
-// Returns why a source is refused, if it is, after the basic types have been declared.
-pub fn refusal(source: Str) -> Text? {
-  _ = axioms_of(basic_types + source) catch mistake { return mistake.message }
+// Returns why declarations are refused after the basic types, if they are.
+pub fn declaration_refusal(source: Str, case_limit: Size = max_cases) -> Text? {
+  _ = declare(syntax.read_source(basic_types + source), case_limit) catch mistake {
+    return mistake.message
+  }
+
   none
 }
 
+// Whether the declarations are accepted. Their recursion is all that may be wrong with them.
+pub fn terminates(source: Str) -> Bool {
+  message = declaration_refusal(source) else return true
+  expect message.contains("may not terminate")
+  false
+}
+
+pub fn repeated(item: Str, count: Size) -> Text { List.filled(count, item).join(", ") }
+
+// Applies a function or a constructor to `inner`, this many times.
+pub fn nested(symbol: Str, times: Size, inner: Str) -> Text {
+  "{"{symbol}(".repeat(times)}{inner}{")".repeat(times)}"
+}
+
 // Writes a number in unary.
-pub fn numeral(n: Size) -> Text { "{"S(".repeat(n)}Z{")".repeat(n)}" }
+pub fn numeral(n: Size) -> Text { nested("S", n, "Z") }

@@ -1,3 +1,5 @@
+import ./samples { numeral }
+
 test "a source has types and functions, in any layout" {
   source = read_source("""
     data Nat = Zero
@@ -28,9 +30,10 @@ test "a mistake says what was expected, and where" {
   expect read_source("type A = B") fails Mistake { offset: 0, message: "expected a declaration" }
 }
 
-fn nested(depth: Size) -> Text { "{"S(".repeat(depth - 1)}Z{")".repeat(depth - 1)} = Z" }
-
 test "nesting is limited" {
-  expect read_equation(nested(1000)) succeeds
-  expect read_equation(nested(1001)) fails Mistake { message: "this is nested over 1000 deep", .. }
+  expect read_equation("{numeral(999)} = Z") succeeds
+  expect read_equation("{numeral(1000)} = Z") fails Mistake {
+    message: "this is nested over 1000 deep",
+    ..,
+  }
 }

@@ -1,14 +1,8 @@
 import random
 
-import ./samples { axioms_of, equation_in, refusal }
+import ./samples { axioms_of, equation_in, terminates }
 
-fn is_accepted(source: Str) -> Bool {
-  message = refusal(source) else return true
-  expect message.contains("may not terminate")
-  false
-}
-
-test is_accepted {
+test terminates {
   "fn f(Nat) -> Nat f(n) = S(f(n))"                           => false
   "fn f() -> Nat f() = f()"                                   => false
   "fn f(Nat) -> Nat f(Z) = Z f(S(n)) = f(S(S(n)))"            => false
@@ -21,7 +15,7 @@ test is_accepted {
 }
 
 test "Ackermann's function terminates" {
-  expect is_accepted("""
+  expect terminates("""
     fn ack(Nat, Nat) -> Nat
       ack(Z, n) = S(n)
       ack(S(m), Z) = ack(m, S(Z))
@@ -30,7 +24,7 @@ test "Ackermann's function terminates" {
 }
 
 test "calls that each shrink an argument can still undo each other" {
-  expect not is_accepted("""
+  expect not terminates("""
     fn f(Bool, Nat, Nat) -> Nat
       f(True, S(m), n) = f(False, m, S(n))
       f(False, m, S(n)) = f(True, S(m), n)
@@ -51,7 +45,7 @@ test "an interpreter with eight registers is accepted at once" {
     }
   }
 
-  expect is_accepted("""
+  expect terminates("""
     data Move = {moves.join(" | ")}
     data Program = End | Then(Move, Program)
     fn run(Program, {registers.map(_ => "Nat").join(", ")}) -> Nat
@@ -66,7 +60,7 @@ test "a function that's accepted really stops" {
   first = each(0..7)
   second = each(0..7)
   recursion = "f(S(m), S(n)) = f({choices[first]}, {choices[second]})"
-  if not is_accepted("fn f(Nat, Nat) -> Nat {recursion} f(_, _) = Z") { return }
+  if not terminates("fn f(Nat, Nat) -> Nat {recursion} f(_, _) = Z") { return }
 
   var a = each(1..5), b = each(1..5)
   for _ in 0..20 {

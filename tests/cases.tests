@@ -1,13 +1,13 @@
 // Splitting a few equations can give a great many cases. That mustn't fill the memory.
 
 import ../induction { Theory }
+import ../src/samples { numeral, repeated }
+import ./helpers { theory_refusal }
 
 fn ranks(count: Size) -> Text {
   others = List.filled_by(count - 1, i => "R{i + 2}").join(" | ")
   "data Bool = False | True\ndata Rank = Ace | {others}\n"
 }
-
-fn repeated(item: Str, count: Size) -> Text { List.filled(count, item).join(", ") }
 
 // A function with an equation for an ace in each place, but none yet for the other hands.
 fn aces(name: Str, cards: Size) -> Text {
@@ -25,15 +25,10 @@ fn has_ace(cards: Size) -> Text {
   aces("has_ace", cards) + "  has_ace({repeated("_", cards)}) = False\n"
 }
 
-fn refusal(source: Str) -> Text? {
-  _ = Theory.new(source) catch error { return "{error}" }
-  none
-}
-
 test "a function with millions of cases is refused by name" {
   set_time_limit(120s)
   (cards, rank_count) = each((3, 128), (7, 13))
-  expect refusal(ranks(rank_count) + has_ace(cards))
+  expect theory_refusal(ranks(rank_count) + has_ace(cards))?.text()
     == "line 3, column 4: `has_ace` has too many cases, as a theory can have 1,000,000 in all"
 }
 
@@ -44,7 +39,7 @@ test "five cards are accepted" {
 }
 
 test "seven cards are still refused for a missing equation" {
-  expect refusal(ranks(13) + aces("has_ace", 7))
+  expect theory_refusal(ranks(13) + aces("has_ace", 7))?.text()
     == "line 3, column 4: `has_ace` has no equation for has_ace(R2, R2, R2, R2, R2, R2, R2)"
 }
 
@@ -71,14 +66,14 @@ fn grown(growth: Growth) -> Text {
       """
     :repeated_variable => """
       data Nat = Z | S(Nat) | Many({repeated("Nat", 100)})
-      fn f(Nat) -> Nat  f({"S(".repeat(900)}Z{")".repeat(900)}) = Z  f(n) = Many({repeated("n", 100)})
+      fn f(Nat) -> Nat  f({numeral(900)}) = Z  f(n) = Many({repeated("n", 100)})
       """
   }
 }
 
 test "however a theory grows past the limit, it's refused before it fills the memory" {
   set_time_limit(120s)
-  expect refusal(grown(each(Growth.all)))?.contains("has too many cases") == true
+  expect theory_refusal(grown(each(Growth.all)))?.message.contains("has too many cases") == true
 }
 
 test "seven cards are fine if each is looked at alone, as README.md says" {

@@ -3,12 +3,8 @@
 import random
 
 import ../induction { Theory }
-import ./plain { Function, Plain, Run, Tree, binds, draw_theory, draw_types, tree_of }
-
-fn refusal(plain: Plain) -> Text? {
-  _ = Theory.new(plain.source()) catch error { return error.message }
-  none
-}
+import ./helpers { draw_accepted_theory, theory_refusal }
+import ./plain { Function, Plain, Run, Tree, binds, draw_types, tree_of }
 
 // Returns what each of the equations that proofs may use makes of a call.
 fn results_in(theory: Theory, function: Function, arguments: [Tree]) -> List<Tree> {
@@ -32,12 +28,13 @@ fn judge_coverage(seed: Int) -> Coverage {
   calls = plain.all_shapes(function.parameters)
   chosen = calls.map(arguments => function.choose(arguments)?.0)
   if chosen.has(none) {
-    expect refusal(plain)?.starts_with("`f0` has no equation for") == true
+    expect theory_refusal(plain.source())?.message.starts_with("`f0` has no equation for") == true
     return :incomplete
   }
 
   if any i in 0..function.clauses.size { not chosen.has(i) } {
-    expect refusal(plain) == "the equations above this one leave it nothing to match"
+    expect theory_refusal(plain.source())?.message
+      == "the equations above this one leave it nothing to match"
     return :redundant
   }
 
@@ -58,16 +55,10 @@ test "on any data types, a call has one equation, which agrees with its first ma
 
 test "coverage is judged rightly for new seeds too" (seed: u32) { _ = judge_coverage(seed) }
 
-fn terminates(plain: Plain) -> Bool {
-  message = refusal(plain) else return true
-  expect message.contains("may not terminate")
-  false
-}
-
 // Draws a theory that's accepted, and runs each of its functions on some values.
 fn judge_termination(seed: Int) -> Plain {
   var rng = random.new(seed)
-  plain = draw_theory(edit rng, terminates)
+  plain = draw_accepted_theory(edit rng)
   for function in plain.functions {
     for _ in 0..20 {
       parts = function.parameters.map(kind => plain.draw_data(kind, rng.below(5), [], edit rng))
@@ -139,7 +130,7 @@ fn kinds_under(plain: Plain, name: Str) -> List<Size> {
 
 test "a slip of types anywhere in a definition is refused" (seed: u32) {
   var rng = random.new(seed)
-  plain = draw_theory(edit rng, terminates)
+  plain = draw_accepted_theory(edit rng)
   for _ in 0..10 {
     var spoiled = copy plain
     edit function = spoiled.functions[rng.below(plain.functions.size)]
@@ -151,7 +142,8 @@ test "a slip of types anywhere in a definition is refused" (seed: u32) {
       clause.right = with_slip(plain, clause.right, function.result, edit rng)
     }
 
-    message = refusal(spoiled) else panic("it was accepted:\n{spoiled.source()}")
+    message =
+      theory_refusal(spoiled.source())?.message else panic("it was accepted:\n{spoiled.source()}")
     expect ["is of type", "` takes ", "there's no function"].any(each => message.contains(each))
   }
 }

@@ -2,6 +2,7 @@
 
 import ../induction { Limits, NameTaken, NotAssumed, Proof, Step, Theorem, Theory }
 import ../src/samples { numeral }
+import ./helpers { rewriting_only }
 
 const definitions = """
   data Bool = False | True
@@ -28,7 +29,6 @@ const source: Text = definitions + """
 
 const add_succ = "add(m, S(n)) = S(add(m, n))"
 const halves = "half(add(n, n)) = n"
-const rewriting_only = Limits { inductions: 0, splits: 0 }
 
 fn proved(theory: Theory, law: Str, limits: Limits = Limits {}) -> Theorem {
   :proved(theorem) = theory.prove(law, limits) else panic("it's provable")

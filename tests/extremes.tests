@@ -1,11 +1,7 @@
 // Input that's deep, that explodes, or that makes no sense still gets an answer.
 
 import ../induction { Limits, Proof, Theorem, Theory }
-import ../src/samples { sample_source }
-
-fn nested(function: Str, depth: Size, inner: Str) -> Text {
-  "{"{function}(".repeat(depth)}{inner}{")".repeat(depth)}"
-}
+import ../src/samples { nested, sample_source }
 
 test "an equation that's nearly as deep as allowed is proved and written out" {
   theory = Theory.new(sample_source)

@@ -4,9 +4,8 @@ import random
 
 import ../induction { Limits, Theory }
 import ../src/samples { sample_source }
-import ./plain { Local, Plain, Tree, draw_theory }
-
-const no_cases = Limits { inductions: 0, splits: 0 }
+import ./helpers { draw_accepted_theory, rewriting_only }
+import ./plain { Local, Plain, Tree }
 
 const whole = """
   data Nat = Z | S(Nat)
@@ -20,7 +19,7 @@ const whole = """
 
 test "an instance is proved when two premises share a bare variable" {
   law = "len(Cons(x, xs)) = n, len(ys) = n => take(len(ys), rev(Cons(x, xs))) = rev(Cons(x, xs))"
-  expect "{Theory.new(whole).prove(law, each(Limits {}, no_cases))}" == "proved: {law}"
+  expect "{Theory.new(whole).prove(law, each(Limits {}, rewriting_only))}" == "proved: {law}"
 }
 
 test "an instance that lacks a premise is refuted" {
@@ -64,17 +63,12 @@ fn draw_sides(plain: Plain, locals: [Local], edit rng: random.Rng) -> Sides {
   }
 }
 
-fn is_accepted(plain: Plain) -> Bool {
-  _ = Theory.new(plain.source()) catch _ { return false }
-  true
-}
-
 // Most drawn lemmas are false, so nothing is tried on samples. They're assumed three at a time, so
 // that each has others to get in its way.
 fn judge_instances(seed: Int, rounds: Size) {
   var rng = random.new(seed)
-  plain = draw_theory(edit rng, is_accepted)
-  limits = Limits { ..no_cases, test_steps: 0 }
+  plain = draw_accepted_theory(edit rng)
+  limits = Limits { ..rewriting_only, test_steps: 0 }
   locals =
     List.filled_by(plain.types.size * 3, i => Local { name: "x{i}", kind: i % plain.types.size })
 
@@ -126,6 +120,8 @@ test "a lemma with hundreds of premises has its instances too" {
     Limits { test_steps: 0 },
   )
   premises = each(links, links.reversed() + ["even(x0) = True"]).join(", ")
-  expect theory.prove("{premises} => le(x0, x300) = True", Limits { ..no_cases, test_steps: 0 })
-    is :proved(_)
+  expect theory.prove("{premises} => le(x0, x300) = True", Limits {
+    ..rewriting_only,
+    test_steps: 0,
+  }) is :proved(_)
 }

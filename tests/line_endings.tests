@@ -1,16 +1,12 @@
 // Which line ending is used never changes what a text means.
 
 import ../induction { Theory }
-
-fn refusal(source: Str) -> Text? {
-  _ = Theory.new(source) catch error { return "{error}" }
-  none
-}
+import ./helpers { theory_refusal }
 
 test "a false lemma after a comment is refused, however the lines end" {
   ending = each("\n", "\r\n", "\r")
   lines: List<Text> = ["data Nat = Z | S(Nat)", "// A false law", "lemma wrong: S(n) = n", ""]
-  expect refusal(lines.join(ending))
+  expect theory_refusal(lines.join(ending))?.text()
     == "line 3, column 7: `wrong` isn't proved (false: when n = Z, the left side is S(Z) and the right side is Z)"
 }
 
@@ -69,5 +65,5 @@ test "a comment in an equation ends with its line" {
 }
 
 test "each ending counts as one line" {
-  expect refusal("\r\r\n\n\r data") == "line 5, column 6: expected a name"
+  expect theory_refusal("\r\r\n\n\r data")?.text() == "line 5, column 6: expected a name"
 }

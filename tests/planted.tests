@@ -3,10 +3,9 @@
 import random
 
 import ../induction { Limits, Term, Theory }
-import ../src/samples { numeral, sample_axioms, sample_source }
+import ../src/samples { numeral, repeated, sample_axioms, sample_source }
+import ./helpers { rewriting_only }
 import ./plain { Plain, Tree, draw_types, tree_of }
-
-fn repeated(item: Str, count: Size) -> Text { List.filled(count, item).join(", ") }
 
 // The number of a value's constructors that aren't their type's simplest.
 fn weight(value: Tree, simplest: [Text]) -> Int {
@@ -103,9 +102,6 @@ const laws: List<(Text, Text)> = [
   ("sorted(sort(xs)) = True", "and(p, _)"),
 ]
 
-// With no inductions or splits, only the lemma can prove these.
-const lemmas_only = Limits { test_steps: 1000, inductions: 0, splits: 0 }
-
 fn parts_of(term: Term) -> List<Term> { [term] + term.arguments().flat_map(each => parts_of(each)) }
 
 test "a lemma is used whichever part of it is written as a call of a helper" {
@@ -123,24 +119,26 @@ test "a lemma is used whichever part of it is written as a call of a helper" {
   (names, types) = (parameters.keys().join(", "), parameters.values().join(", "))
   result = sample_axioms().type_of(part, equation.variables) else panic("it's well typed")
   lemma = each(law, "{right} = {left}").replace(body, "{each("helper", "outer")}({names})")
+  limits = Limits { ..rewriting_only, test_steps: 1000 }
   theory = Theory.new(
     sample_source + """
       fn outer({types}) -> {result} outer({names}) = helper({names})
       fn helper({types}) -> {result} helper({names}) = {body}
       assume hidden: {lemma}
       """,
-    lemmas_only,
+    limits,
   )
 
   goal = "{context.replace("_", left)} = {context.replace("_", right)}"
-  expect theory.prove(goal, lemmas_only) is :proved(_)
+  expect theory.prove(goal, limits) is :proved(_)
 }
 
 test "a lemma proves its own instances, whatever they unfold to" {
   (law, _) = laws[each(0..laws.size)]
-  theory = Theory.new(sample_source + "assume law: {law}", lemmas_only)
+  limits = Limits { ..rewriting_only, test_steps: 1000 }
+  theory = Theory.new(sample_source + "assume law: {law}", limits)
   instance = law.replace("xs", each("Cons(x, xs)", "Cons(x, Nil)", "insert(x, Cons(y, xs))"))
-  expect theory.prove(instance, lemmas_only) is :proved(_)
+  expect theory.prove(instance, limits) is :proved(_)
 }
 
 // Adds up the variables and some ones, in a drawn order and with drawn brackets.
@@ -171,7 +169,7 @@ fn draw_true_equation(edit rng: random.Rng) -> Text {
 fn judge_rewriting(seed: Int) {
   var rng = random.new(seed)
   lemmas = List.filled_by(8, i => "assume lemma{i}: {draw_true_equation(edit rng)}")
-  limits = Limits { ..lemmas_only, steps: 200_000 }
+  limits = Limits { ..rewriting_only, steps: 200_000, test_steps: 1000 }
   theory = Theory.new(sample_source + lemmas.join("\n"), limits)
   for _ in 0..20 {
     law = draw_true_equation(edit rng)
@@ -262,7 +260,7 @@ test "premises that lead back to each other leave enough steps for a proof" {
   var rng = random.new(each(0..6)), lemmas = copy circular_lemmas
   rng.shuffle(edit lemmas)
   source = List.filled_by(10, i => "assume lemma{i}: {lemmas[i]}").join("\n")
-  theory = Theory.new(sample_source + source, lemmas_only)
+  theory = Theory.new(sample_source + source, Limits { ..rewriting_only, test_steps: 1000 })
   for law in ["le(n, n) = True", "le(n, S(n)) = True", "le(half(n), n) = True"] {
     expect theory.prove(law) is :proved(_)
   }

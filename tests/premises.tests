@@ -1,6 +1,7 @@
 // Laws with premises, as a user of the package meets them.
 
 import ../induction { Case, Limits, Proof, SourceError, Step, Theorem, Theory }
+import ./helpers { law_refusal, rewriting_only }
 
 const sorting = """
   data Bool = False | True
@@ -45,24 +46,19 @@ test "a variable gets its type from any use, and is numbered where it first appe
     == ["a: Nat", "b: Nat", "xs: List", "ys: List", "c: Nat", "d: Nat"]
 }
 
-fn refusal(law: Str) -> Text? {
-  _ = Theory.new(sorting).prove(law) catch error { return "{error}" }
-  none
-}
-
-test refusal {
-  "=> le(a, a) = True"             => "line 1, column 1: expected a name"
-  "le(a, b) = True =>"             => "line 1, column 19: expected a name"
-  "a = b => b = a"                 => "line 1, column 1: the type of these variables can't be told"
-  "Z = Nil => Z = Z"               => "line 1, column 5: `Nil` is of type List, but Nat is expected here"
-  "le(a, b) => le(a, S(b)) = True" => "line 1, column 10: expected `=`"
-  "a = Z => b = Z => a = b"        => "line 1, column 16: expected the end of the equation"
-  "a = Z, b = Z"                   => "line 1, column 13: expected `,` or `=>`"
-  "a = Z, => a = Z"                => "line 1, column 8: expected a name"
-  "a = Z => a = Z, a = Z"          => "line 1, column 15: expected the end of the equation"
-  "a = Z,\n xs = Nil => a = xs"    => "line 2, column 18: `xs` is of type List, but Nat is expected here"
-  "a = Z, b = c => a = Z"          => "line 1, column 8: the type of these variables can't be told"
-  "_ = a => a = Z"                 => "line 1, column 1: `_` can only be used in a pattern"
+test law_refusal {
+  sorting, "=> le(a, a) = True"             => "line 1, column 1: expected a name"
+  sorting, "le(a, b) = True =>"             => "line 1, column 19: expected a name"
+  sorting, "a = b => b = a"                 => "line 1, column 1: the type of these variables can't be told"
+  sorting, "Z = Nil => Z = Z"               => "line 1, column 5: `Nil` is of type List, but Nat is expected here"
+  sorting, "le(a, b) => le(a, S(b)) = True" => "line 1, column 10: expected `=`"
+  sorting, "a = Z => b = Z => a = b"        => "line 1, column 16: expected the end of the equation"
+  sorting, "a = Z, b = Z"                   => "line 1, column 13: expected `,` or `=>`"
+  sorting, "a = Z, => a = Z"                => "line 1, column 8: expected a name"
+  sorting, "a = Z => a = Z, a = Z"          => "line 1, column 15: expected the end of the equation"
+  sorting, "a = Z,\n xs = Nil => a = xs"    => "line 2, column 18: `xs` is of type List, but Nat is expected here"
+  sorting, "a = Z, b = c => a = Z"          => "line 1, column 8: the type of these variables can't be told"
+  sorting, "_ = a => a = Z"                 => "line 1, column 1: `_` can only be used in a pattern"
 }
 
 test "a function's equation can't have a premise" {
@@ -143,9 +139,6 @@ test "the written proof shows how a lemma's premise was shown" {
     """
 }
 
-// With these, only rewriting can prove a law.
-const no_cases = Limits { inductions: 0, splits: 0 }
-
 test "premises are simplified, taken apart, and used to rewrite the goal and each other" {
   law = each(
     "Cons(a, xs) = Cons(b, ys) => sort(xs) = sort(ys)",
@@ -159,7 +152,7 @@ test "premises are simplified, taken apart, and used to rewrite the goal and eac
     "even(a) = even(b), even(b) = even(a) => even(b) = even(a)",
   )
 
-  expect "{Theory.new(sorting).prove(law, no_cases)}" == "proved: {law}"
+  expect "{Theory.new(sorting).prove(law, rewriting_only)}" == "proved: {law}"
 }
 
 test "a law whose premises plainly can't hold is true" {
@@ -172,7 +165,7 @@ test "a law whose premises plainly can't hold is true" {
     "Cons(S(a), xs) = Cons(Z, ys)",
   )
 
-  expect Theory.new(sorting).prove("{premises} => sort(zs) = Nil", no_cases) is :proved(_)
+  expect Theory.new(sorting).prove("{premises} => sort(zs) = Nil", rewriting_only) is :proved(_)
 }
 
 test "the induction assumption is used where its premises can be shown" {
@@ -199,12 +192,12 @@ test "the search splits and inducts on what a premise waits for" {
 test "a stuck goal holds and prints the premises in force" {
   theory = Theory.new(sorting)
   total = "le(a, b) = False => le(b, a) = True"
-  expect "{theory.prove(total, no_cases)}" == "stuck at {total}"
+  expect "{theory.prove(total, rewriting_only)}" == "stuck at {total}"
   expect theory.prove(total, Limits { steps: 5 }) is :unknown(:steps, _)
 
   :stuck(goal) = theory.prove(
     "le(Z, b) = True, le(S(a), S(b)) = False => le(b, a) = True",
-    no_cases,
+    rewriting_only,
   ) else panic("it needs an induction")
   expect goal.premises.map(each => each.show(goal.variables)) == ["le(a, b) = False"]
 }
@@ -233,12 +226,13 @@ fn chain(links: Size) -> Text {
 test "a variable that only a lemma's premises have is found from what the goal knows" {
   theory = Theory.new(sorting + "assume trans: {trans}")
   links = each(3, 30)
-  expect theory.prove("{chain(links)} => le(x0, x{links}) = True", no_cases) is :proved(_)
-  expect theory.prove("{chain(links)} => and(le(x0, x{links}), p) = p", no_cases) is :proved(_)
+  expect theory.prove("{chain(links)} => le(x0, x{links}) = True", rewriting_only) is :proved(_)
+  expect theory.prove("{chain(links)} => and(le(x0, x{links}), p) = p", rewriting_only)
+    is :proved(_)
 }
 
 fn is_proved_by(lemmas: Str, law: Str) -> Bool {
-  Theory.new(sorting + lemmas, Limits { test_steps: 1000 }).prove(law, no_cases) is :proved(_)
+  Theory.new(sorting + lemmas, Limits { test_steps: 1000 }).prove(law, rewriting_only) is :proved(_)
 }
 
 test "a premise is shown from the goal's cases, the definitions and other lemmas" {
@@ -331,8 +325,8 @@ test "a lemma that ends in bare data tells the goal something new" {
 
 test "a lemma whose consequences lead to more of them doesn't use up the steps" {
   theory = Theory.new(sorting + "assume more: le(a, b) = True, le(a, S(b)) = p => p = True")
-  expect theory.prove("le(a, b) = True => le(a, S(b)) = True", no_cases) is :proved(_)
-  expect theory.prove("le(a, b) = True, le(b, a) = True => a = b", no_cases) is :stuck(_)
+  expect theory.prove("le(a, b) = True => le(a, S(b)) = True", rewriting_only) is :proved(_)
+  expect theory.prove("le(a, b) = True, le(b, a) = True => a = b", rewriting_only) is :stuck(_)
 }
 
 test "insertion sort is proved to sort" {

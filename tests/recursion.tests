@@ -3,6 +3,7 @@
 import random
 
 import ../induction { SourceError, Theory }
+import ../src/samples { repeated }
 
 fn interpreter(register_count: Size, fuel_pattern: Str) -> Text {
   registers = List.filled_by(register_count, i => "r{i}")
@@ -22,7 +23,7 @@ fn interpreter(register_count: Size, fuel_pattern: Str) -> Text {
 
 test "an interpreter with a loop and many registers is accepted" {
   count = each(8, 16)
-  law = "run(S(Z), Inc(Again), Inc(Again), {List.filled(count, "Z").join(", ")}) = S(S(Z))"
+  law = "run(S(Z), Inc(Again), Inc(Again), {repeated("Z", count)}) = S(S(Z))"
   expect Theory.new(interpreter(count, "S(fuel)")).prove(law) is :proved(_)
 }
 

@@ -3,7 +3,8 @@
 import random
 
 import ../induction { Limits, Theory }
-import ./plain { Local, Plain, Run, Tree, draw_theory, tree_of }
+import ./helpers { draw_accepted_theory }
+import ./plain { Local, Plain, Run, Tree, tree_of }
 
 const modest = Limits { steps: 50_000, test_steps: 2000, inductions: 2 }
 
@@ -15,11 +16,6 @@ Question is Shown {
     if @premises.is_empty() { return sides }
     "{@premises.map(each => "{each}").join(", ")} => {sides}"
   }
-}
-
-fn is_accepted(plain: Plain) -> Bool {
-  _ = Theory.new(plain.source()) catch _ { return false }
-  true
 }
 
 // Returns the values of the two sides, unless they take too long.
@@ -78,7 +74,7 @@ data Tally { proved: Int = 0, by_induction: Int = 0, refuted: Int = 0, open: Int
 // Each theorem becomes a lemma, so later answers also rest on earlier ones.
 fn judge_answers(seed: Int, edit tally: Tally, has_premises: Bool = false) {
   var rng = random.new(seed)
-  plain = draw_theory(edit rng, is_accepted)
+  plain = draw_accepted_theory(edit rng)
   var theory = Theory.new(plain.source())
   for round in 0..8 {
     drawn = if has_premises and round % 4 != 3 {

@@ -32,28 +32,6 @@ test "calls that each shrink an argument can still undo each other" {
     """)
 }
 
-test "an interpreter with eight registers is accepted at once" {
-  registers = List.filled_by(8, i => "r{i}")
-  var moves = List<Text>(), clauses = ""
-  for from in 0..8 {
-    for to in 0..8 {
-      var after = copy registers
-      after[to] = registers[from]
-      moves.push("Move{from}{to}")
-      clauses.add("run(Then(Move{from}{to}, rest), {registers.join(", ")})")
-      clauses.add(" = run(rest, {after.join(", ")})\n")
-    }
-  }
-
-  expect terminates("""
-    data Move = {moves.join(" | ")}
-    data Program = End | Then(Move, Program)
-    fn run(Program, {registers.map(_ => "Nat").join(", ")}) -> Nat
-      {clauses}
-      run(End, {registers.join(", ")}) = r0
-    """)
-}
-
 // Every choice of arguments for one recursive call is run on plain numbers.
 test "a function that's accepted really stops" {
   choices = ["m", "n", "S(m)", "S(n)", "S(S(m))", "S(S(n))", "S(Z)"]

@@ -184,59 +184,6 @@ test "whatever true lemmas there are, rewriting a small equation comes to an end
 
 test "rewriting comes to an end for new seeds too" (seed: u32) { judge_rewriting(seed) }
 
-fn with_program(program: Str, position: Size, numbers: [Text]) -> Text {
-  var arguments = copy numbers
-  arguments.insert(position, program)
-  arguments.join(", ")
-}
-
-// Draws functions that call each other in a ring. Each takes an instruction off a program, and
-// moves, raises or lowers its twelve numbers. If there's a jump, it makes the program longer.
-fn draw_interpreter(has_jump: Bool, edit rng: random.Rng) -> Text {
-  instructions = List.filled_by(20, i => "Do{i}")
-  var source = """
-    data Nat = Z | S(Nat)
-    data Instruction = {instructions.join(" | ")}
-    data Program = End | Then(Instruction, Program)
-
-    """
-
-  positions = List.filled_by(1 + rng.below(3), _ => rng.below(13))
-  numbers = List.filled_by(12, i => "n{i}")
-  jump = rng.below(instructions.size)
-  for caller, position in positions {
-    callee = (caller + 1) % positions.size
-    source.add(
-      "fn run{caller}({with_program("Program", position, numbers.map(_ => "Nat"))}) -> Nat\n"
-    )
-    for i, instruction in instructions {
-      var before = copy numbers, after = copy numbers
-      for _ in 0..3 { after[rng.below(12)] = numbers[rng.below(12)] }
-      (raised, lowered) = (rng.below(12), rng.below(12))
-      after[raised] = "S({after[raised]})"
-      rest = if has_jump and i == jump { "Then(Do{i}, Then(Do{i}, rest))" } else { "rest" }
-      if rest == "rest" { before[lowered] = "S({before[lowered]})" }
-      source.add("run{caller}({with_program("Then({instruction}, rest)", position, before)})")
-      source.add(" = run{callee}({with_program(rest, positions[callee], after)})\n")
-    }
-
-    source.add("run{caller}({with_program("_", position, numbers)}) = Z\n")
-  }
-
-  source
-}
-
-test "recursion on one argument is judged quickly, whatever happens to the others" {
-  var rng = random.new(each(0..20))
-  expect Theory.new(draw_interpreter(has_jump: false, edit rng)) succeeds
-  _ = Theory.new(draw_interpreter(has_jump: true, edit rng)) catch error {
-    expect error.message.contains("may not terminate")
-    return
-  }
-
-  panic("the jump was accepted")
-}
-
 // Each of these true lemmas has a premise that leads back to itself, alone or through the others.
 const circular_lemmas: List<Text> = [
   "le(a, b) = True, le(b, c) = True => le(a, c) = True",

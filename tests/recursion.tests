@@ -1,39 +1,9 @@
 // Recursion that plainly ends is accepted soon, however many functions and arguments it has.
+// Interpreters with registers are in interpreters.tests.
 
 import random
 
 import ../induction { SourceError, Theory }
-import ../src/samples { repeated }
-
-fn interpreter(register_count: Size, fuel_pattern: Str) -> Text {
-  registers = List.filled_by(register_count, i => "r{i}")
-  (all, rest) = (registers.join(", "), registers[2..].join(", "))
-  """
-    data Nat = Z | S(Nat)
-    data Code = Halt | Inc(Code) | Swap(Code) | Rot(Code) | Copy(Code) | Again
-    fn run(Nat, Code, Code, {registers.map(_ => "Nat").join(", ")}) -> Nat
-      run(fuel, all, Inc(k), {all}) = run(fuel, all, k, S(r0), r1, {rest})
-      run(fuel, all, Swap(k), {all}) = run(fuel, all, k, r1, r0, {rest})
-      run(fuel, all, Rot(k), {all}) = run(fuel, all, k, r1, {rest}, r0)
-      run(fuel, all, Copy(k), {all}) = run(fuel, all, k, r0, r0, {rest})
-      run({fuel_pattern}, all, Again, {all}) = run(fuel, all, all, {all})
-      run(_, _, _, {all}) = r0
-    """
-}
-
-test "an interpreter with a loop and many registers is accepted" {
-  count = each(8, 16)
-  law = "run(S(Z), Inc(Again), Inc(Again), {repeated("Z", count)}) = S(S(Z))"
-  expect Theory.new(interpreter(count, "S(fuel)")).prove(law) is :proved(_)
-}
-
-test "an interpreter whose loop uses no fuel is refused" {
-  expect Theory.new(interpreter(each(8, 16), "fuel")) fails SourceError {
-    message: "`run` may not terminate, as no argument keeps getting smaller",
-    line: 3,
-    column: 4,
-  }
-}
 
 // On B1, each state but the last goes on to the next.
 fn byte_machine(states: Size, last_move: Str) -> Text {
@@ -126,17 +96,4 @@ test "counters that go down in order are enough, whatever the other arguments do
 test "a way round that counts nothing down is found among them" (seed: u32) {
   expect Theory.new(draw_ring(seed, is_endless: true)) fails SourceError { message, .. }
     and message.contains("may not terminate")
-}
-
-test "two programs that take turns may shuffle sixteen registers" {
-  registers = List.filled_by(16, i => "r{i}")
-  (all, rest) = (registers.join(", "), registers[2..].join(", "))
-  expect Theory.new("""
-    data Nat = Z | S(Nat)
-    data Code = Halt | Swap(Code) | Rot(Code)
-    fn run(Code, Code, {registers.map(_ => "Nat").join(", ")}) -> Nat
-      run(Swap(k), other, {all}) = run(other, k, r1, r0, {rest})
-      run(Rot(k), other, {all}) = run(other, k, r1, {rest}, r0)
-      run(Halt, _, {all}) = r0
-    """) succeeds
 }

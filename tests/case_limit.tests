@@ -1,4 +1,5 @@
-// Splitting a few equations can give a great many cases. That mustn't fill the memory.
+// The limit on a theory's cases. Splitting a few equations can give a great many, and that mustn't
+// fill the memory.
 
 import ../induction { Theory }
 import ../src/samples { numeral, repeated }

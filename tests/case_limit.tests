@@ -44,6 +44,17 @@ test "seven cards are still refused for a missing equation" {
     == "line 3, column 4: `has_ace` has no equation for has_ace(R2, R2, R2, R2, R2, R2, R2)"
 }
 
+test "an equation with nothing to match is refused, unless the limit comes first" {
+  set_time_limit(120s)
+  (cards, printed) = each(
+    (3, "line 8, column 3: the equations above this one leave it nothing to match"),
+    (7, "line 3, column 4: `has_ace` has too many cases, as a theory can have 1,000,000 in all"),
+  )
+
+  needless = "  has_ace({repeated("_", cards)}) = False\n"
+  expect theory_refusal(ranks(13) + has_ace(cards) + needless)?.text() == printed
+}
+
 // The ways that a short text can come to a great deal once it's split.
 type Growth = many_functions | long_result | many_arguments | large_type | repeated_variable
 

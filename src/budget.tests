@@ -6,18 +6,18 @@ fn doubled(times: Size) -> Term {
 
 test "a term costs a step for each symbol, however much of it is shared" {
   var budget = Budget.new(1000)
-  budget.pay_for(doubled(3))
+  budget.spend_steps_walking(doubled(3))
   expect budget.steps_left == 1000 - 15
-  expect budget.pay_for(doubled(100)) fails :steps
+  expect budget.spend_steps_walking(doubled(100)) fails :steps
 }
 
 test "a term that's too deep to walk is refused" {
   var budget = Budget.new(10_000)
-  expect budget.pay_for(doubled(1000)) fails :depth
+  expect budget.spend_steps_walking(doubled(1000)) fails :depth
 }
 
 fn can_spend(edit budget: Budget, steps: Size) -> Bool {
-  budget.spend(steps) catch _ { return false }
+  budget.spend_steps(steps) catch _ { return false }
   true
 }
 
@@ -35,6 +35,14 @@ test "light work takes no steps, until there's too much of it" {
   expect budget.steps_left == 10
   expect budget.spend_light(1) fails :steps
   expect budget.steps_left == 0
+}
+
+test "a symbol is one unit of light work to walk again, and four to copy" {
+  var budget = Budget.new(10)
+  budget.spend_light_walking([doubled(3), doubled(1)])
+  expect budget.light_work_left == 1000 - 18
+  budget.spend_light_copying(doubled(3))
+  expect budget.light_work_left == 1000 - 18 - 60 and budget.steps_left == 10
 }
 
 fn can_work(edit budget: Budget, light_work: Size) -> Bool {

@@ -1,6 +1,6 @@
 // Reasons forward from what a goal assumes, for the laws that rewriting can't use.
 
-import ./budget { Budget, Limit, copy_work }
+import ./budget { Budget, Limit }
 import ./goal { Goal }
 import ./proof { Proof, Rule, Step }
 import ./showing { Trail }
@@ -22,12 +22,12 @@ pub fn lemma_consequence(rules: Rules, goal: Goal, edit budget: Budget) -> Conse
     if not lemma.left.is_free_of_calls() or not lemma.right.is_free_of_calls() { continue }
     known =
       (known_terms(goal, edit budget) + [goal.left, goal.right]).flat_map(each => each.subterms())
-    budget.spend_light(known.size * copy_work)
+    budget.spend_light_copying_items(known.size)
     var uses = all_uses(rules, goal, :lemma(name), lemma, edit budget), trail = Trail.new()
     while uses.next(rules, goal, edit trail, edit budget) is some(use) {
       invariant budget.follows(old budget, false)
 
-      budget.spend(known.size)
+      budget.spend_steps(known.size)
       if not are_among(use.values, known, edit budget) { continue }
       found = consequence(:lemma(name), lemma, use)
       if is_new(rules, goal, found.premise, edit budget) { return found }
@@ -77,7 +77,7 @@ fn consequence(rule: Rule, law: Equation, use: Use) -> Consequence {
 fn is_new(rules: Rules, goal: Goal, premise: Premise, edit budget: Budget) -> Bool fails Limit {
   claim budget.follows(old budget, fails Limit.steps)
 
-  budget.pay_for_copy(goal)
+  budget.spend_light_copying_goal(goal)
   var simpler = goal.with_sides(premise.left, premise.right), trail = Trail.new()
   _ = simplify_at(rules, edit simpler, :left, edit trail, edit budget)
   _ = simplify_at(rules, edit simpler, :right, edit trail, edit budget)

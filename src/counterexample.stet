@@ -105,7 +105,7 @@ fn Hunt.fill(
   claim if succeeds and result is some(found) { refutes(@axioms, @equation, found) }
 
   if @samples_left == 0 { return none }
-  budget.spend(1)
+  budget.spend_steps(1)
   if depth > max_term_depth { fail Limit.depth }
   if weight == 0 { return @try_sample(edit budget) }
 
@@ -178,7 +178,7 @@ fn simplest_value(
 ) -> Term fails Limit {
   claim budget.follows(old budget, fails Limit.steps)
 
-  budget.spend(1)
+  budget.spend_steps(1)
   if known.get(type_name) is some(value) { return value }
   if depth > max_term_depth { fail :depth }
   constructor = axioms.types[type_name][0]
@@ -215,7 +215,7 @@ fn compare_sides(
 
   (left, right) = evaluate_both(axioms, equation.left, equation.right, values, edit budget)
   if left == right { return none }
-  for value in values { budget.pay_for(value) }
+  for value in values { budget.spend_steps_walking(value) }
   if not (left.is_value()
       and right.is_value()
       and axioms.are_values_for(values, equation.variables, [])) {
@@ -240,7 +240,7 @@ fn evaluate_both(
 
   one = evaluate(axioms, left, values, edit budget)
   other = evaluate(axioms, right, values, edit budget)
-  budget.pay_for(one)
-  budget.pay_for(other)
+  budget.spend_steps_walking(one)
+  budget.spend_steps_walking(other)
   (one, other)
 }

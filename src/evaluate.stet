@@ -20,7 +20,7 @@ pub fn evaluate(
     result == evaluated(axioms, term, values, max_term_depth + 1 - depth)
   }
 
-  budget.spend(1)
+  budget.spend_steps(1)
   if depth > max_term_depth { fail :depth }
   match term {
     :variable(index) => values[index]
@@ -38,7 +38,7 @@ pub fn evaluate(
           not has_shape(each.left, call) or match_left(each, call) is none
         }
 
-        budget.spend(1)
+        budget.spend_steps(1)
         if find_values(equation.left, call, equation.variables.size, edit budget) is some(bound) {
           spec levels = max_term_depth - depth
           prove call.arguments() == arguments.map(each => evaluated(axioms, each, values, levels))

@@ -59,7 +59,7 @@ pub fn generalize(axioms: Axioms, equation: Equation, edit budget: Budget) -> Ge
     fails Limit {
   claim budget.follows(old budget, fails Limit.steps)
 
-  var general = copy equation, tried = Set<Term>(), counts = term_counts(equation)
+  var general = copy equation, tried = Set<Term>(), census = Census.of(equation)
   var values = List.filled_by(equation.variables.size, index => Term.variable(index))
   for term in subterms(equation) {
     if term is :variable(_) or tried.has(term) { continue }
@@ -67,8 +67,11 @@ pub fn generalize(axioms: Axioms, equation: Equation, edit budget: Budget) -> Ge
     // A True that each premise repeats is no coincidence.
     if term.is_value() and not equation.premises.is_empty() { continue }
     tried.add(term)
-    budget.spend(counts.values().sum())
-    if (counts.get(term) else 0) < 2 { continue }
+
+    // Each candidate pays for one walk over the equation. That's what replacing it takes, and the
+    // most that looking it up can.
+    budget.spend_steps(census.symbol_count)
+    if (census.occurrences.get(term) else 0) < 2 { continue }
 
     variable = Term.variable(general.variables.size)
     guess = Equation {
@@ -80,7 +83,7 @@ pub fn generalize(axioms: Axioms, equation: Equation, edit budget: Budget) -> Ge
     }
 
     if seems_true(axioms, guess, edit budget) {
-      counts = term_counts(guess)
+      census = Census.of(guess)
       general = guess
       values.push(term)
     }
@@ -91,11 +94,15 @@ pub fn generalize(axioms: Axioms, equation: Equation, edit budget: Budget) -> Ge
   Generalization { equation: tidy, values: kept.map(each => each.substitute(values)) }
 }
 
-// How often each term occurs. Comparing every two of them would be slow if they're deep.
-fn term_counts(equation: Equation) -> Map<Term, Int> {
-  var counts = Map<Term, Int>()
-  for term in subterms(equation) { counts.increment(term) }
-  counts
+// An equation's size, and how often each term occurs in it. Comparing every two of those would be
+// slow if they're deep.
+data Census { symbol_count: Size, occurrences: Map<Term, Int> }
+
+fn Census.of(equation: Equation) -> Census {
+  terms = subterms(equation)
+  var occurrences = Map<Term, Int>()
+  for term in terms { occurrences.increment(term) }
+  Census { symbol_count: terms.size, occurrences }
 }
 
 fn subterms(equation: Equation) -> List<Term> {

@@ -59,7 +59,7 @@ pub fn best_split(axioms: Axioms, goal: Goal, edit budget: Budget) -> Split? fai
   // A premise always waits on something, so choose what holds up most.
   best = try splits.min_by(split => Int(split.kind))
   if best.kind != :awaited { return best }
-  budget.spend(splits.size * found.size)
+  budget.spend_steps(splits.size * found.size)
   splits.max_by(split => found.count(each => each.subject == split.subject))
 }
 
@@ -94,7 +94,7 @@ fn blockages(axioms: Axioms, terms: [Term], edit budget: Budget) -> List<Blockag
     :apply(:function(name), _) = call else continue
     var subjects = List<Term>()
     for equation in axioms.functions[name].equations {
-      budget.spend(1)
+      budget.spend_steps(1)
       var visits: Size = subjects.size
       if counted_fit(equation.left, call, edit visits) is :depends_on(subject) {
         subjects.push_unique(subject)

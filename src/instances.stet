@@ -37,7 +37,7 @@ fn instance_in(order: Order, axioms: Axioms, goal: Goal, edit budget: Budget) ->
       (Place.left, goal.left, goal.right),
       (Place.right, goal.right, goal.left),
     ] {
-      budget.spend(1)
+      budget.spend_steps(1)
       start = find_bindings(
         paired(lemma.left, lemma.right),
         paired(from, to),
@@ -97,7 +97,7 @@ fn in_any_order(
     // Taking the premise with the fewest matches first soon ends an attempt that can't work.
     var choices = List<List<List<Term?>>>()
     for index in missing {
-      budget.spend(given.size)
+      budget.spend_steps(given.size)
       wanted = paired(lemma.premises[index].left, lemma.premises[index].right)
       found = given.filter_map(each => more_bindings(wanted, each, bindings, edit budget))
       is_forced = found.size <= 1

@@ -1,6 +1,6 @@
 // Compares terms with patterns.
 
-import ./budget { Budget, Limit, copy_work }
+import ./budget { Budget, Limit }
 import ./term { Equation, Term, occurs_in, substituted }
 
 // Whether a function's equation applies to a call. It may depend on a term whose constructor
@@ -71,7 +71,8 @@ fn is_worth_matching(pattern: Term, term: Term, variable_count: Size, edit budge
 
   var visits: Size = 0
   is_alike = compare_shapes(pattern, term, edit visits)
-  budget.spend_light(if is_alike { visits + variable_count * copy_work } else { visits })
+  budget.spend_light(visits)
+  if is_alike { budget.spend_light_copying_items(variable_count) }
   is_alike
 }
 

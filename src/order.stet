@@ -12,7 +12,7 @@ pub fn is_simpler(axioms: Axioms, small: Term, large: Term, edit budget: Budget)
     fails Limit {
   claim budget.follows(old budget, fails Limit.steps)
 
-  budget.spend(1)
+  budget.spend_steps(1)
   :apply(large_symbol, larges) =
     large else return small is :variable(i) and large is :variable(j) and i < j
 
@@ -39,7 +39,7 @@ pub fn is_simpler(axioms: Axioms, small: Term, large: Term, edit budget: Budget)
 pub fn is_preferred(axioms: Axioms, to: Term, from: Term, edit budget: Budget) -> Bool fails Limit {
   claim budget.follows(old budget, fails Limit.steps)
 
-  budget.pay_for(to)
+  budget.spend_steps_walking(to)
   if is_within(from, to) { return false }
   if is_within(to, from) { return true }
   if vagueness(to) != vagueness(from) { return vagueness(to) < vagueness(from) }

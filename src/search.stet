@@ -1,7 +1,7 @@
 // Looks for a proof. Nothing here is trusted, since the checker replays whatever it finds.
 
 import ./axioms { Axioms }
-import ./budget { Budget, Limit, copy_work }
+import ./budget { Budget, Limit }
 import ./consequences { Consequence, hypothesis_consequences, lemma_consequence }
 import ./generalize { Generalization, absurdity, generalize, seems_true, with_needed_premises }
 import ./goal { Goal }
@@ -203,10 +203,10 @@ fn use_hypothesis(rules: Rules, goal: Goal, allowance: Allowance, edit budget: B
     for is_backward in [false, true] {
       var rewritten = Goal { ..goal, hypothesis: none }, steps = List<Step>(), done = List<Term>()
       for term in term_at(goal, place).subterms() {
-        budget.spend(1)
+        budget.spend_steps(1)
         rewrite =
           by_hypothesis(rules, goal, term, is_backward, edit trail, edit budget) else continue
-        budget.skim([term_at(rewritten, place)], copy_work)
+        budget.spend_light_copying(term_at(rewritten, place))
         if done.has(term) or not term_at(rewritten, place).subterms().has(term) { continue }
         steps.push(apply(rewrite, edit rewritten, place, edit budget))
         done.push(term)

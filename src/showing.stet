@@ -58,19 +58,19 @@ pub fn show(
 ) -> Proof? fails Limit {
   claim budget.follows(old budget, fails Limit.steps)
 
-  budget.pay_for(premise.left)
-  budget.pay_for(premise.right)
+  budget.spend_steps_walking(premise.left)
+  budget.spend_steps_walking(premise.right)
   if premise.is_trivial() { return Proof { ending: :same } }
   if trail.failed.has(premise) { return none }
   if trail.shown.get(premise) is some(proof) {
-    budget.spend(step_count(proof))
+    budget.spend_steps(step_count(proof))
     return proof
   }
 
   if trail.open.size >= max_term_depth { fail Limit.depth }
   inner = goal_for(premise, goal, trail.subject, edit budget)
   open = Open.new(premise)
-  budget.spend(trail.open.size)
+  budget.spend_steps(trail.open.size)
   is_cut_off =
     is_growing(trail.open, open) and not is_familiar(inner, trail.open[0].premise, edit budget)
   failed_before = trail.failed.size
@@ -88,7 +88,7 @@ pub fn show(
     _ = trail.failed.swap_remove(copy trail.failed.key_at(trail.failed.size - 1))
   }
 
-  budget.spend(step_count(proof))
+  budget.spend_steps(step_count(proof))
   trail.shown[premise] = proof
   proof
 }
@@ -124,7 +124,7 @@ pub fn by_own_premise(goal: Goal, premise: Premise) -> Proof? {
 fn goal_for(premise: Premise, goal: Goal, subject: Place, edit budget: Budget) -> Goal fails Limit {
   claim budget.follows(old budget, fails Limit.steps)
 
-  budget.spend(goal.variables.size + goal.premises.size + goal.conditions.size)
+  budget.spend_steps(goal.variables.size + goal.premises.size + goal.conditions.size)
   var inner = goal.with_sides(premise.left, premise.right)
   match subject {
     :left | :right => {}
@@ -148,7 +148,7 @@ fn is_familiar(goal: Goal, first: Premise, edit budget: Budget) -> Bool fails Li
 
   known =
     (known_terms(goal, edit budget) + [first.left, first.right]).flat_map(each => each.subterms())
-  budget.spend(known.size)
+  budget.spend_steps(known.size)
   are_among(goal.left.arguments() + goal.right.arguments(), known, edit budget)
 }
 

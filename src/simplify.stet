@@ -1,7 +1,7 @@
 // Rewrites a goal as far as it will go, and records the steps for the checker.
 
 import ./axioms { Axioms }
-import ./budget { Budget, Limit, copy_work }
+import ./budget { Budget, Limit }
 import ./goal { Goal, Hypothesis }
 import ./matching { find_bindings, find_values }
 import ./order { is_preferred, is_simpler, is_within }
@@ -93,7 +93,7 @@ pub fn simplify(rules: Rules, edit goal: Goal, edit budget: Budget) -> List<Step
   // One premise can let another be simplified, so it may take a round for each.
   var steps = List<Step>()
   for _ in 0..=goal.premises.size {
-    budget.pay_for_copy(goal)
+    budget.spend_light_copying_goal(goal)
     steps_before = steps.size
     for place in assumed_places(goal) {
       var trail = Trail.new(place)
@@ -133,7 +133,7 @@ pub fn simplify_at(
 ) -> List<Step> fails Limit {
   claim budget.follows(old budget, fails Limit.steps)
 
-  budget.pay_for(term_at(goal, place))
+  budget.spend_steps_walking(term_at(goal, place))
   var steps = List<Step>(), checkpoint: (Term, Size)? = none, next_move = 0
   loop {
     invariant budget.follows(old budget, false)
@@ -175,7 +175,7 @@ pub fn apply(rewrite: Rewrite, edit goal: Goal, place: Place, edit budget: Budge
 
   edit term = term_at(edit goal, place)
   term = term.replace(rewrite.from, rewrite.to)
-  budget.pay_for(term)
+  budget.spend_steps_walking(term)
   Rewrite { rule, values, is_backward, premises, .. } = rewrite
   Step { place, rule, values, is_backward, premises }
 }
@@ -212,7 +212,7 @@ pub fn by_hypothesis(
     return with_premises(rules, goal, rewrite, equation, bindings, edit trail, edit budget)
   }
 
-  budget.skim([whole])
+  budget.spend_light_walking([whole])
   used = goal.equal_terms(rules.axioms, :hypothesis, rewrite.values) catch _ { return none }
   Rewrite { ..rewrite, to: if is_backward { used.left } else { used.right } }
 }
@@ -241,7 +241,7 @@ fn with_premises(
 pub fn closing_lemma(axioms: Axioms, goal: Goal, edit budget: Budget) -> Step? fails Limit {
   claim budget.follows(old budget, fails Limit.steps)
 
-  budget.spend(axioms.lemmas.size)
+  budget.spend_steps(axioms.lemmas.size)
   for name, lemma in axioms.lemmas {
     if not lemma.premises.is_empty() { continue }
     both_sides = paired(lemma.left, lemma.right)
@@ -287,7 +287,7 @@ fn by_premise(axioms: Axioms, goal: Goal, place: Place, from: Term, edit budget:
     fails Limit {
   claim budget.follows(old budget, fails Limit.steps)
 
-  budget.spend(goal.premises.size)
+  budget.spend_steps(goal.premises.size)
   for index, premise in goal.premises {
     // A premise would erase itself.
     if place == :premise_left(index) or place == :premise_right(index) { continue }
@@ -325,7 +325,7 @@ fn by_definition(axioms: Axioms, from: Term, edit budget: Budget) -> Rewrite? fa
 
   :apply(:function(name), _) = from else return none
   for index, equation in axioms.functions[name].equations {
-    budget.spend(1)
+    budget.spend_steps(1)
     if find_values(equation.left, from, equation.variables.size, edit budget) is some(values) {
       to = equation.right.substitute(values)
       return Rewrite { rule: :definition(name, index), values, from, to }
@@ -347,7 +347,7 @@ fn by_simplifying_equation(
 
   if from is :variable(_) { return none }
   axioms = rules.axioms
-  budget.spend(1 + axioms.lemmas.size)
+  budget.spend_steps(1 + axioms.lemmas.size)
   for is_backward in [false, true] {
     if by_hypothesis(rules, goal, from, is_backward, edit trail, edit budget) is some(rewrite)
         and is_progress(axioms, from, rewrite, edit budget) {
@@ -388,7 +388,7 @@ fn by_lemma(
   var folded = copy from
   for fold in folds {
     folded = folded.replace(fold.from, fold.to)
-    budget.pay_for(folded)
+    budget.spend_steps_walking(folded)
   }
 
   // A fold changes every occurrence of a term, so the values may now differ, or not fit at all.
@@ -396,7 +396,7 @@ fn by_lemma(
   (side, other) = if is_backward { (lemma.right, lemma.left) } else { (lemma.left, lemma.right) }
   bindings = try find_bindings(side, folded, lemma.variables.size, edit budget)
   values = filled(bindings)
-  budget.skim([other], copy_work)
+  budget.spend_light_copying(other)
   to = other.substitute(values)
   rewrite = Rewrite { rule: :lemma(trigger.name), values, is_backward, from: folded, to }
   if lemma.premises.is_empty() { return (folds, rewrite) }
@@ -423,7 +423,7 @@ pub fn unfolded(axioms: Axioms, start: Term, edit budget: Budget) -> (Term, List
   loop {
     invariant budget.follows(old budget, false)
 
-    budget.pay_for(term)
+    budget.spend_steps_walking(term)
     next = outermost(term, each => by_definition(axioms, each, edit budget)) else break
     term = term.replace(next.from, next.to)
     rewrites.push(next)

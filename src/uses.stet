@@ -1,7 +1,7 @@
 // Finds the values at which a law with premises may be used in a goal.
 
 import ./axioms { Axioms }
-import ./budget { Budget, Limit, copy_work }
+import ./budget { Budget, Limit }
 import ./goal { Goal }
 import ./heuristics { type_of }
 import ./matching { find_bindings, more_bindings }
@@ -35,7 +35,7 @@ pub fn Uses.new(
   var starts: List<List<Term?>> = [copy bindings]
   if rule is :hypothesis and goal.hypothesis is some(hypothesis) {
     subject = Term.variable(hypothesis.variable)
-    budget.skim([hypothesis.whole], copy_work)
+    budget.spend_light_copying(hypothesis.whole)
     starts =
       smaller_parts(goal).filter_map(part => more_bindings(subject, part, bindings, edit budget))
   }
@@ -61,8 +61,8 @@ pub fn Uses.next(
   while @pending.pop() is some(bindings) {
     invariant budget.follows(old budget, false)
 
-    budget.spend(bindings.size + @law.premises.size)
-    budget.skim(@law.premise_sides() + filled(bindings))
+    budget.spend_steps(bindings.size + @law.premises.size)
+    budget.spend_light_walking(@law.premise_sides() + filled(bindings))
     if @seen.has(bindings) { continue }
     @seen.add(bindings)
     premises = show_settled(rules, goal, @law, bindings, edit trail, edit budget) else continue
@@ -80,7 +80,7 @@ pub fn closing_use(rules: Rules, goal: Goal, edit trail: Trail, edit budget: Bud
   claim budget.follows(old budget, fails Limit.steps)
 
   for (rule, law) in laws_with_premises(rules.axioms, goal) {
-    budget.spend(1)
+    budget.spend_steps(1)
     for (place, from, to) in [
       (Place.left, goal.left, goal.right),
       (Place.right, goal.right, goal.left),
@@ -152,11 +152,11 @@ fn extensions(
   clues = if rule is :lemma(name) { copy rules.clues[name] } else { clues_in(law.premise_sides()) }
   for variable, binding in bindings {
     if binding is not none { continue }
-    budget.spend(clues.size)
-    budget.skim(clues)
+    budget.spend_steps(clues.size)
+    budget.spend_light_walking(clues)
     var found = List<List<Term?>>()
     for clue in clues.filter(each => each.has_variable(variable)) {
-      budget.spend(known.size)
+      budget.spend_steps(known.size)
       found.append(known.filter_map(term => more_bindings(clue, term, bindings, edit budget)))
     }
 
@@ -186,7 +186,7 @@ fn by_other_sides(
 
   var found = List<List<Term?>>()
   for premise in law.premises {
-    budget.skim([premise.left, premise.right])
+    budget.spend_light_walking([premise.left, premise.right])
     for (side, other) in [(premise.left, premise.right), (premise.right, premise.left)] {
       if not side.has_variable(variable) or not is_settled(other, bindings) { continue }
       term = other.substitute(filled(bindings))
@@ -226,7 +226,7 @@ pub fn known_terms(goal: Goal, edit budget: Budget) -> List<Term> fails Limit {
     if part is not :variable(index) { continue }
     if goal.variables[index].type_name == goal.variables[hypothesis.variable].type_name {
       for side in [hypothesis.equation.left, hypothesis.equation.right] {
-        budget.skim([side], copy_work)
+        budget.spend_light_copying(side)
         known.push(side.replace(subject, part))
       }
     }

@@ -42,7 +42,7 @@ pub fn count_cases(axioms: Axioms, function: Str, clauses: [Equation], most: Siz
     invariant every each in pending { each.is_closed() }
 
     index = shape.first_clause(clauses) else fail :missing_case(with_blanks(shape))
-    if fit(clauses[index].left, shape.call) is :depends_on(:variable(variable)) {
+    if fit(clauses[index].left, shape.call).verdict is :depends_on(:variable(variable)) {
       pending.append(split(axioms, clauses, shape, variable).reversed())
     } else {
       count += symbol_count(clauses[index], shape).ceil_div(symbols_per_case)
@@ -86,7 +86,7 @@ pub fn disjoint_equations(axioms: Axioms, function: Str, clauses: [Equation]) ->
     }
 
     index = shape.first_clause(clauses) else panic("counting finds a missing case")
-    if fit(clauses[index].left, shape.call) is :depends_on(:variable(variable)) {
+    if fit(clauses[index].left, shape.call).verdict is :depends_on(:variable(variable)) {
       pending.append(split(axioms, clauses, shape, variable).reversed())
     } else {
       equations.push(narrowed(axioms, clauses[index], shape))
@@ -100,7 +100,9 @@ fn Shape.first_clause(self, clauses: [Equation]) -> Size? {
   @candidates.first_where(index => @may_match(clauses[index]))
 }
 
-fn Shape.may_match(self, clause: Equation) -> Bool { fit(clause.left, @call) is not :clashes }
+fn Shape.may_match(self, clause: Equation) -> Bool {
+  fit(clause.left, @call).verdict is not :clashes
+}
 
 fn any_call(axioms: Axioms, function: Str, clause_count: Size) -> Shape {
   claim result.is_closed()

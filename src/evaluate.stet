@@ -2,7 +2,7 @@
 
 import ./axioms { Axioms }
 import ./budget { Budget, Limit }
-import ./matching { find_values, has_shape, match_left }
+import ./matching { find_values, match_left }
 import ./syntax { max_term_depth }
 import ./term { Term, substituted }
 
@@ -35,16 +35,16 @@ pub fn evaluate(
       :function(name) = symbol else return call
       for i, equation in axioms.functions[name].equations {
         invariant every each in axioms.functions[name].equations[..i] {
-          not has_shape(each.left, call) or match_left(each, call) is none
+          match_left(each, call) is none
         }
 
         budget.spend_steps(1)
         if find_values(equation.left, call, equation.variables.size, edit budget) is some(bound) {
           spec levels = max_term_depth - depth
           prove call.arguments() == arguments.map(each => evaluated(axioms, each, values, levels))
-          prove has_shape(equation.left, call) and match_left(equation, call) == bound
+          prove match_left(equation, call) == bound
           prove axioms.functions[name].equations.find_where(
-            each => has_shape(each.left, call) and match_left(each, call) is not none
+            each => match_left(each, call) is not none
           ) == i
           prove evaluated(axioms, term, values, levels + 1)
             == evaluated(axioms, equation.right, bound, levels)
@@ -69,9 +69,7 @@ pub spec fn evaluated(axioms: Axioms, term: Term, values: [Term], levels: Int) -
   )
   :function(name) = symbol else return call
   function = axioms.functions.get(name) else return call
-  index = function.equations.find_where(
-    each => has_shape(each.left, call) and match_left(each, call) is not none
-  ) else return call
+  index = function.equations.find_where(each => match_left(each, call) is not none) else return call
   bound = match_left(function.equations[index], call) else return call
   evaluated(axioms, function.equations[index].right, bound, levels - 1)
 }

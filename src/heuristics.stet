@@ -3,7 +3,7 @@
 import ./axioms { Axioms }
 import ./budget { Budget, Limit }
 import ./goal { Goal }
-import ./matching { counted_fit }
+import ./matching { Fit, fit }
 import ./term { Term, Variable }
 
 // A call that can't be unfolded until the constructor of `subject` is known.
@@ -95,12 +95,9 @@ fn blockages(axioms: Axioms, terms: [Term], edit budget: Budget) -> List<Blockag
     var subjects = List<Term>()
     for equation in axioms.functions[name].equations {
       budget.spend_steps(1)
-      var visits: Size = subjects.size
-      if counted_fit(equation.left, call, edit visits) is :depends_on(subject) {
-        subjects.push_unique(subject)
-      }
-
-      budget.spend_light(visits)
+      Fit { verdict, visits } = fit(equation.left, call)
+      budget.spend_light(visits + subjects.size)
+      if verdict is :depends_on(subject) { subjects.push_unique(subject) }
     }
 
     for subject in take subjects { found.push(Blockage { call, subject }) }

@@ -5,31 +5,35 @@ import ./term { Equation, Term, occurs_in, substituted }
 
 // Whether a function's equation applies to a call. It may depend on a term whose constructor
 // isn't known yet.
-pub type Fit = fits | clashes | depends_on(Term)
+pub type Verdict = fits | clashes | depends_on(Term)
 
-// Finds the values that turn a pattern into a term. A variable that isn't in the pattern has none.
+// A verdict, and how many symbols were looked at to reach it.
+pub data Fit { verdict: Verdict, visits: Size }
+
+// Finds the values that turn a pattern into a term, and agree with any that are known. A variable
+// that's neither known nor in the pattern has none.
 pub fn find_bindings(
   pattern: Term,
   term: Term,
   variable_count: Size,
   edit budget: Budget,
+  known: [Term?] = [],
 ) -> List<Term?>? fails Limit {
   claim budget.follows(old budget, fails Limit.steps)
   claim if succeeds and result is some(bindings) { matches(pattern, bindings, term) }
 
   if not is_worth_matching(pattern, term, variable_count, edit budget) { return none }
-  var bindings = List<Term?>.filled(variable_count, none)
+  var bindings = copy known
+  bindings.grow_to(variable_count, none)
   if bind(pattern, term, edit bindings) { bindings } else { none }
 }
 
-// Like find_bindings, but some of the variables already have values.
+// Carries on from the bindings that another pattern of the same law gave.
 pub fn more_bindings(pattern: Term, term: Term, known: [Term?], edit budget: Budget) -> List<Term?>?
     fails Limit {
   claim budget.follows(old budget, fails Limit.steps)
 
-  if not is_worth_matching(pattern, term, known.size, edit budget) { return none }
-  var bindings = copy known
-  if bind(pattern, term, edit bindings) { bindings } else { none }
+  find_bindings(pattern, term, known.size, edit budget, known)
 }
 
 // Like find_bindings, but the pattern has to have all of the variables.
@@ -40,9 +44,7 @@ pub fn find_values(
   edit budget: Budget,
 ) -> List<Term>? fails Limit {
   claim budget.follows(old budget, fails Limit.steps)
-  claim if succeeds {
-    result == if has_shape(pattern, term) { values_in(pattern, term, variable_count) } else { none }
-  }
+  claim if succeeds { result == values_in(pattern, term, variable_count) }
 
   if not is_worth_matching(pattern, term, variable_count, edit budget) { return none }
   values_in(pattern, term, variable_count)
@@ -55,6 +57,7 @@ pub fn match_left(equation: Equation, term: Term) -> List<Term>? {
 
 fn values_in(pattern: Term, term: Term, variable_count: Size) -> List<Term>? {
   claim if result is some(values) { substituted(pattern, values) == term }
+  claim if result is not none { has_shape(pattern, term) }
 
   var bindings = List<Term?>.filled(variable_count, none), values = List<Term>()
   if not bind(pattern, term, edit bindings) { return none }
@@ -92,7 +95,9 @@ fn compare_shapes(pattern: Term, term: Term, edit visits: Size) -> Bool {
 
 fn bind(pattern: Term, term: Term, edit bindings: List<Term?>) -> Bool {
   claim extends(old bindings, bindings)
-  claim if result { matches(pattern, bindings, term) }
+  claim if result {
+    matches(pattern, bindings, term) and has_shape(pattern, term)
+  }
 
   match pattern {
     :variable(index) => {
@@ -118,35 +123,31 @@ fn bind(pattern: Term, term: Term, edit bindings: List<Term?>) -> Bool {
 
 // The pattern is the left side of a function's equation, so it has no variable twice.
 pub fn fit(pattern: Term, term: Term) -> Fit {
-  claim if result is :depends_on(part) { occurs_in(part, term) }
+  claim if result.verdict is :depends_on(part) { occurs_in(part, term) }
 
-  var visits: Size = 0
-  counted_fit(pattern, term, edit visits)
-}
-
-// The same, adding up the symbols that it looks at.
-pub fn counted_fit(pattern: Term, term: Term, edit visits: Size) -> Fit {
-  claim if result is :depends_on(part) { occurs_in(part, term) }
-
-  visits += 1
-  :apply(symbol, patterns) = pattern else return :fits
-  :apply(found, arguments) = term else return :depends_on(term)
+  :apply(symbol, patterns) = pattern else return Fit { verdict: :fits, visits: 1 }
+  :apply(found, arguments) = term else return Fit { verdict: :depends_on(term), visits: 1 }
   if found != symbol {
-    return if found is :constructor(_) { :clashes } else { :depends_on(term) }
+    return Fit {
+      verdict: if found is :constructor(_) { :clashes } else { :depends_on(term) },
+      visits: 1,
+    }
   }
 
-  var verdict = Fit.fits
+  var verdict = Verdict.fits, visits: Size = 1
   for i in 0..patterns.size {
-    inner = counted_fit(patterns[i], arguments[i], edit visits)
-    if inner is :clashes { return :clashes }
-    if verdict is :fits { verdict = inner }
+    inner = fit(patterns[i], arguments[i])
+    visits += inner.visits
+    if inner.verdict is :clashes { return Fit { verdict: :clashes, visits } }
+    if verdict is :fits { verdict = take inner.verdict }
   }
 
-  verdict
+  Fit { verdict, visits }
 }
 
-// The term has all of the pattern's symbols, in the same places.
-pub spec fn has_shape(pattern: Term, term: Term) -> Bool {
+// The term has all of the pattern's symbols, in the same places. Every match has this, so
+// looking at it first never changes an answer.
+spec fn has_shape(pattern: Term, term: Term) -> Bool {
   :apply(symbol, patterns) = pattern else return true
   term is :apply(found, arguments)
     and found == symbol

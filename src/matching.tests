@@ -20,7 +20,7 @@ test bound {
 
 fn verdict(text: Str) -> Text {
   both = sides(text)
-  match fit(both.left, both.right) {
+  match fit(both.left, both.right).verdict {
     :fits => "fits"
     :clashes => "clashes"
     :depends_on(term) => term.show(both.variables)

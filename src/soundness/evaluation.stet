@@ -3,7 +3,7 @@
 import ../axioms { Axioms }
 import ../counterexample { Counterexample, refutes }
 import ../evaluate { evaluated }
-import ../matching { has_shape, match_left }
+import ../matching { match_left }
 import ../syntax { max_term_depth }
 import ../term { Equation, Term }
 import ./meaning {
@@ -83,9 +83,8 @@ proof fn evaluating_keeps_value(
     prove value_of(call, applied, []) == value_of(call, term, values)
     if symbol is :function(name)
         and axioms.functions.get(name) is some(function)
-        and function.equations.find_where(
-          each => has_shape(each.left, applied) and match_left(each, applied) is not none
-        ) is some(index)
+        and function.equations.find_where(each => match_left(each, applied) is not none)
+          is some(index)
         and match_left(function.equations[index], applied) is some(bound) {
       spec assigned = Assignment { values: bound.map(each => value_of(call, each, [])) }
       terms.substituting_assigns(call, function.equations[index].left, bound, [])

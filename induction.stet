@@ -22,7 +22,7 @@ import ./src/explain
 import ./src/goal
 import ./src/lemmas { adds_lemma, are_lemmas_earned, declare_lemma, is_part }
 import ./src/proof
-import ./src/resolve { resolve_claim }
+import ./src/resolve { resolve_law }
 import ./src/soundness/earning
 import ./src/syntax { Mistake }
 import ./src/term
@@ -193,7 +193,7 @@ internal fn Theory.axioms_without(self, name: Str) -> Axioms {
 // Reads an equation and any premises. Its variables are numbered in the order that they first
 // appear.
 pub fn Theory.equation(self, text: Str) -> Equation fails SourceError {
-  resolve_claim(@axioms, syntax.read_equation(text)) catch mistake { fail located(mistake, text) }
+  resolve_law(@axioms, syntax.read_equation(text)) catch mistake { fail located(mistake, text) }
 }
 
 // Returns the equations that a Rule.definition counts through. They're the function's own, but

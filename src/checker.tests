@@ -2,9 +2,9 @@ import ./proof { Rule }
 import ./samples { equation_in, sample_axioms }
 import ./term { Equation, Premise }
 
-fn flaw_in(claim_text: Str, proof: Proof) -> Flaw? {
+fn flaw_in(law: Str, proof: Proof) -> Flaw? {
   axioms = sample_axioms()
-  equation = equation_in(axioms, claim_text)
+  equation = equation_in(axioms, law)
   check(axioms, Theorem { equation, proof }) catch flaw { return flaw }
   none
 }
@@ -33,7 +33,7 @@ fn add_zero_cases() -> List<Case> {
   )
 }
 
-test "a proof by induction passes, but not for another claim" {
+test "a proof by induction passes, but not for another law" {
   proof = ending_with(:induction(0, add_zero_cases()))
   expect flaw_in("add(n, Z) = n", proof) is none
   expect flaw_in("add(n, Z) = S(n)", proof) == :sides_differ
@@ -113,11 +113,10 @@ test "a general theorem has to be proved, and to match the goal" {
   equation = equation_in(sample_axioms(), "add(n, Z) = n")
   proved = Theorem { equation, proof: ending_with(:induction(0, add_zero_cases())) }
   unproved = Theorem { equation, proof: ending_with(:same) }
-  claim_text = "add(half(k), Z) = half(k)"
-  expect flaw_in(claim_text, ending_with(:instance(proved, [call("half", v(0))]))) is none
-  expect flaw_in(claim_text, ending_with(:instance(proved, [v(0)]))) == :not_an_instance
-  expect flaw_in(claim_text, ending_with(:instance(unproved, [call("half", v(0))])))
-    == :sides_differ
+  law = "add(half(k), Z) = half(k)"
+  expect flaw_in(law, ending_with(:instance(proved, [call("half", v(0))]))) is none
+  expect flaw_in(law, ending_with(:instance(proved, [v(0)]))) == :not_an_instance
+  expect flaw_in(law, ending_with(:instance(unproved, [call("half", v(0))]))) == :sides_differ
 }
 
 test "a step has to name a rule, and give it values of the right types" {

@@ -6,7 +6,7 @@ import ./budget { Budget, Limit }
 import ./counterexample { Effort, find_counterexample }
 import ./goal { Condition, Goal }
 import ./heuristics { type_of }
-import ./term { Equation, Premise, Term }
+import ./term { Equation, Premise, Term, sides_of }
 import ./variables { fresh_variable, without_unused }
 
 // Substituting the values into the equation gives back the one that it came from.
@@ -106,5 +106,5 @@ fn Census.of(equation: Equation) -> Census {
 }
 
 fn subterms(equation: Equation) -> List<Term> {
-  ([equation.left, equation.right] + equation.premise_sides()).flat_map(each => each.subterms())
+  ([equation.left, equation.right] + sides_of(equation.premises)).flat_map(each => each.subterms())
 }

@@ -2,7 +2,7 @@
 
 import ./axioms { Axioms, Constructor }
 import ./proof { Place, Rule, Step }
-import ./term { Equation, Premise, Term, Variable }
+import ./term { Equation, Premise, Term, Variable, sides_of }
 
 // Says that the sides are equal wherever the premises, the hypothesis and the conditions hold.
 pub data Goal {
@@ -55,8 +55,8 @@ internal fn Goal.without_trivial_premises(self) -> Goal {
 }
 
 // The sides of the premises that still say something.
-internal fn Goal.premise_sides(self) -> List<Term> {
-  @premises.filter(each => not each.is_trivial()).flat_map(each => [each.left, each.right])
+internal fn Goal.nontrivial_premise_sides(self) -> List<Term> {
+  sides_of(@premises.filter(each => not each.is_trivial()))
 }
 
 // Another goal, with the same assumptions.

@@ -15,7 +15,8 @@ pub fn induction_variables(axioms: Axioms, goal: Goal, edit budget: Budget) -> L
   claim budget.follows(old budget, fails Limit.steps)
 
   var counts = Map<Size, Int>()
-  for blockage in blockages(axioms, [goal.left, goal.right] + goal.premise_sides(), edit budget) {
+  terms = [goal.left, goal.right] + goal.nontrivial_premise_sides()
+  for blockage in blockages(axioms, terms, edit budget) {
     if blockage.subject is :variable(index) { counts.increment(index) }
   }
 
@@ -35,7 +36,9 @@ pub data Split { subject: Term, kind: SplitKind }
 pub fn best_split(axioms: Axioms, goal: Goal, edit budget: Budget) -> Split? fails Limit {
   claim budget.follows(old budget, fails Limit.steps)
 
-  terms = [goal.left, goal.right] + goal.premise_sides() + goal.conditions.map(each => each.term)
+  terms = [goal.left, goal.right]
+    + goal.nontrivial_premise_sides()
+    + goal.conditions.map(each => each.term)
   found = blockages(axioms, terms, edit budget)
   var splits = List<Split>()
   for Blockage { call, subject } in found {

@@ -8,7 +8,7 @@ import ./matching { find_bindings, more_bindings }
 import ./proof { Place, Step }
 import ./showing { by_own_premise }
 import ./simplify { paired }
-import ./term { Equation, Term }
+import ./term { Equation, Term, sides_of }
 import ./uses { filled }
 
 // How the goal's premises may be arranged, beside the lemma's.
@@ -71,9 +71,10 @@ fn in_same_order(
 ) -> List<Term>? fails Limit {
   claim budget.follows(old budget, fails Limit.steps)
 
+  // Premises are paired off by position, so the goal's trivial ones count too.
   if lemma.premises.size != goal.premises.size { return none }
-  wanted = Term.of(:function(","), lemma.premise_sides())
-  given = Term.of(:function(","), goal.equation().premise_sides())
+  wanted = Term.of(:function(","), sides_of(lemma.premises))
+  given = Term.of(:function(","), sides_of(goal.premises))
   typed_values(axioms, lemma, goal, try more_bindings(wanted, given, start, edit budget))
 }
 

@@ -8,7 +8,7 @@ import ./counterexample { Counterexample, Effort, find_counterexample }
 import ./decide { Limits, decide }
 import ./declare { declared_twice }
 import ./proof { Theorem }
-import ./resolve { resolve_claim }
+import ./resolve { resolve_law }
 import ./soundness/earning
 import ./syntax { LemmaSyntax, Mistake }
 import ./term { Equation }
@@ -87,7 +87,7 @@ pub fn declare_lemma(
   limits: Limits,
 ) fails Mistake {
   claim if succeeds {
-    stated = resolve_claim(old axioms, lemma.law)
+    stated = resolve_law(old axioms, lemma.law)
     adds_lemma(old axioms, axioms, lemma.name.text, stated)
       and (lemma.is_assumed or has_checked_proof(old axioms, stated))
   }
@@ -102,7 +102,7 @@ pub fn declare_lemma(
 
   name = lemma.name
   if axioms.lemmas.has(name.text) { fail declared_twice(name) }
-  equation = resolve_claim(axioms, lemma.law)
+  equation = resolve_law(axioms, lemma.law)
   spec law = equation
   if lemma.is_assumed {
     // A false lemma would prove anything, so a slip in typing one is worth looking for.

@@ -5,14 +5,18 @@ import ./syntax { Expression, Law, Mistake, Name, Sides }
 import ./term { Equation, Premise, Symbol, Term, Variable }
 
 // Where a term is decides what it may contain.
-type Role = claimed | pattern | result
+type Role = law | pattern | result
 
-// Resolves a claim, in which any name that isn't a constructor or a call is a variable.
-pub fn resolve_claim(axioms: Axioms, law: Law) -> Equation fails Mistake {
+// Resolves a law, in which any name that isn't a constructor or a call is a variable.
+pub fn resolve_law(axioms: Axioms, law: Law) -> Equation fails Mistake {
   types = variable_types(axioms, law.premises + [law.conclusion])
   var variables = List<Variable>()
-  premises = law.premises.map(sides => resolve_sides(axioms, sides, types, edit variables))
-  Premise { left, right } = resolve_sides(axioms, law.conclusion, types, edit variables)
+  premises = law.premises.map(sides => {
+    (left, right) = resolve_sides(axioms, sides, types, edit variables)
+    Premise { left, right }
+  })
+
+  (left, right) = resolve_sides(axioms, law.conclusion, types, edit variables)
   Equation { variables, left, right, premises }
 }
 
@@ -21,13 +25,13 @@ fn resolve_sides(
   sides: Sides,
   types: Map<Text, Text>,
   edit variables: List<Variable>,
-) -> Premise {
+) -> (Term, Term) {
   type_name = evident_type(axioms, sides)
     else types.get(sides.left.name.text)
     else fail sides.left.name.mistake("the type of these variables can't be told")
 
-  left = resolve(axioms, sides.left, type_name, :claimed, edit variables)
-  Premise { left, right: resolve(axioms, sides.right, type_name, :claimed, edit variables) }
+  left = resolve(axioms, sides.left, type_name, :law, edit variables)
+  (left, resolve(axioms, sides.right, type_name, :law, edit variables))
 }
 
 // Returns the type of an equation's sides, unless both are bare variables.
@@ -40,8 +44,8 @@ fn variable_types(axioms: Axioms, equations: [Sides]) -> Map<Text, Text> {
   var variables = List<Variable>(), bare_pairs = List<(Str, Str)>()
   for sides in equations {
     if evident_type(axioms, sides) is some(type_name) {
-      _ = resolve(axioms, sides.left, type_name, :claimed, edit variables)
-      _ = resolve(axioms, sides.right, type_name, :claimed, edit variables)
+      _ = resolve(axioms, sides.left, type_name, :law, edit variables)
+      _ = resolve(axioms, sides.right, type_name, :law, edit variables)
     } else {
       (left, right) = (sides.left.name.text[..], sides.right.name.text[..])
       bare_pairs.append([(left, right), (right, left)])

@@ -3,7 +3,7 @@
 
 import ./axioms { Axioms }
 import ./declare { declare, max_cases }
-import ./resolve { resolve_claim }
+import ./resolve { resolve_law }
 import ./syntax
 import ./term { Equation }
 
@@ -118,7 +118,7 @@ pub fn axioms_of(source: Str) -> Axioms { declare(syntax.read_source(source)) }
 pub fn sample_axioms() -> Axioms { axioms_of(sample_source) }
 
 pub fn equation_in(axioms: Axioms, text: Str) -> Equation {
-  resolve_claim(axioms, syntax.read_equation(text))
+  resolve_law(axioms, syntax.read_equation(text))
 }
 
 // Returns why declarations are refused after the basic types, if they are.

@@ -7,7 +7,7 @@ import ./matching { find_bindings, find_values }
 import ./order { is_preferred, is_simpler, is_within }
 import ./proof { Place, Proof, Rule, Step }
 import ./showing { Trail }
-import ./term { Equation, Term }
+import ./term { Equation, Term, sides_of }
 import ./uses { Use, Uses, clues_in, filled }
 
 // A way to turn one term into another.
@@ -46,8 +46,8 @@ pub fn Rules.new(axioms: Axioms, edit budget: Budget) -> Rules fails Limit {
   var triggers = List<Trigger>(), clues = Map<Text, List<Term>>()
   for name, lemma in axioms.lemmas {
     if not lemma.premises.is_empty() {
-      var sides = lemma.premise_sides()
-      for side in lemma.premise_sides() {
+      var sides = sides_of(lemma.premises)
+      for side in sides_of(lemma.premises) {
         sides.push(briefly_unfolded(axioms, side, edit budget).0)
       }
 

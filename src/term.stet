@@ -151,8 +151,9 @@ pub fn Premise.show(self, variables: [Variable]) -> Text {
   "{@left.show(variables)} = {@right.show(variables)}"
 }
 
-internal fn Equation.premise_sides(self) -> List<Term> {
-  @premises.flat_map(each => [each.left, each.right])
+// Both sides of every premise, in order.
+internal fn sides_of(premises: [Premise]) -> List<Term> {
+  premises.flat_map(each => [each.left, each.right])
 }
 
 Equation is Shown {

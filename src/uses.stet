@@ -8,7 +8,7 @@ import ./matching { find_bindings, more_bindings }
 import ./proof { Place, Proof, Rule, Step }
 import ./showing { Trail, show }
 import ./simplify { Rules, paired, unfolded }
-import ./term { Equation, Term }
+import ./term { Equation, Term, sides_of }
 
 // Values for a law's variables, and a proof of each of its premises at those values.
 pub data Use { values: List<Term>, premises: List<Proof> = [] }
@@ -62,7 +62,7 @@ pub fn Uses.next(
     invariant budget.follows(old budget, false)
 
     budget.spend_steps(bindings.size + @law.premises.size)
-    budget.spend_light_walking(@law.premise_sides() + filled(bindings))
+    budget.spend_light_walking(sides_of(@law.premises) + filled(bindings))
     if @seen.has(bindings) { continue }
     @seen.add(bindings)
     premises = show_settled(rules, goal, @law, bindings, edit trail, edit budget) else continue
@@ -149,7 +149,12 @@ fn extensions(
   claim budget.follows(old budget, fails Limit.steps)
 
   known = known_terms(goal, edit budget)
-  clues = if rule is :lemma(name) { copy rules.clues[name] } else { clues_in(law.premise_sides()) }
+  clues = if rule is :lemma(name) {
+    copy rules.clues[name]
+  } else {
+    clues_in(sides_of(law.premises))
+  }
+
   for variable, binding in bindings {
     if binding is not none { continue }
     budget.spend_steps(clues.size)
@@ -215,7 +220,7 @@ pub fn clues_in(sides: [Term]) -> List<Term> {
 pub fn known_terms(goal: Goal, edit budget: Budget) -> List<Term> fails Limit {
   claim budget.follows(old budget, fails Limit.steps)
 
-  var known = goal.premises.flat_map(each => [each.left, each.right])
+  var known = sides_of(goal.premises)
   for condition in goal.conditions {
     if condition.term is :apply(:function(_), _) { known.append([condition.term, condition.value]) }
   }

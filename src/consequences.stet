@@ -2,11 +2,12 @@
 
 import ./budget { Budget, Limit }
 import ./goal { Goal }
+import ./knowledge { are_among, known_terms }
 import ./proof { Proof, Rule, Step }
 import ./showing { Trail }
 import ./simplify { Rules, simplify_at }
 import ./term { Equation, Premise, Term }
-import ./uses { Use, Uses, are_among, known_terms }
+import ./uses { Use, Uses }
 
 // Something that a goal may take as another premise, and why.
 pub data Consequence { premise: Premise, proof: Proof }

@@ -4,12 +4,10 @@
 import ./axioms { Axioms }
 import ./budget { Budget, Limit }
 import ./goal { Goal }
-import ./matching { find_bindings, more_bindings }
+import ./matching { filled, find_bindings, more_bindings, tuple }
 import ./proof { Place, Step }
 import ./showing { by_own_premise }
-import ./simplify { paired }
 import ./term { Equation, Term, sides_of }
-import ./uses { filled }
 
 // How the goal's premises may be arranged, beside the lemma's.
 type Order = same_order | any_order
@@ -39,8 +37,8 @@ fn instance_in(order: Order, axioms: Axioms, goal: Goal, edit budget: Budget) ->
     ] {
       budget.spend_steps(1)
       start = find_bindings(
-        paired(lemma.left, lemma.right),
-        paired(from, to),
+        tuple([lemma.left, lemma.right]),
+        tuple([from, to]),
         lemma.variables.size,
         edit budget,
       ) else continue
@@ -73,8 +71,8 @@ fn in_same_order(
 
   // Premises are paired off by position, so the goal's trivial ones count too.
   if lemma.premises.size != goal.premises.size { return none }
-  wanted = Term.of(:function(","), sides_of(lemma.premises))
-  given = Term.of(:function(","), sides_of(goal.premises))
+  wanted = tuple(sides_of(lemma.premises))
+  given = tuple(sides_of(goal.premises))
   typed_values(axioms, lemma, goal, try more_bindings(wanted, given, start, edit budget))
 }
 
@@ -87,7 +85,7 @@ fn in_any_order(
 ) -> List<Term>? fails Limit {
   claim budget.follows(old budget, fails Limit.steps)
 
-  given = Set.of(goal.premises).map(each => paired(each.left, each.right))
+  given = Set.of(goal.premises).map(each => tuple([each.left, each.right]))
   var pending: List<Attempt> = [
     Attempt { bindings: start, missing: List.filled_by(lemma.premises.size, i => i) },
   ]
@@ -99,7 +97,7 @@ fn in_any_order(
     var choices = List<List<List<Term?>>>()
     for index in missing {
       budget.spend_steps(given.size)
-      wanted = paired(lemma.premises[index].left, lemma.premises[index].right)
+      wanted = tuple([lemma.premises[index].left, lemma.premises[index].right])
       found = given.filter_map(each => more_bindings(wanted, each, bindings, edit budget))
       is_forced = found.size <= 1
       choices.push(found)

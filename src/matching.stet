@@ -36,6 +36,15 @@ pub fn more_bindings(pattern: Term, term: Term, known: [Term?], edit budget: Bud
   find_bindings(pattern, term, known.size, edit budget, known)
 }
 
+// A variable that has no value is left as it is.
+pub fn filled(bindings: [Term?]) -> List<Term> {
+  List.filled_by(bindings.size, i => bindings[i] else Term.variable(i))
+}
+
+// Packs terms into one, so that a single match covers them all, and gives a variable the same value
+// in each. No text can name this function, so a tuple only matches another. It never enters a goal.
+pub fn tuple(take terms: List<Term>) -> Term { Term.of(:function(","), terms) }
+
 // Like find_bindings, but the pattern has to have all of the variables.
 pub fn find_values(
   pattern: Term,

@@ -18,6 +18,21 @@ test bound {
   "add(x, y) = mul(a, b)"          => none
 }
 
+test "a variable has one value throughout a tuple" {
+  (x, y, z) = (Term.variable(0), Term.variable(1), Term.variable(2))
+  var budget = Budget.new(1000)
+  expect find_bindings(tuple([x, x]), tuple([y, z]), 1, edit budget) is none
+  expect find_bindings(tuple([x, x]), tuple([z, z]), 2, edit budget)?.map(each => each is none)
+    == [false, true]
+}
+
+test "a match has to agree with the values that are known, and keeps them" {
+  (x, y, z) = (Term.variable(0), Term.variable(1), Term.variable(2))
+  var budget = Budget.new(1000)
+  expect more_bindings(x, y, [z, none], edit budget) is none
+  expect more_bindings(y, x, [z, none], edit budget) is some(both) and filled(both) == [z, x]
+}
+
 fn verdict(text: Str) -> Text {
   both = sides(text)
   match fit(both.left, both.right).verdict {

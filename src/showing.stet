@@ -3,11 +3,12 @@
 
 import ./budget { Budget, Limit }
 import ./goal { Goal }
+import ./knowledge { are_among, known_terms }
 import ./proof { Place, Proof, Step }
 import ./simplify { Rules, closing_lemma, simplify_at }
 import ./syntax { max_term_depth }
 import ./term { Premise, Symbol, Term }
-import ./uses { are_among, closing_use, known_terms }
+import ./uses { closing_use }
 
 // What's been tried while working on one part of a goal. The rest of the goal mustn't change.
 pub type Trail {

@@ -3,12 +3,12 @@
 import ./axioms { Axioms }
 import ./budget { Budget, Limit }
 import ./goal { Goal, Hypothesis }
-import ./matching { find_bindings, find_values }
+import ./matching { filled, find_bindings, find_values, tuple }
 import ./order { is_preferred, is_simpler, is_within }
 import ./proof { Place, Proof, Rule, Step }
 import ./showing { Trail }
 import ./term { Equation, Term, sides_of }
-import ./uses { Use, Uses, clues_in, filled }
+import ./uses { Use, Uses, clues_in }
 
 // A way to turn one term into another.
 pub data Rewrite {
@@ -244,13 +244,13 @@ pub fn closing_lemma(axioms: Axioms, goal: Goal, edit budget: Budget) -> Step? f
   budget.spend_steps(axioms.lemmas.size)
   for name, lemma in axioms.lemmas {
     if not lemma.premises.is_empty() { continue }
-    both_sides = paired(lemma.left, lemma.right)
+    both_sides = tuple([lemma.left, lemma.right])
     for (place, from, to) in [
       (Place.left, goal.left, goal.right),
       (Place.right, goal.right, goal.left),
     ] {
       values =
-        find_values(both_sides, paired(from, to), lemma.variables.size, edit budget) else continue
+        find_values(both_sides, tuple([from, to]), lemma.variables.size, edit budget) else continue
       if axioms.are_values_for(values, lemma.variables, goal.variables) {
         return Step { place, rule: :lemma(name), values }
       }
@@ -259,8 +259,6 @@ pub fn closing_lemma(axioms: Axioms, goal: Goal, edit budget: Budget) -> Step? f
 
   none
 }
-
-pub fn paired(left: Term, right: Term) -> Term { Term.of(:function("="), [left, right]) }
 
 fn plain_rewrite(axioms: Axioms, goal: Goal, place: Place, edit budget: Budget) -> Rewrite? {
   claim budget.follows(old budget, fails Limit.steps)

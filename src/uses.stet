@@ -4,10 +4,11 @@ import ./axioms { Axioms }
 import ./budget { Budget, Limit }
 import ./goal { Goal }
 import ./heuristics { type_of }
-import ./matching { find_bindings, more_bindings }
+import ./knowledge { known_terms, smaller_parts }
+import ./matching { filled, find_bindings, more_bindings, tuple }
 import ./proof { Place, Proof, Rule, Step }
 import ./showing { Trail, show }
-import ./simplify { Rules, paired, unfolded }
+import ./simplify { Rules, unfolded }
 import ./term { Equation, Term, sides_of }
 
 // Values for a law's variables, and a proof of each of its premises at those values.
@@ -86,8 +87,8 @@ pub fn closing_use(rules: Rules, goal: Goal, edit trail: Trail, edit budget: Bud
       (Place.right, goal.right, goal.left),
     ] {
       bindings = find_bindings(
-        paired(law.left, law.right),
-        paired(from, to),
+        tuple([law.left, law.right]),
+        tuple([from, to]),
         law.variables.size,
         edit budget,
       ) else continue
@@ -216,53 +217,9 @@ pub fn clues_in(sides: [Term]) -> List<Term> {
   clues.keys()
 }
 
-// The sides of what a goal assumes, with those of its hypothesis for each smaller part.
-pub fn known_terms(goal: Goal, edit budget: Budget) -> List<Term> fails Limit {
-  claim budget.follows(old budget, fails Limit.steps)
-
-  var known = sides_of(goal.premises)
-  for condition in goal.conditions {
-    if condition.term is :apply(:function(_), _) { known.append([condition.term, condition.value]) }
-  }
-
-  hypothesis = goal.hypothesis else return known
-  subject = Term.variable(hypothesis.variable)
-  for part in smaller_parts(goal) {
-    if part is not :variable(index) { continue }
-    if goal.variables[index].type_name == goal.variables[hypothesis.variable].type_name {
-      for side in [hypothesis.equation.left, hypothesis.equation.right] {
-        budget.spend_light_copying(side)
-        known.push(side.replace(subject, part))
-      }
-    }
-  }
-
-  known
-}
-
-pub fn are_among(terms: [Term], known: [Term], edit budget: Budget) -> Bool fails Limit {
-  claim budget.follows(old budget, fails Limit.steps)
-
-  terms.all(term => {
-    position = known.find(term)
-    budget.spend_light(position else known.size)
-    position is not none
-  })
-}
-
-// The search only puts constructors and variables in `whole`, so all that's inside it is smaller.
-fn smaller_parts(goal: Goal) -> List<Term> {
-  if goal.hypothesis is some(hypothesis) { copy hypothesis.whole.subterms()[1..] } else { [] }
-}
-
 fn is_settled(term: Term, bindings: [Term?]) -> Bool {
   match term {
     :variable(index) => bindings[index] is not none
     :apply(_, arguments) => arguments.all(each => is_settled(each, bindings))
   }
-}
-
-// A variable that has no value is left as it is.
-pub fn filled(bindings: [Term?]) -> List<Term> {
-  List.filled_by(bindings.size, i => bindings[i] else Term.variable(i))
 }

@@ -4,8 +4,9 @@ import ./budget { Budget, Limit }
 import ./goal { Goal }
 import ./knowledge { are_among, known_terms }
 import ./proof { Proof, Rule, Step }
+import ./rules { Rules }
 import ./showing { Trail }
-import ./simplify { Rules, simplify_at }
+import ./simplify { simplify_at }
 import ./term { Equation, Premise, Term }
 import ./uses { Use, Uses }
 

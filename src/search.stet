@@ -8,8 +8,10 @@ import ./goal { Goal }
 import ./heuristics { Split }
 import ./instances { closing_instance }
 import ./proof { Case, Ending, Place, Proof, Step, Theorem }
+import ./rewrite { apply, term_at }
+import ./rules { Rules }
 import ./showing { Trail }
-import ./simplify { Rules, apply, by_hypothesis, closing_lemma, simplify, term_at }
+import ./simplify { by_hypothesis, closing_lemma, simplify }
 import ./syntax { max_term_depth }
 import ./term { Equation, Term }
 import ./uses { closing_use }

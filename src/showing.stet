@@ -5,7 +5,8 @@ import ./budget { Budget, Limit }
 import ./goal { Goal }
 import ./knowledge { are_among, known_terms }
 import ./proof { Place, Proof, Step }
-import ./simplify { Rules, closing_lemma, simplify_at }
+import ./rules { Rules }
+import ./simplify { closing_lemma, simplify_at }
 import ./syntax { max_term_depth }
 import ./term { Premise, Symbol, Term }
 import ./uses { closing_use }

@@ -5,87 +5,12 @@ import ./budget { Budget, Limit }
 import ./goal { Goal, Hypothesis }
 import ./matching { filled, find_bindings, find_values, tuple }
 import ./order { is_preferred, is_simpler, is_within }
-import ./proof { Place, Proof, Rule, Step }
+import ./proof { Place, Step }
+import ./rewrite { Rewrite, apply, by_definition, outermost, term_at, undoing, unfolded }
+import ./rules { Rules, Trigger }
 import ./showing { Trail }
-import ./term { Equation, Term, sides_of }
-import ./uses { Use, Uses, clues_in }
-
-// A way to turn one term into another.
-pub data Rewrite {
-  rule: Rule,
-  values: List<Term>,
-  is_backward: Bool = false,
-  from: Term,
-  to: Term,
-  premises: List<Proof> = [],
-}
-
-// A theory, with its lemmas made ready for rewriting.
-pub type Rules {
-  pub readonly axioms: read Axioms,
-  triggers: List<Trigger>,
-  // For each lemma with premises, what those look like as they're written and as they unfold.
-  pub readonly clues: Map<Text, List<Term>>,
-}
-
-// What one side of a lemma looks like in a goal, where the definitions have already been applied.
-data Trigger {
-  name: Str,
-  lemma: read Equation,
-  is_backward: Bool,
-  pattern: Term,
-  unfolding: List<Rewrite>,
-}
-
-// A side that takes more steps than this to unfold is left as it's written.
-const unfolding_steps = 10_000
-
-pub fn Rules.new(axioms: Axioms, edit budget: Budget) -> Rules fails Limit {
-  claim budget.follows(old budget, fails Limit.steps)
-
-  var triggers = List<Trigger>(), clues = Map<Text, List<Term>>()
-  for name, lemma in axioms.lemmas {
-    if not lemma.premises.is_empty() {
-      var sides = sides_of(lemma.premises)
-      for side in sides_of(lemma.premises) {
-        sides.push(briefly_unfolded(axioms, side, edit budget).0)
-      }
-
-      clues[name] = clues_in(sides)
-    }
-
-    for (is_backward, side) in [(false, lemma.left), (true, lemma.right)] {
-      (pattern, unfolding) = briefly_unfolded(axioms, side, edit budget)
-
-      // Data can't get any simpler, and the other side may be costly to unfold. A bare variable
-      // would also match terms of other types.
-      if pattern.is_free_of_calls() { continue }
-
-      // Folding a constructor back into a call would hide it from the functions around it.
-      if pattern is :apply(:constructor(_), _) and side is :apply(:function(_), _) { continue }
-
-      // Nor can a variable that was lost be folded back.
-      if not variables_in(pattern).has_all(variables_in(side)) { continue }
-
-      triggers.push(Trigger { name, lemma, is_backward, pattern, unfolding })
-    }
-  }
-
-  Rules { axioms, triggers, clues }
-}
-
-fn variables_in(term: Term) -> Set<Term> {
-  Set.of(term.subterms().filter(each => each is :variable(_)))
-}
-
-fn briefly_unfolded(axioms: Axioms, side: Term, edit budget: Budget) -> (Term, List<Rewrite>)
-    fails Limit {
-  claim budget.follows(old budget, fails Limit.steps)
-
-  budget.lend(unfolding_steps, (edit share) => {
-    unfolded(axioms, side, edit share) catch _ { (side, []) }
-  })
-}
+import ./term { Equation, Term }
+import ./uses { Use, Uses }
 
 pub fn simplify(rules: Rules, edit goal: Goal, edit budget: Budget) -> List<Step> fails Limit {
   claim budget.follows(old budget, fails Limit.steps)
@@ -166,27 +91,6 @@ pub fn simplify_at(
     }
 
     for rewrite in rewrites { steps.push(apply(rewrite, edit goal, place, edit budget)) }
-  }
-}
-
-pub fn apply(rewrite: Rewrite, edit goal: Goal, place: Place, edit budget: Budget) -> Step
-    fails Limit {
-  claim budget.follows(old budget, fails Limit.steps)
-
-  edit term = term_at(edit goal, place)
-  term = term.replace(rewrite.from, rewrite.to)
-  budget.spend_steps_walking(term)
-  Rewrite { rule, values, is_backward, premises, .. } = rewrite
-  Step { place, rule, values, is_backward, premises }
-}
-
-pub fn term_at(goal: Goal, place: Place) -> edit Term {
-  match place {
-    :left => goal.left
-    :right => goal.right
-    :condition(index) => goal.conditions[index].term
-    :premise_left(index) => goal.premises[index].left
-    :premise_right(index) => goal.premises[index].right
   }
 }
 
@@ -300,37 +204,10 @@ fn by_premise(axioms: Axioms, goal: Goal, place: Place, from: Term, edit budget:
   none
 }
 
-// Going from the outside in never works on an argument that the function then throws away. This is
-// a loop because a proof can't follow a closure through a recursion.
-fn outermost<T: Owned>(term: Term, rewrite: fn(Term) -> T? fails Limit) -> T? fails Limit {
-  var pending: List<read Term> = [term]
-  while pending.pop() is some(next) {
-    if rewrite(next) is some(found) { return found }
-    for argument in reverse next.arguments() { pending.push(argument) }
-  }
-
-  none
-}
-
 fn by_condition(goal: Goal, usable: Size, from: Term) -> Rewrite? {
   if from is :apply(:constructor(_), _) { return none }
   index = try goal.conditions[..usable].find_where(each => each.term == from)
   Rewrite { rule: :condition(index), values: [], from, to: goal.conditions[index].value }
-}
-
-fn by_definition(axioms: Axioms, from: Term, edit budget: Budget) -> Rewrite? fails Limit {
-  claim budget.follows(old budget, fails Limit.steps)
-
-  :apply(:function(name), _) = from else return none
-  for index, equation in axioms.functions[name].equations {
-    budget.spend_steps(1)
-    if find_values(equation.left, from, equation.variables.size, edit budget) is some(values) {
-      to = equation.right.substitute(values)
-      return Rewrite { rule: :definition(name, index), values, from, to }
-    }
-  }
-
-  none
 }
 
 // The hypothesis and the lemmas are used in whichever direction makes this term simpler.
@@ -399,35 +276,6 @@ fn by_lemma(
   rewrite = Rewrite { rule: :lemma(trigger.name), values, is_backward, from: folded, to }
   if lemma.premises.is_empty() { return (folds, rewrite) }
   (folds, try with_premises(rules, goal, rewrite, lemma, bindings, edit trail, edit budget))
-}
-
-// Returns the opposite of a rewrite, with these values for the variables in its terms.
-fn undoing(rewrite: Rewrite, values: [Term]) -> Rewrite {
-  Rewrite {
-    rule: rewrite.rule,
-    values: rewrite.values.map(each => each.substitute(values)),
-    is_backward: not rewrite.is_backward,
-    from: rewrite.to.substitute(values),
-    to: rewrite.from.substitute(values),
-  }
-}
-
-// Applies definitions until none matches, and returns the result and the rewrites that led to it.
-pub fn unfolded(axioms: Axioms, start: Term, edit budget: Budget) -> (Term, List<Rewrite>)
-    fails Limit {
-  claim budget.follows(old budget, fails Limit.steps)
-
-  var term = copy start, rewrites = List<Rewrite>()
-  loop {
-    invariant budget.follows(old budget, false)
-
-    budget.spend_steps_walking(term)
-    next = outermost(term, each => by_definition(axioms, each, edit budget)) else break
-    term = term.replace(next.from, next.to)
-    rewrites.push(next)
-  }
-
-  (term, rewrites)
 }
 
 // Whether a rewrite leaves something simpler where `before` was. The result is judged after the

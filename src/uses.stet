@@ -7,8 +7,9 @@ import ./heuristics { type_of }
 import ./knowledge { known_terms, smaller_parts }
 import ./matching { filled, find_bindings, more_bindings, tuple }
 import ./proof { Place, Proof, Rule, Step }
+import ./rewrite { unfolded }
+import ./rules { Rules, clues_in }
 import ./showing { Trail, show }
-import ./simplify { Rules, unfolded }
 import ./term { Equation, Term, sides_of }
 
 // Values for a law's variables, and a proof of each of its premises at those values.
@@ -204,17 +205,6 @@ fn by_other_sides(
   }
 
   found
-}
-
-// The patterns to look for among a goal's known terms. A call inside a side counts too, since a
-// goal that assumed `and(p(x), q(x)) = True` is split into one that knows p(x) and q(x).
-pub fn clues_in(sides: [Term]) -> List<Term> {
-  var clues = Set.of(sides.filter(each => each is not :variable(_)))
-  for side in sides {
-    clues.extend(side.subterms().filter(each => each is :apply(:function(_), _)))
-  }
-
-  clues.keys()
 }
 
 fn is_settled(term: Term, bindings: [Term?]) -> Bool {

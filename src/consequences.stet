@@ -3,7 +3,7 @@
 import ./budget { Budget, Limit }
 import ./goal { Goal }
 import ./knowledge { are_among, known_terms }
-import ./proof { Proof, Rule, Step }
+import ./proof { Proof, Rule }
 import ./rules { Rules }
 import ./showing { Trail }
 import ./simplify { simplify_at }
@@ -69,10 +69,9 @@ fn all_uses(rules: Rules, goal: Goal, rule: Rule, law: Equation, edit budget: Bu
 }
 
 fn consequence(rule: Rule, law: Equation, use: Use) -> Consequence {
-  step = Step { place: :left, rule, values: use.values, premises: use.premises }
   Consequence {
     premise: Premise { left: law.left, right: law.right }.substitute(use.values),
-    proof: Proof { steps: [step], ending: :same },
+    proof: Proof { steps: [use.step(:left, rule)], ending: :same },
   }
 }
 

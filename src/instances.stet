@@ -1,63 +1,33 @@
-// Recognizes a goal that's an instance of a whole lemma, with its premises. This only compares the
-// terms as they stand, so it doesn't depend on where rewriting would take them.
+// Finds each of a lemma's premises among a goal's, comparing the terms just as they stand.
 
 import ./axioms { Axioms }
 import ./budget { Budget, Limit }
 import ./goal { Goal }
-import ./matching { filled, find_bindings, more_bindings, tuple }
-import ./proof { Place, Step }
-import ./showing { by_own_premise }
+import ./matching { filled, more_bindings, tuple }
 import ./term { Equation, Term, sides_of }
 
 // How the goal's premises may be arranged, beside the lemma's.
-type Order = same_order | any_order
+pub type Order = same_order | any_order
 
 // Values for some of a lemma's variables, and its premises that are still to be found in the goal.
 data Attempt { bindings: List<Term?>, missing: List<Size> }
 
-// Returns a step that makes the sides the same, by a lemma whose premises the goal has.
-pub fn closing_instance(axioms: Axioms, goal: Goal, edit budget: Budget) -> Step? fails Limit {
+// Returns values for the lemma's variables that agree with `start`, and at which the goal has each
+// of its premises.
+pub fn match_premises(
+  order: Order,
+  axioms: Axioms,
+  lemma: Equation,
+  goal: Goal,
+  start: [Term?],
+  edit budget: Budget,
+) -> List<Term>? fails Limit {
   claim budget.follows(old budget, fails Limit.steps)
 
-  if goal.premises.is_empty() { return none }
-
-  // Any order can take a long search, which mustn't come before a plain instance of another lemma.
-  instance_in(:same_order, axioms, goal, edit budget)
-    else instance_in(:any_order, axioms, goal, edit budget)
-}
-
-fn instance_in(order: Order, axioms: Axioms, goal: Goal, edit budget: Budget) -> Step? fails Limit {
-  claim budget.follows(old budget, fails Limit.steps)
-
-  for name, lemma in axioms.lemmas {
-    if lemma.premises.is_empty() { continue }
-    for (place, from, to) in [
-      (Place.left, goal.left, goal.right),
-      (Place.right, goal.right, goal.left),
-    ] {
-      budget.spend_steps(1)
-      start = find_bindings(
-        tuple([lemma.left, lemma.right]),
-        tuple([from, to]),
-        lemma.variables.size,
-        edit budget,
-      ) else continue
-
-      found = match order {
-        :same_order => in_same_order(axioms, lemma, goal, start, edit budget)
-        :any_order => in_any_order(axioms, lemma, goal, start, edit budget)
-      }
-
-      values = found else continue
-      premises = lemma.premises.map(each => {
-        by_own_premise(goal, each.substitute(values)) else panic("it was matched with one")
-      })
-
-      return Step { place, rule: :lemma(name), values, premises }
-    }
+  match order {
+    :same_order => in_same_order(axioms, lemma, goal, start, edit budget)
+    :any_order => in_any_order(axioms, lemma, goal, start, edit budget)
   }
-
-  none
 }
 
 fn in_same_order(
@@ -115,8 +85,8 @@ fn in_any_order(
   none
 }
 
-// A bare variable matches a term of any type.
-fn typed_values(axioms: Axioms, lemma: Equation, goal: Goal, bindings: [Term?]) -> List<Term>? {
+// A bare variable matches a term of any type, so this checks the types of what was found.
+pub fn typed_values(axioms: Axioms, lemma: Equation, goal: Goal, bindings: [Term?]) -> List<Term>? {
   values = filled(bindings)
   if axioms.are_values_for(values, lemma.variables, goal.variables) { values } else { none }
 }

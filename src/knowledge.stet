@@ -1,9 +1,15 @@
-// The terms that a goal knows something about, which are where a law's open variables may get their
-// values.
+// What a goal knows, which is where a law's premises and open variables are looked for.
 
 import ./budget { Budget, Limit }
 import ./goal { Goal }
-import ./term { Term, sides_of }
+import ./proof { Proof, Step }
+import ./term { Premise, Term, sides_of }
+
+// Shows a premise that the goal has, just as it stands.
+pub fn by_own_premise(goal: Goal, premise: Premise) -> Proof? {
+  index = try goal.premises.find(premise)
+  Proof { steps: [Step { place: :left, rule: :premise(index), values: [] }], ending: :same }
+}
 
 // The sides of what a goal assumes, with those of its hypothesis for each smaller part.
 pub fn known_terms(goal: Goal, edit budget: Budget) -> List<Term> fails Limit {

@@ -2,19 +2,18 @@
 
 import ./axioms { Axioms }
 import ./budget { Budget, Limit }
+import ./closing { close_as_written, close_by_showing_premises, close_simplified }
 import ./consequences { Consequence, hypothesis_consequences, lemma_consequence }
 import ./generalize { Generalization, absurdity, generalize, seems_true, with_needed_premises }
 import ./goal { Goal }
 import ./heuristics { Split }
-import ./instances { closing_instance }
 import ./proof { Case, Ending, Place, Proof, Step, Theorem }
 import ./rewrite { apply, term_at }
 import ./rules { Rules }
 import ./showing { Trail }
-import ./simplify { by_hypothesis, closing_lemma, simplify }
+import ./simplify { by_hypothesis, simplify }
 import ./syntax { max_term_depth }
 import ./term { Equation, Term }
-import ./uses { closing_use }
 import ./variables { fresh_parts, fresh_variable, without_unused }
 
 // A goal that the search could do nothing more with.
@@ -33,21 +32,20 @@ pub fn find_proof(
 ) -> Proof fails Stuck | Limit {
   claim budget.follows(old budget, fails Limit.steps)
 
-  // Simplifying could take an instance of a lemma apart, so look for one first.
+  // Simplifying could take an instance of a lemma apart, so look for one first. Preparing the rules
+  // takes steps, so it waits until they're needed.
   goal = Goal.of(equation)
-  if (closing_lemma(axioms, goal, edit budget) else closing_instance(axioms, goal, edit budget))
-      is some(step) {
-    return Proof { steps: [step], ending: :same }
-  }
-
+  if close_as_written(axioms, goal, edit budget) is some(step) { return one_step(step) }
   rules = Rules.new(axioms, edit budget)
   var trail = Trail.new()
-  if closing_use(rules, goal, edit trail, edit budget) is some(step) {
-    return Proof { steps: [step], ending: :same }
+  if close_by_showing_premises(rules, goal, edit trail, edit budget) is some(step) {
+    return one_step(step)
   }
 
   solve(rules, goal, Allowance { inductions, splits }, edit budget)
 }
+
+fn one_step(take step: Step) -> Proof { Proof { steps: [step], ending: :same } }
 
 fn solve(rules: Rules, take start: Goal, allowance: Allowance, edit budget: Budget) -> Proof
     fails Stuck | Limit {
@@ -83,11 +81,7 @@ fn finish(rules: Rules, goal: Goal, allowance: Allowance, edit budget: Budget) -
   }
 
   var trail = Trail.new()
-  if (closing_lemma(rules.axioms, goal, edit budget)
-        else closing_use(rules, goal, edit trail, edit budget))
-      is some(step) {
-    return Proof { steps: [step], ending: :same }
-  }
+  if close_simplified(rules, goal, edit trail, edit budget) is some(step) { return one_step(step) }
 
   if lemma_consequence(rules, goal, edit budget) is some(found) {
     return solve_knowing(rules, goal, [found], allowance, edit budget)

@@ -2,14 +2,14 @@
 // use other lemmas with premises, so this module also keeps it from going round for ever.
 
 import ./budget { Budget, Limit }
+import ./closing { close_simplified }
 import ./goal { Goal }
-import ./knowledge { are_among, known_terms }
-import ./proof { Place, Proof, Step }
+import ./knowledge { are_among, by_own_premise, known_terms }
+import ./proof { Place, Proof }
 import ./rules { Rules }
-import ./simplify { closing_lemma, simplify_at }
+import ./simplify { simplify_at }
 import ./syntax { max_term_depth }
 import ./term { Premise, Symbol, Term }
-import ./uses { closing_use }
 
 // What's been tried while working on one part of a goal. The rest of the goal mustn't change.
 pub type Trail {
@@ -107,19 +107,10 @@ fn by_rewriting(rules: Rules, take start: Goal, edit trail: Trail, edit budget: 
   var steps = simplify_at(rules, edit goal, :left, edit trail, edit budget)
   steps.append(simplify_at(rules, edit goal, :right, edit trail, edit budget))
   if goal.left != goal.right {
-    steps.push(
-      try (closing_lemma(rules.axioms, goal, edit budget)
-        else closing_use(rules, goal, edit trail, edit budget))
-    )
+    steps.push(try close_simplified(rules, goal, edit trail, edit budget))
   }
 
   Proof { steps, ending: :same }
-}
-
-// Shows a premise that the goal has, just as it stands.
-pub fn by_own_premise(goal: Goal, premise: Premise) -> Proof? {
-  index = try goal.premises.find(premise)
-  Proof { steps: [Step { place: :left, rule: :premise(index), values: [] }], ending: :same }
 }
 
 // The assumption that's being simplified is made trivial, so that it isn't used on itself.

@@ -3,7 +3,7 @@
 import ./axioms { Axioms }
 import ./budget { Budget, Limit }
 import ./goal { Goal, Hypothesis }
-import ./matching { filled, find_bindings, find_values, tuple }
+import ./matching { filled, find_bindings }
 import ./order { is_preferred, is_simpler, is_within }
 import ./proof { Place, Step }
 import ./rewrite { Rewrite, apply, by_definition, outermost, term_at, undoing, unfolded }
@@ -138,30 +138,6 @@ fn with_premises(
   to = (if rewrite.is_backward { law.left } else { law.right }).substitute(values)
   if trail.would_erase(goal, rewrite.from, to) { return none }
   Rewrite { ..rewrite, values, to, premises }
-}
-
-// Returns a step that makes the sides the same, if the goal is an instance of a lemma. Simplifying
-// can't use a lemma whose sides have different variables, as one side doesn't determine the other.
-pub fn closing_lemma(axioms: Axioms, goal: Goal, edit budget: Budget) -> Step? fails Limit {
-  claim budget.follows(old budget, fails Limit.steps)
-
-  budget.spend_steps(axioms.lemmas.size)
-  for name, lemma in axioms.lemmas {
-    if not lemma.premises.is_empty() { continue }
-    both_sides = tuple([lemma.left, lemma.right])
-    for (place, from, to) in [
-      (Place.left, goal.left, goal.right),
-      (Place.right, goal.right, goal.left),
-    ] {
-      values =
-        find_values(both_sides, tuple([from, to]), lemma.variables.size, edit budget) else continue
-      if axioms.are_values_for(values, lemma.variables, goal.variables) {
-        return Step { place, rule: :lemma(name), values }
-      }
-    }
-  }
-
-  none
 }
 
 fn plain_rewrite(axioms: Axioms, goal: Goal, place: Place, edit budget: Budget) -> Rewrite? {

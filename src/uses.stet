@@ -5,7 +5,7 @@ import ./budget { Budget, Limit }
 import ./goal { Goal }
 import ./heuristics { type_of }
 import ./knowledge { known_terms, smaller_parts }
-import ./matching { filled, find_bindings, more_bindings, tuple }
+import ./matching { filled, more_bindings }
 import ./proof { Place, Proof, Rule, Step }
 import ./rewrite { unfolded }
 import ./rules { Rules, clues_in }
@@ -14,6 +14,11 @@ import ./term { Equation, Term, sides_of }
 
 // Values for a law's variables, and a proof of each of its premises at those values.
 pub data Use { values: List<Term>, premises: List<Proof> = [] }
+
+pub fn Use.step(take self, place: Place, take rule: Rule) -> Step {
+  Use { values, premises } = take self
+  Step { place, rule, values, premises }
+}
 
 // A search for the uses of one lemma or the hypothesis, which finds them one at a time.
 pub type Uses {
@@ -73,48 +78,6 @@ pub fn Uses.next(
   }
 
   none
-}
-
-// Returns a step that makes the sides the same, if they're an instance of those of a law with
-// premises, and those can be shown.
-pub fn closing_use(rules: Rules, goal: Goal, edit trail: Trail, edit budget: Budget) -> Step?
-    fails Limit {
-  claim budget.follows(old budget, fails Limit.steps)
-
-  for (rule, law) in laws_with_premises(rules.axioms, goal) {
-    budget.spend_steps(1)
-    for (place, from, to) in [
-      (Place.left, goal.left, goal.right),
-      (Place.right, goal.right, goal.left),
-    ] {
-      bindings = find_bindings(
-        tuple([law.left, law.right]),
-        tuple([from, to]),
-        law.variables.size,
-        edit budget,
-      ) else continue
-
-      var uses = Uses.new(rules.axioms, goal, rule, law, bindings, edit budget)
-      if uses.next(rules, goal, edit trail, edit budget) is some(use) {
-        return Step { place, rule, values: use.values, premises: use.premises }
-      }
-    }
-  }
-
-  none
-}
-
-fn laws_with_premises(axioms: Axioms, goal: Goal) -> List<(Rule, read Equation)> {
-  var laws = List<(Rule, read Equation)>()
-  if goal.hypothesis is some(hypothesis) and not hypothesis.equation.premises.is_empty() {
-    laws.push((:hypothesis, hypothesis.equation))
-  }
-
-  for name, lemma in axioms.lemmas {
-    if not lemma.premises.is_empty() { laws.push((:lemma(name), lemma)) }
-  }
-
-  laws
 }
 
 // Shows each premise whose variables all have values. One that fails rules out any more values.

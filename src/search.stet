@@ -7,11 +7,12 @@ import ./consequences { Consequence, hypothesis_consequences, lemma_consequence 
 import ./generalize { Generalization, absurdity, generalize, seems_true, with_needed_premises }
 import ./goal { Goal }
 import ./heuristics { Split }
+import ./laws { by_hypothesis }
 import ./proof { Case, Ending, Place, Proof, Step, Theorem }
 import ./rewrite { apply, term_at }
 import ./rules { Rules }
 import ./showing { Trail }
-import ./simplify { by_hypothesis, simplify }
+import ./simplify { simplify }
 import ./syntax { max_term_depth }
 import ./term { Equation, Term }
 import ./variables { fresh_parts, fresh_variable, without_unused }

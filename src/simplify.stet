@@ -1,16 +1,18 @@
 // Rewrites a goal as far as it will go, and records the steps for the checker.
+//
+// A law's premises are shown by simplifying them in turn. So this module, laws, uses, showing and
+// closing call each other in a ring, which a Trail keeps from going round for ever.
 
 import ./axioms { Axioms }
 import ./budget { Budget, Limit }
-import ./goal { Goal, Hypothesis }
-import ./matching { filled, find_bindings }
+import ./goal { Goal }
+import ./laws { by_simplifying_law }
 import ./order { is_preferred, is_simpler, is_within }
 import ./proof { Place, Step }
-import ./rewrite { Rewrite, apply, by_definition, outermost, term_at, undoing, unfolded }
-import ./rules { Rules, Trigger }
+import ./rewrite { Rewrite, apply, by_definition, outermost, term_at }
+import ./rules { Rules }
 import ./showing { Trail }
-import ./term { Equation, Term }
-import ./uses { Use, Uses }
+import ./term { Term }
 
 pub fn simplify(rules: Rules, edit goal: Goal, edit budget: Budget) -> List<Step> fails Limit {
   claim budget.follows(old budget, fails Limit.steps)
@@ -79,10 +81,7 @@ pub fn simplify_at(
 
     // allow(may-not-terminate): each cycle opens another premise, and their number is limited.
     rewrites = premise_rewrite(rules.axioms, goal, place, edit budget)
-      else outermost(
-        term,
-        each => by_simplifying_equation(rules, goal, each, edit trail, edit budget),
-      )
+      else outermost(term, each => by_simplifying_law(rules, goal, each, edit trail, edit budget))
       else return steps
 
     if steps.size >= next_move {
@@ -92,52 +91,6 @@ pub fn simplify_at(
 
     for rewrite in rewrites { steps.push(apply(rewrite, edit goal, place, edit budget)) }
   }
-}
-
-// Returns the use of the hypothesis that rewrites this very term, if the checker would allow it.
-pub fn by_hypothesis(
-  rules: Rules,
-  goal: Goal,
-  from: Term,
-  is_backward: Bool,
-  edit trail: Trail,
-  edit budget: Budget,
-) -> Rewrite? fails Limit {
-  claim budget.follows(old budget, fails Limit.steps)
-
-  Hypothesis { equation, whole, .. } = try goal.hypothesis
-  pattern = if is_backward { equation.right } else { equation.left }
-  bindings = try find_bindings(pattern, from, equation.variables.size, edit budget)
-
-  // The goal has all of the hypothesis's variables, so one that's left open can stand for itself.
-  rewrite = Rewrite { rule: :hypothesis, values: filled(bindings), is_backward, from, to: from }
-  if not equation.premises.is_empty() {
-    if pattern.is_free_of_calls() { return none }
-    return with_premises(rules, goal, rewrite, equation, bindings, edit trail, edit budget)
-  }
-
-  budget.spend_light_walking([whole])
-  used = goal.equal_terms(rules.axioms, :hypothesis, rewrite.values) catch _ { return none }
-  Rewrite { ..rewrite, to: if is_backward { used.left } else { used.right } }
-}
-
-// Completes a rewrite by a law with premises, if those can be shown.
-fn with_premises(
-  rules: Rules,
-  goal: Goal,
-  rewrite: Rewrite,
-  law: Equation,
-  bindings: [Term?],
-  edit trail: Trail,
-  edit budget: Budget,
-) -> Rewrite? fails Limit {
-  claim budget.follows(old budget, fails Limit.steps)
-
-  var uses = Uses.new(rules.axioms, goal, rewrite.rule, law, bindings, edit budget)
-  Use { values, premises } = try uses.next(rules, goal, edit trail, edit budget)
-  to = (if rewrite.is_backward { law.left } else { law.right }).substitute(values)
-  if trail.would_erase(goal, rewrite.from, to) { return none }
-  Rewrite { ..rewrite, values, to, premises }
 }
 
 fn plain_rewrite(axioms: Axioms, goal: Goal, place: Place, edit budget: Budget) -> Rewrite? {
@@ -184,88 +137,4 @@ fn by_condition(goal: Goal, usable: Size, from: Term) -> Rewrite? {
   if from is :apply(:constructor(_), _) { return none }
   index = try goal.conditions[..usable].find_where(each => each.term == from)
   Rewrite { rule: :condition(index), values: [], from, to: goal.conditions[index].value }
-}
-
-// The hypothesis and the lemmas are used in whichever direction makes this term simpler.
-fn by_simplifying_equation(
-  rules: Rules,
-  goal: Goal,
-  from: Term,
-  edit trail: Trail,
-  edit budget: Budget,
-) -> List<Rewrite>? fails Limit {
-  claim budget.follows(old budget, fails Limit.steps)
-
-  if from is :variable(_) { return none }
-  axioms = rules.axioms
-  budget.spend_steps(1 + axioms.lemmas.size)
-  for is_backward in [false, true] {
-    if by_hypothesis(rules, goal, from, is_backward, edit trail, edit budget) is some(rewrite)
-        and is_progress(axioms, from, rewrite, edit budget) {
-      return [rewrite]
-    }
-
-    for trigger in rules.triggers {
-      if trigger.is_backward == is_backward
-          and by_lemma(rules, goal, trigger, from, edit trail, edit budget)
-            is some((folds, rewrite))
-          and is_progress(axioms, from, rewrite, edit budget) {
-        return folds + [rewrite]
-      }
-    }
-  }
-
-  none
-}
-
-// The checker only knows the lemma as it's written. So this returns the rewrites that fold the term
-// back into that shape, and then the lemma's own.
-fn by_lemma(
-  rules: Rules,
-  goal: Goal,
-  trigger: Trigger,
-  from: Term,
-  edit trail: Trail,
-  edit budget: Budget,
-) -> (List<Rewrite>, Rewrite)? fails Limit {
-  claim budget.follows(old budget, fails Limit.steps)
-
-  lemma = trigger.lemma
-  matched = try find_bindings(trigger.pattern, from, lemma.variables.size, edit budget)
-
-  // Only a premise could give a value to a variable that this side lacks.
-  if lemma.premises.is_empty() and matched.has(none) { return none }
-  folds = trigger.unfolding.reversed().map(each => undoing(each, filled(matched)))
-  var folded = copy from
-  for fold in folds {
-    folded = folded.replace(fold.from, fold.to)
-    budget.spend_steps_walking(folded)
-  }
-
-  // A fold changes every occurrence of a term, so the values may now differ, or not fit at all.
-  is_backward = trigger.is_backward
-  (side, other) = if is_backward { (lemma.right, lemma.left) } else { (lemma.left, lemma.right) }
-  bindings = try find_bindings(side, folded, lemma.variables.size, edit budget)
-  values = filled(bindings)
-  budget.spend_light_copying(other)
-  to = other.substitute(values)
-  rewrite = Rewrite { rule: :lemma(trigger.name), values, is_backward, from: folded, to }
-  if lemma.premises.is_empty() { return (folds, rewrite) }
-  (folds, try with_premises(rules, goal, rewrite, lemma, bindings, edit trail, edit budget))
-}
-
-// Whether a rewrite leaves something simpler where `before` was. The result is judged after the
-// definitions have had their turn. Otherwise a lemma could undo one of them for ever.
-fn is_progress(axioms: Axioms, before: Term, rewrite: Rewrite, edit budget: Budget) -> Bool {
-  claim budget.follows(old budget, fails Limit.steps)
-
-  (after, _) = unfolded(axioms, rewrite.to, edit budget)
-
-  // Rearranging a call is worthwhile if that lets it run, as when add(m, S(n)) is swapped round.
-  is_rearranged = rewrite.from is :apply(:function(name), _)
-    and rewrite.to is :apply(:function(other), _)
-    and name == other
-
-  (is_rearranged and after is :apply(:constructor(_), _))
-    or is_simpler(axioms, after, before, edit budget)
 }

@@ -11,8 +11,8 @@ import ./knowledge { by_own_premise }
 import ./matching { find_bindings, tuple }
 import ./proof { Place, Rule, Step }
 import ./rules { Rules }
-import ./showing { Trail }
 import ./term { Equation, Term }
+import ./trail { Trail }
 import ./uses { Use, Uses }
 
 // Only compares terms as they stand, so it doesn't depend on where rewriting would take them.

@@ -5,9 +5,9 @@ import ./goal { Goal }
 import ./knowledge { are_among, known_terms }
 import ./proof { Proof, Rule }
 import ./rules { Rules }
-import ./showing { Trail }
 import ./simplify { simplify_at }
 import ./term { Equation, Premise, Term }
+import ./trail { Trail }
 import ./uses { Use, Uses }
 
 // Something that a goal may take as another premise, and why.

@@ -8,8 +8,8 @@ import ./order { is_simpler }
 import ./proof { Rule }
 import ./rewrite { Rewrite, undoing, unfolded }
 import ./rules { Rules, Trigger }
-import ./showing { Trail }
 import ./term { Equation, Term }
+import ./trail { Trail }
 import ./uses { Use, Uses }
 
 // A term that one side of a law matches. What it turns into depends on the values of all the law's

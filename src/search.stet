@@ -11,10 +11,10 @@ import ./laws { by_hypothesis }
 import ./proof { Case, Ending, Place, Proof, Step, Theorem }
 import ./rewrite { apply, term_at }
 import ./rules { Rules }
-import ./showing { Trail }
 import ./simplify { simplify }
 import ./syntax { max_term_depth }
 import ./term { Equation, Term }
+import ./trail { Trail }
 import ./variables { fresh_parts, fresh_variable, without_unused }
 
 // A goal that the search could do nothing more with.

@@ -11,8 +11,8 @@ import ./order { is_preferred, is_simpler, is_within }
 import ./proof { Place, Step }
 import ./rewrite { Rewrite, apply, by_definition, outermost, term_at }
 import ./rules { Rules }
-import ./showing { Trail }
 import ./term { Term }
+import ./trail { Trail }
 
 pub fn simplify(rules: Rules, edit goal: Goal, edit budget: Budget) -> List<Step> fails Limit {
   claim budget.follows(old budget, fails Limit.steps)

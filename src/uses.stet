@@ -9,8 +9,9 @@ import ./matching { filled, more_bindings }
 import ./proof { Place, Proof, Rule, Step }
 import ./rewrite { unfolded }
 import ./rules { Rules, clues_in }
-import ./showing { Trail, show }
+import ./showing { show }
 import ./term { Equation, Term, sides_of }
+import ./trail { Trail }
 
 // Values for a law's variables, and a proof of each of its premises at those values.
 pub data Use { values: List<Term>, premises: List<Proof> = [] }

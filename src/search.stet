@@ -66,53 +66,38 @@ fn finish(rules: Rules, goal: Goal, allowance: Allowance, edit budget: Budget) -
     fails Stuck | Limit {
   claim budget.follows(old budget, fails Limit.steps)
 
-  if goal.left == goal.right { return Proof { ending: :same } }
-  if goal.conditions.find_where(each => each.is_impossible()) is some(index) {
-    return Proof { ending: :contradiction(index) }
-  }
+  // These lose nothing. So if one applies and then gets stuck, there's no point in trying another.
+  certain = close_at_sight(goal)
+    else take_premise_apart(rules, goal, allowance, edit budget)
+    else close_by_law(rules, goal, edit budget)
+    else assume_consequence(rules, goal, allowance, edit budget)
+    else equate_arguments(rules, goal, allowance, edit budget)
 
-  if goal.premises.find_where(each => each.is_impossible()) is some(index) {
-    return Proof { ending: :impossible_premise(index) }
-  }
-
-  if goal.premises.find_where(each => not each.is_trivial() and each.parts() is not none)
-      is some(index) {
-    apart = goal.with_parts(index) catch _ { panic("the premise has parts") }
-    return Proof { ending: :parts(index, solve(rules, apart, allowance, edit budget)) }
-  }
-
-  var trail = Trail.new()
-  if close_simplified(rules, goal, edit trail, edit budget) is some(step) { return one_step(step) }
-
-  if lemma_consequence(rules, goal, edit budget) is some(found) {
-    return solve_knowing(rules, goal, [found], allowance, edit budget)
-  }
+  if take certain is some(proof) { return proof }
 
   // Such a goal is only true if its premises turn out to be impossible.
   if goal.left.clashes_with(goal.right) and goal.premises.is_empty() { fail Stuck { goal } }
 
-  if goal.left is :apply(:constructor(name), lefts)
-      and goal.right is :apply(:constructor(other), rights)
-      and name == other {
-    var proofs = List<Proof>()
-    for i in 0..lefts.size {
-      proofs.push(solve(rules, goal.with_sides(lefts[i], rights[i]), allowance, edit budget))
-    }
+  // These are guesses, and one that gets stuck gives way to the next.
+  assume_hypothesis(rules, goal, allowance, edit budget)
+    else split(rules, goal, allowance, edit budget)
+    else use_hypothesis(rules, goal, allowance, edit budget)
+    else Proof { ending: finish_by_induction(rules, goal, allowance, edit budget) }
+}
 
-    return Proof { ending: :arguments(proofs) }
-  }
+// The last resort. An induction on a simpler or more general law is tried before one on the goal.
+fn finish_by_induction(
+  rules: Rules,
+  goal: Goal,
+  allowance: Allowance,
+  edit budget: Budget,
+) -> Ending fails Stuck | Limit {
+  claim budget.follows(old budget, fails Limit.steps)
 
-  if assume_hypothesis(rules, goal, allowance, edit budget) is some(proof) { return proof }
-  if split(rules, goal, allowance, edit budget) is some(ending) { return Proof { ending } }
-  if use_hypothesis(rules, goal, allowance, edit budget) is some(proof) { return proof }
   if allowance.inductions == 0 { fail Stuck { goal } }
-
-  if not goal.premises.is_empty() {
-    if (refute_premises(rules, goal, allowance, edit budget)
-          else induct_with_needed_premises(rules, goal, allowance, edit budget))
-        is some(ending) {
-      return Proof { ending }
-    }
+  if refute_premises(rules, goal, allowance, edit budget) is some(ending) { return ending }
+  if induct_with_needed_premises(rules, goal, allowance, edit budget) is some(ending) {
+    return ending
   }
 
   // An induction drops the conditions, and the goal may be false without them.
@@ -121,17 +106,65 @@ fn finish(rules: Rules, goal: Goal, allowance: Allowance, edit budget: Budget) -
   }
 
   if goal.premises.is_empty()
-      and generalize(rules.axioms, goal.equation(), edit budget) is some(general)
-      and induct_on_generalization(rules, general, allowance, edit budget) is some(ending) {
-    return Proof { ending }
+      and generalize_and_induct(rules, goal.equation(), allowance, edit budget) is some(ending) {
+    return ending
   }
 
   // If an inner induction fails, the lemma that's missing is the one that it was meant to prove.
-  ending = induct(rules, goal, allowance, edit budget) catch Stuck(inner) {
+  induct(rules, goal, allowance, edit budget) catch Stuck(inner) {
     fail if goal.conditions.is_empty() { inner } else { Stuck { goal } }
   }
+}
 
-  Proof { ending }
+// The sides are the same, or the goal assumes something that's plainly impossible.
+fn close_at_sight(goal: Goal) -> Proof? {
+  if goal.left == goal.right { return Proof { ending: :same } }
+  if goal.conditions.find_where(each => each.is_impossible()) is some(index) {
+    return Proof { ending: :contradiction(index) }
+  }
+
+  Proof { ending: :impossible_premise(try goal.premises.find_where(each => each.is_impossible())) }
+}
+
+fn take_premise_apart(rules: Rules, goal: Goal, allowance: Allowance, edit budget: Budget) -> Proof?
+    fails Stuck | Limit {
+  claim budget.follows(old budget, fails Limit.steps)
+
+  index = try goal.premises.find_where(each => not each.is_trivial() and each.parts() is not none)
+  apart = goal.with_parts(index) catch _ { panic("the premise has parts") }
+  Proof { ending: :parts(index, solve(rules, apart, allowance, edit budget)) }
+}
+
+fn close_by_law(rules: Rules, goal: Goal, edit budget: Budget) -> Proof? fails Limit {
+  claim budget.follows(old budget, fails Limit.steps)
+
+  var trail = Trail.new()
+  one_step(try close_simplified(rules, goal, edit trail, edit budget))
+}
+
+// Takes something that a lemma says about the goal's terms as another premise.
+fn assume_consequence(rules: Rules, goal: Goal, allowance: Allowance, edit budget: Budget) -> Proof?
+    fails Stuck | Limit {
+  claim budget.follows(old budget, fails Limit.steps)
+
+  found = try lemma_consequence(rules, goal, edit budget)
+  solve_knowing(rules, goal, [found], allowance, edit budget)
+}
+
+// Sides with the same constructor are equal just when their arguments are.
+fn equate_arguments(rules: Rules, goal: Goal, allowance: Allowance, edit budget: Budget) -> Proof?
+    fails Stuck | Limit {
+  claim budget.follows(old budget, fails Limit.steps)
+
+  :apply(:constructor(name), lefts) = goal.left else return none
+  :apply(:constructor(other), rights) = goal.right else return none
+  if name != other { return none }
+  var proofs = List<Proof>()
+  for i in 0..lefts.size {
+    proofs.push(solve(rules, goal.with_sides(lefts[i], rights[i]), allowance, edit budget))
+  }
+
+  Proof { ending: :arguments(proofs) }
 }
 
 fn solve_knowing(
@@ -174,7 +207,7 @@ fn assume_hypothesis(rules: Rules, goal: Goal, allowance: Allowance, edit budget
 }
 
 // Unlike an induction, a split keeps the hypothesis and the conditions.
-fn split(rules: Rules, goal: Goal, allowance: Allowance, edit budget: Budget) -> Ending?
+fn split(rules: Rules, goal: Goal, allowance: Allowance, edit budget: Budget) -> Proof?
     fails Limit {
   claim budget.follows(old budget, fails Limit.steps)
 
@@ -185,7 +218,7 @@ fn split(rules: Rules, goal: Goal, allowance: Allowance, edit budget: Budget) ->
   // If the cases need an induction, it had better come first.
   if kind == :awaited { inner.inductions = 0 }
   cases = solve_cases(rules, goal, subject, inner, edit budget) catch Stuck(_) { return none }
-  :cases(subject, cases)
+  Proof { ending: :cases(subject, cases) }
 }
 
 // Simplifying only uses the hypothesis to make a term simpler. This tries it in each direction on
@@ -223,7 +256,7 @@ fn refute_premises(rules: Rules, goal: Goal, allowance: Allowance, edit budget: 
     fails Limit {
   claim budget.follows(old budget, fails Limit.steps)
 
-  if goal.left.clashes_with(goal.right) { return none }
+  if goal.premises.is_empty() or goal.left.clashes_with(goal.right) { return none }
   absurd = try absurdity(rules.axioms)
   refutation = goal.with_sides(absurd.left, absurd.right)
   if not seems_true(rules.axioms, refutation.equation(), edit budget) { return none }
@@ -239,16 +272,26 @@ fn induct_with_needed_premises(
 ) -> Ending? fails Limit {
   claim budget.follows(old budget, fails Limit.steps)
 
+  if goal.premises.is_empty() { return none }
   law = try with_needed_premises(rules.axioms, goal, edit budget)
-  if generalize(rules.axioms, law, edit budget) is some(general)
-      and induct_on_generalization(rules, general, allowance, edit budget) is some(ending) {
-    return ending
-  }
+  if generalize_and_induct(rules, law, allowance, edit budget) is some(ending) { return ending }
 
   // The caller goes on to an induction on the goal as it is.
   if law == goal.without_trivial_premises().equation() { return none }
   (equation, values) = without_unused(law)
   induct_on_generalization(rules, Generalization { equation, values }, allowance, edit budget)
+}
+
+fn generalize_and_induct(
+  rules: Rules,
+  law: Equation,
+  allowance: Allowance,
+  edit budget: Budget,
+) -> Ending? fails Limit {
+  claim budget.follows(old budget, fails Limit.steps)
+
+  general = try generalize(rules.axioms, law, edit budget)
+  induct_on_generalization(rules, general, allowance, edit budget)
 }
 
 fn induct_on_generalization(

@@ -30,67 +30,123 @@ spec fn are_all_apart(shapes: [Shape]) -> Bool {
   }
 }
 
+// Calls of one shape, and the clause that's the first to match every one of them.
+data Case { shape: Shape, clause: Size }
+
+// Gives a function's cases one at a time, so that they can be counted without being kept.
+data Splitter {
+  pending: List<Shape>,  // The calls that have no case yet, with the next to split last.
+  is_used: List<Bool>,   // Whether each clause has had a case.
+}
+
+spec fn Splitter.is_valid(self) -> Bool {
+  (every each in @pending { each.is_closed() }) and are_all_apart(@pending)
+}
+
+spec fn Splitter.includes(self, axioms: Axioms, called: Value) -> Bool {
+  any each in @pending { each.includes(axioms, called) }
+}
+
+spec fn Splitter.covers(self, called: Value) -> Bool {
+  any each in @pending { covers(each.call, called) }
+}
+
+fn Splitter.new(axioms: Axioms, function: Str, clauses: [Equation]) -> Splitter {
+  Splitter {
+    pending: [any_call(axioms, function, clauses.size)],
+    is_used: List.filled(clauses.size, false),
+  }
+}
+
+// Returns none once every call has had its case.
+fn Splitter.next(edit self, axioms: Axioms, clauses: [Equation]) -> Case? fails Gap {
+  proved require @is_valid(), every _, constructors in axioms.types { are_distinct(constructors) }
+  claim if succeeds { @is_valid() }
+
+  // No call is lost.
+  claim every called: Value {
+    if succeeds and (old self).includes(axioms, called) {
+      result is some(case) and (case.shape.includes(axioms, called) or @includes(axioms, called))
+    }
+  }
+
+  // No call is gained, or is both given out and kept.
+  claim every called: Value {
+    if succeeds and result is some(case) {
+      if covers(case.shape.call, called) {
+        (old self).covers(called) and not @covers(called)
+      } else {
+        (old self).covers(called) or not @covers(called)
+      }
+    }
+  }
+
+  while @pending.pop() is some(shape) {
+    invariant @is_valid()
+    invariant every called: Value {
+      if (old self).includes(axioms, called) { @includes(axioms, called) }
+    }
+
+    invariant every called: Value {
+      if @covers(called) { (old self).covers(called) }
+    }
+
+    clause = shape.first_clause(clauses) else fail :missing_case(with_blanks(shape))
+    if fit(clauses[clause].left, shape.call).verdict is :depends_on(:variable(variable)) {
+      @pending.append(split(axioms, clauses, shape, variable).reversed())
+    } else {
+      @is_used[clause] = true
+      return Case { shape, clause }
+    }
+  }
+
+  if @is_used.find(false) is some(clause) { fail :unused_clause(clause) }
+  none
+}
+
 // Counts the cases that the clauses split into, without keeping them. It stops once they're over
 // `most`, and may not have come to a gap by then.
 pub fn count_cases(axioms: Axioms, function: Str, clauses: [Equation], most: Size) -> Size
     fails Gap {
   proved require every _, constructors in axioms.types { are_distinct(constructors) }
 
-  var count: Size = 0, is_used = List.filled(clauses.size, false)
-  var pending: List<Shape> = [any_call(axioms, function, clauses.size)]
-  while pending.pop() is some(shape) {
-    invariant every each in pending { each.is_closed() }
+  var count: Size = 0, splitter = Splitter.new(axioms, function, clauses)
+  while splitter.next(axioms, clauses) is some(case) {
+    invariant splitter.is_valid()
 
-    index = shape.first_clause(clauses) else fail :missing_case(with_blanks(shape))
-    if fit(clauses[index].left, shape.call).verdict is :depends_on(:variable(variable)) {
-      pending.append(split(axioms, clauses, shape, variable).reversed())
-    } else {
-      count += symbol_count(clauses[index], shape).ceil_div(symbols_per_case)
-      if count > most { return count }
-      is_used[index] = true
-    }
+    count += narrowed_size(clauses[case.clause], case.shape).ceil_div(symbols_per_case)
+    if count > most { break }
   }
 
-  if is_used.find(false) is some(index) { fail :unused_clause(index) }
   count
 }
 
-// Counts the symbols of the equation that `narrowed` would make.
-fn symbol_count(clause: Equation, shape: Shape) -> Size {
-  sizes = values_for(clause, shape).map(each => each.symbol_count())
-  shape.call.symbol_count()
-    + clause.right.subterms().sum(each => if each is :variable(index) { sizes[index] } else { 1 })
-}
-
-// Returns equations of which exactly one applies to each call on values. Count them first.
-pub fn disjoint_equations(axioms: Axioms, function: Str, clauses: [Equation]) -> List<Equation> {
+// Returns equations of which exactly one applies to each call on values.
+pub fn disjoint_equations(axioms: Axioms, function: Str, clauses: [Equation]) -> List<Equation>
+    fails Gap {
   proved require every _, constructors in axioms.types { are_distinct(constructors) }
-  claim is_complete(axioms, function, axioms.functions[function].parameters, result)
-  claim is_disjoint(result)
+  claim if succeeds {
+    is_complete(axioms, function, axioms.functions[function].parameters, result)
+  }
 
-  var equations = List<Equation>()
-  var pending: List<Shape> = [any_call(axioms, function, clauses.size)]
-  while pending.pop() is some(shape) {
-    invariant every each in pending { each.is_closed() }
+  claim if succeeds { is_disjoint(result) }
+
+  var equations = List<Equation>(), splitter = Splitter.new(axioms, function, clauses)
+  while splitter.next(axioms, clauses) is some(case) {
+    invariant splitter.is_valid() and is_disjoint(equations)
     invariant every given: Assignment {
       called = as_written(function, given.values)
       if are_of_types(axioms, given.values, axioms.functions[function].parameters) {
         (any each in equations { is_instance(axioms, called, each.left, each.variables) })
-          or any each in pending { each.includes(axioms, called) }
+          or splitter.includes(axioms, called)
       }
     }
 
-    invariant is_disjoint(equations) and are_all_apart(pending)
     invariant every done in equations {
-      every each in pending { are_apart(done.left, each.call) }
+      every called: Value { not (covers(done.left, called) and splitter.covers(called)) }
     }
 
-    index = shape.first_clause(clauses) else panic("counting finds a missing case")
-    if fit(clauses[index].left, shape.call).verdict is :depends_on(:variable(variable)) {
-      pending.append(split(axioms, clauses, shape, variable).reversed())
-    } else {
-      equations.push(narrowed(axioms, clauses[index], shape))
-    }
+    equations.push(narrowed(axioms, clauses[case.clause], case.shape))
   }
 
   equations
@@ -223,6 +279,13 @@ fn narrowed(axioms: Axioms, clause: Equation, shape: Shape) -> Equation {
   }
 
   tidy
+}
+
+// How many symbols the equation from `narrowed` would have. It may be too long to make.
+fn narrowed_size(clause: Equation, shape: Shape) -> Size {
+  sizes = values_for(clause, shape).map(each => each.symbol_count())
+  shape.call.symbol_count()
+    + clause.right.subterms().sum(each => if each is :variable(index) { sizes[index] } else { 1 })
 }
 
 fn values_for(clause: Equation, shape: Shape) -> List<Term> {

@@ -12,6 +12,13 @@ test "a clause only gets the calls that earlier ones leave" {
     == ["minus(Z, n2) = Z", "minus(S(n3), Z) = S(n3)", "minus(S(n3), S(n4)) = minus(n3, n4)"]
 }
 
+test "splitting finds a gap by itself, without having counted" {
+  axioms = sample_axioms()
+  [base, step] = axioms.functions["double"].equations else panic("it has two")
+  expect disjoint_equations(axioms, "double", [base]) fails :missing_case("double(S(_))")
+  expect disjoint_equations(axioms, "double", [base, base, step]) fails :unused_clause(1)
+}
+
 type Pattern = blank | zero | one | positive | over_one
 
 table pattern_text(pattern: Pattern) -> Str {

@@ -1,7 +1,7 @@
 // Turns a source's declarations into axioms, and refuses any that would make them unsound.
 
 import ./axioms { Axioms, Constructor, Function, are_distinct }
-import ./coverage { count_cases, disjoint_equations }
+import ./coverage { Gap, count_cases, disjoint_equations }
 import ./resolve { resolve_clause }
 import ./soundness/descent { always_descends }
 import ./soundness/model { has_sound_equations }
@@ -37,7 +37,7 @@ pub fn declare(source: Source, case_limit: Size = max_cases) -> Axioms fails Mis
       is_covered(axioms, name, each) or is_among(name, source.functions, i, source.functions.size)
     }
 
-    define(edit axioms, function.name.text, clauses[i])
+    define(edit axioms, function.name.text, clauses[i]) catch gap { fail gap_in(function, gap) }
   }
 
   confirm_types(axioms)
@@ -143,7 +143,7 @@ fn declare_signature(edit axioms: Axioms, function: FunctionSyntax) {
   axioms.functions[name.text] = Function { parameters, result: type_name(axioms, function.result) }
 }
 
-// Returns each function's clauses, once it's known that they can all be split.
+// Returns each function's clauses, once it's known that all their cases are within the limit.
 fn checked_clauses(
   axioms: Axioms,
   functions: [FunctionSyntax],
@@ -156,12 +156,7 @@ fn checked_clauses(
     name = function.name
     clauses = function.clauses.map(sides => resolve_clause(axioms, name.text, sides))
     count = count_cases(axioms, name.text, clauses, case_limit) catch gap {
-      fail match gap {
-        :missing_case(call) => name.mistake("`{name.text}` has no equation for {call}")
-        :unused_clause(index) => function.clauses[index].left.name.mistake(
-          "the equations above this one leave it nothing to match"
-        )
-      }
+      fail gap_in(function, gap)
     }
 
     checked.push(clauses)
@@ -175,17 +170,27 @@ fn checked_clauses(
   checked
 }
 
+fn gap_in(function: FunctionSyntax, gap: Gap) -> Mistake {
+  name = function.name
+  match gap {
+    :missing_case(call) => name.mistake("`{name.text}` has no equation for {call}")
+    :unused_clause(index) => function.clauses[index].left.name.mistake(
+      "the equations above this one leave it nothing to match"
+    )
+  }
+}
+
 fn too_many_cases(name: Name, limit: Size) -> Mistake {
   name.mistake(
     "`{name.text}` has too many cases, as a theory can have {limit.with_commas()} in all"
   )
 }
 
-fn define(edit axioms: Axioms, function: Str, clauses: [Equation]) {
+fn define(edit axioms: Axioms, function: Str, clauses: [Equation]) fails Gap {
   proved require every _, constructors in axioms.types { are_distinct(constructors) }
   claim identical(axioms, Axioms { ..old axioms, functions: axioms.functions })
   claim every name, each in axioms.functions {
-    if name == function {
+    if succeeds and name == function {
       is_covered(axioms, name, each)
     } else {
       identical((old axioms).functions.get(name), some(each))

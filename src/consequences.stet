@@ -68,11 +68,9 @@ fn all_uses(rules: Rules, goal: Goal, rule: Rule, law: Equation, edit budget: Bu
   Uses.new(rules.axioms, goal, rule, law, List<Term?>.filled(law.variables.size, none), edit budget)
 }
 
-fn consequence(rule: Rule, law: Equation, use: Use) -> Consequence {
-  Consequence {
-    premise: Premise { left: law.left, right: law.right }.substitute(use.values),
-    proof: Proof { steps: [use.step(:left, rule)], ending: :same },
-  }
+fn consequence(rule: Rule, law: Equation, take use: Use) -> Consequence {
+  premise = Premise { left: law.left, right: law.right }.substitute(use.values)
+  Consequence { premise, proof: Proof { steps: [use.step(:left, rule)], ending: :same } }
 }
 
 fn is_new(rules: Rules, goal: Goal, premise: Premise, edit budget: Budget) -> Bool fails Limit {

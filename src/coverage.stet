@@ -2,7 +2,7 @@
 // use equations that hold on their own, so this module splits the clauses until none overlap.
 
 import ./axioms { Axioms, Constructor, are_distinct }
-import ./matching { fit, match_left }
+import ./matching { Verdict, fit, match_left }
 import ./soundness/meaning { Assignment, Value, are_of_types, fits, value_of }
 import ./soundness/patterns { are_apart, covers, is_complete, is_disjoint, is_instance }
 import ./soundness/running { as_written, part_for }
@@ -91,8 +91,8 @@ fn Splitter.next(edit self, axioms: Axioms, clauses: [Equation]) -> Case? fails 
       if @covers(called) { (old self).covers(called) }
     }
 
-    clause = shape.first_clause(clauses) else fail :missing_case(with_blanks(shape))
-    if fit(clauses[clause].left, shape.call).verdict is :depends_on(:variable(variable)) {
+    (clause, verdict) = shape.first_clause(clauses) else fail :missing_case(with_blanks(shape))
+    if verdict is :depends_on(:variable(variable)) {
       @pending.append(split(axioms, clauses, shape, variable).reversed())
     } else {
       @is_used[clause] = true
@@ -152,8 +152,16 @@ pub fn disjoint_equations(axioms: Axioms, function: Str, clauses: [Equation]) ->
   equations
 }
 
-fn Shape.first_clause(self, clauses: [Equation]) -> Size? {
-  @candidates.first_where(index => @may_match(clauses[index]))
+// Returns the first clause that may match calls of this shape, and whether it matches them all.
+fn Shape.first_clause(self, clauses: [Equation]) -> (Size, Verdict)? {
+  claim if result is some((_, :depends_on(part))) { occurs_in(part, @call) }
+
+  for index in @candidates.value {
+    verdict = fit(clauses[index].left, @call).verdict
+    if verdict is not :clashes { return (index, verdict) }
+  }
+
+  none
 }
 
 fn Shape.may_match(self, clause: Equation) -> Bool {

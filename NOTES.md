@@ -19,22 +19,16 @@
 
 ## Other rules
 ### Reading a text
-- A text can't nest terms over 1000 deep, use `data`, `fn`, `lemma` or `assume` as a name, or give two
-  lemmas one name.
+- A text can't use `data`, `fn`, `lemma` or `assume` as a name, or give two lemmas one name.
 - A function without parameters is called as `f()`. Its bare name is refused, and isn't a variable.
 - A function's equation is refused if those above it leave it nothing to match. But a theory with too
   many cases is refused for that, even if counting on would have found such an equation, or a missing one.
 
 ### Answers
-- Reaching `inductions` or `splits` gives a stuck goal, and not unknown.
 - The stuck goal is the first case of the outermost induction that no inner induction could finish. Its
   premises that have become `x = x` are left out.
 - A type's cases come in the order that they were declared, except that the simplest comes first.
-- A counterexample has as few constructors as possible, not counting each type's simplest one. A
-  sample whose evaluation goes over 1000 levels deep is skipped. The hunt ends at one that has over
-  1000 constructors, not counting the parts that are their type's simplest value.
-- Light work takes nothing from `test_steps`. If the hunt that tests an `assume` uses up what `steps`
-  allows of it, the hunt just ends.
+- A counterexample has as few constructors as possible, not counting each type's simplest one.
 
 ### Using lemmas
 - A lemma is used in whichever direction makes a term simpler, however it was written. A function
@@ -43,8 +37,6 @@
 - Goals are unfolded by the definitions, so a lemma's sides are matched unfolded too, and the proof
   folds them back. A side isn't matched if it unfolds to a constructor, loses a variable, takes over
   10,000 steps, or can't be folded back.
-- An instance of a lemma may also have its premises in another order, or among others. Matching those
-  up is a search, which can run out of steps.
 - A lemma's premise gets no split or induction of its own. One that comes back larger while it's being
   shown, about the same function, has to do without lemmas that have premises, unless its arguments are
   terms that the goal already has.

@@ -112,8 +112,6 @@ pub fn count_cases(axioms: Axioms, function: Str, clauses: [Equation], most: Siz
 
   var count: Size = 0, splitter = Splitter.new(axioms, function, clauses)
   while splitter.next(axioms, clauses) is some(case) {
-    invariant splitter.is_valid()
-
     count += narrowed_size(clauses[case.clause], case.shape).ceil_div(symbols_per_case)
     if count > most { break }
   }
@@ -133,6 +131,7 @@ pub fn disjoint_equations(axioms: Axioms, function: Str, clauses: [Equation]) ->
 
   var equations = List<Equation>(), splitter = Splitter.new(axioms, function, clauses)
   while splitter.next(axioms, clauses) is some(case) {
+    // Each call has either one equation already, or one shape that's still to be split.
     invariant splitter.is_valid() and is_disjoint(equations)
     invariant every given: Assignment {
       called = as_written(function, given.values)

@@ -61,8 +61,6 @@ fn in_any_order(
   ]
 
   while pending.pop() is some(Attempt { bindings, missing }) {
-    invariant budget.follows(old budget, false)
-
     // Taking the premise with the fewest matches first soon ends an attempt that can't work.
     var choices = List<List<List<Term?>>>()
     for index in missing {

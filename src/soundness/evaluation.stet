@@ -47,6 +47,7 @@ pub proof fn refutation_is_sound(
   prove every each in equation.premises {
     value_of(call, each.left, values) == value_of(call, each.right, values)
   } by {
+    // Evaluating a side doesn't change its value.
     evaluating_keeps_value(call, axioms, each.left, found.values, max_term_depth)
     evaluating_keeps_value(call, axioms, each.right, found.values, max_term_depth)
   }

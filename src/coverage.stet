@@ -108,6 +108,7 @@ fn Splitter.next(edit self, axioms: Axioms, clauses: [Equation]) -> Case? fails 
 // `most`, and may not have come to a gap by then.
 pub fn count_cases(axioms: Axioms, function: Str, clauses: [Equation], most: Size) -> Size
     fails Gap {
+  require axioms.functions.has(function)
   proved require every _, constructors in axioms.types { are_distinct(constructors) }
 
   var count: Size = 0, splitter = Splitter.new(axioms, function, clauses)
@@ -122,6 +123,7 @@ pub fn count_cases(axioms: Axioms, function: Str, clauses: [Equation], most: Siz
 // Returns equations of which exactly one applies to each call on values.
 pub fn disjoint_equations(axioms: Axioms, function: Str, clauses: [Equation]) -> List<Equation>
     fails Gap {
+  require axioms.functions.has(function)
   proved require every _, constructors in axioms.types { are_distinct(constructors) }
   claim if succeeds {
     is_complete(axioms, function, axioms.functions[function].parameters, result)
